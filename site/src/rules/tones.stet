@@ -3,7 +3,7 @@
 // A thin piece of metal bends at a frequency of k × thickness × speed of sound ÷ length², where k
 // depends only on its outline. Each of its other ways of bending is a fixed ratio above that.
 import math { pi }
-import ./piece { Pendant, Piece, Shape }
+import ./piece { Pendant, Piece }
 
 // One of the pure tones in a piece's sound. Each `decay` seconds, it falls by a factor of e.
 pub data Tone { hertz: F64, strength: F64, decay: F64 }
@@ -11,12 +11,9 @@ pub data Tone { hertz: F64, strength: F64, decay: F64 }
 // A way of bending, and how strongly a knock on the edge excites it.
 data Mode { ratio: F64, strength: F64 }
 
-// Lengths are in millimeters, and `sound_speed` is in meters a second. The higher the `quality`,
-// the more cycles a tone lasts.
-data Build { k: F64, thickness: F64, sound_speed: F64, length: F64, quality: F64 }
-
 const highest_audible = 16000.0
 
+// These are speeds of sound, in meters a second.
 const steel = 5050.0
 const brass = 3475.0
 const bronze = 3400.0
@@ -25,6 +22,15 @@ const bronze = 3400.0
 const bar = 1.028
 const plate = 1.022
 const hoop = 0.4931
+
+// A thickness is in millimeters, and is chosen so that the stock sizes land on concert pitch. The
+// higher the `quality`, the more cycles a tone lasts.
+table Build | k: F64 | thickness: F64 | sound_speed: F64 | quality: F64 {
+  leaf      | bar    | 1.569          | steel            | 1200.0
+  disk      | plate  | 0.7638         | brass            | 1300.0
+  bell      | hoop   | 2.883          | bronze           | 3000.0
+  link      | hoop   | 0.8            | steel            | 260.0
+}
 
 // A leaf's second mode twists it, and the rest are those of a bar.
 const leaf_modes = [mode(1.0, 1.0), mode(1.94, 0.35), mode(2.756, 0.7), mode(5.404, 0.45)]
@@ -43,68 +49,41 @@ const link_modes = [mode(1.0, 1.0), mode(1.37, 0.8), mode(2.83, 0.6)]
 
 fn mode(ratio: F64, strength: F64) -> Mode { Mode { ratio, strength } }
 
-// Each thickness is chosen so that the stock sizes land on concert pitch.
-fn build_of(piece: Piece) -> Build {
-  match piece {
-    :link(width) => Build {
-      k: hoop,
-      thickness: 0.8,
-      sound_speed: steel,
-      length: F64(width),
-      quality: 260.0,
-    }
-    :pendant(pendant) => pendant_build(pendant.shape, pendant.width())
-  }
-}
-
-fn pendant_build(shape: Shape, width: F64) -> Build {
-  match shape {
-    :leaf => Build {
-      k: bar,
-      thickness: 1.569,
-      sound_speed: steel,
-      length: 1.5 * width,
-      quality: 1200.0,
-    }
-    :disk => Build {
-      k: plate,
-      thickness: 0.7638,
-      sound_speed: brass,
-      length: width,
-      quality: 1300.0,
-    }
-    :bell => Build {
-      k: hoop,
-      thickness: 2.883,
-      sound_speed: bronze,
-      length: width,
-      quality: 3000.0,
-    }
-  }
-}
-
-fn modes_of(piece: Piece) -> List<Mode> {
-  :pendant(pendant) = piece else return link_modes.list()
-  match pendant.shape {
+fn Build.modes(self) -> List<Mode> {
+  match self {
     :leaf => leaf_modes.list()
     :disk => disk_modes.list()
     :bell => bell_modes.list()
+    :link => link_modes.list()
   }
 }
 
-fn Build.lowest_hertz(self) -> F64 {
-  1000.0 * @k * @thickness * @sound_speed / (@length * @length)
+// How a piece is built, and its length in millimeters along the way that it bends.
+fn measure(piece: Piece) -> (Build, F64) {
+  match piece {
+    :link(width) => (:link, F64(width))
+    :pendant(pendant) => match pendant.shape {
+      :leaf => (:leaf, 1.5 * pendant.width())
+      :disk => (:disk, pendant.width())
+      :bell => (:bell, pendant.width())
+    }
+  }
+}
+
+fn lowest_hertz(piece: Piece) -> F64 {
+  (build, length) = measure(piece)
+  1000.0 * build.k * build.thickness * build.sound_speed / (length * length)
 }
 
 // The frequency that's heard as a pendant's note.
-pub fn pitch(pendant: Pendant) -> F64 { build_of(:pendant(pendant)).lowest_hertz() }
+pub fn pitch(pendant: Pendant) -> F64 { lowest_hertz(:pendant(pendant)) }
 
 // The tones that can be heard, lowest first.
 pub fn tones_of(piece: Piece) -> List<Tone> {
-  build = build_of(piece)
+  (build, _) = measure(piece)
   var tones = List<Tone>()
-  for Mode { ratio, strength } in modes_of(piece) {
-    hertz = build.lowest_hertz() * ratio
+  for Mode { ratio, strength } in build.modes() {
+    hertz = lowest_hertz(piece) * ratio
     if hertz > highest_audible { break }
     tones.push(Tone { hertz, strength, decay: build.quality / (pi * hertz) })
   }

@@ -1,5 +1,5 @@
 import ./notes
-import ./piece { Cut, largest_cut }
+import ./piece { Cut, Shape, largest_cut }
 
 test "the smallest and largest pendants ring at the notes worked out by hand" {
   ends = [0, largest_cut]

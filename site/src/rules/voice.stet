@@ -1,0 +1,121 @@
+// The sound of one collision, which is a sum of dying sine waves.
+import math { tau }
+import ./collision { Collision, Party }
+import ./tones { Tone, tones_of }
+
+// A voice that's told to fade takes this many seconds, which is too gentle to click.
+pub const fade_seconds = 0.04
+
+// Loudness is counted in millionths of the loudest sample. A voice ends below this, at -80 dB.
+const least_loudness = 100
+
+// A sine wave that's made by turning the point (x, y) round the origin, and drawing it in a little,
+// once for each sample. The sample is y, so a wave starts from silence.
+type Wave { x: F64, y: F64 = 0.0, turn_x: F64, turn_y: F64 }
+
+fn Wave.new(tone: Tone, amplitude: F64, sample_rate: F64) -> Wave {
+  angle = tau * tone.hertz / sample_rate
+  shrink = (-1.0 / (tone.decay * sample_rate)).exp()
+  Wave { x: amplitude, turn_x: shrink * angle.cos(), turn_y: shrink * angle.sin() }
+}
+
+fn Wave.add_to(edit self, edit samples: [F64]) {
+  var x = @x, y = @y
+  (turn_x, turn_y) = (@turn_x, @turn_y)
+  for i in 0..samples.size {
+    turned = x * turn_x - y * turn_y
+    y = x * turn_y + y * turn_x
+    x = turned
+    samples[i] += y
+  }
+
+  @x = x
+  @y = y
+}
+
+pub type Voice {
+  // This is the number of the collision that it's the sound of.
+  pub readonly number: Int,
+  pub readonly loudness: Int,
+  waves: List<Wave>,
+  delay: Int,  // The voice starts after this many samples.
+  right_share: F64,
+  volume: F64 = 1.0,
+}
+
+// `across` is where it's heard, from 0 at the left to 1 at the right.
+pub fn Voice.new(
+  number: Int,
+  collision: Collision,
+  delay: Int,
+  across: F64,
+  sample_rate: F64,
+) -> Voice {
+  claim result.number == number
+
+  var waves = List<Wave>()
+  for tone in strike(collision) {
+    // A tone over half the sample rate would be heard as some other tone.
+    if tone.hertz < sample_rate / 2.0 { waves.push(Wave(tone, tone.strength, sample_rate)) }
+  }
+
+  Voice { number, loudness: loudness_of(waves), waves, delay, right_share: 0.15 + 0.7 * across }
+}
+
+// The tones of both pieces, each with the amplitude that this collision gives it as its strength.
+pub fn strike(collision: Collision) -> List<Tone> {
+  Collision { first, second, speed, .. } = collision
+  struck(first, second, speed) + struck(second, first, speed)
+}
+
+fn struck(party: Party, other: Party, speed: F64) -> List<Tone> {
+  force = (speed / 700.0).clamp(0.0, 1.0).pow(0.75)
+
+  // A harder knock is over sooner, which brings out the higher tones.
+  brightest = 3500.0 + 9000.0 * force
+  tones_of(party.piece).map(tone => {
+    muffling = 1.0 + (tone.hertz / brightest).powi(2)
+    Tone { ..tone, strength: tone.strength * force * response(party, other) / muffling }
+  })
+}
+
+// A link is too light to ring a pendant as another pendant does.
+fn response(party: Party, other: Party) -> F64 {
+  match (party.piece, other.piece) {
+    (:pendant(_), :pendant(_)) => 0.11
+    (:pendant(_), :link(_)) => 0.025
+    (:link(_), _) => 0.045
+  }
+}
+
+fn loudness_of(waves: [Wave]) -> Int {
+  var power = 0.0
+  for wave in waves { power += wave.x * wave.x + wave.y * wave.y }
+  (1e6 * power.sqrt()).to_int_clamped(0, 1_000_000)
+}
+
+// A voice that hasn't started yet isn't over, however quiet it's going to be.
+pub fn Voice.is_over(self) -> Bool {
+  @delay == 0 and (@loudness < least_loudness or @volume <= 0.0)
+}
+
+// Adds the voice's next samples to `stereo`, which has a left and a right for each in `scratch`. At
+// each sample, the volume falls by `fade`.
+pub fn Voice.play(edit self, edit stereo: [F32], edit scratch: [F64], fade: F64) {
+  claim @number == old @number
+
+  start = min(@delay, scratch.size)
+  @delay -= start
+  edit heard = scratch[start..]
+  heard.fill(0.0)
+  for edit wave in @waves { wave.add_to(edit heard) }
+
+  (left, right) = ((1.0 - @right_share).sqrt(), @right_share.sqrt())
+  for i in start..scratch.size {
+    @volume = max(@volume - fade, 0.0)
+    stereo[2 * i] += F32(scratch[i] * @volume * left)
+    stereo[2 * i + 1] += F32(scratch[i] * @volume * right)
+  }
+
+  @loudness = loudness_of(@waves)
+}

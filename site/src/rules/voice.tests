@@ -1,0 +1,66 @@
+import ./listening { amplitude_at, knock, left_of, party, peak, sample_rate }
+
+fn listen(edit voice: Voice, samples: Int, fade: F64 = 0.0) -> List<F64> {
+  var stereo = List.filled(2 * samples, F32(0.0)), scratch = List.filled(samples, 0.0)
+  voice.play(edit stereo, edit scratch, fade)
+  left_of(stereo)
+}
+
+fn voice_of(collision: Collision, delay: Int = 0, across: F64 = 0.5) -> Voice {
+  Voice(0, collision, delay, across, sample_rate)
+}
+
+// The disk rings at A5 and the leaf at E7.
+fn disk_and_leaf(speed: F64 = 300.0) -> Collision {
+  knock(party(:disk, 15), party(:leaf, 1), speed)
+}
+
+test "a collision has the tones of both its pieces, and not those of a piece of the next size" {
+  var voice = voice_of(disk_and_leaf())
+  samples = listen(edit voice, 4800)
+  for hertz in [880.0, 1522.0, 2049.0, 3617.0, 2637.0, 5116.0, 7268.0] {
+    expect amplitude_at(samples, hertz) > 0.002
+  }
+
+  for hertz in [831.0, 932.0, 2489.0, 2794.0] { expect amplitude_at(samples, hertz) < 0.0001 }
+}
+
+test "a harder collision is louder and brighter" {
+  var soft = voice_of(disk_and_leaf(speed: 40.0)), hard = voice_of(disk_and_leaf(speed: 600.0))
+  (softly, loudly) = (listen(edit soft, 4800), listen(edit hard, 4800))
+  gain = amplitude_at(loudly, 880.0) / amplitude_at(softly, 880.0)
+  expect gain > 5.0
+  expect amplitude_at(loudly, 7268.0) / amplitude_at(softly, 7268.0) > 2.0 * gain
+}
+
+test "a voice waits out its delay, rings, and dies away" {
+  var voice = voice_of(disk_and_leaf(), delay: 200)
+  expect peak(listen(edit voice, 128)) == 0.0
+  samples = listen(edit voice, 128)
+  expect peak(samples[..72]) == 0.0 and peak(samples[72..]) > 0.05
+  _ = listen(edit voice, 48000)
+  expect not voice.is_over()
+  _ = listen(edit voice, 3 * 48000)
+  expect voice.is_over()
+}
+
+test "loudness follows what's heard" {
+  var voice = voice_of(disk_and_leaf())
+  for _ in 0..4 {
+    _ = listen(edit voice, 12000)
+    samples = listen(edit voice, 480)
+
+    // A sine's power is half its amplitude squared, and the left has half of that.
+    heard = (4.0 * samples.sum(sample => sample * sample) / 480.0).sqrt()
+    expect (1e6 * heard / F64(voice.loudness)).is_near(1.0, 0.05)
+  }
+}
+
+test "a collision at the left is louder in the left ear" {
+  var left = voice_of(disk_and_leaf(), across: 0.0), right = voice_of(disk_and_leaf(), across: 1.0)
+  expect peak(listen(edit left, 480)) > 2.0 * peak(listen(edit right, 480))
+}
+
+test "a slow sound card is sent no tone that it can't play" {
+  expect Voice(0, disk_and_leaf(), 0, 0.5, 8000.0).waves.size == 5
+}

@@ -1,0 +1,3 @@
+// What hangs from each hook along the bumper.
+
+pub const hook_count = 23

@@ -1,0 +1,97 @@
+// Decides which voices ring and which fade, and adds them up into samples.
+import ./voice { Voice, fade_seconds }
+
+// This many voices can ring together.
+pub const most_ringing = 40
+
+pub data Channel { voice: Voice, is_fading: Bool = false }
+
+pub type Mixer {
+  pub readonly channels: List<Channel> = [],
+  // Every collision that has been given a voice has a lower number than this.
+  pub readonly next_number: Int = 0,
+  scratch: List<F64> = [],
+}
+  claim @channels.count(channel => not channel.is_fading) <= most_ringing
+  // No collision has two voices, and none that has had one can be given another.
+  claim every later in 0..@channels.size {
+    every earlier in 0..later {
+      @channels[earlier].voice.number < @channels[later].voice.number
+    }
+  }
+  claim every channel in @channels { channel.voice.number < @next_number }
+
+pub fn Mixer.new() -> Mixer { Mixer {} }
+
+pub fn Mixer.ringing_count(self) -> Int { @channels.count(channel => not channel.is_fading) }
+
+// Starts a voice, and returns true, unless its collision has been sounded already. If that makes
+// too many, the quietest begins to fade. That may be the new one, which is still heard as it fades.
+pub fn Mixer.start(edit self, take voice: Voice) -> Bool {
+  spec before = old @channels + [Channel { voice: old voice }]
+  claim result == (old voice.number >= old @next_number)
+  claim if result { @next_number == old voice.number + 1 } else { identical(self, old self) }
+
+  // The new voice joins the others. None is cut off, changed or brought back from a fade.
+  claim if result { @channels.size == before.size }
+  claim every i, channel in @channels {
+    identical(channel.voice, before[i].voice) and (channel.is_fading or not before[i].is_fading)
+  }
+
+  // No more are faded than have to be, and none is faded while a quieter one rings on.
+  claim if result {
+    @ringing_count() == min(old @ringing_count() + 1, most_ringing)
+  }
+
+  claim every i, faded in @channels {
+    if faded.is_fading and not before[i].is_fading {
+      every other in @channels {
+        other.is_fading or faded.voice.loudness <= other.voice.loudness
+      }
+    }
+  }
+
+  if voice.number < @next_number { return false }
+  is_full = @ringing_count() == most_ringing
+  @next_number = voice.number + 1
+  @channels.push(Channel { voice })
+  if is_full { @channels[quietest_ringing(@channels)].is_fading = true }
+  true
+}
+
+fn quietest_ringing(channels: [Channel]) -> Int {
+  proved require channels.size > 0 and not channels[channels.size - 1].is_fading
+  claim 0 <= result < channels.size and not channels[result].is_fading
+  claim every other in channels {
+    other.is_fading or channels[result].voice.loudness <= other.voice.loudness
+  }
+
+  var quietest = channels.size - 1
+  for i, channel in channels {
+    if not channel.is_fading and channel.voice.loudness < channels[quietest].voice.loudness {
+      quietest = i
+    }
+  }
+
+  quietest
+}
+
+// Writes the next samples, with left and right interleaved, and lets go of the voices that are
+// over.
+pub fn Mixer.play(edit self, edit stereo: [F32], sample_rate: F64) {
+  claim @next_number == old @next_number and @channels.size <= old @channels.size
+
+  // The audio thread asks for the same size each time, so this is seldom made again.
+  if @scratch.size != stereo.size / 2 { @scratch = List.filled(stereo.size / 2, 0.0) }
+  stereo.fill(0.0)
+  for edit channel in @channels {
+    fade = if channel.is_fading { 1.0 / (fade_seconds * sample_rate) } else { 0.0 }
+    channel.voice.play(edit stereo, edit @scratch, fade)
+  }
+
+  @channels.retain(channel => not channel.voice.is_over())
+  for edit sample in stereo { sample = F32(limited(F64(sample))) }
+}
+
+// Leaves quiet samples nearly alone, and bends loud ones so that they never clip.
+fn limited(sample: F64) -> F64 { sample / (1.0 + sample * sample).sqrt() }

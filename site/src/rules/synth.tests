@@ -1,0 +1,90 @@
+import ./listening { amplitude_at, knock, left_of, party, peak, sample_rate }
+import ./mixer { most_ringing }
+
+// Asks for blocks of the size that a browser does.
+fn listen(edit synth: Synth, milliseconds: Int) -> List<F64> {
+  var samples = List<F64>()
+  while samples.size < milliseconds * 48 {
+    var stereo = List.filled(256, F32(0.0))
+    synth.fill(edit stereo)
+    samples.append(left_of(stereo))
+  }
+
+  samples
+}
+
+fn numbered(collisions: [Collision], from: Int = 0) -> List<Entry> {
+  List.filled_by(collisions.size, i => Entry { number: from + i, collision: collisions[i] })
+}
+
+// These ring at 880 Hz, 1319 Hz and 2794 Hz.
+fn disks(speed: F64, time: F64 = 0.0) -> Collision {
+  knock(party(:disk, 15), party(:disk, 15), speed, time)
+}
+
+fn bells(speed: F64) -> Collision { knock(party(:bell, 18), party(:bell, 18), speed) }
+fn leaves(speed: F64) -> Collision { knock(party(:leaf, 0), party(:leaf, 0), speed) }
+
+test "with no collisions there's silence, and it returns after the last one" {
+  var synth = Synth(sample_rate)
+  expect peak(listen(edit synth, 100)) == 0.0
+  expect synth.hear(numbered([bells(700.0)])) == 1
+  expect peak(listen(edit synth, 7000)) > 0.1
+  expect peak(listen(edit synth, 100)) == 0.0 and synth.mixer.channels.is_empty()
+}
+
+test "a collision that's sent twice sounds as it would have once" {
+  var once = Synth(sample_rate), twice = Synth(sample_rate)
+  entries = numbered([disks(300.0)])
+  expect once.hear(entries) == 1 and twice.hear(entries + entries) == 1
+  expect listen(edit once, 20) == listen(edit twice, 20)
+  expect twice.hear(entries) == 0
+  expect listen(edit once, 20) == listen(edit twice, 20)
+}
+
+test "collisions in one frame keep their spacing" {
+  var one = Synth(sample_rate), both = Synth(sample_rate)
+  _ = one.hear(numbered([disks(300.0, time: 7.0)]))
+  _ = both.hear(numbered([disks(300.0, time: 7.0), disks(300.0, time: 7.01)]))
+  (alone, together) = (listen(edit one, 20), listen(edit both, 20))
+  expect alone[..480] == together[..480] and alone[480] != together[480]
+}
+
+test "when too many ring, the quiet disks go and the louder leaves and bells stay" {
+  crowd = [leaves(60.0), disks(20.0)] + List.filled(most_ringing - 2, bells(40.0))
+  var synth = Synth(sample_rate), crowded = Synth(sample_rate)
+  _ = synth.hear(numbered(crowd))
+  _ = crowded.hear(numbered(crowd + [bells(40.0)]))
+
+  // The disks aren't cut off, but are gone once the fade is over.
+  expect amplitude_at(listen(edit crowded, 40), 880.0) > 0.002
+  _ = listen(edit synth, 40)
+  (roomy, faded) = (listen(edit synth, 100), listen(edit crowded, 100))
+  expect amplitude_at(roomy, 880.0) > 0.004 and amplitude_at(faded, 880.0) < 0.0001
+  expect amplitude_at(faded, 2794.0) > 0.004
+  expect crowded.mixer.channels.size == most_ringing
+}
+
+test "a loud collision that has died down is faded before a soft one that's fresh" {
+  var synth = Synth(sample_rate)
+  _ = synth.hear(numbered([disks(700.0)]))
+  _ = listen(edit synth, 2000)
+  _ = synth.hear(numbered(List.filled(most_ringing, leaves(30.0)), from: 1))
+  expect synth.mixer.channels.filter(it => it.is_fading).map(it => it.voice.number) == [0]
+}
+
+test "a collision that's faded before its turn comes is still heard" {
+  crowd = List.filled(most_ringing, leaves(45.0))
+  var without = Synth(sample_rate), including = Synth(sample_rate)
+  _ = without.hear(numbered(crowd))
+  _ = including.hear(numbered(crowd + [disks(20.0, time: 0.05)]))
+  expect including.mixer.channels[most_ringing].is_fading
+  expect amplitude_at(listen(edit without, 120), 880.0) < 0.0001
+  expect amplitude_at(listen(edit including, 120), 880.0) > 0.001
+}
+
+test "the loudest pile-up doesn't clip" {
+  var synth = Synth(sample_rate)
+  expect synth.hear(numbered(List.filled(200, disks(5000.0)))) == 200
+  expect 0.9 < peak(listen(edit synth, 50)) <= 1.0
+}

@@ -12,9 +12,6 @@ pub const link_length = 13.0
 const link_radius = 4.5
 const gravity = 2600.0
 
-// The air takes this share of a bead's speed each second.
-const drag = 1.1
-
 // Where a hook is on the level truck.
 pub fn hook_place(hook: Hook) -> Point { point(hook_spacing * F64(hook - hook_count / 2), hook_y) }
 
@@ -52,7 +49,7 @@ pub fn Strand.new(hook: Hook, hanging: Hanging, pose: Pose) -> Strand {
   // Handmade chains differ, so each has links of its own width, from 16 to 22 mm.
   piece = Piece.link(u8(16 + hook * 3 % 7))
   var beads =
-    List.filled(hanging.links, Bead { piece, radius: link_radius, mass: 1.0, length: link_length })
+    List.filled(hanging.links, Bead { piece, radius: link_radius, mass: 0.35, length: link_length })
   pendant = hanging.pendant
   radius = radius_of(pendant)
   beads.push(Bead {
@@ -73,11 +70,11 @@ pub fn Strand.new(hook: Hook, hanging: Hanging, pose: Pose) -> Strand {
 
 pub fn Strand.pendant_bead(self) -> read Bead { @beads[@beads.size - 1] }
 
-// Lets every bead fall freely for one step.
-pub fn Strand.drift(edit self) {
+// Lets every bead fall freely for one step. It loses speed at the rate of `drag` a second.
+pub fn Strand.drift(edit self, drag: F64) {
   // No pendant hangs quite flat, so each slips to its own side as it rises or falls through the
   // air.
-  slip = 4.5 * (2.4 * F64(@hook) + 0.7).sin()
+  slip = 6.5 * (2.4 * F64(@hook) + 0.7).sin()
 
   for edit bead in @beads {
     if bead.piece is :pendant(_) { bead.velocity.x += slip * bead.velocity.y * tick }

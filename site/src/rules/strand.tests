@@ -9,7 +9,7 @@ fn leaf_on(links: Int) -> Strand {
 fn swing(edit strand: Strand, steps: Int) -> List<F64> {
   var offsets = List<F64>()
   for _ in 0..steps {
-    strand.drift()
+    strand.drift(0.75)
     strand.tighten(Pose {})
     offsets.push(strand.pendant_bead().position.x)
   }

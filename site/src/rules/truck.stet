@@ -11,15 +11,15 @@ pub const deepest_press = 46.0
 // The view follows the truck across the road, so it only moves this share of the way on screen.
 pub const screen_share = 0.2
 
-// The truck leans about this height.
-pub const axle_y = 780.0
+// The wheels stand at this height, and the truck leans about it.
+pub const ground_y = 836.0
 
 // Where a part of the truck is. It's turned clockwise by `lean` radians, and then shifted.
 pub data Pose { shift: Point = Point.zero(), lean: F64 = 0.0 }
 
 // Where a point of the level truck is in this pose.
 pub fn Pose.place(self, at: Point) -> Point {
-  pivot = point(0.0, axle_y)
+  pivot = point(0.0, ground_y)
   (at - pivot).rotate(point(@lean.cos(), @lean.sin())) + pivot + @shift
 }
 
@@ -32,7 +32,7 @@ type Spring { at: F64 = 0.0, speed: F64 = 0.0 }
 // With a `damping` of 0 it would swing for ever, and with 1 it doesn't overshoot.
 fn Spring.pull(edit self, target: F64, hertz: F64, damping: F64) {
   // Coming to an exact stop is what lets the fringe come to one.
-  if (target - @at).abs() < 0.02 and @speed.abs() < 0.2 {
+  if (target - @at).abs() < 0.1 and @speed.abs() < 1.0 {
     if (target - @at).abs() > 1e-9 { @at = target }
     @speed = 0.0
     return

@@ -33,8 +33,8 @@ test "a pressed truck sinks, bounces when it's let go, and comes to an exact sto
 test "the side that's pressed sinks further" {
   var truck = Truck()
   _ = run(edit truck, 3.0, Handling { press: 40.0, press_x: half_track })
-  expect (truck.body().place(point(half_track, axle_y)).y - axle_y).is_near(56.0, 0.1)
-  expect (truck.body().place(point(-half_track, axle_y)).y - axle_y).is_near(24.0, 0.1)
+  expect (truck.body().place(point(half_track, ground_y)).y - ground_y).is_near(56.0, 0.1)
+  expect (truck.body().place(point(-half_track, ground_y)).y - ground_y).is_near(24.0, 0.1)
 }
 
 test "a wheel that's dragged into a rut leans the truck that way" {

@@ -1,0 +1,149 @@
+// The whole fringe: its strands swing, strike each other, and at last hang still.
+import ./collision { Collision }
+import ./contact { Contact, has_happened, is_motionless }
+import ./forces { push_apart, rebound }
+import ./design { Design, Hook, hook_count }
+import ./space { Point, tick }
+import ./strand { Strand }
+import ./tangles { Tangles }
+import ./truck { Pose }
+
+// The fringe is still once no bead has moved faster than this for this many steps.
+const calm_speed = 3.0
+const calm_steps = 120
+
+// However it's knotted, a fringe that's left alone for this many steps is still. That's 15 seconds.
+const longest_swing = 3600
+
+pub const finger_radius = 22.0
+
+// In each step, a bead makes up this share of the difference between its speed and a finger's.
+const finger_grip = 0.07
+
+pub type Fringe {
+  // There's one for each hook, in order.
+  pub readonly strands: List<Strand>,
+  pub readonly is_still: Bool = false,
+  // This is the pose of the truck's body at the last step.
+  pub readonly pose: Pose = Pose {},
+  pub readonly tangles: Tangles = Tangles(),
+  touching: List<Contact> = [],
+  calm_for: Int = 0,
+  left_alone_for: Int = 0,
+}
+  claim @is_still or 0 <= @left_alone_for < longest_swing
+
+pub fn Fringe.new(design: Design) -> Fringe {
+  var fringe = Fringe { strands: List.filled_by(hook_count, hook => Strand.bare(hook)) }
+  _ = fringe.rehang(design)
+  fringe.come_to_rest()
+  fringe
+}
+
+// Changes the hooks where the design differs, and returns those. The rest swing on undisturbed.
+pub fn Fringe.rehang(edit self, design: Design) -> List<Hook> {
+  var changed = List<Hook>()
+  for hook in 0..hook_count {
+    if @strands[hook].hanging == design.hooks[hook] { continue }
+    @strands[hook] = if design.hooks[hook] is some(hanging) {
+      Strand(hook, hanging, @pose)
+    } else {
+      Strand.bare(hook)
+    }
+
+    @touching.retain(it => not it.involves(hook))
+    @tangles.free(hook)
+    changed.push(hook)
+    @wake()
+  }
+
+  changed
+}
+
+// Sets a strand swinging, so that its pendant moves sideways at this speed.
+pub fn Fringe.swing(edit self, hook: Hook, speed: F64) {
+  @wake()
+  edit beads = @strands[hook].beads
+  for i in 0..beads.size { beads[i].velocity.x += speed * F64(i + 1) / F64(beads.size) }
+}
+
+// Drags along the beads that a finger at this place reaches, for one step.
+pub fn Fringe.brush(edit self, finger: Point, velocity: Point) {
+  var is_reached = false
+  for edit strand in @strands {
+    for edit bead in strand.beads {
+      if (bead.position - finger).length() > finger_radius + bead.radius { continue }
+      bead.velocity += (velocity - bead.velocity) * finger_grip
+      is_reached = true
+    }
+  }
+
+  if is_reached { @wake() }
+}
+
+pub fn Fringe.comb_out(edit self) {
+  if @tangles.pairs.is_empty() { return }
+  @tangles = Tangles()
+  @wake()
+}
+
+// Moves on by one tick, with the truck's body in this pose, and returns the collisions.
+pub fn Fringe.step(edit self, pose: Pose, time: F64) -> List<Collision> {
+  claim every collision in result { has_happened(collision, old @strands) }
+  claim if is_motionless(old @strands) { result.is_empty() }
+  claim if old @is_still and pose == old @pose { result.is_empty() and identical(self, old self) }
+  claim if pose == old @pose { @is_still or @left_alone_for == old @left_alone_for + 1 }
+
+  if pose != @pose { @wake() }
+  if @is_still { return [] }
+
+  contacts = contact.contacts_in(@strands)
+  strikes = contact.strikes_among(@strands, contacts, @touching)
+  collisions = strikes.map(strike => contact.collision_of(@strands, strike, time))
+  @move(pose, contacts, strikes)
+  @touching = contacts
+  collisions
+}
+
+fn Fringe.move(edit self, pose: Pose, contacts: [Contact], strikes: [Contact]) {
+  claim @is_still or @left_alone_for == old @left_alone_for + 1
+
+  @pose = pose
+  drag = drag_after(@left_alone_for)
+  for strike in strikes {
+    @tangles.snag(@strands, strike)
+    rebound(edit @strands, strike)
+  }
+
+  for edit strand in @strands { strand.drift(drag) }
+  for pair in contacts { push_apart(edit @strands, pair) }
+  @tangles.hold(edit @strands)
+  for edit strand in @strands { strand.tighten(pose) }
+
+  is_calm = @strands.all(strand => strand.beads.all(bead => bead.velocity.length() < calm_speed))
+  @calm_for = if is_calm { @calm_for + 1 } else { 0 }
+  if @calm_for >= calm_steps or @left_alone_for + 1 >= longest_swing {
+    @come_to_rest()
+  } else {
+    @left_alone_for += 1
+  }
+}
+
+// Pendants that have wedged each other could go on creeping, and clinking, for a long time. So once
+// the ringing has had five seconds to itself, the drag grows.
+fn drag_after(steps: Int) -> F64 { 0.75 + 0.6 * max(F64(steps) * tick - 5.0, 0.0) }
+
+fn Fringe.wake(edit self) {
+  @is_still = false
+  @calm_for = 0
+  @left_alone_for = 0
+}
+
+fn Fringe.come_to_rest(edit self) {
+  claim is_motionless(@strands)
+
+  @is_still = true
+  for edit strand in @strands {
+    for edit bead in strand.beads { bead.velocity = Point.zero() }
+  }
+}

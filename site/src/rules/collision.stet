@@ -19,11 +19,18 @@ pub fn Record.new() -> Record { Record {} }
 // How many collisions have ever been recorded.
 pub fn Record.size(self) -> Int { @handed_over + @waiting.size }
 
-pub fn Record.add(edit self, collision: Collision) {
-  claim @handed_over == old @handed_over
-  claim identical(@waiting, old @waiting + [Entry { number: old @size(), collision }])
+// The collisions that are waiting.
+pub spec fn Record.collisions(self) -> [Collision] { @waiting.map(entry => entry.collision) }
 
-  @waiting.push(Entry { number: @size(), collision })
+pub fn Record.add(edit self, collisions: [Collision]) {
+  claim @handed_over == old @handed_over
+  claim identical(@collisions(), old @collisions() + collisions)
+
+  first = @size()
+  @waiting.append(List.filled_by(collisions.size, i => Entry {
+    number: first + i,
+    collision: collisions[i],
+  }))
 }
 
 // Gives every entry that hasn't been handed over yet. No later call gives one of them again.
@@ -38,12 +45,9 @@ pub fn Record.hand_over(edit self) -> List<Entry> {
 test "each collision is handed over once, in order" (batches: List<List<u8>>) {
   var record = Record(), recorded = List<Int>(), handed = List<Entry>()
   for hooks in batches {
-    for hook in hooks {
-      party = Party { hook, piece: :link(20) }
-      record.add(Collision { first: party, second: party, speed: 100.0, time: 0.0 })
-      recorded.push(hook)
-    }
-
+    parties = hooks.map(hook => Party { hook, piece: :link(20) })
+    record.add(parties.map(it => Collision { first: it, second: it, speed: 100.0, time: 0.0 }))
+    recorded.append(hooks.map(hook => Int(hook)))
     handed.append(record.hand_over())
     expect record.hand_over().is_empty()
   }

@@ -55,13 +55,20 @@ pub fn Truck.step(edit self, handling: Handling, road: Road) {
   @across.pull(handling.toward.clamp(-farthest, farthest), hertz: 1.3, damping: 0.9)
 
   // A hand that's on the truck steadies it.
-  damping = if handling.press == 0.0 { 0.085 } else { 0.4 }
+  damping = if handling.press == 0.0 { 0.085 } else { 0.25 }
   press = handling.press.clamp(-deepest_press / 2.0, deepest_press)
   tilt = 0.4 * (handling.press_x / half_track).clamp(-1.0, 1.0)
 
   // One spring is more tired than the other, so that even a level bounce turns into rocking.
   @left.pull(road.drop_at(@x() - half_track) + press * (1.0 - tilt), hertz: 1.62, damping: damping)
   @right.pull(road.drop_at(@x() + half_track) + press * (1.0 + tilt), hertz: 1.7, damping: damping)
+}
+
+// Whether it would stay just as it is.
+pub fn Truck.is_settled(self, handling: Handling, road: Road) -> Bool {
+  var next = copy self
+  next.step(handling, road)
+  next == self
 }
 
 pub fn Truck.body(self) -> Pose { @pose_over(@left.at, @right.at) }

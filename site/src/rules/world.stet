@@ -1,0 +1,127 @@
+// Everything that moves, and the record of its collisions.
+import ./collision { Collision, Entry, Record }
+import ./design { Design, hook_count }
+import ./fringe { Fringe }
+import ./hands { Grip, Hand }
+import ./road { Road }
+import ./space { Point, tick }
+import ./strand { hook_y }
+import ./truck { Handling, Truck, farthest }
+
+// The bumper reaches this far to each side.
+pub const half_width = 430.0
+
+// A hidden tab gets no frames, so a longer gap than this isn't made up.
+const longest_frame = 0.05
+
+pub type World {
+  pub readonly truck: Truck = Truck(),
+  pub readonly fringe: Fringe,
+  pub readonly record: Record = Record(),
+  pub readonly road: Road = :bazaar,
+  pub readonly hands: List<Hand> = [],
+  pub readonly is_driving: Bool = false,
+  // This is in seconds, and only passes while something moves.
+  pub readonly time: F64 = 0.0,
+  unspent: F64 = 0.0,
+  toward: F64 = 0.0,
+}
+
+pub fn World.new(design: Design) -> World { World { fringe: Fringe(design) } }
+
+pub fn World.is_at_rest(self) -> Bool {
+  @fringe.is_still
+    and @hands.is_empty()
+    and not @is_driving
+    and @truck.is_settled(@handling(), @road)
+}
+
+// Lets time pass, and returns the collisions in it. Each has been added to the record too.
+pub fn World.advance(edit self, seconds: F64) -> List<Collision> {
+  claim if old @is_at_rest() { result.is_empty() and identical(self, old self) }
+  claim @record.handed_over == old @record.handed_over
+  claim identical(@record.collisions(), old @record.collisions() + result)
+
+  var collisions = List<Collision>()
+  if @is_at_rest() { return collisions }
+  @unspent += seconds.clamp(0.0, longest_frame)
+  while @unspent >= tick {
+    @unspent -= tick
+    collisions.append(@step())
+  }
+
+  @record.add(collisions)
+  collisions
+}
+
+fn World.step(edit self) -> List<Collision> {
+  claim identical(@record, old @record)
+
+  @time += tick
+  if @is_driving { @toward = weave(@time) }
+  handling = @handling()
+  @toward = handling.toward.clamp(-farthest, farthest)
+  @truck.step(handling, @road)
+
+  for edit hand in @hands {
+    hand.age += 1
+    if hand.stroke() is some((finger, velocity)) { @fringe.brush(finger, velocity) }
+  }
+
+  @hands.retain(hand => not hand.is_gone())
+  @fringe.step(@truck.body(), @time)
+}
+
+// The driver wanders from side to side, hurrying and dawdling, so the ringing swells and thins.
+fn weave(time: F64) -> F64 { 310.0 * (0.8 * time + 1.6 * (0.43 * time).sin()).sin() }
+
+fn World.handling(self) -> Handling {
+  for hand in @hands {
+    if hand.handling() is some(handling) { return handling }
+  }
+
+  Handling { toward: @toward }
+}
+
+pub fn World.hand_over(edit self) -> List<Entry> { @record.hand_over() }
+
+// A pointer that lands on the truck takes hold of it, unless another has. Elsewhere it brushes.
+pub fn World.put_hand(edit self, id: Int, at: Point) {
+  @hands.retain(hand => hand.id != id and not (hand.is_lifted and hand.grip is :holding(..)))
+  on_truck = at - @truck.body().shift
+  if on_truck.y >= hook_y or on_truck.x.abs() > half_width {
+    @hands.push(Hand { id, grip: Grip.flicking(at), pointer: at })
+  } else if not @is_held() {
+    @hands.push(Hand { id, grip: :holding(at, on_truck.x, @truck.x()), pointer: at })
+  }
+}
+
+pub fn World.is_held(self) -> Bool { @hands.any(hand => hand.grip is :holding(..)) }
+
+pub fn World.move_hand(edit self, id: Int, to: Point) {
+  for edit hand in @hands {
+    if hand.id == id and not hand.is_lifted { hand.pointer = to }
+  }
+}
+
+pub fn World.lift_hand(edit self, id: Int) {
+  for edit hand in @hands {
+    if hand.id == id { hand.is_lifted = true }
+  }
+}
+
+pub fn World.lift_all_hands(edit self) {
+  for edit hand in @hands { hand.is_lifted = true }
+}
+
+pub fn World.set_driving(edit self, is_driving: Bool) { @is_driving = is_driving }
+pub fn World.set_road(edit self, road: Road) { @road = road }
+pub fn World.comb_out(edit self) { @fringe.comb_out() }
+
+// Each strand that's newly hung is let go with a swing, so that it's heard against its neighbors.
+pub fn World.rehang(edit self, design: Design) {
+  for hook in @fringe.rehang(design) {
+    speed = 110.0 + 12.0 * F64(hook * 5 % 7)
+    @fringe.swing(hook, if (hook < hook_count / 2) == (hook % 3 != 2) { speed } else { -speed })
+  }
+}

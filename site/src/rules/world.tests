@@ -1,0 +1,127 @@
+import ./design { Hanging, Hook }
+import ./patterns { Pattern }
+import ./space { point }
+
+fn play(edit world: World, seconds: F64, frame_rate: Int = 60) -> List<Collision> {
+  var collisions = List<Collision>()
+  for _ in 0..(seconds * F64(frame_rate)).round().to_int_clamped(0) {
+    collisions.append(world.advance(1.0 / F64(frame_rate)))
+  }
+
+  collisions
+}
+
+fn garland() -> World { World(Pattern.garland.design()) }
+
+fn bounce(edit world: World, seconds: F64, frame_rate: Int = 60) -> List<Collision> {
+  world.put_hand(1, point(0.0, 400.0))
+  pressed = play(edit world, 0.5, frame_rate: frame_rate)
+  world.lift_hand(1)
+  pressed + play(edit world, seconds, frame_rate: frame_rate)
+}
+
+test "a bounce swells, thins to a last few clinks, and ends in silence" {
+  var world = World(each(Pattern.all).design())
+  collisions = bounce(edit world, 25.0)
+  counts = List.filled_by(5, i => collisions.count(it => F64(2 * i) <= it.time < F64(2 * i + 2)))
+  expect counts[0] > 60 and counts[0] > counts[1] > counts[2] > 0 and counts[4] <= 5
+  expect world.is_at_rest() and world.record.size() == collisions.size
+}
+
+test "the screen's rate doesn't change what's heard" {
+  var slow = garland(), fast = garland()
+  expect bounce(edit slow, 2.0, frame_rate: 30)[..100]
+    == bounce(edit fast, 2.0, frame_rate: 120)[..100]
+}
+
+test "a tap that's over within a frame still rings, on the truck or on the fringe" {
+  var world = garland()
+  world.put_hand(1, point(0.0, each(400.0, 750.0)))
+  world.lift_hand(1)
+  expect play(edit world, 1.0).size > 2 and world.hands.is_empty()
+}
+
+test "a dragged truck stays where it's left, and a rougher road rings more" {
+  counts = Road.all.map(road => {
+    var world = garland()
+    world.set_road(road)
+    world.put_hand(1, point(0.0, 400.0))
+    _ = play(edit world, 20.0)
+    world.move_hand(1, point(200.0, 400.0))
+    count = play(edit world, 3.0).size
+    world.lift_hand(1)
+    _ = play(edit world, 2.0)
+    expect world.truck.x() == 250.0
+    count
+  })
+
+  expect 0 < counts[0] < counts[1] < counts[2]
+}
+
+test "one hand holds the truck while another brushes, and a third can't take the truck away" {
+  var world = garland()
+  world.put_hand(1, point(0.0, 400.0))
+  world.put_hand(2, point(-300.0, 740.0))
+  world.put_hand(3, point(100.0, 400.0))
+  world.move_hand(3, point(300.0, 400.0))
+  _ = play(edit world, 1.0)
+  expect world.hands.map(hand => hand.id) == [1, 2] and world.truck.x() == 0.0
+  world.lift_hand(2)
+  _ = play(edit world, 0.1)
+  expect world.hands.map(hand => hand.id) == [1]
+}
+
+test "a change of road moves a truck that's parked in a rut" {
+  var world = garland()
+  world.put_hand(1, point(0.0, 400.0))
+  world.move_hand(1, point(139.2, 400.0))
+  world.lift_hand(1)
+  _ = play(edit world, 30.0)
+  expect world.is_at_rest()
+  world.set_road(:track)
+  expect not play(edit world, 2.0).is_empty()
+}
+
+type Deed =
+  | put(id: Bool, x: i8, y: u8)
+  | move(id: Bool, x: i8, y: u8)
+  | lift(id: Bool)
+  | hang(hook: Hook, hanging: Hanging?)
+  | drive(Bool)
+  | pave(Road)
+  | comb
+
+fn perform(edit world: World, edit design: Design, deed: Deed) {
+  match deed {
+    :put(id, x, y) => world.put_hand(Int(id), point(5.0 * F64(x), 800.0 - 3.0 * F64(y)))
+    :move(id, x, y) => world.move_hand(Int(id), point(20.0 * F64(x), 800.0 - 6.0 * F64(y)))
+    :lift(id) => world.lift_hand(Int(id))
+    :hang(hook, hanging) => {
+      design.hang(hook, hanging, false)
+      world.rehang(design)
+    }
+    :drive(is_driving) => world.set_driving(is_driving)
+    :pave(road) => world.set_road(road)
+    :comb => world.comb_out()
+  }
+}
+
+test "whatever is done to it, the fringe holds together and then falls silent" (
+  pattern: Pattern,
+  deeds: List<Deed>,
+) {
+  set_time_limit(120s)
+  var design = pattern.design(), world = World(pattern.design())
+  for deed in deeds[..min(deeds.size, 12)] {
+    perform(edit world, edit design, deed)
+    _ = play(edit world, 0.2)
+    for strand in world.fringe.strands {
+      expect strand.beads.all(bead => bead.position.is_finite() and bead.velocity.length() < 8000.0)
+    }
+  }
+
+  world.lift_all_hands()
+  world.set_driving(false)
+  _ = play(edit world, 25.0)
+  expect world.is_at_rest()
+}

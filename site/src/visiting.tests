@@ -1,0 +1,16 @@
+// Helpers for the tests that open the page.
+import test_tabs { BrowserTab, css }
+
+pub fn picture() -> Text { css("svg.fringe") }
+
+// Where each pendant is drawn, from the left. A pendant's transform begins "translate(X Y)".
+pub fn pendant_places(tab: BrowserTab) -> List<(F64, F64)> {
+  List.filled_by(tab.count(css(".fringe .pendant")), i => place_of_pendant(tab, i))
+}
+
+pub fn place_of_pendant(tab: BrowserTab, index: Int) -> (F64, F64) {
+  transform = tab.attribute(css(".pendants > :nth-child({index + 1})"), "transform") else ""
+  (inside, _) = (transform.strip_prefix("translate(") else "").cut(')')
+  numbers = inside.words().list().filter_map(word => word.to_float())
+  (numbers[0], numbers[1])
+}

@@ -1,6 +1,8 @@
 // The picture, and the pointers on it.
 import ./art/chains { FringeArt }
+import ./art/lorry { Body, Wheels }
 import ./art/pendants { Metals }
+import ./art/scenery { Ground, Sky }
 import ./rules/space { Point, point }
 import ./rules/truck { Pose }
 import ./yard
@@ -15,11 +17,18 @@ fn place_of(event: PointerEvent) -> Point {
 }
 
 pub view Stage() {
+  live road = yard.world.road
+  live truck_x = yard.world.truck.x()
+  live is_driving = yard.world.is_driving
+
   <div class="stage">
     <div class="scene">
-      <Layer pose={yard.world.truck.body()}>
-        <rect x="-430" y="556" width="860" height="76" fill="crimson"/>
-      </Layer>
+      <svg viewBox={view_box} aria-hidden="true">
+        <Sky/>
+        <Ground road={@road} truck_x={@truck_x} is_driving={@is_driving}/>
+      </svg>
+      <Layer pose={yard.world.truck.axle(@road)}><Wheels/></Layer>
+      <Layer pose={yard.world.truck.body()}><Body/></Layer>
       <svg
         class="fringe"
         viewBox={view_box}

@@ -1,5 +1,5 @@
 // Helpers for the tests that open the page.
-import test_tabs { BrowserTab, css }
+import test_tabs { BrowserTab, css, wait }
 
 pub fn picture() -> Text { css("svg.fringe") }
 
@@ -13,4 +13,18 @@ pub fn place_of_pendant(tab: BrowserTab, index: Int) -> (F64, F64) {
   (inside, _) = (transform.strip_prefix("translate(") else "").cut(')')
   numbers = inside.words().list().filter_map(word => word.to_float())
   (numbers[0], numbers[1])
+}
+
+// How many collisions the page says that there have been, and how many it says were sounded.
+pub fn tally(tab: BrowserTab) -> (Int, Int) {
+  numbers =
+    tab.texts(css(".tally"))[0].replace(",", "").words().list().filter_map(word => word.to_int())
+  (numbers[0], numbers[1])
+}
+
+pub fn press_truck(tab: BrowserTab) {
+  tab.point_at(picture(), 0.0, 400.0)
+  tab.pointer_down()
+  wait(500ms)
+  tab.pointer_up()
 }

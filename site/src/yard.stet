@@ -1,4 +1,5 @@
 // The world that the page shows, and the loop that keeps it moving.
+import ./rules/collision { Entry }
 import ./rules/patterns { Pattern }
 import ./rules/space { Point }
 import ./rules/world { World }
@@ -30,3 +31,5 @@ task let_go_on_blur {
 pub fn put_hand(id: Int, at: Point) { @world.put_hand(id, at) }
 pub fn move_hand(id: Int, to: Point) { @world.move_hand(id, to) }
 pub fn lift_hand(id: Int) { @world.lift_hand(id) }
+
+pub fn hand_over() -> List<Entry> { @world.hand_over() }

@@ -1,0 +1,102 @@
+// Passes each recorded collision to the synthesizer, which runs on the browser's audio thread.
+import browser
+import sound
+import ./rules/synth { Synth }
+import ./yard
+
+// A browser allows sound only after a click or a key press, so this is made at the first one.
+var audio: AudioContext? = none
+var master: GainNode? = none
+var is_running = false
+
+pub var is_unavailable = false
+pub var is_muted = false
+pub var volume = 85
+
+// How many collisions the synthesizer has said that it sounded.
+pub var sounded = 0
+
+live is_ready = @is_running and @master is not none
+
+// The browser is holding the sound back until the next tap, as it does during a first touch.
+pub live is_held_back = @master is not none and not @is_running
+
+// A mouse allows sound as it goes down, a finger only as it comes up, and a screen reader by a
+// click.
+task wake_on_gestures {
+  loop {
+    await Window.wait_for(["pointerdown", "pointerup", "click", "keydown"])
+    wake()
+  }
+}
+
+fn wake() {
+  if @audio is some(context) {
+    if context.state != :running { resume(context) }
+  } else if window.supports("AudioContext") {
+    @audio = AudioContext(latency_hint: :interactive)
+  } else {
+    @is_unavailable = true
+  }
+}
+
+action resume(context: AudioContext) {
+  restart if running
+
+  // If this is refused, the page goes on asking for a tap.
+  await context.resume() catch _ {}
+}
+
+pub fn toggle_mute() { @is_muted = not @is_muted }
+
+pub fn set_volume(percent: Int) {
+  @volume = percent
+  @is_muted = false
+}
+
+task speak {
+  run while @audio is not none
+
+  context = @audio else return
+  context.on_statechange(_ => @is_running = context.state == :running)
+  rate = context.sample_rate
+  var (node, synth) = await sound.keep(context, () => Synth(rate), Synth.fill, channels: 2) else {
+    @is_unavailable = true
+    return
+  }
+
+  gain = GainNode(context, gain: @level)
+  node.connect(gain)
+  gain.connect(context.destination)
+  @master = gain
+  @is_running = context.state == :running
+
+  loop {
+    await until @is_ready and @has_waiting
+    entries = yard.hand_over()
+    count = await synth.run((edit it) => it.hear(entries))
+    @sounded += count
+  }
+}
+
+live has_waiting = not yard.world.record.waiting.is_empty()
+
+// Collisions wait a moment for the sound to start. Any later, they'd come as one unexplained crash.
+task forget_unheard {
+  run while @has_waiting and not @is_ready
+
+  loop {
+    await sleep(400ms)
+    _ = yard.hand_over()
+  }
+}
+
+// The ear hears a squared slider as an even one.
+live level = if @is_muted { 0.0 } else { (F64(@volume) / 100.0).powi(2) }
+
+task follow_volume {
+  restart on @level
+
+  gain = @master else return
+  gain.gain.set_target_at_time(@level, gain.context.current_time, 0.02)
+}

@@ -22,7 +22,8 @@ main.dark {
 
 body { margin: 0; background: var(--night) }
 
-main { display: grid; grid-template-columns: 1fr 360px; height: 100dvh }
+/* No track is sized by what's in it, or each change to a count would repaint the whole picture. */
+main { display: grid; grid-template: minmax(0, 1fr) / minmax(0, 1fr) 360px; height: 100dvh }
 
 /* The panel's edge is a strip of the same tape that's on the bumper. */
 aside {
@@ -41,19 +42,20 @@ aside > header p { margin: 6px 0 0; color: var(--muted-foreground); font-size: 0
 
 /* On a narrow screen the truck stays at the top, and the panel scrolls beneath it. */
 @media (max-width: 820px) and (orientation: portrait) {
-  main { grid-template: min(102vw, 55dvh) 1fr / 1fr }
+  main { grid-template: min(102vw, 55dvh) minmax(0, 1fr) / minmax(0, 1fr) }
   aside { border-left: 0; border-top: 8px solid; border-image: var(--tape) 8; padding: 14px 16px }
   h1 { font-size: 1.2rem }
 }
 
 @media (max-width: 900px) and (orientation: landscape) {
-  main { grid-template-columns: 1fr 320px }
+  main { grid-template-columns: minmax(0, 1fr) 320px }
 }
 
-.lettering { font-family: var(--font-heading); font-weight: 700; text-anchor: middle }
+.lettering { font-family: var(--font-heading); font-weight: 700; text-anchor: middle; text-rendering: geometricPrecision }
 
 .urdu {
   font-family: "Noto Nastaliq Urdu", "Urdu Typesetting", "Geeza Pro", sans-serif;
   font-weight: 700;
   text-anchor: middle;
+  text-rendering: geometricPrecision;
 }

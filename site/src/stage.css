@@ -1,8 +1,5 @@
 .stage {
   position: relative;
-  display: grid;
-  place-content: end center;
-  min-width: 0;
   overflow: hidden;
   container-type: size;
   user-select: none;
@@ -11,12 +8,15 @@
 
 /* The scene is as large as fits. Its layers all have this one box, and scenery spills out of it. */
 .scene {
-  position: relative;
-  width: min(108cqw, 100cqh * 1000 / 880);
-  aspect-ratio: 1000 / 880;
+  --width: min(108cqw, 100cqh * 1000 / 880);
+  position: absolute;
+  bottom: 0;
+  left: calc(50% - var(--width) / 2);
+  width: var(--width);
+  height: calc(var(--width) * 0.88);
 }
 
-.scene > svg {
+.scene > *, .layer > svg {
   position: absolute;
   inset: 0;
   width: 100%;

@@ -23,10 +23,10 @@ pub view Stage() {
 
   <div class="stage">
     <div class="scene">
-      <svg viewBox={view_box} aria-hidden="true">
-        <Sky/>
+      <svg viewBox={view_box} aria-hidden="true"><Sky/></svg>
+      <Layer pose={Pose {}}>
         <Ground road={@road} truck_x={@truck_x} is_driving={@is_driving}/>
-      </svg>
+      </Layer>
       <Layer pose={yard.world.truck.axle(@road)}><Wheels/></Layer>
       <Layer pose={yard.world.truck.body()}><Body/></Layer>
       <svg
@@ -48,13 +48,11 @@ pub view Stage() {
 
 // A part of the picture that moves as a whole. The browser paints it once and then only places it.
 view Layer(pose: Pose, children: view()) {
-  <svg
+  <div
     class="layer"
-    viewBox={view_box}
-    aria-hidden="true"
     style.translate="{100.0 * pose.shift.x / width}% {100.0 * pose.shift.y / height}%"
     style.rotate="{pose.lean}rad"
   >
-    children()
-  </svg>
+    <svg viewBox={view_box} aria-hidden="true">children()</svg>
+  </div>
 }

@@ -4,6 +4,8 @@ import ./voice { Voice, fade_seconds }
 // This many voices can ring together.
 pub const most_ringing = 40
 
+const knee = 0.7
+
 pub data Channel { voice: Voice, is_fading: Bool = false }
 
 pub type Mixer {
@@ -93,5 +95,11 @@ pub fn Mixer.play(edit self, edit stereo: [F32], sample_rate: F64) {
   for edit sample in stereo { sample = F32(limited(F64(sample))) }
 }
 
-// Leaves quiet samples nearly alone, and bends loud ones so that they never clip.
-fn limited(sample: F64) -> F64 { sample / (1.0 + sample * sample).sqrt() }
+// Leaves most samples alone, since bending one adds tones. The loudest are bent so as not to clip.
+fn limited(sample: F64) -> F64 {
+  over = sample.abs() - knee
+  if over <= 0.0 { return sample }
+  (knee + (1.0 - knee) * over / (over + 1.0 - knee)).copysign(sample)
+}
+
+expect limited(-0.5) == -0.5 and limited(0.9).is_near(0.82, 1e-9) and -1.0 < limited(-50.0) < -0.99

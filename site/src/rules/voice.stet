@@ -82,9 +82,9 @@ fn struck(party: Party, other: Party, speed: F64) -> List<Tone> {
 // A link is too light to ring a pendant as another pendant does.
 fn response(party: Party, other: Party) -> F64 {
   match (party.piece, other.piece) {
-    (:pendant(_), :pendant(_)) => 0.11
-    (:pendant(_), :link(_)) => 0.025
-    (:link(_), _) => 0.045
+    (:pendant(_), :pendant(_)) => 0.18
+    (:pendant(_), :link(_)) => 0.04
+    (:link(_), _) => 0.075
   }
 }
 

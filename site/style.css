@@ -16,6 +16,9 @@ main.dark {
   --foreground: #fff8e7;
   --card: #241641;
   --muted: #2c1c4d;
+  --secondary: #33215a;
+  --accent: #3f2a6d;
+  --popover: #241641;
   --muted-foreground: #c2b4dd;
   --border: #43306b;
 }
@@ -59,3 +62,6 @@ aside > header p { margin: 6px 0 0; color: var(--muted-foreground); font-size: 0
   text-anchor: middle;
   text-rendering: geometricPrecision;
 }
+
+.segmented { display: flex; width: 100% }
+.segmented > button { flex: 1 }

@@ -1,10 +1,10 @@
-import test_tabs { open_tab, wait }
-import ./visiting { pendant_places, picture, place_of_pendant }
+import test_tabs { wait }
+import ./visiting { open_page, pendant_places, picture, place_of_pendant }
 
 with test_tabs
 
 test "the fringe hangs straight down from its 23 hooks" {
-  tab = open_tab("/")
+  tab = open_page()
   places = pendant_places(tab)
   expect places.map(place => place.0) == List.filled_by(23, hook => 36.0 * F64(hook - 11))
 
@@ -13,7 +13,7 @@ test "the fringe hangs straight down from its 23 hooks" {
 }
 
 test "a press lowers the fringe until it's let go" {
-  tab = open_tab("/")
+  tab = open_page()
   tab.point_at(picture(), 0.0, 400.0)
   tab.pointer_down()
   wait(3s)
@@ -24,7 +24,7 @@ test "a press lowers the fringe until it's let go" {
 }
 
 test "a brush sweeps aside the pendants that it reaches, and no others" {
-  tab = open_tab("/")
+  tab = open_page()
   tab.point_at(picture(), -440.0, 720.0)
   tab.pointer_down()
   tab.point_at(picture(), -300.0, 720.0)
@@ -34,7 +34,7 @@ test "a brush sweeps aside the pendants that it reaches, and no others" {
 }
 
 test "a touch that's interrupted lets go of the truck" {
-  tab = open_tab("/")
+  tab = open_page()
   tab.finger_down(picture(), 0.0, 400.0)
   wait(1s)
   expect place_of_pendant(tab, 11).1 > 775.0

@@ -1,12 +1,11 @@
-import test_tabs { open_tab, wait }
-import ./visiting { press_truck, tally }
+import test_tabs { wait }
+import ./visiting { open_page, press_truck, tally }
 
 with test_tabs
 
 test "each collision of a bounce is sounded once, and a still fringe starts no more" {
   set_time_limit(120s)
-  tab = open_tab("/")
-  tab.set_frame_rate(20)
+  tab = open_page()
   tab.click("Mute")
   tab.click("Mute")
   wait(2s)
@@ -21,15 +20,19 @@ test "each collision of a bounce is sounded once, and a still fringe starts no m
 }
 
 test "the very first press is heard whole, though it's what starts the sound" {
-  tab = open_tab("/")
+  tab = open_page()
   press_truck(tab)
   wait(1s)
+
+  // A hidden tab has no frames, which lets the last collisions reach the audio thread.
+  tab.hide()
+  wait(100ms)
   (recorded, heard) = tally(tab)
   expect recorded > 50 and heard == recorded
 }
 
 test "moving the volume turns muted sound back on" {
-  tab = open_tab("/")
+  tab = open_page()
   tab.click("Mute")
   expect tab.attribute("Mute", "aria-pressed") == "true"
   tab.type("Volume", "40")

@@ -30,3 +30,22 @@
 
 .fringe { will-change: transform; touch-action: none; cursor: grab }
 .fringe:active { cursor: grabbing }
+
+.finger { fill: #fff8e722; stroke: #fff8e788; stroke-width: 2 }
+
+.hint {
+  position: absolute;
+  bottom: 1.5cqh;
+  left: 50%;
+  width: max-content;
+  max-width: 96cqw;
+  margin: 0;
+  padding: 0.4em 1.1em;
+  translate: -50%;
+  color: var(--night);
+  font-size: clamp(0.72rem, 2cqw, 1rem);
+  font-weight: 600;
+  background: var(--yellow);
+  border-radius: 2em;
+  pointer-events: none;
+}

@@ -3,8 +3,10 @@ import ./art/chains { FringeArt }
 import ./art/lorry { Body, Wheels }
 import ./art/pendants { Metals }
 import ./art/scenery { Ground, Sky }
+import ./rules/fringe { finger_radius }
 import ./rules/space { Point, point }
 import ./rules/truck { Pose }
+import ./speaker
 import ./yard
 
 const width = 1000.0
@@ -41,9 +43,28 @@ pub view Stage() {
       >
         <Metals/>
         <FringeArt fringe={yard.world.fringe}/>
+        <Fingers/>
       </svg>
     </div>
+    <Hint/>
   </div>
+}
+
+view Fingers() {
+  for hand in yard.world.hands key hand.id {
+    :brushing(finger) = hand.grip else continue
+    <circle class="finger" cx={finger.x} cy={finger.y} r={finger_radius}/>
+  }
+}
+
+view Hint() {
+  live is_untouched = yard.world.time == 0.0
+
+  if speaker.is_held_back {
+    <p class="hint">"Tap once more to turn on the sound"</p>
+  } else if @is_untouched {
+    <p class="hint">"Press the truck, drag it sideways, or brush the chains"</p>
+  }
 }
 
 // A part of the picture that moves as a whole. The browser paints it once and then only places it.

@@ -1,5 +1,12 @@
 // Helpers for the tests that open the page.
-import test_tabs { BrowserTab, css, wait }
+import test_tabs { BrowserTab, css, open_tab, wait }
+
+// Every frame has to be drawn, so there are as few as still keep the page in real time.
+pub fn open_page(address: Str = "/") -> BrowserTab {
+  tab = open_tab(address)
+  tab.set_frame_rate(20)
+  tab
+}
 
 pub fn picture() -> Text { css("svg.fringe") }
 

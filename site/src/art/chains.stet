@@ -1,4 +1,5 @@
 // The fringe, drawn from its strands.
+import ../rules/contact { bead_at }
 import ../rules/fringe { Fringe }
 import ../rules/space { Point }
 import ../rules/strand { Strand, hook_place }
@@ -7,6 +8,19 @@ import ./pendants { PendantArt }
 
 pub view FringeArt(fringe: Fringe) {
   <Chains line={fringe.strands.map(strand => line_of(strand, fringe.pose)).join("")}/>
+  for i, pair in fringe.tangles.pairs key i {
+    (a, b) = (bead_at(fringe.strands, pair.first), bead_at(fringe.strands, pair.second))
+    <g
+      class="knot"
+      transform="translate({written((a.position + b.position) / 2.0)})"
+      fill="none"
+      stroke="#fff"
+      stroke-width="2"
+    >
+      <ellipse rx="8" ry="4" transform="rotate(25)"/>
+      <ellipse rx="8" ry="4" transform="rotate(-35)"/>
+    </g>
+  }
   <g class="pendants">
     for strand in fringe.strands {
       hanging = strand.hanging else continue

@@ -1,0 +1,67 @@
+// The buttons that shake the truck.
+import icons { Icon }
+import widgets/shortcuts { KeyCaps, Keys }
+import ./rules/road { Road }
+import ./yard
+
+pub view PlayPanel() {
+  <div class="play">
+    <Move
+      label="Press the springs"
+      hint="or push down on the truck"
+      keys="s"
+      class="press"
+      on.click={yard.press_springs()}
+    >
+      <Icon name={icons.arrow_down_to_line}/>
+    </Move>
+    <Move
+      label="Brush the fringe"
+      hint="or drag through the chains"
+      keys="b"
+      class="brush"
+      on.click={yard.brush_fringe()}
+    >
+      <Icon name={icons.hand}/>
+    </Move>
+    <Move
+      label="Drive over the ruts"
+      hint={
+        if yard.world.is_driving { "press again to stop" } else { "or drag the truck sideways" }
+      }
+      keys="d"
+      class="drive"
+      aria-pressed={yard.world.is_driving}
+      on.click={yard.toggle_driving()}
+    >
+      <Icon name={if yard.world.is_driving { icons.pause } else { icons.truck }}/>
+    </Move>
+    <div class="segmented" role="group" aria-label="Road">
+      for road in Road.all {
+        <button aria-pressed={yard.world.road == road} on.click={yard.set_road(road)}>
+          {road.label}
+        </button>
+      }
+    </div>
+    <Tangles/>
+  </div>
+}
+
+view Move(label: Str, hint: Str, keys: Keys, children: view(), ...button) {
+  <button class="move" aria-label={label} aria-keyshortcuts={keys} ...>
+    children()
+    <span><strong>{label}</strong><small>{hint}</small></span>
+    <KeyCaps keys={keys}/>
+  </button>
+}
+
+view Tangles() {
+  live count = yard.world.fringe.tangles.pairs.size
+
+  <div class="tangles">
+    <span>
+      if @count == 0 { "No tangles" } else { {@count.with_noun("tangle", "tangles")} }
+    </span>
+    <button class="small" disabled={@count == 0} on.click={yard.comb_out()}>"Comb out"</button>
+  </div>
+}

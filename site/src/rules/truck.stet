@@ -23,6 +23,11 @@ pub fn Pose.place(self, at: Point) -> Point {
   (at - pivot).rotate(point(@lean.cos(), @lean.sin())) + pivot + @shift
 }
 
+// The point of the level truck that's at this place in this pose.
+pub fn Pose.point_under(self, at: Point) -> Point {
+  Pose { lean: -@lean }.place(at - @shift)
+}
+
 // What's being done to the truck. It's pressed down by `press` at `press_x` from its middle, and is
 // pulled across the road toward `toward`.
 pub data Handling { press: F64 = 0.0, press_x: F64 = 0.0, toward: F64 = 0.0 }

@@ -88,7 +88,7 @@ pub fn World.hand_over(edit self) -> List<Entry> { @record.hand_over() }
 // A pointer that lands on the truck takes hold of it, unless another has. Elsewhere it brushes.
 pub fn World.put_hand(edit self, id: Int, at: Point) {
   @hands.retain(hand => hand.id != id and not (hand.is_lifted and hand.grip is :holding(..)))
-  on_truck = at - @truck.body().shift
+  on_truck = @truck.body().point_under(at)
   if on_truck.y >= hook_y or on_truck.x.abs() > half_width {
     @hands.push(Hand { id, grip: Grip.flicking(at), pointer: at })
   } else if not @is_held() {

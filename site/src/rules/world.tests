@@ -82,6 +82,20 @@ test "a change of road moves a truck that's parked in a rut" {
   expect not play(edit world, 2.0).is_empty()
 }
 
+test "on a leaning truck, a pointer just under either end of the bumper brushes" {
+  var world = garland()
+  world.set_road(:track)
+  world.put_hand(1, point(0.0, 400.0))
+  world.move_hand(1, point(139.2, 400.0))
+  world.lift_hand(1)
+  _ = play(edit world, 10.0)
+  end = each(-400.0, 400.0)
+  world.put_hand(1, world.truck.body().place(point(end, hook_y + 3.0)))
+  expect not world.is_held()
+  world.put_hand(1, world.truck.body().place(point(end, hook_y - 3.0)))
+  expect world.is_held()
+}
+
 type Deed =
   | put(id: Bool, x: i8, y: u8)
   | move(id: Bool, x: i8, y: u8)

@@ -49,3 +49,4 @@
   border-radius: 2em;
   pointer-events: none;
 }
+.glint { fill: #fff }

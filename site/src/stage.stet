@@ -11,6 +11,7 @@ import ./yard
 
 const width = 1000.0
 const height = 880.0
+const glint_seconds = 0.25
 const view_box = "-500 0 1000 880"
 
 // The event gives pixels on the screen, and the picture may be drawn at any size.
@@ -43,11 +44,29 @@ pub view Stage() {
       >
         <Metals/>
         <FringeArt fringe={yard.world.fringe}/>
+        <Glints/>
         <Fingers/>
       </svg>
     </div>
     <Hint/>
   </div>
+}
+
+// A pendant flashes as it's struck, so that the eye can find what the ear has heard.
+view Glints() {
+  now = yard.world.time
+
+  for clink in yard.heard.clinks.filter(it => now - it.time < glint_seconds) {
+    strand = yard.world.fringe.strands[clink.hook]
+    if strand.hanging?.pendant != clink.pendant or yard.world.fringe.is_still { continue }
+    size = (0.6 + min(clink.speed / 250.0, 1.0)) * (1.0 - (now - clink.time) / glint_seconds)
+    at = strand.pendant_bead().position
+    <path
+      class="glint"
+      d="M0-16Q1-1 16 0Q1 1 0 16Q-1 1-16 0Q-1-1 0-16Z"
+      transform="translate({at.x + 6.0} {at.y - 7.0}) scale({size})"
+    />
+  }
 }
 
 view Fingers() {

@@ -4,6 +4,7 @@ import ./rules/patterns { Pattern }
 import ./rules/road { Road }
 import ./rules/space { Point, point }
 import ./rules/strand { hook_place }
+import ./rules/trace { Trace }
 import ./rules/world { World }
 
 // The buttons play through hands of their own, whose ids no pointer has.
@@ -11,6 +12,7 @@ const pressing_hand = -10
 const brushing_hand = -11
 
 pub var world = World(Pattern.garland.design())
+pub var heard = Trace()
 var presses = 0
 var sweeps = 0
 
@@ -23,7 +25,8 @@ task move {
   var last_frame = await Window.next_frame()
   loop {
     now = await Window.next_frame()
-    _ = @world.advance((now - last_frame) / 1000.0)
+    collisions = @world.advance((now - last_frame) / 1000.0)
+    @heard.add(collisions, @world.time)
     last_frame = now
   }
 }
@@ -50,10 +53,9 @@ pub action press_springs() {
   restart if running
 
   @presses += 1
-  at = @world.truck.body().shift + point(if @presses % 2 == 0 { -70.0 } else { 70.0 }, 400.0)
+  at = @world.truck.body().shift + point(if @presses % 2 == 0 { -40.0 } else { 40.0 }, 400.0)
   @world.put_hand(pressing_hand, at)
-  @world.move_hand(pressing_hand, at + point(0.0, 8.0))
-  await sleep(330ms)
+  await sleep(380ms)
   @world.lift_hand(pressing_hand)
 }
 

@@ -24,9 +24,7 @@ pub fn Pose.place(self, at: Point) -> Point {
 }
 
 // The point of the level truck that's at this place in this pose.
-pub fn Pose.point_under(self, at: Point) -> Point {
-  Pose { lean: -@lean }.place(at - @shift)
-}
+pub fn Pose.point_under(self, at: Point) -> Point { Pose { lean: -@lean }.place(at - @shift) }
 
 // What's being done to the truck. It's pressed down by `press` at `press_x` from its middle, and is
 // pulled across the road toward `toward`.

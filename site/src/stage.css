@@ -16,7 +16,7 @@
   height: calc(var(--width) * 0.88);
 }
 
-.scene > *, .layer > svg {
+.layer, .fringe {
   position: absolute;
   inset: 0;
   width: 100%;

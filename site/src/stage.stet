@@ -1,18 +1,17 @@
 // The picture, and the pointers on it.
 import ./art/chains { FringeArt }
+import ./art/ground { Ground }
 import ./art/lorry { Body, Wheels }
 import ./art/pendants { Metals }
-import ./art/scenery { Ground, Sky }
+import ./art/scenery { Backdrop }
+import ./art/scene { Sheet, height, view_box, width }
 import ./rules/fringe { finger_radius }
 import ./rules/space { Point, point }
 import ./rules/truck { Pose }
 import ./speaker
 import ./yard
 
-const width = 1000.0
-const height = 880.0
 const glint_seconds = 0.25
-const view_box = "-500 0 1000 880"
 
 // The event gives pixels on the screen, and the picture may be drawn at any size.
 fn place_of(event: PointerEvent) -> Point {
@@ -26,10 +25,8 @@ pub view Stage() {
 
   <div class="stage">
     <div class="scene">
-      <svg viewBox={view_box} aria-hidden="true"><Sky/></svg>
-      <Layer pose={Pose {}}>
-        <Ground road={@road} truck_x={@truck_x} is_driving={@is_driving}/>
-      </Layer>
+      <Sheet><Backdrop/></Sheet>
+      <Ground road={@road} truck_x={@truck_x} is_driving={@is_driving}/>
       <Layer pose={yard.world.truck.axle(@road)}><Wheels/></Layer>
       <Layer pose={yard.world.truck.body()}><Body/></Layer>
       <svg
@@ -93,6 +90,6 @@ view Layer(pose: Pose, children: view()) {
     style.translate="{100.0 * pose.shift.x / width}% {100.0 * pose.shift.y / height}%"
     style.rotate="{pose.lean}rad"
   >
-    <svg viewBox={view_box} aria-hidden="true">children()</svg>
+    <Sheet>children()</Sheet>
   </div>
 }

@@ -1,12 +1,10 @@
-// Karachi at dusk, and the road. Both reach far past the scene's edges, to fill any window.
-import ../rules/road { Road, rut_spacing, rut_width }
-import ../rules/truck { ground_y, screen_share }
+// Karachi at dusk. It reaches far past the scene's edges, to fill any window.
 import ./motifs { BothSides }
 import ./paint { green, pink, yellow }
 
-const horizon = 540.0
+pub const horizon = 540.0
 
-pub view Sky() {
+pub view Backdrop() {
   <defs>
     <linearGradient id="dusk" x1="0" y1="-100" x2="0" y2={horizon} gradientUnits="userSpaceOnUse">
       <stop offset="0" stop-color="#1b1140"/>
@@ -14,8 +12,13 @@ pub view Sky() {
       <stop offset="0.78" stop-color="#c8436b"/>
       <stop offset="1" stop-color="#ffa45c"/>
     </linearGradient>
+    <linearGradient id="earth" x1="0" y1={horizon} x2="0" y2="760" gradientUnits="userSpaceOnUse">
+      <stop offset="0" stop-color="#6b2f5c"/>
+      <stop offset="1" stop-color="#35204a"/>
+    </linearGradient>
   </defs>
   <rect x="-3000" y="-1500" width="6000" height={1500.0 + horizon} fill="url(#dusk)"/>
+  <rect x="-3000" y={horizon} width="6000" height="500" fill="url(#earth)"/>
   for star in 0..70 {
     <circle
       cx={star * 397 % 2000 - 1000}
@@ -85,38 +88,6 @@ view Palm(transform: Str) {
       <path
         d="M0 0Q26-26 62 6Q28-10 0 0Z"
         transform="translate(16 -170) scale({if frond % 2 == 0 { 1 } else { -1 }} 1) rotate({28 - 16 * frond})"
-      />
-    }
-  </g>
-}
-
-// The ruts run to one point on the horizon, so following the truck across them is a skew.
-pub view Ground(road: Road, truck_x: F64, is_driving: Bool) {
-  depth = ground_y - horizon
-  skew = (screen_share - 1.0) * truck_x / depth
-
-  <defs>
-    <linearGradient id="earth" x1="0" y1={horizon} x2="0" y2="760" gradientUnits="userSpaceOnUse">
-      <stop offset="0" stop-color="#6b2f5c"/>
-      <stop offset="1" stop-color="#35204a"/>
-    </linearGradient>
-  </defs>
-  <rect x="-3000" y={horizon} width="6000" height="500" fill="url(#earth)"/>
-  <g
-    class="ruts"
-    class.driving={is_driving}
-    transform="matrix(1 0 {skew} 1 0 {horizon}) scale(1.5)"
-  >
-    for rut in -12..=12 {
-      x = rut_spacing * F64(rut)
-      <g fill="#0b0516" opacity={0.1 + road.depth / 110.0}>
-        <path d="M0 0L{x - rut_width / 2.0} {depth}h{rut_width}Z"/>
-        <path d="M0 0L{x - rut_width / 4.0} {depth}h{rut_width / 2.0}Z" opacity="0.9"/>
-      </g>
-      <path
-        class="grit"
-        d="M{x + 0.45 * rut_spacing} {depth}L0 0"
-        stroke-dasharray="2 31 9 47 3 {28 + rut.abs() % 2 * 120}"
       />
     }
   </g>

@@ -1,0 +1,1 @@
+svg { position: absolute; inset: 0; width: 100%; height: 100%; overflow: visible }

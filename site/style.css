@@ -65,3 +65,7 @@ aside > header p { margin: 6px 0 0; color: var(--muted-foreground); font-size: 0
 
 .segmented { display: flex; width: 100% }
 .segmented > button { flex: 1 }
+
+[role="tablist"] { flex: none }
+[role="tab"] { flex: 1; justify-content: center; font-size: 1rem }
+[role="tabpanel"] { margin: 0; padding: 0 }

@@ -1,9 +1,19 @@
 // A painted truck, whose fringe of chains rings as it moves.
 import widgets/shortcuts
+import widgets/tabs
 import ./commands
+import ./decorate_panel { DecoratePanel }
 import ./listening_post { ListeningPost }
 import ./play_panel { PlayPanel }
 import ./stage { Stage }
+import ./workshop
+
+table Panel | label: Str {
+  play      | "Play"
+  decorate  | "Decorate"
+}
+
+live panel: Panel = if workshop.is_open { :decorate } else { :play }
 
 view Page() {
   var listener = shortcuts.Listener()
@@ -18,7 +28,21 @@ view Page() {
         <h1>"Chains on a Painted Truck"</h1>
         <p>"Every sound here is one piece of metal striking another."</p>
       </header>
-      <PlayPanel/>
+      <tabs.Tabs
+        id="panels"
+        aria-label="What to do"
+        items={Panel.all}
+        selected={@panel}
+        on.select={workshop.set_open(value == :decorate)}
+      >
+        view label(item) { {item.label} }
+      </tabs.Tabs>
+      <tabs.Panel id="panels">
+        match @panel {
+          :play => <PlayPanel/>
+          :decorate => <DecoratePanel/>
+        }
+      </tabs.Panel>
       <ListeningPost/>
     </aside>
   </main>

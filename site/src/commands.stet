@@ -1,15 +1,18 @@
 // What the keyboard can do.
 import widgets/shortcuts { Command }
 import ./speaker
+import ./workshop
 import ./yard
 
-pub type Id = press | brush | drive | mute
+pub type Id = press | brush | drive | mute | undo | redo
 
 pub live all: List<Command<Id>> = [
   Command { id: :press, label: "Press the springs", keys: "s" },
   Command { id: :brush, label: "Brush the fringe", keys: "b" },
   Command { id: :drive, label: "Drive over the ruts", keys: "d" },
   Command { id: :mute, label: "Mute", keys: "m" },
+  Command { id: :undo, label: "Undo", keys: "mod+z" },
+  Command { id: :redo, label: "Redo", keys: "mod+shift+z" },
 ]
 
 pub fn run(id: Id) {
@@ -18,5 +21,7 @@ pub fn run(id: Id) {
     :brush => yard.brush_fringe()
     :drive => yard.toggle_driving()
     :mute => speaker.toggle_mute()
+    :undo => workshop.step_back()
+    :redo => workshop.step_forward()
   }
 }

@@ -16,5 +16,4 @@
 
 .struck { display: flex; flex: 1; align-items: center; gap: 8px }
 .struck:last-child { flex-direction: row-reverse; text-align: right }
-.struck svg { width: 26px }
 .struck span { display: grid; line-height: 1.2 }

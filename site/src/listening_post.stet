@@ -1,7 +1,7 @@
 // Shows what's being heard, and has the controls for the sound.
 import icons { Icon }
 import ./art/paint { enamel_of }
-import ./art/pendants { PendantArt }
+import ./art/pendants { PendantIcon }
 import ./rules/notes
 import ./rules/tones { pitch }
 import ./rules/trace { Clink, seconds_kept }
@@ -79,7 +79,7 @@ view Latest() {
 
 view Struck(clink: Clink) {
   <div class="struck">
-    <svg viewBox="-12 -18 24 36" aria-hidden="true"><PendantArt pendant={clink.pendant}/></svg>
+    <PendantIcon pendant={clink.pendant}/>
     <span>
       <strong>{notes.name(pitch(clink.pendant))}</strong>" "<small>{clink.pendant.name()}</small>
     </span>

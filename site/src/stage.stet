@@ -1,22 +1,20 @@
-// The picture, and the pointers on it.
+// The picture.
 import ./art/chains { FringeArt }
+import ./art/ghost { Ghost }
 import ./art/ground { Ground }
 import ./art/lorry { Body, Wheels }
 import ./art/pendants { Metals }
 import ./art/scenery { Backdrop }
 import ./art/scene { Sheet, height, view_box, width }
 import ./rules/fringe { finger_radius }
-import ./rules/space { Point, point }
+import ./rules/design { opposite }
 import ./rules/truck { Pose }
+import ./pointers
 import ./speaker
+import ./workshop
 import ./yard
 
 const glint_seconds = 0.25
-
-// The event gives pixels on the screen, and the picture may be drawn at any size.
-fn place_of(event: PointerEvent) -> Point {
-  point(event.x * width / event.width - width / 2.0, event.y * height / event.height)
-}
 
 pub view Stage() {
   live road = yard.world.road
@@ -34,19 +32,29 @@ pub view Stage() {
         viewBox={view_box}
         role="img"
         aria-label="A painted truck, with a fringe of chains along its bumper"
-        on.pointerdown={if event.button == 0 { yard.put_hand(event.id, place_of(event)) }}
-        on.pointermove={yard.move_hand(event.id, place_of(event))}
-        on.pointerup={yard.lift_hand(event.id)}
-        on.pointercancel={yard.lift_hand(event.id)}
+        on.pointerdown={pointers.down(event)}
+        on.pointermove={pointers.move(event)}
+        on.pointerup={pointers.up(event)}
+        on.pointercancel={pointers.up(event)}
       >
         <Metals/>
         <FringeArt fringe={yard.world.fringe}/>
+        if workshop.is_open { <Ghosts/> }
         <Glints/>
         <Fingers/>
       </svg>
     </div>
     <Hint/>
   </div>
+}
+
+view Ghosts() {
+  (hook, fringe) = (workshop.hook, yard.world.fringe)
+
+  <Ghost there={fringe.strands[hook]} hanging={workshop.in_hand} pose={fringe.pose}/>
+  if workshop.is_mirrored and opposite(hook) != hook {
+    <Ghost there={fringe.strands[opposite(hook)]} hanging={workshop.in_hand} pose={fringe.pose}/>
+  }
 }
 
 // A pendant flashes as it's struck, so that the eye can find what the ear has heard.
@@ -78,6 +86,8 @@ view Hint() {
 
   if speaker.is_held_back {
     <p class="hint">"Tap once more to turn on the sound"</p>
+  } else if workshop.is_open {
+    <p class="hint">"Tap under a hook, or drag along the fringe"</p>
   } else if @is_untouched {
     <p class="hint">"Press the truck, drag it sideways, or brush the chains"</p>
   }

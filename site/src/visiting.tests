@@ -12,11 +12,11 @@ pub fn picture() -> Text { css("svg.fringe") }
 
 // Where each pendant is drawn, from the left. A pendant's transform begins "translate(X Y)".
 pub fn pendant_places(tab: BrowserTab) -> List<(F64, F64)> {
-  List.filled_by(tab.count(css(".fringe .pendant")), i => place_of_pendant(tab, i))
+  List.filled_by(tab.count(css(".hung .pendant")), i => place_of_pendant(tab, i))
 }
 
 pub fn place_of_pendant(tab: BrowserTab, index: Int) -> (F64, F64) {
-  transform = tab.attribute(css(".pendants > :nth-child({index + 1})"), "transform") else ""
+  transform = tab.attribute(css(".hung .pendants > :nth-child({index + 1})"), "transform") else ""
   (inside, _) = (transform.strip_prefix("translate(") else "").cut(')')
   numbers = inside.words().list().filter_map(word => word.to_float())
   (numbers[0], numbers[1])
@@ -34,4 +34,12 @@ pub fn press_truck(tab: BrowserTab) {
   tab.pointer_down()
   wait(500ms)
   tab.pointer_up()
+}
+
+// What's drawn on the hooks that aren't bare, from the left, as in "48 mm leaf".
+pub fn hung_pieces(tab: BrowserTab) -> List<Text> {
+  List.filled_by(
+    tab.count(css(".hung .pendant")),
+    i => tab.attribute(css(".hung .pendants > :nth-child({i + 1})"), "data-piece") else "",
+  )
 }

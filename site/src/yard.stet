@@ -1,17 +1,17 @@
 // The world that the page shows, and the loop that keeps it moving.
 import ./rules/collision { Entry }
-import ./rules/patterns { Pattern }
 import ./rules/road { Road }
 import ./rules/space { Point, point }
 import ./rules/strand { hook_place }
 import ./rules/trace { Trace }
 import ./rules/world { World }
+import ./workshop
 
 // The buttons play through hands of their own, whose ids no pointer has.
 const pressing_hand = -10
 const brushing_hand = -11
 
-pub var world = World(Pattern.garland.design())
+pub var world = World(workshop.plan)
 pub var heard = Trace()
 var presses = 0
 var sweeps = 0
@@ -29,6 +29,12 @@ task move {
     @heard.add(collisions, @world.time)
     last_frame = now
   }
+}
+
+task follow_plan {
+  restart on workshop.plan
+
+  @world.rehang(workshop.plan)
 }
 
 // A button that's let go in another window is never reported.

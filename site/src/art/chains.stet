@@ -7,32 +7,34 @@ import ../rules/truck { Pose }
 import ./pendants { PendantArt }
 
 pub view FringeArt(fringe: Fringe) {
-  <Chains line={fringe.strands.map(strand => line_of(strand, fringe.pose)).join("")}/>
+  <g class="hung"><StrandsArt strands={fringe.strands} pose={fringe.pose}/></g>
   for i, pair in fringe.tangles.pairs key i {
     (a, b) = (bead_at(fringe.strands, pair.first), bead_at(fringe.strands, pair.second))
-    <g
-      class="knot"
-      transform="translate({written((a.position + b.position) / 2.0)})"
-      fill="none"
-      stroke="#fff"
-      stroke-width="2"
-    >
-      <ellipse rx="8" ry="4" transform="rotate(25)"/>
-      <ellipse rx="8" ry="4" transform="rotate(-35)"/>
-    </g>
+    <Knot at={(a.position + b.position) / 2.0}/>
   }
+}
+
+pub view StrandsArt(strands: [Strand], pose: Pose) {
+  <Chains line={strands.map(strand => line_of(strand, pose)).join("")}/>
   <g class="pendants">
-    for strand in fringe.strands {
+    for strand in strands {
       hanging = strand.hanging else continue
-      <g class="pendant" data-shape={hanging.pendant.shape.name} transform={placing(strand)}>
+      <g class="pendant" data-piece={hanging.pendant.name()} transform={placing(strand)}>
         <PendantArt pendant={hanging.pendant}/>
       </g>
     }
   </g>
 }
 
+view Knot(at: Point) {
+  <g class="knot" transform="translate({written(at)})" fill="none" stroke="#fff" stroke-width="2">
+    <ellipse rx="8" ry="4" transform="rotate(25)"/>
+    <ellipse rx="8" ry="4" transform="rotate(-35)"/>
+  </g>
+}
+
 // Dashes make the links that are seen face on, and a thin line makes those that are seen edge on.
-pub view Chains(line: Str) {
+view Chains(line: Str) {
   <g fill="none" stroke-linecap="round" stroke-linejoin="round">
     <path
       d={line}

@@ -33,6 +33,10 @@ pub view PendantArt(pendant: Pendant) {
   }
 }
 
+pub view PendantIcon(pendant: Pendant) {
+  <svg viewBox="-12 -18 24 36" width="26" aria-hidden="true"><PendantArt pendant={pendant}/></svg>
+}
+
 // This is the leaf of the peepal tree, with its long tip.
 view Leaf(enamel: Literal) {
   <circle cy="-14.5" r="2" fill="none" stroke="#dfe6f3"/>

@@ -2,6 +2,7 @@
 import ./piece { Pendant }
 
 pub const hook_count = 23
+pub const middle_hook = hook_count / 2
 pub const fewest_links = 3
 pub const most_links = 9
 

@@ -1,5 +1,5 @@
 // Ready-made fringes, each tuned to the notes of a raag.
-import ./design { Design, Hanging, Hook, Links, hook_count }
+import ./design { Design, Hanging, Hook, Links, hook_count, middle_hook }
 import ./notes
 import ./piece { Cut, Pendant, Shape, largest_cut }
 import ./tones { pitch }
@@ -17,7 +17,7 @@ pub fn Pattern.design(self) -> Design {
 }
 
 fn Pattern.hanging_at(self, hook: Hook) -> Hanging {
-  from_middle = (hook - hook_count / 2).abs()
+  from_middle = (hook - middle_hook).abs()
   match self {
     :garland => {
       shape = [Shape.bell, Shape.leaf, Shape.disk, Shape.leaf][from_middle % 4]

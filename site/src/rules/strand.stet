@@ -1,6 +1,6 @@
 // One chain and its pendant, as a string of beads. Each link is a bead, and the last is the
 // pendant.
-import ./design { Hanging, Hook, hook_count }
+import ./design { Hanging, Hook, middle_hook }
 import ./piece { Pendant, Piece }
 import ./space { Point, point, tick }
 import ./truck { Pose }
@@ -13,7 +13,12 @@ const link_radius = 4.5
 const gravity = 2600.0
 
 // Where a hook is on the level truck.
-pub fn hook_place(hook: Hook) -> Point { point(hook_spacing * F64(hook - hook_count / 2), hook_y) }
+pub fn hook_place(hook: Hook) -> Point { point(hook_spacing * F64(hook - middle_hook), hook_y) }
+
+// The hook that's nearest to this far from the middle of the truck.
+pub fn nearest_hook(x: F64) -> Hook {
+  middle_hook + (x / hook_spacing).round().to_int_clamped(-middle_hook, middle_hook)
+}
 
 // Half of a pendant's width in the picture. Even the widest hang clear of each other.
 pub fn radius_of(pendant: Pendant) -> F64 { 0.285 * pendant.width() }

@@ -1,6 +1,6 @@
 // Everything that moves, and the record of its collisions.
 import ./collision { Collision, Entry, Record }
-import ./design { Design, hook_count }
+import ./design { Design, middle_hook }
 import ./fringe { Fringe }
 import ./hands { Grip, Hand }
 import ./road { Road }
@@ -122,6 +122,6 @@ pub fn World.comb_out(edit self) { @fringe.comb_out() }
 pub fn World.rehang(edit self, design: Design) {
   for hook in @fringe.rehang(design) {
     speed = 110.0 + 12.0 * F64(hook * 5 % 7)
-    @fringe.swing(hook, if (hook < hook_count / 2) == (hook % 3 != 2) { speed } else { -speed })
+    @fringe.swing(hook, if (hook < middle_hook) == (hook % 3 != 2) { speed } else { -speed })
   }
 }

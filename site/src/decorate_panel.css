@@ -1,0 +1,23 @@
+.decorate { display: grid; gap: 8px; font-size: 0.9rem }
+
+.shapes { display: grid; grid-template-columns: repeat(4, 1fr); gap: 6px }
+.shapes button { flex-direction: column; gap: 0; height: auto; padding: 4px 0 }
+.shapes :global(svg) { width: 22px; height: 32px }
+
+.patterns { display: grid; grid-template-columns: 1fr 1fr; gap: 6px }
+.patterns button { flex-direction: column; gap: 0; height: auto; padding: 4px 0; line-height: 1.25 }
+.patterns small { font-size: 0.75rem; font-weight: 400 }
+
+.shapes [aria-pressed="true"], .patterns [aria-pressed="true"] {
+  color: var(--foreground);
+  background: var(--accent);
+  box-shadow: inset 0 0 0 2px var(--yellow);
+}
+
+.sliders { display: grid; grid-template-columns: 2.8em 1fr 6.2em; gap: 2px 8px; align-items: center }
+.sliders input { min-width: 0 }
+.reading { text-align: right; font-variant-numeric: tabular-nums }
+
+.tones { margin: 0; color: var(--muted-foreground); font-size: 0.8rem }
+.hang { flex: 1 }
+.tools { display: flex; align-items: center; gap: 2px }

@@ -1,0 +1,152 @@
+// The controls for choosing pieces and hanging them.
+import icons { Icon }
+import ./art/pendants { PendantIcon }
+import ./rules/design { Design, fewest_links, hook_count, most_links }
+import ./rules/notes
+import ./rules/patterns { Pattern }
+import ./rules/piece { Pendant, Shape, largest_cut }
+import ./rules/tones { pitch, tones_of }
+import ./workshop
+
+pub view DecoratePanel() {
+  <div class="decorate">
+    <Shapes/>
+    <Sliders/>
+    <div class="row">
+      <button class="primary hang" on.click={workshop.hang()}>
+        if workshop.shape is none {
+          "Clear hook {workshop.hook + 1}"
+        } else {
+          "Hang on hook {workshop.hook + 1}"
+        }
+      </button>
+      <label>
+        <input
+          type="checkbox"
+          role="switch"
+          checked={workshop.is_mirrored}
+          on.change={workshop.set_mirrored(checked)}
+        />
+        "Both sides"
+      </label>
+    </div>
+    <Patterns/>
+    <Tools/>
+  </div>
+}
+
+view Shapes() {
+  <div class="shapes" role="group" aria-label="Piece">
+    for shape in Shape.all {
+      <button aria-pressed={workshop.shape == shape} on.click={workshop.set_shape(shape)}>
+        <PendantIcon pendant={Pendant { shape, cut: workshop.cut }}/>
+        {shape.label}
+      </button>
+    }
+    <button aria-pressed={workshop.shape is none} on.click={workshop.set_shape(none)}>
+      <Icon name={icons.scissors}/>
+      "Remove"
+    </button>
+  </div>
+}
+
+view Sliders() {
+  pendant = workshop.in_hand?.pendant
+  size = if pendant is some(it) {
+    "{it.width().to_fixed(0)} mm, {notes.name(pitch(it))}"
+  } else {
+    ""
+  }
+
+  <div class="sliders">
+    <Slider
+      label="Size"
+      reading={size}
+      min="0"
+      max={largest_cut}
+      number={workshop.cut}
+      disabled={pendant is none}
+      on.slide={workshop.set_cut(value)}
+    />
+    <Slider
+      label="Chain"
+      reading={if pendant is none { "" } else { "{workshop.links} links" }}
+      min={fewest_links}
+      max={most_links}
+      number={workshop.links}
+      disabled={pendant is none}
+      on.slide={workshop.set_links(value)}
+    />
+    <Slider
+      label="Hook"
+      reading="{workshop.hook + 1} of {hook_count}"
+      min="0"
+      max={hook_count - 1}
+      number={workshop.hook}
+      on.slide={workshop.set_hook(value)}
+    />
+  </div>
+  <p class="tones">
+    if pendant is some(it) {
+      "Rings at {tones_of(:pendant(it)).map(tone => tone.hertz.to_fixed(0)).join(", ")} Hz"
+    } else {
+      "Takes down whatever is on the hook"
+    }
+  </p>
+}
+
+view Slider(label: Str, reading: Str, number: Int, on.slide: Int, ...input) {
+  <span aria-hidden="true">{label}</span>
+  <input
+    type="range"
+    aria-label={label}
+    aria-valuetext={reading}
+    ...
+    value={number}
+    on.input={on.slide(value)}
+  />
+  <span class="reading" aria-hidden="true">{reading}</span>
+}
+
+view Patterns() {
+  <div class="patterns" role="group" aria-label="Ready-made fringes">
+    for pattern in Pattern.all {
+      <button
+        aria-label={pattern.label}
+        aria-pressed={workshop.plan == pattern.design()}
+        on.click={workshop.change_to(pattern.design())}
+      >
+        {pattern.label}
+        <small>"in raag {pattern.raag}"</small>
+      </button>
+    }
+  </div>
+}
+
+view Tools() {
+  <div class="tools">
+    <button
+      class="ghost icon"
+      aria-label="Undo"
+      disabled={not workshop.history.can_undo()}
+      on.click={workshop.step_back()}
+    >
+      <Icon name={icons.undo_2}/>
+    </button>
+    <button
+      class="ghost icon"
+      aria-label="Redo"
+      disabled={not workshop.history.can_redo()}
+      on.click={workshop.step_forward()}
+    >
+      <Icon name={icons.redo_2}/>
+    </button>
+    <button
+      class="ghost small"
+      disabled={workshop.plan == Design.bare()}
+      on.click={workshop.change_to(Design.bare())}
+    >
+      "Remove all"
+    </button>
+  </div>
+}

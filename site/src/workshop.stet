@@ -1,0 +1,99 @@
+// The fringe's design, and the piece that's in hand to be hung next.
+import extra/undo
+import ./rules/design { Design, Hanging, Hook, Links, middle_hook }
+import ./rules/patterns { Pattern }
+import ./rules/piece { Cut, Pendant, Shape }
+
+pub var plan = Pattern.garland.design()
+pub var history = undo.History<Design>.new(max_steps: 200)
+
+// Whether a pointer on the fringe hangs pieces, where it would otherwise brush.
+pub var is_open = false
+
+// With no shape in hand, pieces are taken down.
+pub var shape: Shape? = :leaf
+pub var cut: Cut = 13
+pub var links: Links = 7
+pub var hook: Hook = middle_hook
+pub var is_mirrored = true
+
+// A pointer that's being dragged along the hooks. All that it changes is one step to undo.
+data Stroke { pointer: Int, has_changed: Bool = false }
+
+var stroke: Stroke? = none
+
+pub live in_hand =
+  @shape.map(it => Hanging { pendant: Pendant { shape: it, cut: @cut }, links: @links })
+
+pub fn set_open(is_now_open: Bool) {
+  @is_open = is_now_open
+  @stroke = none
+}
+
+pub fn set_shape(chosen: Shape?) { @shape = chosen }
+pub fn set_cut(chosen: Int) { @cut = chosen }
+pub fn set_links(chosen: Int) { @links = chosen }
+pub fn set_hook(chosen: Int) { @hook = chosen }
+pub fn set_mirrored(chosen: Bool) { @is_mirrored = chosen }
+
+// The design with what's in hand on every hook from one to another.
+fn hung_between(from: Hook, to: Hook) -> Design {
+  var next = @plan
+  for at in min(from, to)..=max(from, to) { next.hang(at, @in_hand, @is_mirrored) }
+  next
+}
+
+pub fn hang() { change_to(hung_between(@hook, @hook)) }
+
+// Changes the design, as one step to undo.
+pub fn change_to(next: Design) {
+  if next == @plan { return }
+  @stroke = none
+  @history.record(@plan)
+  @plan = next
+}
+
+pub fn begin_stroke(pointer: Int, at: Hook) {
+  @stroke = Stroke { pointer }
+  @hook = at
+  point_at(pointer, at)
+}
+
+// A quick drag skips hooks between one event and the next, so those are hung too.
+pub fn point_at(pointer: Int, at: Hook) {
+  if @stroke is some(stroke) {
+    if stroke.pointer != pointer { return }
+    next = hung_between(@hook, at)
+    if next != @plan {
+      if not stroke.has_changed { @history.record(@plan) }
+      @stroke = Stroke { pointer, has_changed: true }
+      @plan = next
+    }
+  }
+
+  @hook = at
+}
+
+pub fn is_stroking(pointer: Int) -> Bool { @stroke?.pointer == pointer }
+
+pub fn end_stroke(pointer: Int) {
+  if is_stroking(pointer) { @stroke = none }
+}
+
+// A button that's let go in another window is never reported.
+task end_stroke_on_blur {
+  loop {
+    await Window.wait_for(["blur"])
+    @stroke = none
+  }
+}
+
+pub fn step_back() {
+  @stroke = none
+  @history.undo(edit @plan)
+}
+
+pub fn step_forward() {
+  @stroke = none
+  @history.redo(edit @plan)
+}

@@ -1,0 +1,125 @@
+import test_tabs { BrowserTab, css, wait }
+import ./visiting { hung_pieces, open_page, pendant_places, picture, place_of_pendant, tally }
+
+with test_tabs
+
+fn open_bare() -> BrowserTab {
+  tab = open_page()
+  tab.click("Decorate")
+  tab.click("Remove all")
+  tab
+}
+
+// Where each pendant's hook is, counted from 1. They swing a little when they're first hung.
+fn hung_hooks(tab: BrowserTab) -> List<Int> {
+  pendant_places(tab).map(place => 12 + (place.0 / 36.0).round().to_int_clamped())
+}
+
+test "a chosen piece shows its tones, and is hung on the chosen hook and its opposite" {
+  tab = open_bare()
+  tab.click("Disk")
+  tab.type("Size", "15")
+  tab.type("Chain", "4")
+  tab.type("Hook", "2")
+  expect tab.texts(css(".reading")) == ["56 mm, A5", "4 links", "3 of 23"]
+  expect tab.is_visible("Rings at 880, 1522, 2049, 3617, 5544 Hz")
+  tab.click("Hang on hook 3")
+  expect hung_pieces(tab) == ["56 mm disk", "56 mm disk"] and hung_hooks(tab) == [3, 21]
+
+  // That's 632 + 4 × 13 + 3 + 1.1 × 0.285 × 55.5.
+  expect place_of_pendant(tab, 0).1.is_near(704.4, 0.2)
+}
+
+test "a piece on its own is silent, and is heard once it has a neighbor" {
+  tab = open_bare()
+  tab.click("Both sides")
+  tab.click("Hang on hook 12")
+  wait(2s)
+  expect hung_hooks(tab) == [12] and tally(tab) == (0, 0)
+  tab.click("Bell")
+  tab.type("Hook", "12")
+  tab.click("Hang on hook 13")
+  wait(1s)
+  expect tab.texts(css(".struck")) == ["E6 52 mm leaf", "A6 52 mm bell"]
+}
+
+test "a quick drag fills every hook that it passes, and is one step to undo" {
+  tab = open_bare()
+  tab.click("Both sides")
+  tab.point_at(picture(), -396.0, 700.0)
+  tab.pointer_down()
+  tab.point_at(picture(), -250.0, 300.0)
+  tab.pointer_up()
+  expect hung_hooks(tab) == [1, 2, 3, 4, 5]
+
+  // Moving without the button only moves the mark.
+  tab.point_at(picture(), 100.0, 700.0)
+  expect hung_pieces(tab).size == 5 and tab.attribute(css(".ghost-hook"), "data-hook") == "15"
+  tab.click("Undo")
+  expect hung_pieces(tab).is_empty()
+  tab.press("ctrl+shift+z")
+  expect hung_pieces(tab).size == 5 and tab.is_disabled("Redo")
+}
+
+test "hanging the same piece twice adds nothing to undo" {
+  tab = open_page()
+  tab.click("Decorate")
+  garland = hung_pieces(tab)
+  for _ in 0..2 { tab.click("Hang on hook 12") }
+  expect hung_pieces(tab)[11] == "52 mm leaf"
+  tab.press("ctrl+z")
+  expect hung_pieces(tab) == garland and tab.is_disabled("Undo")
+}
+
+test "Remove takes pieces down" {
+  tab = open_page()
+  tab.click("Decorate")
+  tab.click("Remove")
+  expect tab.is_disabled("Size") and tab.is_disabled("Chain")
+  tab.type("Hook", "0")
+  tab.click("Clear hook 1")
+  expect hung_hooks(tab) == List.filled_by(21, i => i + 2)
+}
+
+test "a pattern replaces the fringe, and stays marked until it's changed" {
+  tab = open_page()
+  tab.click("Decorate")
+  tab.click("Anklet bells")
+  expect hung_pieces(tab).count(name => name.ends_with("bell")) == 23
+  expect tab.texts(css(`.patterns [aria-pressed="true"] small`)) == ["in raag Tilang"]
+  tab.click("Hang on hook 12")
+  expect tab.count(css(`.patterns [aria-pressed="true"]`)) == 0
+}
+
+test "while decorating the truck can still be pressed, and while playing nothing is hung" {
+  tab = open_bare()
+  tab.point_at(picture(), 0.0, 400.0)
+  tab.pointer_down()
+  tab.point_at(picture(), 50.0, 750.0)
+  tab.pointer_up()
+  tab.click("Play")
+  tab.point_at(picture(), 0.0, 750.0)
+  tab.pointer_down()
+  tab.pointer_up()
+  expect hung_pieces(tab).is_empty() and tab.count(css(".ghost-hook")) == 0
+}
+
+test "an interrupted touch keeps what it hung, and hangs no more" {
+  tab = open_bare()
+  tab.click("Both sides")
+  tab.finger_down(picture(), -396.0, 700.0)
+  tab.finger_move(picture(), -360.0, 700.0)
+  tab.cancel_touch()
+  tab.point_at(picture(), 200.0, 700.0)
+  expect hung_hooks(tab) == [1, 2]
+}
+
+test "two fingers far apart don't fill the hooks between them" {
+  tab = open_bare()
+  tab.click("Both sides")
+  tab.finger_down(picture(), -396.0, 700.0, finger: 1)
+  tab.finger_down(picture(), 396.0, 700.0, finger: 2)
+  tab.finger_move(picture(), -390.0, 720.0, finger: 1)
+  tab.finger_move(picture(), 360.0, 700.0, finger: 2)
+  expect hung_hooks(tab) == [1, 22, 23]
+}

@@ -69,3 +69,6 @@ aside > header p { margin: 6px 0 0; color: var(--muted-foreground); font-size: 0
 [role="tablist"] { flex: none }
 [role="tab"] { flex: 1; justify-content: center; font-size: 1rem }
 [role="tabpanel"] { margin: 0; padding: 0 }
+
+/* Notices go over the sky, where they cover no controls. */
+.toasts { --toasts-inset: 1rem auto auto 1rem }

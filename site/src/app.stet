@@ -1,6 +1,7 @@
 // A painted truck, whose fringe of chains rings as it moves.
 import widgets/shortcuts
 import widgets/tabs
+import widgets/toasts
 import ./commands
 import ./decorate_panel { DecoratePanel }
 import ./listening_post { ListeningPost }
@@ -45,5 +46,6 @@ view Page() {
       </tabs.Panel>
       <ListeningPost/>
     </aside>
+    <toasts.ToastList/>
   </main>
 }

@@ -21,3 +21,4 @@
 .tones { margin: 0; color: var(--muted-foreground); font-size: 0.8rem }
 .hang { flex: 1 }
 .tools { display: flex; align-items: center; gap: 2px }
+.share { margin-left: auto }

@@ -1,7 +1,10 @@
 // The controls for choosing pieces and hanging them.
+import browser
 import icons { Icon }
+import widgets/toasts
 import ./art/pendants { PendantIcon }
 import ./rules/design { Design, fewest_links, hook_count, most_links }
+import ./rules/design_code
 import ./rules/notes
 import ./rules/patterns { Pattern }
 import ./rules/piece { Pendant, Shape, largest_cut }
@@ -148,5 +151,16 @@ view Tools() {
     >
       "Remove all"
     </button>
+    <button class="ghost small share" on.click={copy_link()}><Icon name={icons.link}/>"Copy link"</button>
   </div>
+}
+
+action copy_link() {
+  skip if running
+
+  if await Clipboard.write("{window.location.origin}/?fringe={design_code.write(workshop.plan)}") {
+    toasts.show("Copied. Whoever opens the link gets this fringe.", kind: :success)
+  } else {
+    toasts.show("This browser wouldn't copy the link.", kind: :error)
+  }
 }

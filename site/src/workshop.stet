@@ -1,11 +1,16 @@
 // The fringe's design, and the piece that's in hand to be hung next.
+import router
+import storage
 import extra/undo
 import ./rules/design { Design, Hanging, Hook, Links, middle_hook }
+import ./rules/design_code
 import ./rules/patterns { Pattern }
 import ./rules/piece { Cut, Pendant, Shape }
 
-pub var plan = Pattern.garland.design()
-pub var history = undo.History<Design>.new(max_steps: 200)
+live saved = storage.slot("fringe", "", on.outside_change: reopen())
+
+pub var plan = linked() else own()
+pub var history = first_history()
 
 // Whether a pointer on the fringe hangs pieces, where it would otherwise brush.
 pub var is_open = false
@@ -24,6 +29,29 @@ var stroke: Stroke? = none
 
 pub live in_hand =
   @shape.map(it => Hanging { pendant: Pendant { shape: it, cut: @cut }, links: @links })
+
+fn own() -> Design { design_code.read(@saved.value) else Pattern.garland.design() }
+
+// A link's fringe is shown in place of the visitor's own, but isn't saved until they change it.
+fn linked() -> Design? { design_code.read(try router.query("fringe")) }
+
+fn first_history() -> undo.History<Design> {
+  var steps = undo.History<Design>.new(max_steps: 200)
+  if linked() is some(theirs) and theirs != own() { steps.record(own()) }
+  steps
+}
+
+// Another tab has saved a fringe. The history starts over, or Undo would erase that tab's work.
+fn reopen() {
+  @plan = linked() else own()
+  @history = first_history()
+  @stroke = none
+}
+
+fn save() {
+  @saved.set(design_code.write(@plan))
+  if router.query("fringe") is not none { router.replace("/") }
+}
 
 pub fn set_open(is_now_open: Bool) {
   @is_open = is_now_open
@@ -51,6 +79,7 @@ pub fn change_to(next: Design) {
   @stroke = none
   @history.record(@plan)
   @plan = next
+  save()
 }
 
 pub fn begin_stroke(pointer: Int, at: Hook) {
@@ -68,6 +97,7 @@ pub fn point_at(pointer: Int, at: Hook) {
       if not stroke.has_changed { @history.record(@plan) }
       @stroke = Stroke { pointer, has_changed: true }
       @plan = next
+      save()
     }
   }
 
@@ -90,10 +120,10 @@ task end_stroke_on_blur {
 
 pub fn step_back() {
   @stroke = none
-  @history.undo(edit @plan)
+  if @history.undo(edit @plan) { save() }
 }
 
 pub fn step_forward() {
   @stroke = none
-  @history.redo(edit @plan)
+  if @history.redo(edit @plan) { save() }
 }

@@ -1,4 +1,4 @@
-import test_tabs { BrowserTab, css, wait }
+import test_tabs { BrowserTab, css, open_blank_tab, open_tab, wait }
 import ./visiting { hung_pieces, open_page, pendant_places, picture, place_of_pendant, tally }
 
 with test_tabs
@@ -122,4 +122,63 @@ test "two fingers far apart don't fill the hooks between them" {
   tab.finger_move(picture(), -390.0, 720.0, finger: 1)
   tab.finger_move(picture(), 360.0, 700.0, finger: 2)
   expect hung_hooks(tab) == [1, 22, 23]
+}
+
+const one_bell = "bs8{"---".repeat(22)}"
+
+test "the fringe is still there after a reload, hanging silent" {
+  tab = open_bare()
+  tab.click("Hang on hook 12")
+  tab.click("Peepal leaves")
+  tab.click("Undo")
+  tab.reload()
+  wait(1s)
+  expect hung_pieces(tab) == ["52 mm leaf"] and tally(tab) == (0, 0)
+}
+
+test "a copied link gives a friend the same fringe" {
+  tab = open_page()
+  tab.click("Decorate")
+  tab.click("Rising moons")
+  tab.click("Copy link")
+  expect tab.is_visible("Copied. Whoever opens the link gets this fringe.")
+  (_, query) = (tab.copied() else "").cut('?')
+  moons = hung_pieces(tab)
+  friend = open_tab("/?{query else ""}", browser: "friend")
+  expect hung_pieces(friend) == moons and moons[0] == "59 mm disk"
+}
+
+test "opening a link doesn't lose the visitor's own fringe" {
+  tab = open_bare()
+  tab.click("Hang on hook 12")
+  tab.visit("/?fringe={one_bell}")
+  expect hung_pieces(tab) == ["61 mm bell"]
+  tab.visit("/")
+  expect hung_pieces(tab) == ["52 mm leaf"]
+
+  tab.visit("/?fringe={one_bell}")
+  tab.click("Decorate")
+  tab.click("Undo")
+  expect hung_pieces(tab) == ["52 mm leaf"] and tab.address() == "/"
+}
+
+test "a change to a link's fringe outlasts a reload" {
+  tab = open_page(address: "/?fringe={one_bell}")
+  tab.click("Decorate")
+  tab.click("Hang on hook 12")
+  tab.reload()
+  expect hung_pieces(tab) == ["61 mm bell", "52 mm leaf"]
+}
+
+test "a damaged link or a damaged save gives the usual fringe" {
+  tab = open_blank_tab()
+  tab.store(:local, "fringe", each("\"bs8\"", "\{"))
+  tab.visit("/?fringe=nonsense")
+  expect hung_pieces(tab).size == 23
+}
+
+test "another tab's change is followed, and can't be undone from here" {
+  tab = open_bare()
+  tab.store(:local, "fringe", "\"{one_bell}\"")
+  expect hung_pieces(tab) == ["61 mm bell"] and tab.is_disabled("Undo")
 }

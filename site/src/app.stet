@@ -1,7 +1,7 @@
 // A painted truck, whose fringe of chains rings as it moves.
-import widgets/shortcuts
 import widgets/tabs
 import widgets/toasts
+import widgets/tooltips
 import ./commands
 import ./decorate_panel { DecoratePanel }
 import ./listening_post { ListeningPost }
@@ -17,12 +17,7 @@ table Panel | label: Str {
 live panel: Panel = if workshop.is_open { :decorate } else { :play }
 
 view Page() {
-  var listener = shortcuts.Listener()
-
-  <main
-    class="dark"
-    on.keydown={if @listener.press(event, commands.all) is some(id) { commands.run(id) }}
-  >
+  <main class="dark" on.keydown={commands.press(event)}>
     <Stage/>
     <aside>
       <header>
@@ -47,5 +42,6 @@ view Page() {
       <ListeningPost/>
     </aside>
     <toasts.ToastList/>
+    <tooltips.Tooltips/>
   </main>
 }

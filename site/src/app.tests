@@ -1,4 +1,4 @@
-import test_tabs { wait }
+import test_tabs { css, wait }
 import ./visiting { open_page, pendant_places, picture, place_of_pendant }
 
 with test_tabs
@@ -41,4 +41,21 @@ test "a touch that's interrupted lets go of the truck" {
   tab.cancel_touch()
   wait(6s)
   expect place_of_pendant(tab, 11).1.is_near(758.0, 1.5)
+}
+
+test "the whole fringe shows, and nothing spills sideways, on a phone or a monitor" {
+  (width, height) = each((360, 740), (844, 390), (1920, 1080))
+  tab = open_page()
+  tab.resize(width, height)
+  tab.click(each("Play", "Decorate"))
+  expect not tab.overflows_horizontally(css("html"))
+    and not tab.overflows_horizontally(css("aside"))
+  (stage, fringe) = (tab.bounding_box(css(".stage")), tab.bounding_box(css(".hung")))
+  expect stage.x < fringe.x and fringe.x + fringe.width < stage.x + stage.width
+  expect fringe.y + fringe.height < stage.y + stage.height and fringe.width > 0.5 * stage.width
+}
+
+test "nothing that's done at random breaks the page" {
+  set_time_limit(240s)
+  open_page().run_random_steps(40)
 }

@@ -1,12 +1,12 @@
 // What the keyboard can do.
-import widgets/shortcuts { Command }
+import widgets/shortcuts { Command, Listener }
 import ./speaker
 import ./workshop
 import ./yard
 
-pub type Id = press | brush | drive | mute | undo | redo
+type Id = press | brush | drive | mute | undo | redo
 
-pub live all: List<Command<Id>> = [
+live all: List<Command<Id>> = [
   Command { id: :press, label: "Press the springs", keys: "s" },
   Command { id: :brush, label: "Brush the fringe", keys: "b" },
   Command { id: :drive, label: "Drive over the ruts", keys: "d" },
@@ -15,7 +15,14 @@ pub live all: List<Command<Id>> = [
   Command { id: :redo, label: "Redo", keys: "mod+shift+z" },
 ]
 
-pub fn run(id: Id) {
+var listener = Listener()
+
+pub fn press(event: KeyEvent) {
+  id = @listener.press(event, @all) else return
+
+  // A key that's held down would otherwise turn driving or muting on and off, over and over.
+  if event.repeat and id is not (:undo | :redo) { return }
+
   match id {
     :press => yard.press_springs()
     :brush => yard.brush_fringe()

@@ -131,6 +131,7 @@ view Tools() {
     <button
       class="ghost icon"
       aria-label="Undo"
+      data-tip="Undo"
       disabled={not workshop.history.can_undo()}
       on.click={workshop.step_back()}
     >
@@ -139,6 +140,7 @@ view Tools() {
     <button
       class="ghost icon"
       aria-label="Redo"
+      data-tip="Redo"
       disabled={not workshop.history.can_redo()}
       on.click={workshop.step_forward()}
     >
@@ -151,7 +153,9 @@ view Tools() {
     >
       "Remove all"
     </button>
-    <button class="ghost small share" on.click={copy_link()}><Icon name={icons.link}/>"Copy link"</button>
+    <button class="ghost small share" on.click={copy_link()}>
+      <Icon name={icons.link}/>"Copy link"
+    </button>
   </div>
 }
 

@@ -17,3 +17,4 @@
 .struck { display: flex; flex: 1; align-items: center; gap: 8px }
 .struck:last-child { flex-direction: row-reverse; text-align: right }
 .struck span { display: grid; line-height: 1.2 }
+.ribbon .blank { font-size: 11.5px; text-anchor: middle }

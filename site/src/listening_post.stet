@@ -29,6 +29,7 @@ pub view ListeningPost() {
 // top.
 view Ribbon() {
   live end = yard.heard.end
+  live is_blank = yard.heard.clinks.is_empty() and yard.heard.swishes.is_empty()
 
   <svg
     class="ribbon"
@@ -47,6 +48,9 @@ view Ribbon() {
     for (label, y) in [("chains", 11.0), ("C7", height_of(2093.0)), ("C6", height_of(1046.5))]
         key label {
       <text x="5" y={y + 3.0}>{label}</text>
+    }
+    if @is_blank {
+      <text class="blank" x="175" y="56">"Each clink will leave a dot here, at its pitch."</text>
     }
   </svg>
 }
@@ -96,6 +100,8 @@ view Volume() {
       <button
         class="icon ghost"
         aria-label="Mute"
+        data-tip="Mute"
+        data-tip-keys="M"
         aria-pressed={speaker.is_muted}
         on.click={speaker.toggle_mute()}
       >

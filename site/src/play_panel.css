@@ -30,3 +30,10 @@
 @media (hover: none) {
   .move :global(kbd) { display: none }
 }
+
+.about { margin: 0; color: var(--muted-foreground); font-size: 0.85rem }
+
+/* In a short window, the room is better spent on the controls. */
+@media (max-height: 760px) and (orientation: landscape) {
+  .about { display: none }
+}

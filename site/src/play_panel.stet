@@ -44,6 +44,9 @@ pub view PlayPanel() {
       }
     </div>
     <Tangles/>
+    <p class="about">
+      "Many of Pakistan's painted trucks wear a fringe like this one, and can be heard coming before they're seen."
+    </p>
   </div>
 }
 

@@ -95,3 +95,11 @@ test "rough brushing tangles the chains, and they can be combed out" {
   tab.click("Comb out")
   expect tab.is_visible("No tangles") and tab.count(css(".knot")) == 0
 }
+
+test "a key that's held down counts once" {
+  tab = open_page()
+  tab.key_down("d")
+  tab.key_repeat("d")
+  tab.key_up("d")
+  expect tab.attribute("Drive over the ruts", "aria-pressed") == "true"
+}

@@ -4,7 +4,7 @@ import ./contact { Contact, has_happened, is_motionless }
 import ./forces { push_apart, rebound }
 import ./design { Design, Hook, hook_count }
 import ./space { Point, tick }
-import ./strand { Strand }
+import ./strand { Bead, Strand }
 import ./tangles { Tangles }
 import ./truck { Pose }
 
@@ -31,6 +31,7 @@ pub type Fringe {
   calm_for: Int = 0,
   left_alone_for: Int = 0,
 }
+  claim if @is_still { is_motionless(@strands) }
   claim @is_still or 0 <= @left_alone_for < longest_swing
 
 pub fn Fringe.new(design: Design) -> Fringe {
@@ -45,6 +46,7 @@ pub fn Fringe.rehang(edit self, design: Design) -> List<Hook> {
   var changed = List<Hook>()
   for hook in 0..hook_count {
     if @strands[hook].hanging == design.hooks[hook] { continue }
+    @wake()
     @strands[hook] = if design.hooks[hook] is some(hanging) {
       Strand(hook, hanging, @pose)
     } else {
@@ -54,7 +56,6 @@ pub fn Fringe.rehang(edit self, design: Design) -> List<Hook> {
     @touching.retain(it => not it.involves(hook))
     @tangles.free(hook)
     changed.push(hook)
-    @wake()
   }
 
   changed
@@ -69,16 +70,17 @@ pub fn Fringe.swing(edit self, hook: Hook, speed: F64) {
 
 // Drags along the beads that a finger at this place reaches, for one step.
 pub fn Fringe.brush(edit self, finger: Point, velocity: Point) {
-  var is_reached = false
+  if not @strands.any(strand => strand.beads.any(bead => is_in_reach(bead, finger))) { return }
+  @wake()
   for edit strand in @strands {
     for edit bead in strand.beads {
-      if (bead.position - finger).length() > finger_radius + bead.radius { continue }
-      bead.velocity += (velocity - bead.velocity) * finger_grip
-      is_reached = true
+      if is_in_reach(bead, finger) { bead.velocity += (velocity - bead.velocity) * finger_grip }
     }
   }
+}
 
-  if is_reached { @wake() }
+fn is_in_reach(bead: Bead, finger: Point) -> Bool {
+  (bead.position - finger).length() <= finger_radius + bead.radius
 }
 
 pub fn Fringe.comb_out(edit self) {
@@ -106,6 +108,7 @@ pub fn Fringe.step(edit self, pose: Pose, time: F64) -> List<Collision> {
 }
 
 fn Fringe.move(edit self, pose: Pose, contacts: [Contact], strikes: [Contact]) {
+  proved require not @is_still
   claim @is_still or @left_alone_for == old @left_alone_for + 1
 
   @pose = pose
@@ -140,8 +143,6 @@ fn Fringe.wake(edit self) {
 }
 
 fn Fringe.come_to_rest(edit self) {
-  claim is_motionless(@strands)
-
   @is_still = true
   for edit strand in @strands {
     for edit bead in strand.beads { bead.velocity = Point.zero() }

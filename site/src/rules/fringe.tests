@@ -48,6 +48,20 @@ test "a pendant on a short chain strikes its neighbor's links and not its pendan
   expect collisions.all(it => it.second.piece is :link(_))
 }
 
+test "a pendant that slides on past a link strikes it only once" {
+  var fringe = fringe_of([(4, disk, 3), (5, bell, 9)])
+  fringe.swing(4, 400.0)
+  var touches = List<Int>(), strikes = 0
+  for _ in 0..40 {
+    contacts = contact.contacts_in(fringe.strands).filter(it => it.first.bead == 3)
+    touches.append(contacts.map(it => it.second.bead))
+    strikes += fringe.step(Pose {}, 0.0).count(it => it.first.piece is :pendant(_))
+  }
+
+  links_touched = Set.of(touches).size
+  expect touches.size > 10 * links_touched and strikes == links_touched > 0
+}
+
 test "a strand that swings by itself makes no sound" {
   var fringe = fringe_of([(4, disk, 6)])
   fringe.swing(4, 500.0)

@@ -83,6 +83,13 @@ fn quietest_ringing(channels: [Channel]) -> Int {
 pub fn Mixer.play(edit self, edit stereo: [F32], sample_rate: F64) {
   claim @next_number == old @next_number and @channels.size <= old @channels.size
 
+  // Playing starts no voice, and no fade.
+  claim every channel in @channels {
+    any earlier in old @channels {
+      earlier.voice.number == channel.voice.number and earlier.is_fading == channel.is_fading
+    }
+  }
+
   // The audio thread asks for the same size each time, so this is seldom made again.
   if @scratch.size != stereo.size / 2 { @scratch = List.filled(stereo.size / 2, 0.0) }
   stereo.fill(0.0)

@@ -64,6 +64,12 @@ pub fn Voice.new(
 
 // The tones of both pieces, each with the amplitude that this collision gives it as its strength.
 pub fn strike(collision: Collision) -> List<Tone> {
+  spec own = tones_of(collision.first.piece) + tones_of(collision.second.piece)
+  claim result.size == own.size
+  claim every i, tone in result {
+    identical(Tone { ..tone, strength: own[i].strength }, own[i])
+  }
+
   Collision { first, second, speed, .. } = collision
   struck(first, second, speed) + struck(second, first, speed)
 }

@@ -83,7 +83,12 @@ fn World.handling(self) -> Handling {
   Handling { toward: @toward }
 }
 
-pub fn World.hand_over(edit self) -> List<Entry> { @record.hand_over() }
+pub fn World.hand_over(edit self) -> List<Entry> {
+  claim identical(result, old @record.waiting)
+  claim @record.waiting.is_empty() and @record.size() == old @record.size()
+
+  @record.hand_over()
+}
 
 // A pointer that lands on the truck takes hold of it, unless another has. Elsewhere it brushes.
 pub fn World.put_hand(edit self, id: Int, at: Point) {

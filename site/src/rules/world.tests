@@ -1,6 +1,9 @@
 import ./design { Hanging, Hook }
+import ./listening { amplitude_at, left_of, sample_rate }
 import ./patterns { Pattern }
+import ./piece { Pendant }
 import ./space { point }
+import ./synth { Synth }
 
 fn play(edit world: World, seconds: F64, frame_rate: Int = 60) -> List<Collision> {
   var collisions = List<Collision>()
@@ -138,4 +141,26 @@ test "whatever is done to it, the fringe holds together and then falls silent" (
   world.set_driving(false)
   _ = play(edit world, 25.0)
   expect world.is_at_rest()
+}
+
+test "from hand to ear, what's heard is the pair that touched and not the pendant that didn't" {
+  // These ring at 880 Hz, 1568 Hz and 1319 Hz.
+  var design = Design.bare()
+  design.hang(3, Hanging { pendant: Pendant { shape: :disk, cut: 15 }, links: 6 }, false)
+  design.hang(4, Hanging { pendant: Pendant { shape: :bell, cut: 15 }, links: 6 }, false)
+  design.hang(12, Hanging { pendant: Pendant { shape: :leaf, cut: 13 }, links: 6 }, false)
+  var world = World(design), synth = Synth(sample_rate), samples = List<F64>(), sounded = 0
+  world.put_hand(1, point(-288.0, 745.0))
+  world.lift_hand(1)
+  for _ in 0..30 {
+    _ = world.advance(1.0 / 60.0)
+    sounded += synth.hear(world.hand_over())
+    var stereo = List.filled(1600, F32(0.0))
+    synth.fill(edit stereo)
+    samples.append(left_of(stereo))
+  }
+
+  expect sounded > 0 and sounded == world.record.size()
+  expect amplitude_at(samples, 880.0) > 0.005 and amplitude_at(samples, 1568.0) > 0.005
+  expect amplitude_at(samples, 1319.0) < 0.0001
 }

@@ -59,6 +59,11 @@ test "a truck that's dragged into a rut sinks by half the road's depth" {
   // One wheel is 34 down, so the middle is 17 down, of 880. The hook is 204 above the ground.
   expect body_drop(tab).is_near(1.93, 0.02)
   expect place_of_pendant(tab, 11).0.is_near(0.2 * 174.0 + 204.0 * 34.0 / 580.0, 8.0)
+
+  // The road has slid the other 139.2 to the left, at the wheels, which are 296 below the horizon.
+  (_, skew) = (tab.attribute(css(".ground"), "style") else "").cut('(')
+  angle = (skew else "").cut('r').0.to_float() else 0.0
+  expect (296.0 * angle.tan()).is_near(-139.2, 0.1)
 }
 
 test "driving goes on until it's stopped" {

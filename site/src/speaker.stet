@@ -91,8 +91,14 @@ task forget_unheard {
   }
 }
 
+live level = level_of(@volume, @is_muted)
+
 // The ear hears a squared slider as an even one.
-live level = if @is_muted { 0.0 } else { (F64(@volume) / 100.0).powi(2) }
+fn level_of(percent: Int, is_silenced: Bool) -> F64 {
+  if is_silenced { 0.0 } else { (F64(percent) / 100.0).powi(2) }
+}
+
+expect level_of(100, false) == 1.0 and level_of(50, false) == 0.25 and level_of(100, true) == 0.0
 
 task follow_volume {
   restart on @level

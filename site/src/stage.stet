@@ -85,7 +85,7 @@ view Hint() {
   live is_untouched = yard.world.time == 0.0
 
   if speaker.is_held_back {
-    <p class="hint">"Tap once more to turn on the sound"</p>
+    <p class="hint">"The sound will start after a tap"</p>
   } else if workshop.is_open {
     <p class="hint">"Tap under a hook, or drag along the fringe"</p>
   } else if @is_untouched {

@@ -88,3 +88,13 @@ test "the loudest pile-up doesn't clip" {
   expect synth.hear(numbered(List.filled(200, disks(5000.0)))) == 200
   expect 0.9 < peak(listen(edit synth, 50)) <= 1.0
 }
+
+test "the left ear hears more of the first hooks than of the last" {
+  peaks = [0, 21].map(hook => {
+    var synth = Synth(sample_rate)
+    _ = synth.hear(numbered([knock(party(:disk, 9, hook: hook), party(:leaf, 9, hook: hook + 1))]))
+    peak(listen(edit synth, 20))
+  })
+
+  expect peaks[0] > 2.0 * peaks[1]
+}

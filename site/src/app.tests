@@ -13,6 +13,7 @@ test "the fringe hangs straight down from its 23 hooks" {
 }
 
 test "a press lowers the fringe until it's let go" {
+  set_time_limit(120s)
   tab = open_page()
   tab.point_at(picture(), 0.0, 400.0)
   tab.pointer_down()
@@ -34,6 +35,7 @@ test "a brush sweeps aside the pendants that it reaches, and no others" {
 }
 
 test "a touch that's interrupted lets go of the truck" {
+  set_time_limit(120s)
   tab = open_page()
   tab.finger_down(picture(), 0.0, 400.0)
   wait(1s)

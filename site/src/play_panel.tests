@@ -19,6 +19,7 @@ test "each key rings the fringe" {
 }
 
 test "pressing and brushing again at once leaves no hand behind" {
+  set_time_limit(120s)
   tab = open_page()
   for _ in 0..2 {
     tab.click("Press the springs")

@@ -15,8 +15,23 @@ pub data Contact { first: Spot, second: Spot }
 pub fn Contact.involves(self, hook: Int) -> Bool { @first.hook == hook or @second.hook == hook }
 
 pub fn are_touching(a: Bead, b: Bead) -> Bool {
+  spec apart = (b.position - a.position).length()
+  claim if is_in_range(a) and is_in_range(b) {
+    if result { apart < a.radius + b.radius + 0.01 } else { apart > a.radius + b.radius - 0.01 }
+  }
+
+  // The distance alone would give the same answer. This lets a proof pass over whole strands.
+  if right_edge(a) < left_edge(b) or right_edge(b) < left_edge(a) { return false }
   (x, y) = (b.position.x - a.position.x, b.position.y - a.position.y)
   x * x + y * y < (a.radius + b.radius) * (a.radius + b.radius)
+}
+
+fn left_edge(bead: Bead) -> F64 { bead.position.x - bead.radius }
+fn right_edge(bead: Bead) -> F64 { bead.position.x + bead.radius }
+
+// The picture is about a thousand units across, and the widest pendant's radius is 17.
+spec fn is_in_range(bead: Bead) -> Bool {
+  bead.position.x.abs() <= 1e4 and bead.position.y.abs() <= 1e4 and 1.0 <= bead.radius <= 100.0
 }
 
 // The direction from one bead to another, with a length of 1.
@@ -39,14 +54,27 @@ pub spec fn is_touch(strands: [Strand], contact: Contact) -> Bool {
 
 pub fn contacts_in(strands: [Strand]) -> List<Contact> {
   claim every contact in result { is_touch(strands, contact) }
+  claim every contact: Contact {
+    if is_touch(strands, contact) { result.has(contact) }
+  }
+
+  claim has_no_repeats(result)
 
   spans = strands.map(strand => span_of(strand))
   var contacts = List<Contact>()
   for right in 0..strands.size {
+    invariant has_found(strands, contacts, right, 0, 0, 0)
+
     for left in 0..right {
+      invariant has_found(strands, contacts, right, left, 0, 0)
+
       if spans[left].high < spans[right].low or spans[right].high < spans[left].low { continue }
       for i, a in strands[left].beads {
+        invariant has_found(strands, contacts, right, left, i, 0)
+
         for j, b in strands[right].beads {
+          invariant has_found(strands, contacts, right, left, i, j)
+
           if not are_touching(a, b) { continue }
           contacts.push(Contact {
             first: Spot { hook: left, bead: i },
@@ -60,14 +88,48 @@ pub fn contacts_in(strands: [Strand]) -> List<Contact> {
   contacts
 }
 
+pub spec fn has_no_repeats(contacts: [Contact]) -> Bool {
+  every later in 0..contacts.size {
+    every earlier in 0..later { contacts[earlier] != contacts[later] }
+  }
+}
+
+// The search has got as far as bead i on the left hook and bead j on the right one.
+spec fn has_found(
+  strands: [Strand],
+  found: [Contact],
+  right: Int,
+  left: Int,
+  i: Int,
+  j: Int,
+) -> Bool {
+  has_no_repeats(found)
+    and (every it in found {
+      is_touch(strands, it) and comes_before(it, right, left, i, j)
+    })
+    and every it: Contact {
+      if is_touch(strands, it) and comes_before(it, right, left, i, j) { found.has(it) }
+    }
+}
+
+spec fn comes_before(contact: Contact, right: Int, left: Int, i: Int, j: Int) -> Bool {
+  Contact { first, second } = contact
+  if second.hook != right { return second.hook < right }
+  if first.hook != left { return first.hook < left }
+  if first.bead != i { first.bead < i } else { second.bead < j }
+}
+
 // How far a strand reaches to each side. Most pairs of strands are ruled out by this alone.
 data Span { low: F64 = F64.infinity(), high: F64 = -F64.infinity() }
 
 fn span_of(strand: Strand) -> Span {
+  claim every bead in strand.beads { result.low.is_nan() or result.low <= left_edge(bead) }
+  claim every bead in strand.beads { result.high.is_nan() or result.high >= right_edge(bead) }
+
   var span = Span {}
   for bead in strand.beads {
-    span.low = min(span.low, bead.position.x - bead.radius)
-    span.high = max(span.high, bead.position.x + bead.radius)
+    span.low = min(span.low, left_edge(bead))
+    span.high = max(span.high, right_edge(bead))
   }
 
   span

@@ -41,6 +41,15 @@ test "the contacts are those that measuring every pair finds" (all: List<Scatter
   expect found.size == expected
 }
 
+test "two beads touch if they're nearer than their radii add up to" (x: i8, y: i8, radius: u8) {
+  bead = Bead { piece: :link(20), radius: 4.5, mass: 1.0, length: 1.0 }
+  other = Bead { ..bead, radius: F64(radius) / 8.0, position: point(F64(x) / 4.0, F64(y) / 4.0) }
+
+  // In eighths of a unit it's all whole numbers, so a pair that only just meets is judged exactly.
+  is_nearer = 4 * (Int(x) * x + Int(y) * y) < (36 + Int(radius)).pow(2)
+  expect are_touching(bead, other) == is_nearer and are_touching(other, bead) == is_nearer
+}
+
 test "a touch is a strike only if it's new, and the pieces are closing fast enough" {
   (leaf, bell) = (Pendant { shape: :leaf, cut: 2 }, Pendant { shape: :bell, cut: 9 })
   var strands: List<Strand> = [

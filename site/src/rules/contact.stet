@@ -52,13 +52,15 @@ pub spec fn is_touch(strands: [Strand], contact: Contact) -> Bool {
     and are_touching(bead_at(strands, first), bead_at(strands, second))
 }
 
-pub fn contacts_in(strands: [Strand]) -> List<Contact> {
-  claim every contact in result { is_touch(strands, contact) }
-  claim every contact: Contact {
-    if is_touch(strands, contact) { result.has(contact) }
-  }
+// The list has every pair of beads that touch, once each, and nothing else.
+pub spec fn lists_each_touch(contacts: [Contact], strands: [Strand]) -> Bool {
+  has_no_repeats(contacts)
+    and (every it in contacts { is_touch(strands, it) })
+    and every it: Contact { if is_touch(strands, it) { contacts.has(it) } }
+}
 
-  claim has_no_repeats(result)
+pub fn contacts_in(strands: [Strand]) -> List<Contact> {
+  claim lists_each_touch(result, strands)
 
   spans = strands.map(strand => span_of(strand))
   var contacts = List<Contact>()
@@ -88,7 +90,7 @@ pub fn contacts_in(strands: [Strand]) -> List<Contact> {
   contacts
 }
 
-pub spec fn has_no_repeats(contacts: [Contact]) -> Bool {
+spec fn has_no_repeats(contacts: [Contact]) -> Bool {
   every later in 0..contacts.size {
     every earlier in 0..later { contacts[earlier] != contacts[later] }
   }
@@ -138,6 +140,7 @@ fn span_of(strand: Strand) -> Span {
 // A strike is a contact that has just begun, and with some speed. So a touch that lasts for many
 // steps is one strike at most.
 pub fn strikes_among(strands: [Strand], contacts: [Contact], earlier: [Contact]) -> List<Contact> {
+  claim result == strikes_due(strands, contacts, earlier)
   claim every strike in result {
     contacts.has(strike) and not earlier.has(strike) and speed_of(strands, strike) >= softest_strike
   }
@@ -147,6 +150,23 @@ pub fn strikes_among(strands: [Strand], contacts: [Contact], earlier: [Contact])
 
 pub fn speed_of(strands: [Strand], contact: Contact) -> F64 {
   closing_speed(bead_at(strands, contact.first), bead_at(strands, contact.second))
+}
+
+// The touches that should be reported.
+pub spec fn strikes_due(strands: [Strand], touches: [Contact], earlier: [Contact]) -> [Contact] {
+  touches.filter(it => not earlier.has(it) and speed_of(strands, it) >= softest_strike)
+}
+
+// There's one collision for each strike, with that strike's own pieces and speed.
+pub spec fn are_reports_of(collisions: [Collision], strikes: [Contact], strands: [Strand], time: F64) -> Bool {
+  collisions.size == strikes.size and every i, it in strikes {
+    is_touch(strands, it) and identical(collisions[i], Collision {
+      first: Party { hook: it.first.hook, piece: bead_at(strands, it.first).piece },
+      second: Party { hook: it.second.hook, piece: bead_at(strands, it.second).piece },
+      speed: speed_of(strands, it),
+      time,
+    })
+  }
 }
 
 // The collision names two pieces that hang from different hooks, and that touch and are closing.

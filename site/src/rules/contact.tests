@@ -68,6 +68,8 @@ test "a touch is a strike only if it's new, and the pieces are closing fast enou
   }
 
   // Three fifths of the leaf's speed is toward the bell.
+  strands[0].beads[3].velocity = point(24.0, 0.0)
+  expect strikes_among(strands, contacts, []) == contacts
   strands[0].beads[3].velocity = point(100.0, 0.0)
   expect strikes_among(strands, contacts, []) == contacts
   expect strikes_among(strands, contacts, contacts).is_empty()

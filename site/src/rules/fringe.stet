@@ -1,6 +1,8 @@
 // The whole fringe: its strands swing, strike each other, and at last hang still.
 import ./collision { Collision }
-import ./contact { Contact, has_happened, is_motionless }
+import ./contact {
+  Contact, are_reports_of, has_happened, is_motionless, lists_each_touch, strikes_due,
+}
 import ./forces { push_apart, rebound }
 import ./design { Design, Hook, hook_count }
 import ./space { Point, tick }
@@ -43,6 +45,11 @@ pub fn Fringe.new(design: Design) -> Fringe {
 
 // Changes the hooks where the design differs, and returns those. The rest swing on undisturbed.
 pub fn Fringe.rehang(edit self, design: Design) -> List<Hook> {
+  // A touch is forgotten only if one of its two strands is taken down.
+  claim every it: Contact {
+    @touching.has(it) == (old @touching.has(it) and not result.any(hook => it.involves(hook)))
+  }
+
   var changed = List<Hook>()
   for hook in 0..hook_count {
     if @strands[hook].hanging == design.hooks[hook] { continue }
@@ -63,6 +70,8 @@ pub fn Fringe.rehang(edit self, design: Design) -> List<Hook> {
 
 // Sets a strand swinging, so that its pendant moves sideways at this speed.
 pub fn Fringe.swing(edit self, hook: Hook, speed: F64) {
+  claim @touching == old @touching
+
   @wake()
   edit beads = @strands[hook].beads
   for i in 0..beads.size { beads[i].velocity.x += speed * F64(i + 1) / F64(beads.size) }
@@ -70,6 +79,8 @@ pub fn Fringe.swing(edit self, hook: Hook, speed: F64) {
 
 // Drags along the beads that a finger at this place reaches, for one step.
 pub fn Fringe.brush(edit self, finger: Point, velocity: Point) {
+  claim @touching == old @touching
+
   if not @strands.any(strand => strand.beads.any(bead => is_in_reach(bead, finger))) { return }
   @wake()
   for edit strand in @strands {
@@ -84,6 +95,8 @@ fn is_in_reach(bead: Bead, finger: Point) -> Bool {
 }
 
 pub fn Fringe.comb_out(edit self) {
+  claim @touching == old @touching
+
   if @tangles.pairs.is_empty() { return }
   @tangles = Tangles()
   @wake()
@@ -92,6 +105,19 @@ pub fn Fringe.comb_out(edit self) {
 // Moves on by one tick, with the truck's body in this pose, and returns the collisions.
 pub fn Fringe.step(edit self, pose: Pose, time: F64) -> List<Collision> {
   claim every collision in result { has_happened(collision, old @strands) }
+
+  // No strike is left out or reported twice. A touch is remembered, so it isn't new at the next
+  // step.
+  claim if not old @is_still or pose != old @pose {
+    lists_each_touch(@touching, old @strands)
+      and are_reports_of(
+        result,
+        strikes_due(old @strands, @touching, old @touching),
+        old @strands,
+        time,
+      )
+  }
+
   claim if is_motionless(old @strands) { result.is_empty() }
   claim if old @is_still and pose == old @pose { result.is_empty() and identical(self, old self) }
   claim if pose == old @pose { @is_still or @left_alone_for == old @left_alone_for + 1 }

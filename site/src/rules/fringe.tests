@@ -1,8 +1,10 @@
+import ./collision { Party }
 import ./contact { bead_at }
 import ./design { Hanging }
 import ./patterns { Pattern }
 import ./piece { Pendant, Piece }
 import ./space { point }
+import ./truck { Handling, Truck }
 
 const disk = Pendant { shape: :disk, cut: 15 }
 const bell = Pendant { shape: :bell, cut: 12 }
@@ -132,4 +134,65 @@ test "taking down a tangled strand frees the other" {
   _ = fringe.rehang(design)
   expect fringe.tangles.pairs == before[1..].list()
   _ = run(edit fringe, 1)
+}
+
+// The hook and the bead of one piece, and then of another.
+type Pair = (Int, Int, Int, Int)
+
+// A plain version of what a step should report, which measures every pair of beads by itself.
+fn watch(strands: [Strand], edit touching: Set<Pair>, time: F64) -> List<Collision> {
+  earlier = replace(edit touching, Set<Pair>())
+  var collisions = List<Collision>()
+  for right in 0..strands.size {
+    for left in 0..right {
+      for i, a in strands[left].beads {
+        for j, b in strands[right].beads {
+          (x, y) = (b.position.x - a.position.x, b.position.y - a.position.y)
+          apart = (x * x + y * y).sqrt()
+          if apart >= a.radius + b.radius { continue }
+          touching.add((left, i, right, j))
+          speed = ((a.velocity.x - b.velocity.x) * x + (a.velocity.y - b.velocity.y) * y) / apart
+          if earlier.has((left, i, right, j)) or speed < 14.0 { continue }
+          first = Party { hook: left, piece: a.piece }
+          collisions.push(Collision {
+            first,
+            second: Party { hook: right, piece: b.piece },
+            speed,
+            time,
+          })
+        }
+      }
+    }
+  }
+
+  collisions
+}
+
+test "flung, driven and brushed, each step reports just what an onlooker sees" {
+  set_time_limit(120s)
+  var fringe = Fringe(each(Pattern.garland, Pattern.peepal).design()), truck = Truck()
+  var touching = Set<Pair>(), busiest = 0, link_on_link = 0
+
+  // Each strand is flung at its neighbor, so that many strike in the same step.
+  for hook in 0..hook_count {
+    fringe.swing(hook, if hook % 2 == 0 { 1500.0 } else { -1500.0 })
+  }
+
+  for step in 0..480 {
+    time = F64(step) * tick
+    truck.step(Handling { toward: 300.0 }, :track)
+    fringe.brush(point(1500.0 * (time - 1.0), 725.0), point(1500.0, 0.0))
+    if step == 360 { fringe.comb_out() }
+
+    seen = watch(fringe.strands, edit touching, time)
+    reported = fringe.step(truck.body(), time)
+    expect reported.map(it => (it.first, it.second, it.time))
+      == seen.map(it => (it.first, it.second, it.time))
+    for i, it in seen { expect reported[i].speed.is_near(it.speed, 1e-6) }
+
+    busiest = max(busiest, seen.size)
+    link_on_link += seen.count(it => (it.first.piece, it.second.piece) is (:link(_), :link(_)))
+  }
+
+  expect busiest > 10 and link_on_link > 100
 }

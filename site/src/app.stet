@@ -6,8 +6,15 @@ import ./commands
 import ./decorate_panel { DecoratePanel }
 import ./listening_post { ListeningPost }
 import ./play_panel { PlayPanel }
+import ./rules/collision { Record }
+import ./rules/fringe { Fringe }
+import ./rules/world { World }
 import ./stage { Stage }
 import ./workshop
+
+// Nowhere on the page can a collision happen unrecorded, or be recorded without happening.
+claim never uses Fringe.step except [World.advance]
+claim never uses Record.add except [World.advance]
 
 table Panel | label: Str {
   play      | "Play"

@@ -56,7 +56,9 @@ pub spec fn is_touch(strands: [Strand], contact: Contact) -> Bool {
 pub spec fn lists_each_touch(contacts: [Contact], strands: [Strand]) -> Bool {
   has_no_repeats(contacts)
     and (every it in contacts { is_touch(strands, it) })
-    and every it: Contact { if is_touch(strands, it) { contacts.has(it) } }
+    and every it: Contact {
+      if is_touch(strands, it) { contacts.has(it) }
+    }
 }
 
 pub fn contacts_in(strands: [Strand]) -> List<Contact> {
@@ -158,7 +160,12 @@ pub spec fn strikes_due(strands: [Strand], touches: [Contact], earlier: [Contact
 }
 
 // There's one collision for each strike, with that strike's own pieces and speed.
-pub spec fn are_reports_of(collisions: [Collision], strikes: [Contact], strands: [Strand], time: F64) -> Bool {
+pub spec fn are_reports_of(
+  collisions: [Collision],
+  strikes: [Contact],
+  strands: [Strand],
+  time: F64,
+) -> Bool {
   collisions.size == strikes.size and every i, it in strikes {
     is_touch(strands, it) and identical(collisions[i], Collision {
       first: Party { hook: it.first.hook, piece: bead_at(strands, it.first).piece },

@@ -42,6 +42,9 @@ pub fn World.advance(edit self, seconds: F64) -> List<Collision> {
   claim @record.handed_over == old @record.handed_over
   claim identical(@record.collisions(), old @record.collisions() + result)
 
+  // They're exactly what the fringe's steps reported, in order.
+  claim identical(result, Fringe.step.calls.flat_map(call => call.result else []))
+
   var collisions = List<Collision>()
   if @is_at_rest() { return collisions }
   @unspent += seconds.clamp(0.0, longest_frame)
@@ -56,6 +59,12 @@ pub fn World.advance(edit self, seconds: F64) -> List<Collision> {
 
 fn World.step(edit self) -> List<Collision> {
   claim identical(@record, old @record)
+
+  // It's the world's own fringe that's moved on, once, with the truck where it now is.
+  claim Fringe.step.calls.size == 1
+  claim every Fringe.step(fringe, pose, time) returned collisions {
+    identical((fringe, pose, time, collisions), (@fringe, @truck.body(), @time, result))
+  }
 
   @time += tick
   if @is_driving { @toward = weave(@time) }

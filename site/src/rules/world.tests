@@ -1,7 +1,8 @@
+import ./collision { Party }
 import ./design { Hanging, Hook }
 import ./listening { amplitude_at, left_of, sample_rate }
 import ./patterns { Pattern }
-import ./piece { Pendant }
+import ./piece { Pendant, Piece }
 import ./space { point }
 import ./synth { Synth }
 
@@ -141,6 +142,36 @@ test "whatever is done to it, the fringe holds together and then falls silent" (
   world.set_driving(false)
   _ = play(edit world, 25.0)
   expect world.is_at_rest()
+}
+
+fn is_hung(party: Party, design: Design) -> Bool {
+  hanging = design.hooks[party.hook] else return false
+  party.piece is :link(_) or party.piece == Piece.pendant(hanging.pendant)
+}
+
+type Session = List<(Deed, Bool)> where it.size <= 12
+
+// The speaker may be busy, so with a deed's Bool false its collisions are left waiting.
+test "whatever is done to it, each collision is of what's hung there, and reaches the synth once" (
+  pattern: Pattern,
+  session: Session,
+) {
+  set_time_limit(120s)
+  var design = pattern.design(), world = World(pattern.design()), synth = Synth(sample_rate)
+  var happened = bounce(edit world, 0.3), handed = List<Entry>()
+  for (deed, is_heard) in session + [(Deed.comb, true)] {
+    perform(edit world, edit design, deed)
+    collisions = play(edit world, 0.1)
+    expect collisions.all(it => is_hung(it.first, design) and is_hung(it.second, design))
+    happened.append(collisions)
+    if is_heard {
+      entries = world.hand_over()
+      expect synth.hear(entries) == entries.size
+      handed.append(entries)
+    }
+  }
+
+  expect happened.size > 0 and handed.map(entry => entry.collision) == happened
 }
 
 test "from hand to ear, what's heard is the pair that touched and not the pendant that didn't" {

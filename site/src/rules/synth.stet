@@ -22,10 +22,23 @@ pub fn Synth.hear(edit self, entries: [Entry]) -> Int {
   claim if are_new { result == entries.size }
   claim @mixer.channels.size == old @mixer.channels.size + result
 
-  // Each voice that's started is for one of these collisions.
+  // Each voice that's started is for one of these collisions, and has that one's tones.
   claim every at in old @mixer.channels.size..@mixer.channels.size {
-    any entry in entries { entry.number == @mixer.channels[at].voice.number }
+    any entry in entries { is_sound_of(@mixer.channels[at].voice, entry, @sample_rate) }
   }
+
+  // New entries get their voices one for one, and the voices that were there are left as they were.
+  claim if are_new {
+    every i, entry in entries {
+      is_sound_of(@mixer.channels[old @mixer.channels.size + i].voice, entry, @sample_rate)
+    }
+  }
+
+  claim every at, channel in old @mixer.channels {
+    identical(@mixer.channels[at].voice, channel.voice)
+  }
+
+  claim identical(@sample_rate, old @sample_rate)
 
   var sounded = 0
   for done, Entry { number, collision } in entries {
@@ -43,6 +56,10 @@ pub fn Synth.hear(edit self, entries: [Entry]) -> Int {
   }
 
   sounded
+}
+
+spec fn is_sound_of(voice: Voice, entry: Entry, sample_rate: F64) -> Bool {
+  voice.number == entry.number and voice.has_tones_of(entry.collision, sample_rate)
 }
 
 fn across(collision: Collision) -> F64 {

@@ -19,6 +19,9 @@ fn Wave.new(tone: Tone, amplitude: F64, sample_rate: F64) -> Wave {
   Wave { x: amplitude, turn_x: shrink * angle.cos(), turn_y: shrink * angle.sin() }
 }
 
+// How a wave turns is its pitch and its decay. Where it has got to is only its phase and its level.
+spec fn Wave.turn(self) -> (F64, F64) { (@turn_x, @turn_y) }
+
 fn Wave.add_to(edit self, edit samples: [F64]) {
   var x = @x, y = @y
   (turn_x, turn_y) = (@turn_x, @turn_y)
@@ -43,6 +46,21 @@ pub type Voice {
   volume: F64 = 1.0,
 }
 
+// The voice has a wave for each tone of these two pieces that the sound card can play, and no
+// other.
+pub spec fn Voice.has_tones_of(self, collision: Collision, sample_rate: F64) -> Bool {
+  own = tones_of(collision.first.piece) + tones_of(collision.second.piece)
+  identical(@tuning(), tuning_for(own, sample_rate))
+}
+
+spec fn tuning_for(tones: [Tone], sample_rate: F64) -> [(F64, F64)] {
+  tones
+    .filter(tone => tone.hertz < sample_rate / 2.0)
+    .map(tone => Wave(tone, 0.0, sample_rate).turn())
+}
+
+pub spec fn Voice.tuning(self) -> [(F64, F64)] { @waves.map(wave => wave.turn()) }
+
 // `across` is where it's heard, from 0 at the left to 1 at the right.
 pub fn Voice.new(
   number: Int,
@@ -51,10 +69,13 @@ pub fn Voice.new(
   across: F64,
   sample_rate: F64,
 ) -> Voice {
-  claim result.number == number
+  claim result.number == number and result.has_tones_of(collision, sample_rate)
 
+  spec own = tones_of(collision.first.piece) + tones_of(collision.second.piece)
   var waves = List<Wave>()
-  for tone in strike(collision) {
+  for done, tone in strike(collision) {
+    invariant identical(waves.map(wave => wave.turn()), tuning_for(own[..done], sample_rate))
+
     // A tone over half the sample rate would be heard as some other tone.
     if tone.hertz < sample_rate / 2.0 { waves.push(Wave(tone, tone.strength, sample_rate)) }
   }
@@ -108,7 +129,7 @@ pub fn Voice.is_over(self) -> Bool {
 // Adds the voice's next samples to `stereo`, which has a left and a right for each in `scratch`. At
 // each sample, the volume falls by `fade`.
 pub fn Voice.play(edit self, edit stereo: [F32], edit scratch: [F64], fade: F64) {
-  claim @number == old @number
+  claim @number == old @number and identical(@tuning(), old @tuning())
 
   start = min(@delay, scratch.size)
   @delay -= start

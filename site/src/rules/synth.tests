@@ -33,6 +33,15 @@ test "with no collisions there's silence, and it returns after the last one" {
   expect peak(listen(edit synth, 100)) == 0.0 and synth.mixer.channels.is_empty()
 }
 
+test "the tones are in tune at whatever rate the sound card runs" {
+  rate = each(22050.0, 44100.0, 96000.0)
+  var synth = Synth(rate)
+  _ = synth.hear(numbered([disks(300.0)]))
+  samples = listen(edit synth, 200)
+  expect amplitude_at(samples, 880.0, rate: rate) > 0.02
+  for hertz in [831.0, 932.0] { expect amplitude_at(samples, hertz, rate: rate) < 0.001 }
+}
+
 test "a collision that's sent twice sounds as it would have once" {
   var once = Synth(sample_rate), twice = Synth(sample_rate)
   entries = numbered([disks(300.0)])

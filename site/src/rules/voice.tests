@@ -1,4 +1,5 @@
-import ./listening { amplitude_at, knock, left_of, party, peak, sample_rate }
+import ./contact { softest_strike }
+import ./listening { amplitude_at, every_party, knock, left_of, link, party, peak, sample_rate }
 
 fn listen(edit voice: Voice, samples: Int, fade: F64 = 0.0) -> List<F64> {
   var stereo = List.filled(2 * samples, F32(0.0)), scratch = List.filled(samples, 0.0)
@@ -23,6 +24,36 @@ test "a collision has the tones of both its pieces, and not those of a piece of 
   }
 
   for hertz in [831.0, 932.0, 2489.0, 2794.0] { expect amplitude_at(samples, hertz) < 0.0001 }
+}
+
+test "two links swish with their own tones, and not those of a link of the next width" {
+  var voice = voice_of(knock(link(20), link(17)))
+  samples = listen(edit voice, 1440)
+  for hertz in [4980.0, 6823.0, 14094.0, 6893.0, 9444.0] {
+    expect amplitude_at(samples, hertz) > 0.0002
+  }
+
+  expect peak(samples) > 0.02
+  for hertz in [4517.0, 5518.0, 6149.0, 7782.0] { expect amplitude_at(samples, hertz) < 0.0001 }
+}
+
+test "when a link strikes a pendant, from either side, both are heard" {
+  (first, second) = each((link(20), party(:disk, 15)), (party(:disk, 15), link(20)))
+  var voice = voice_of(knock(first, second))
+  samples = listen(edit voice, 1440)
+  expect amplitude_at(samples, 880.0) > 0.005 and amplitude_at(samples, 4980.0) > 0.005
+}
+
+test "in the softest collision of any two pieces, the lowest tone of each is above -80 dB" {
+  for first in every_party() {
+    for second in every_party() {
+      var voice = voice_of(knock(first, second, speed: softest_strike))
+      samples = listen(edit voice, 960)
+      for it in [first, second] {
+        expect amplitude_at(samples, tones_of(it.piece)[0].hertz) > 0.0001
+      }
+    }
+  }
 }
 
 test "a harder collision is louder and brighter" {

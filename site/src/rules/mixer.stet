@@ -15,6 +15,8 @@ pub type Mixer {
   scratch: List<F64> = [],
 }
   claim @channels.count(channel => not channel.is_fading) <= most_ringing
+  // Only a fade turns a voice down.
+  claim every channel in @channels { channel.is_fading or channel.voice.volume == 1.0 }
   // No collision has two voices, and none that has had one can be given another.
   claim every later in 0..@channels.size {
     every earlier in 0..later {
@@ -30,6 +32,7 @@ pub fn Mixer.ringing_count(self) -> Int { @channels.count(channel => not channel
 // Starts a voice, and returns true, unless its collision has been sounded already. If that makes
 // too many, the quietest begins to fade. That may be the new one, which is still heard as it fades.
 pub fn Mixer.start(edit self, take voice: Voice) -> Bool {
+  proved require voice.volume == 1.0
   spec before = old @channels + [Channel { voice: old voice }]
   claim result == (old voice.number >= old @next_number)
   claim if result { @next_number == old voice.number + 1 } else { identical(self, old self) }
@@ -83,11 +86,31 @@ fn quietest_ringing(channels: [Channel]) -> Int {
 pub fn Mixer.play(edit self, edit stereo: [F32], sample_rate: F64) {
   claim @next_number == old @next_number and @channels.size <= old @channels.size
 
-  // Playing starts no voice, and no fade.
+  // Playing starts no voice and no fade, and changes no voice's tones.
   claim every channel in @channels {
     any earlier in old @channels {
-      earlier.voice.number == channel.voice.number and earlier.is_fading == channel.is_fading
+      earlier.voice.number == channel.voice.number
+        and earlier.is_fading == channel.is_fading
+        and identical(earlier.voice.tuning(), channel.voice.tuning())
     }
+  }
+
+  // Every voice is played once, and a fading one falls at the rate that takes it 40 ms.
+  claim Voice.play.calls.size == old @channels.size
+  claim before Voice.play(voice, _, _, fade) {
+    turn = Voice.play.calls.size
+    turn < old @channels.size
+      and identical(voice, (old @channels)[turn].voice)
+      and identical(
+        fade,
+        if (old @channels)[turn].is_fading { 1.0 / (0.04 * sample_rate) } else { 0.0 },
+      )
+  }
+
+  // None is cut off. One goes only when it has had its turn, and has died to -80 dB or faded out.
+  claim every Voice.play(voice, _, _, _) returned _ {
+    (voice.delay == 0 and (voice.loudness < 100 or voice.volume <= 0.0))
+      or any kept in @channels { identical(kept.voice, voice) }
   }
 
   // The audio thread asks for the same size each time, so this is seldom made again.

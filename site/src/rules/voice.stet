@@ -41,10 +41,12 @@ pub type Voice {
   pub readonly number: Int,
   pub readonly loudness: Int,
   waves: List<Wave>,
-  delay: Int,  // The voice starts after this many samples.
+  pub readonly delay: Int,  // The voice starts after this many samples.
   right_share: F64,
-  volume: F64 = 1.0,
+  pub readonly volume: F64 = 1.0,
 }
+  // What the mixer compares is never out of date.
+  claim @loudness == loudness_of(@waves)
 
 // The voice has a wave for each tone of these two pieces that the sound card can play, and no
 // other.
@@ -70,6 +72,7 @@ pub fn Voice.new(
   sample_rate: F64,
 ) -> Voice {
   claim result.number == number and result.has_tones_of(collision, sample_rate)
+  claim result.volume == 1.0
 
   spec own = tones_of(collision.first.piece) + tones_of(collision.second.piece)
   var waves = List<Wave>()
@@ -130,6 +133,7 @@ pub fn Voice.is_over(self) -> Bool {
 // each sample, the volume falls by `fade`.
 pub fn Voice.play(edit self, edit stereo: [F32], edit scratch: [F64], fade: F64) {
   claim @number == old @number and identical(@tuning(), old @tuning())
+  claim if fade == 0.0 and old @volume == 1.0 { @volume == 1.0 }
 
   start = min(@delay, scratch.size)
   @delay -= start

@@ -33,6 +33,7 @@ pub type Fringe {
   calm_for: Int = 0,
   left_alone_for: Int = 0,
 }
+  claim @strands.size == hook_count
   claim if @is_still { is_motionless(@strands) }
   claim @is_still or 0 <= @left_alone_for < longest_swing
 
@@ -45,6 +46,11 @@ pub fn Fringe.new(design: Design) -> Fringe {
 
 // Changes the hooks where the design differs, and returns those. The rest swing on undisturbed.
 pub fn Fringe.rehang(edit self, design: Design) -> List<Hook> {
+  claim every hook in 0..hook_count { @strands[hook].hanging == design.hooks[hook] }
+  claim if every hook in 0..hook_count { old @strands[hook].hanging == design.hooks[hook] } {
+    result.is_empty() and identical(self, old self)
+  }
+
   // A touch is forgotten only if one of its two strands is taken down.
   claim every it: Contact {
     @touching.has(it) == (old @touching.has(it) and not result.any(hook => it.involves(hook)))
@@ -80,6 +86,11 @@ pub fn Fringe.swing(edit self, hook: Hook, speed: F64) {
 // Drags along the beads that a finger at this place reaches, for one step.
 pub fn Fringe.brush(edit self, finger: Point, velocity: Point) {
   claim @touching == old @touching
+
+  // A finger that reaches nothing doesn't wake the fringe.
+  claim identical(self, old self) or any strand in old @strands {
+    any bead in strand.beads { is_in_reach(bead, finger) }
+  }
 
   if not @strands.any(strand => strand.beads.any(bead => is_in_reach(bead, finger))) { return }
   @wake()
@@ -121,6 +132,7 @@ pub fn Fringe.step(edit self, pose: Pose, time: F64) -> List<Collision> {
   claim if is_motionless(old @strands) { result.is_empty() }
   claim if old @is_still and pose == old @pose { result.is_empty() and identical(self, old self) }
   claim if pose == old @pose { @is_still or @left_alone_for == old @left_alone_for + 1 }
+  claim if pose == old @pose { @pose == pose } else { identical(@pose, pose) }
 
   if pose != @pose { @wake() }
   if @is_still { return [] }
@@ -133,8 +145,24 @@ pub fn Fringe.step(edit self, pose: Pose, time: F64) -> List<Collision> {
   collisions
 }
 
+// The rule about settling, over many steps. Nothing calls this, since it's only here to be proved.
+pub fn is_still_after_15_seconds(take fringe: Fringe) -> Bool {
+  proved require fringe.pose == fringe.pose  // It has no NaN in it.
+  claim result and F64(3600) * tick == 15.0
+
+  pose = fringe.pose
+  for steps in 0..3600 {
+    invariant fringe.pose == pose and (fringe.is_still or fringe.left_alone_for >= steps)
+
+    _ = fringe.step(pose, 0.0)
+  }
+
+  fringe.is_still
+}
+
 fn Fringe.move(edit self, pose: Pose, contacts: [Contact], strikes: [Contact]) {
   proved require not @is_still
+  claim identical(@pose, pose)
   claim @is_still or @left_alone_for == old @left_alone_for + 1
 
   @pose = pose

@@ -1,5 +1,5 @@
-import test_tabs { wait }
-import ./visiting { open_page, press_truck, tally }
+import test_tabs { BrowserTab, becomes_true, wait }
+import ./visiting { open_page, picture, press_truck, tally }
 
 with test_tabs
 
@@ -20,6 +20,7 @@ test "each collision of a bounce is sounded once, and a still fringe starts no m
 }
 
 test "the very first press is heard whole, though it's what starts the sound" {
+  set_time_limit(120s)
   tab = open_page()
   press_truck(tab)
   wait(1s)
@@ -29,6 +30,59 @@ test "the very first press is heard whole, though it's what starts the sound" {
   wait(100ms)
   (recorded, heard) = tally(tab)
   expect recorded > 50 and heard == recorded
+}
+
+// A browser allows sound only as a first finger comes up. This returns at the first collision.
+fn touch_without_sound(tab: BrowserTab) {
+  tab.finger_down(picture(), 0.0, 400.0)
+  expect becomes_true(2s, () => tally(tab).0 > 0)
+  expect tab.is_visible("The sound will start after a tap") and tally(tab).1 == 0
+}
+
+// Lifts the finger, and returns how many collisions were never sounded.
+fn count_dropped(tab: BrowserTab) -> Int {
+  tab.finger_up()
+  wait(1s)
+  expect not tab.is_visible("The sound will start after a tap")
+  tab.hide()
+  wait(100ms)
+  (recorded, heard) = tally(tab)
+  expect heard > 0
+  recorded - heard
+}
+
+test "collisions that have waited under 0.4 seconds for the sound to be allowed are all heard" {
+  set_time_limit(120s)
+  tab = open_page()
+  touch_without_sound(tab)
+  wait(340ms)
+  expect count_dropped(tab) == 0
+}
+
+test "none that has waited for over 0.4 seconds is heard, however long the touch" {
+  set_time_limit(120s)
+  tab = open_page()
+  touch_without_sound(tab)
+  wait(each(0s, 1s))
+  stale = tally(tab).0
+  wait(410ms)
+  recorded = tally(tab).0
+  expect stale <= count_dropped(tab) <= recorded
+}
+
+test "the first collisions after a change of design are sounded like any others" {
+  set_time_limit(120s)
+  tab = open_page()
+  press_truck(tab)
+  wait(1s)
+  before = tally(tab).0
+  tab.click("Decorate")
+  tab.click("Anklet bells")
+  wait(1s)
+  tab.hide()
+  wait(100ms)
+  (recorded, heard) = tally(tab)
+  expect recorded > before > 0 and heard == recorded
 }
 
 test "moving the volume turns muted sound back on" {

@@ -1,0 +1,157 @@
+#!/usr/bin/env python3
+"""Listens to the built page in Chromium, since page tests don't run the audio thread.
+
+Each wait is for something that the page does, or for a count of samples, and never for the clock.
+So a slow machine only makes this take longer.
+"""
+import cmath
+import contextlib
+import math
+import os
+import sys
+
+sys.dont_write_bytecode = True
+from support.chromium import HERE, visiting, wait_until
+
+# A disk at 880 Hz beside a bell at 1568 Hz, on the left, and a leaf at 1319 Hz that nothing reaches.
+TRIO = "/?fringe=" + "---" * 3 + "dp6bp6" + "---" * 7 + "ln6" + "---" * 10
+
+
+class Listener:
+    def __init__(self, tab):
+        self.tab = tab
+
+    def tally(self):
+        """How many collisions the page says there have been, and how many were sounded."""
+        words = self.tab.value_of("document.querySelector('.tally').textContent").replace(",", "").split()
+        return int(words[0]), int(words[2])
+
+    def flick_disk(self):
+        self.tab.click_at(*self.tab.value_of("""{
+            const { x, y } = new DOMPoint(-288, 745)
+                .matrixTransform(document.querySelector("svg.fringe").getScreenCTM());
+            [x, y]
+        }"""))
+
+    def set_volume(self, percent):
+        self.tab.value_of(f"""{{
+            const slider = document.querySelector("[aria-label=Volume]")
+            slider.value = {percent}
+            slider.dispatchEvent(new Event("input", {{ bubbles: true }}))
+        }}""")
+
+    def start_sound(self, key="x"):
+        self.tab.press(key)
+        wait_until("it reached the loudspeaker", lambda: self.tab.value_of("heard.is_connected"))
+        wait_until("the audio thread ran", lambda: self.now() > 0)
+        self.rate = self.tab.value_of("heard.rate")
+
+    def now(self):
+        return self.tab.value_of("heard.left.length")
+
+    def samples(self, start, seconds, ear="left"):
+        end = start + round(seconds * self.rate)
+        wait_until("the samples came", lambda: self.now() >= end)
+        return self.tab.value_of(f"heard.{ear}.slice({start}, {end})")
+
+    def onset(self):
+        """Waits for the first sample that isn't silent, and says which it is."""
+        first = "heard.left.findIndex(sample => sample != 0)"
+        wait_until("there was a sound", lambda: self.tab.value_of(first) >= 0)
+        return self.tab.value_of(first)
+
+    def amplitude_at(self, samples, hertz):
+        """How much of one frequency there is, by a Fourier sum under a Hann window."""
+        total = sum(
+            sample * (1 - math.cos(math.tau * i / len(samples))) * cmath.rect(1, math.tau * hertz * i / self.rate)
+            for i, sample in enumerate(samples)
+        )
+        return 2 * abs(total) / len(samples)
+
+
+def peak(samples):
+    return max(map(abs, samples))
+
+
+@contextlib.contextmanager
+def listening(chromium, path, first_script=(HERE / "microphone.js").read_text()):
+    with chromium.tab(path, first_script) as tab:
+        wait_until("the page was drawn", lambda: tab.value_of("!!document.querySelector('.tally')"))
+        yield Listener(tab)
+
+
+def a_flick_rings_the_two_that_touch_and_ends_in_silence(chromium):
+    with listening(chromium, TRIO) as page:
+        page.start_sound()
+        assert peak(page.samples(0, 0.5)) == 0, "a still fringe made a sound"
+
+        page.flick_disk()
+        left, right = (page.samples(page.onset(), 0.5, ear) for ear in ["left", "right"])
+        disk, bell, leaf = (page.amplitude_at(left, hertz) for hertz in [880, 1568, 1319])
+        assert disk > 0.002 and bell > 0.002 and leaf < 0.0002, (disk, bell, leaf)
+        assert peak(left) > 1.5 * peak(right) > 0, (peak(left), peak(right))
+
+        wait_until("it fell silent", lambda: peak(page.samples(page.now(), 1)) == 0)
+        recorded, sounded = page.tally()
+        assert recorded == sounded > 0, (recorded, sounded)
+
+
+def mute_silences_a_ringing_fringe_until_it_is_turned_off(chromium):
+    with listening(chromium, "/") as page:
+        page.start_sound(key="d")
+        page.onset()
+        page.tab.press("m")
+
+        # The level glides down, and never quite gets to nothing.
+        wait_until("it was muted", lambda: peak(page.samples(page.now(), 0.2)) < 1e-6)
+        start, (_, before) = page.now(), page.tally()
+        wait_until("more were sounded", lambda: page.tally()[1] > before + 50)
+        assert peak(page.samples(start, (page.now() - start) / page.rate + 0.2)) < 1e-6
+
+        page.tab.press("m")
+        wait_until("it was heard again", lambda: peak(page.samples(page.now(), 0.2)) > 0.02)
+
+
+def a_page_that_is_muted_before_its_sound_starts_is_silent(chromium):
+    with listening(chromium, TRIO) as page:
+        page.start_sound(key="m")
+        page.flick_disk()
+        wait_until("a collision was sounded", lambda: page.tally()[1] > 0)
+        assert peak(page.samples(0, page.now() / page.rate + 0.5)) == 0
+
+
+def half_the_volume_gives_a_quarter_of_the_level(chromium):
+    levels = []
+    for percent in [100, 50]:
+        with listening(chromium, TRIO) as page:
+            page.start_sound()
+            page.samples(0, 0.5)
+            page.set_volume(percent)
+            page.samples(page.now(), 0.5)
+            page.flick_disk()
+            levels.append(peak(page.samples(page.onset(), 0.005)))
+
+    assert math.isclose(levels[1] / levels[0], 0.25, rel_tol=0.01), levels
+
+
+def a_browser_with_no_sound_says_so_and_the_fringe_still_moves(chromium):
+    # A page that isn't served by https has an AudioContext, but no audio thread.
+    for missing in ["window.AudioContext", "BaseAudioContext.prototype.audioWorklet"]:
+        with listening(chromium, TRIO, first_script=f"delete {missing}") as page:
+            page.flick_disk()
+            warning = "document.querySelector('.listening [role=alert]')?.textContent ?? ''"
+            wait_until("it warned", lambda: "won't let the page make sound" in page.tab.value_of(warning))
+            wait_until("the pieces met", lambda: page.tally()[0] > 0)
+            assert page.tally()[1] == 0
+
+
+with visiting(os.environ["SITE"]) as chromium:
+    for check in [
+        a_flick_rings_the_two_that_touch_and_ends_in_silence,
+        mute_silences_a_ringing_fringe_until_it_is_turned_off,
+        a_page_that_is_muted_before_its_sound_starts_is_silent,
+        half_the_volume_gives_a_quarter_of_the_level,
+        a_browser_with_no_sound_says_so_and_the_fringe_still_moves,
+    ]:
+        check(chromium)
+        print("passed:", check.__name__.replace("_", " "), flush=True)

@@ -1,0 +1,141 @@
+"""Serves the built site, and drives a headless Chromium over its debugging pipe."""
+import contextlib
+import fcntl
+import functools
+import http.server
+import json
+import os
+import select
+import shutil
+import signal
+import tempfile
+import threading
+import time
+from pathlib import Path
+
+HERE = Path(__file__).parent
+
+# No step takes more than a few seconds, so this only ends a run that has gone wrong.
+PATIENCE = 60
+
+
+class Files(http.server.SimpleHTTPRequestHandler):
+    def translate_path(self, path):
+        # The page's content policy only lets the audio thread load a script from its own site.
+        return str(HERE / "recorder.js") if path == "/recorder.js" else super().translate_path(path)
+
+    def log_message(self, *_):
+        pass
+
+
+class Chromium:
+    def __init__(self, commands, replies, address):
+        self.commands, self.replies, self.address = commands, replies, address
+        self.unread, self.last_id = b"", 0
+
+    def call(self, method, session=None, **params):
+        self.last_id += 1
+        message = {"id": self.last_id, "method": method, "params": params}
+        if session:
+            message["sessionId"] = session
+        os.write(self.commands, json.dumps(message).encode() + b"\0")
+        while (reply := self.next_message()).get("id") != self.last_id:
+            pass
+        assert "error" not in reply, f"{method}: {reply['error']}"
+        return reply["result"]
+
+    def next_message(self):
+        while b"\0" not in self.unread:
+            assert select.select([self.replies], [], [], PATIENCE)[0], "Chromium doesn't answer"
+            more = os.read(self.replies, 1 << 20)
+            assert more, "Chromium has ended"
+            self.unread += more
+        message, self.unread = self.unread.split(b"\0", 1)
+        return json.loads(message)
+
+    @contextlib.contextmanager
+    def tab(self, path, first_script):
+        """Opens the page with nothing saved, and runs `first_script` before the page's own."""
+        context = self.call("Target.createBrowserContext")
+        target = self.call("Target.createTarget", url="about:blank", **context)
+        tab = Tab(self, self.call("Target.attachToTarget", flatten=True, **target)["sessionId"])
+        tab.call("Page.enable")
+        tab.call("Page.addScriptToEvaluateOnNewDocument", source=first_script)
+        tab.call("Page.navigate", url=self.address + path)
+        yield tab
+        self.call("Target.disposeBrowserContext", **context)
+
+
+class Tab:
+    def __init__(self, chromium, session):
+        self.call = functools.partial(chromium.call, session=session)
+
+    def value_of(self, script):
+        reply = self.call("Runtime.evaluate", expression=script, returnByValue=True)
+        assert "exceptionDetails" not in reply, reply["exceptionDetails"]
+        return reply["result"].get("value")
+
+    def click_at(self, x, y):
+        for kind in ["mousePressed", "mouseReleased"]:
+            self.call("Input.dispatchMouseEvent", type=kind, x=x, y=y, button="left", clickCount=1)
+
+    def press(self, letter):
+        for kind in ["keyDown", "keyUp"]:
+            self.call("Input.dispatchKeyEvent", type=kind, key=letter, code="Key" + letter.upper())
+
+
+def wait_until(what, condition):
+    deadline = time.monotonic() + PATIENCE
+    while not condition():
+        assert time.monotonic() < deadline, f"it never happened that {what}"
+        time.sleep(0.05)
+
+
+@contextlib.contextmanager
+def serving(folder):
+    server = http.server.ThreadingHTTPServer(("127.0.0.1", 0), functools.partial(Files, directory=folder))
+    threading.Thread(target=server.serve_forever, daemon=True).start()
+    try:
+        yield f"http://127.0.0.1:{server.server_port}"
+    finally:
+        server.shutdown()
+
+
+def high_pipe():
+    """A pipe whose ends can be moved to 3 and 4, where Chromium looks, without a clash."""
+    ends = os.pipe()
+    moved = [fcntl.fcntl(end, fcntl.F_DUPFD_CLOEXEC, 10) for end in ends]
+    for end in ends:
+        os.close(end)
+    return moved
+
+
+@contextlib.contextmanager
+def visiting(folder):
+    program = os.environ.get("CHROME") or os.environ.get("CHROME_PATH") or shutil.which("chromium")
+    assert program, "Chromium wasn't found on PATH, or by CHROME or CHROME_PATH"
+    (its_input, commands), (replies, its_output) = high_pipe(), high_pipe()
+    with serving(folder) as address, tempfile.TemporaryDirectory(ignore_cleanup_errors=True) as profile:
+        flags = [
+            "--headless",
+            "--remote-debugging-pipe",
+            "--window-size=800,600",
+            "--disable-background-networking",
+            # The audio thread still runs in real time, with no loudspeaker at the end of it.
+            "--disable-audio-output",
+            "--autoplay-policy=document-user-activation-required",
+            f"--user-data-dir={profile}",
+        ]
+        # Chromium won't start its sandbox as root.
+        if os.geteuid() == 0:
+            flags.append("--no-sandbox")
+        moves = [(os.POSIX_SPAWN_DUP2, its_input, 3), (os.POSIX_SPAWN_DUP2, its_output, 4)]
+        quiet = [(os.POSIX_SPAWN_OPEN, fd, os.devnull, os.O_WRONLY, 0) for fd in (1, 2)]
+        pid = os.posix_spawnp(program, [program, *flags], os.environ, file_actions=moves + quiet, setpgroup=0)
+        os.close(its_input)
+        os.close(its_output)
+        try:
+            yield Chromium(commands, replies, address)
+        finally:
+            os.killpg(pid, signal.SIGKILL)
+            os.waitpid(pid, 0)

@@ -1,0 +1,30 @@
+// Runs before the page's own script, and keeps every sample that the page sends to the loudspeaker.
+window.heard = { left: [], right: [], rate: 0, is_connected: false }
+
+const outlets = new Set()
+const connect = AudioNode.prototype.connect
+AudioNode.prototype.connect = function (to, ...rest) {
+  heard.is_connected ||= outlets.has(to)
+  return connect.call(this, to, ...rest)
+}
+
+window.AudioContext = class extends AudioContext {
+  #outlet = new GainNode(this)
+
+  constructor(options) {
+    super(options)
+    heard.rate = this.sampleRate
+    outlets.add(this.#outlet)
+    this.#outlet.connect(super.destination)
+    this.audioWorklet.addModule("/recorder.js").then(() => {
+      const recorder = new AudioWorkletNode(this, "recorder", { numberOfOutputs: 0 })
+      this.#outlet.connect(recorder)
+      recorder.port.onmessage = ({ data: [left, right] }) => {
+        heard.left.push(...left)
+        heard.right.push(...right)
+      }
+    })
+  }
+
+  get destination() { return this.#outlet }
+}

@@ -156,7 +156,7 @@ pub fn speed_of(strands: [Strand], contact: Contact) -> F64 {
 
 // The touches that should be reported.
 pub spec fn strikes_due(strands: [Strand], touches: [Contact], earlier: [Contact]) -> [Contact] {
-  touches.filter(it => not earlier.has(it) and speed_of(strands, it) >= softest_strike)
+  touches.filter(it => not earlier.has(it) and speed_of(strands, it) >= 14.0)
 }
 
 // There's one collision for each strike, with that strike's own pieces and speed.

@@ -14,7 +14,7 @@ pub type Mixer {
   pub readonly next_number: Int = 0,
   scratch: List<F64> = [],
 }
-  claim @channels.count(channel => not channel.is_fading) <= most_ringing
+  claim @channels.count(channel => not channel.is_fading) <= 40
   // Only a fade turns a voice down.
   claim every channel in @channels { channel.is_fading or channel.voice.volume == 1.0 }
   // No collision has two voices, and none that has had one can be given another.
@@ -44,9 +44,7 @@ pub fn Mixer.start(edit self, take voice: Voice) -> Bool {
   }
 
   // No more are faded than have to be, and none is faded while a quieter one rings on.
-  claim if result {
-    @ringing_count() == min(old @ringing_count() + 1, most_ringing)
-  }
+  claim if result { @ringing_count() == min(old @ringing_count() + 1, 40) }
 
   claim every i, faded in @channels {
     if faded.is_fading and not before[i].is_fading {

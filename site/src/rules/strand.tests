@@ -25,6 +25,13 @@ test "a new strand hangs straight down from its hook, and stays there" {
   expect strand.pendant_bead().position.y.is_near(632.0 + 52.0 + 18.39, 0.01)
 }
 
+// The tests of sound try links of just these widths.
+test "a strand is its pendant under links of 16 to 22 mm" (hook: Hook, hanging: Hanging) {
+  pieces = Strand(hook, hanging, Pose {}).beads.map(bead => bead.piece)
+  expect pieces.size == hanging.links + 1 and pieces.last() == Piece.pendant(hanging.pendant)
+  expect pieces[..hanging.links].all(piece => piece is :link(16..=22))
+}
+
 test "a strand swings about as a pendulum of its length would" {
   links = each(3, 9)
   var strand = leaf_on(links)

@@ -66,4 +66,16 @@ fn across(collision: Collision) -> F64 {
   F64(collision.first.hook + collision.second.hook) / F64(2 * (hook_count - 1))
 }
 
-pub fn Synth.fill(edit self, edit stereo: [F32]) { @mixer.play(edit stereo, @sample_rate) }
+pub fn Synth.fill(edit self, edit stereo: [F32]) {
+  // The mixer plays once, and nothing else is done to it or to its samples.
+  claim Mixer.play.calls.size == 1
+  claim before Mixer.play(mixer, _, rate) {
+    identical((mixer, rate), (old @mixer, old @sample_rate))
+  }
+
+  claim every Mixer.play(mixer, samples, rate) returned _ {
+    identical((mixer, rate), (@mixer, @sample_rate)) and identical(samples, stereo)
+  }
+
+  @mixer.play(edit stereo, @sample_rate)
+}

@@ -59,6 +59,12 @@ test "collisions in one frame keep their spacing" {
   expect alone[..480] == together[..480] and alone[480] != together[480]
 }
 
+test "a collision keeps its place in the longest frame, and is never held for more than that" {
+  var synth = Synth(sample_rate)
+  _ = synth.hear(numbered([7.0, 7.045, 7.4, 1e9, 6.0].map(time => disks(300.0, time: time))))
+  expect synth.mixer.channels.map(it => it.voice.delay) == [0, 2160, 2400, 2400, 0]
+}
+
 test "when too many ring, the quiet disks go and the louder leaves and bells stay" {
   crowd = [leaves(60.0), disks(20.0)] + List.filled(most_ringing - 2, bells(40.0))
   var synth = Synth(sample_rate), crowded = Synth(sample_rate)

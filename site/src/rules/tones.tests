@@ -20,6 +20,14 @@ test "a disk has the overtones of a free plate" {
   expect hertz == [880.0, 1522.0, 2049.0, 3617.0, 5544.0]
 }
 
+test "a leaf has the overtones of a bar and a twist, and a bell has a twin to its lowest tone" {
+  hertz = [Shape.leaf, Shape.bell].map(
+    shape => tones_of(:pendant(Pendant { shape, cut: 18 })).map(tone => tone.hertz.round())
+  )
+  expect hertz[0] == [988.0, 1916.0, 2722.0, 5337.0]
+    and hertz[1] == [1319.0, 1323.0, 3191.0, 5630.0]
+}
+
 test "a pendant's tones start at its pitch, and each is higher and shorter than the last" (
   shape: Shape,
   cut: Cut,

@@ -56,6 +56,15 @@ test "in the softest collision of any two pieces, the lowest tone of each is abo
   }
 }
 
+test "a hard knock brings out every tone of every piece" {
+  it = each(every_party())
+  collision = knock(it, it, speed: 600.0)
+  var voice = voice_of(collision)
+  samples = listen(edit voice, 960)
+  expect strike(collision).all(tone => tone.strength > 0.005)
+  expect tones_of(it.piece).all(tone => amplitude_at(samples, tone.hertz) > 0.001)
+}
+
 test "a harder collision is louder and brighter" {
   var soft = voice_of(disk_and_leaf(speed: 40.0)), hard = voice_of(disk_and_leaf(speed: 600.0))
   (softly, loudly) = (listen(edit soft, 4800), listen(edit hard, 4800))

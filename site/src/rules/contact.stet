@@ -20,10 +20,11 @@ pub fn are_touching(a: Bead, b: Bead) -> Bool {
     if result { apart < a.radius + b.radius + 0.01 } else { apart > a.radius + b.radius - 0.01 }
   }
 
-  // The distance alone would give the same answer. This lets a proof pass over whole strands.
-  if right_edge(a) < left_edge(b) or right_edge(b) < left_edge(a) { return false }
   (x, y) = (b.position.x - a.position.x, b.position.y - a.position.y)
-  x * x + y * y < (a.radius + b.radius) * (a.radius + b.radius)
+  is_near = x * x + y * y < (a.radius + b.radius) * (a.radius + b.radius)
+
+  // The edges never change the answer, but they let a proof pass over whole strands.
+  is_near and right_edge(a) >= left_edge(b) and right_edge(b) >= left_edge(a)
 }
 
 fn left_edge(bead: Bead) -> F64 { bead.position.x - bead.radius }
@@ -195,11 +196,25 @@ pub spec fn is_motionless(strands: [Strand]) -> Bool {
   }
 }
 
+// Without this, the proof below takes a long search, which a small edit can lose.
+proof fn motionless_beads_never_strike(a: Bead, b: Bead) {
+  claim if a.velocity.x == 0.0
+      and a.velocity.y == 0.0
+      and b.velocity.x == 0.0
+      and b.velocity.y == 0.0 {
+    not (closing_speed(a, b) >= softest_strike)
+  }
+}
+
 pub fn collision_of(strands: [Strand], strike: Contact, time: F64) -> Collision {
   proved require is_touch(strands, strike) and speed_of(strands, strike) >= softest_strike
   claim has_happened(result, strands)
   claim not is_motionless(strands)
 
+  proof motionless_beads_never_strike(
+    bead_at(strands, strike.first),
+    bead_at(strands, strike.second),
+  )
   Collision {
     first: Party { hook: strike.first.hook, piece: bead_at(strands, strike.first).piece },
     second: Party { hook: strike.second.hook, piece: bead_at(strands, strike.second).piece },

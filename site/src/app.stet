@@ -16,6 +16,9 @@ import ./workshop
 claim never uses Fringe.step except [World.advance]
 claim never uses Record.add except [World.advance]
 
+// A fresh record would number from 0 again, and the synthesizer would take those for repeats.
+claim never uses Record.new except [World.new]
+
 table Panel | label: Str {
   play      | "Play"
   decorate  | "Decorate"

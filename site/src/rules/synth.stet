@@ -22,6 +22,12 @@ pub fn Synth.hear(edit self, entries: [Entry]) -> Int {
   claim if are_new { result == entries.size }
   claim @mixer.channels.size == old @mixer.channels.size + result
 
+  // A number that has been passed is never sounded again, even after its voice has gone.
+  claim @mixer.next_number >= old @mixer.next_number
+  claim every at in old @mixer.channels.size..@mixer.channels.size {
+    @mixer.channels[at].voice.number >= old @mixer.next_number
+  }
+
   // Each voice that's started is for one of these collisions, and has that one's tones.
   claim every at in old @mixer.channels.size..@mixer.channels.size {
     any entry in entries { is_sound_of(@mixer.channels[at].voice, entry, @sample_rate) }

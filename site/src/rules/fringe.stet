@@ -52,6 +52,7 @@ pub fn Fringe.rehang(edit self, design: Design) -> List<Hook> {
   }
 
   // A touch is forgotten only if one of its two strands is taken down.
+  claim every hook in result { old @strands[hook].hanging != design.hooks[hook] }
   claim every it: Contact {
     @touching.has(it) == (old @touching.has(it) and not result.any(hook => it.involves(hook)))
   }

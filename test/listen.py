@@ -13,7 +13,7 @@ import sys
 sys.dont_write_bytecode = True
 from support.chromium import HERE, visiting, wait_until
 
-# A disk at 880 Hz beside a bell at 1568 Hz, on the left, and a leaf at 1319 Hz that nothing reaches.
+# A disk at 880 Hz beside a bell at 1568 Hz, on the left, and a leaf at 1319 Hz by itself.
 TRIO = "/?fringe=" + "---" * 3 + "dp6bp6" + "---" * 7 + "ln6" + "---" * 10
 
 
@@ -23,7 +23,8 @@ class Listener:
 
     def tally(self):
         """How many collisions the page says there have been, and how many were sounded."""
-        words = self.tab.value_of("document.querySelector('.tally').textContent").replace(",", "").split()
+        text = self.tab.value_of("document.querySelector('.tally').textContent")
+        words = text.replace(",", "").split()
         return int(words[0]), int(words[2])
 
     def flick_disk(self):
@@ -63,7 +64,9 @@ class Listener:
     def amplitude_at(self, samples, hertz):
         """How much of one frequency there is, by a Fourier sum under a Hann window."""
         total = sum(
-            sample * (1 - math.cos(math.tau * i / len(samples))) * cmath.rect(1, math.tau * hertz * i / self.rate)
+            sample
+            * (1 - math.cos(math.tau * i / len(samples)))
+            * cmath.rect(1, math.tau * hertz * i / self.rate)
             for i, sample in enumerate(samples)
         )
         return 2 * abs(total) / len(samples)
@@ -140,7 +143,8 @@ def a_browser_with_no_sound_says_so_and_the_fringe_still_moves(chromium):
         with listening(chromium, TRIO, first_script=f"delete {missing}") as page:
             page.flick_disk()
             warning = "document.querySelector('.listening [role=alert]')?.textContent ?? ''"
-            wait_until("it warned", lambda: "won't let the page make sound" in page.tab.value_of(warning))
+            words = "won't let the page make sound"
+            wait_until("it warned", lambda: words in page.tab.value_of(warning))
             wait_until("the pieces met", lambda: page.tally()[0] > 0)
             assert page.tally()[1] == 0
 

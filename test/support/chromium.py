@@ -93,7 +93,8 @@ def wait_until(what, condition):
 
 @contextlib.contextmanager
 def serving(folder):
-    server = http.server.ThreadingHTTPServer(("127.0.0.1", 0), functools.partial(Files, directory=folder))
+    files = functools.partial(Files, directory=folder)
+    server = http.server.ThreadingHTTPServer(("127.0.0.1", 0), files)
     threading.Thread(target=server.serve_forever, daemon=True).start()
     try:
         yield f"http://127.0.0.1:{server.server_port}"
@@ -115,7 +116,8 @@ def visiting(folder):
     program = os.environ.get("CHROME") or os.environ.get("CHROME_PATH") or shutil.which("chromium")
     assert program, "Chromium wasn't found on PATH, or by CHROME or CHROME_PATH"
     (its_input, commands), (replies, its_output) = high_pipe(), high_pipe()
-    with serving(folder) as address, tempfile.TemporaryDirectory(ignore_cleanup_errors=True) as profile:
+    scratch = tempfile.TemporaryDirectory(ignore_cleanup_errors=True)
+    with serving(folder) as address, scratch as profile:
         flags = [
             "--headless",
             "--remote-debugging-pipe",
@@ -131,7 +133,9 @@ def visiting(folder):
             flags.append("--no-sandbox")
         moves = [(os.POSIX_SPAWN_DUP2, its_input, 3), (os.POSIX_SPAWN_DUP2, its_output, 4)]
         quiet = [(os.POSIX_SPAWN_OPEN, fd, os.devnull, os.O_WRONLY, 0) for fd in (1, 2)]
-        pid = os.posix_spawnp(program, [program, *flags], os.environ, file_actions=moves + quiet, setpgroup=0)
+        pid = os.posix_spawnp(
+            program, [program, *flags], os.environ, file_actions=moves + quiet, setpgroup=0
+        )
         os.close(its_input)
         os.close(its_output)
         try:

@@ -21,38 +21,60 @@ It's a web page written in Stet, whose pages are experimental. It has only been 
 
 ## The rules that it keeps
 
+A collision is a touch, between pieces on different hooks, that has just begun and is closing at 14
+units a second or more. A unit is about a thousandth of the picture's width. Touches are looked for
+240 times a second, so one that begins and ends between two steps isn't seen.
+
 **Each recorded collision sounds once.**
-- Proved: every collision is added to the record, which numbers them in order and hands each over
-  once. The synthesizer starts a voice for each new number, and never a second for the same number.
-- Tested: that the page carries the record to the synthesizer, that a voice comes out as samples,
-  and that a lasting touch is one collision.
-- The exception: a browser may not allow sound yet, as during a first touch. Collisions then wait
-  up to 0.4 seconds and are dropped, and the page's two counts differ. Muted ones count as sounded.
+- Proved: each step of a moving fringe reports every collision, once, and nothing else. A touch that
+  lasts isn't reported again. The record gets exactly what the steps reported, and nothing else on
+  the page steps the fringe or adds to the record. The record numbers them in order and hands each
+  over once.
+- Proved: given those in order, the synthesizer starts one voice for each, and never a second for
+  the same number. Each block of sound plays every voice once.
+- Tested: that the page carries the record to the synthesizer, and that the samples in each ear are
+  the sum of all the voices, with up to 600 started. No pair of pieces is silent at 48 kHz, even in
+  the softest collision.
+- The exception, which is tested too: a browser may not allow sound yet, as during a first touch.
+  Collisions then wait up to 0.4 seconds and are dropped, and the page's two counts differ. Muted
+  ones count as sounded.
 
 **It has the tones of the pieces that actually touched.**
-- Proved: each collision that the fringe reports names two pieces on different hooks, which were
-  touching and closing at that moment. The tones listed for it are the first piece's and the
-  second's, and no others.
-- Tested: that no touch is missed, the formulas for a piece's tones, and that those tones, and not
-  a bystander's, are in the samples.
+- Proved: each collision names the two pieces that touched. A piece counts as a circle, and two
+  touch if their circles overlap, give or take a hundredth of a unit. That's proved for radii of 1
+  to 100 units, as far as 10,000 units from the top of the picture's middle.
+- Proved: the voice that's started for a collision has a wave for each tone of its two pieces and
+  no other, and playing never retunes it. Tones of half the sound card's rate or more are left out,
+  so at 8 kHz the links are silent.
+- Tested: how fast two pieces are closing, that the pieces are the ones that the design hung there,
+  the formulas for a piece's tones, how strong each is, and that a wave comes out at its pitch.
 
 **When too many ring together, the quietest are faded first.**
 - Proved: no more than 40 voices ring, not counting those that are fading. One more fades exactly
-  one, and none that rings on is quieter than that one. Starting a voice cuts off no other.
-- Tested: that a voice's loudness follows what's heard, and that a fade is gradual. The quietest may
-  be the newcomer, which is still heard during its 40 ms fade.
+  one, and none that rings on is quieter than that one. Only a fade turns a voice's volume down.
+- Proved: no voice is cut off, whether by starting another or by playing. It goes only once its
+  delay is over, and its loudness is under -80 dB or its volume has faded to nothing.
+- Tested: that a voice's loudness follows what's heard, that it dies away at its tones' own rates,
+  and that a fade is a straight line that takes 40 ms. The quietest may be the newcomer, which is
+  still heard as it fades.
 
 **A fringe hanging still starts no new sound.**
 - Proved: a step that begins with no piece moving reports no collision, and a still fringe on a
-  standing truck doesn't change at all. A fringe that's left alone on a standing truck is still
-  within 15 seconds, since its drag grows and at that point it's stopped.
-- Tested: that the truck comes to a stand, and that the samples end in exact silence.
+  standing truck doesn't change at all. A finger that reaches nothing doesn't wake it, and nor does
+  hanging the same design again. A fringe that's left alone on a standing truck is still within 15
+  seconds, since at that point it's stopped.
+- Tested: how far a finger reaches, that the truck comes to a stand, and that the samples end in
+  exact silence.
 
 It's also proved that hanging a piece changes the design at the chosen hook, and at its opposite if
-both sides are on, and nowhere else. The rest of the motion, the controls, saving, links and what's
-drawn are only tested. The tests' browser doesn't run the audio thread, so the real output, the
-mute's effect on it, and a browser that holds back or has no sound were only checked by hand, by
-measuring levels. Nobody has yet judged the sound by ear.
+both sides are on, and nowhere else. The proofs are about calls that return, and don't rule out a
+panic: indexes and ranges that aren't proved are checked as the page runs. The rest of the motion,
+the controls, saving, links and what's drawn are only tested.
+
+Page tests don't run the audio thread, so test/listen.py records what the built page sends to the
+loudspeaker in Chromium. It checks the pitches, the stereo, the silence before and after, Mute, the
+volume, and a browser that has no sound. It needs Python 3.10 or later. Nobody has yet judged the
+sound by ear.
 
     stet prove --thorough
     stet test --thorough --scripts
@@ -64,6 +86,8 @@ measuring levels. Nobody has yet judged the sound by ear.
 - In site/src/, yard.stet keeps the world moving, speaker.stet takes the record to the audio thread,
   and workshop.stet keeps the design. The other files are the views and their input.
 - site/src/art/ has the painting, which is all SVG.
+- fringe.tests and mixer.tests, in site/src/rules/, each have a slow, plain version to compare the
+  code with. Those and the `spec` functions are written apart from the code on purpose.
 
 The page uses Stet's look, icons, tabs, toasts, tooltips, shortcuts and extra/undo. It leaves
 extra/gestures, which merges fingers into one pan or pinch, because here each finger is a hand of

@@ -88,6 +88,20 @@ test "a loud collision that has died down is faded before a soft one that's fres
   expect synth.mixer.channels.filter(it => it.is_fading).map(it => it.voice.number) == [0]
 }
 
+test "two disks that ring as one aren't faded before a quieter pair" {
+  (twins, odd_pair) = (disks(30.0), knock(party(:disk, 15), party(:disk, 9), speed: 38.0))
+  powers = [twins, odd_pair].map(collision => {
+    var alone = Synth(sample_rate)
+    _ = alone.hear(numbered([collision]))
+    listen(edit alone, 40).sum(sample => sample * sample)
+  })
+
+  expect powers[0] > 1.3 * powers[1]
+  var synth = Synth(sample_rate)
+  _ = synth.hear(numbered([twins, odd_pair] + List.filled(most_ringing - 1, leaves(300.0))))
+  expect synth.mixer.channels.filter(it => it.is_fading).map(it => it.voice.number) == [1]
+}
+
 test "a collision that's faded before its turn comes is still heard" {
   crowd = List.filled(most_ringing, leaves(45.0))
   var without = Synth(sample_rate), including = Synth(sample_rate)

@@ -2,6 +2,7 @@
 import math { tau }
 import ./collision { Collision, Party }
 import ./piece { Cut, Pendant, Shape, largest_cut }
+import ./voice { Voice }
 
 pub const sample_rate = 48000.0
 
@@ -26,6 +27,22 @@ pub fn left_of(stereo: [F32]) -> List<F64> {
 }
 
 pub fn peak(samples: [F64]) -> F64 { samples.map(sample => sample.abs()).max() else 0.0 }
+
+// How loud a voice is about to be, as the amplitude of a sine wave that's as loud. It's measured
+// from the samples in both ears, and each 20 ms counts for 1/e as much as the 20 ms before.
+pub fn level_heard(take voice: Voice) -> F64 {
+  var stereo = List.filled(2 * 5760, F32(0.0)), scratch = List.filled(5760, 0.0)
+  voice.play(edit stereo, edit scratch, 0.0)
+  var power = 0.0, weight = 1.0 / 960.0
+  for i in 0..scratch.size {
+    (left, right) = (F64(stereo[2 * i]), F64(stereo[2 * i + 1]))
+    power += weight * (left * left + right * right)
+    weight *= 1.0 - 1.0 / 960.0
+  }
+
+  // A sine's power is half its amplitude squared.
+  (2.0 * power).sqrt()
+}
 
 // How much of one frequency there is in the samples, by a Fourier sum under a Hann window.
 pub fn amplitude_at(samples: [F64], hertz: F64, rate: F64 = sample_rate) -> F64 {

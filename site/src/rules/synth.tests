@@ -1,4 +1,7 @@
-import ./listening { amplitude_at, knock, left_of, party, peak, sample_rate }
+import random
+import ./listening {
+  amplitude_at, every_party, knock, left_of, level_heard, party, peak, sample_rate,
+}
 import ./mixer { most_ringing }
 
 // Asks for blocks of the size that a browser does.
@@ -100,6 +103,31 @@ test "two disks that ring as one aren't faded before a quieter pair" {
   var synth = Synth(sample_rate)
   _ = synth.hear(numbered([twins, odd_pair] + List.filled(most_ringing - 1, leaves(300.0))))
   expect synth.mixer.channels.filter(it => it.is_fading).map(it => it.voice.number) == [1]
+}
+
+test "in any crowd, the voice that's faded is the quietest by its samples" {
+  set_time_limit(120s)
+  var rng = random.new(each(0..8)), synth = Synth(sample_rate), fades = 0
+  parties = every_party()
+  for number in 0..60 {
+    // Neighbors are often alike, since a drag hangs a row of one piece.
+    first = parties[rng.below(parties.size)]
+    second = if rng.below(2) == 0 { first } else { parties[rng.below(parties.size)] }
+    fading = synth.mixer.channels.filter(it => it.is_fading).map(it => it.voice.number)
+    _ = synth.hear(
+      numbered([knock(first, second, speed: 100.0 + 50.0 * rng.float())], from: number)
+    )
+    rivals = synth.mixer.channels.filter(it => not fading.has(it.voice.number))
+    if rivals.first_where(it => it.is_fading) is some(faded) {
+      level = level_heard(faded.voice)
+      expect rivals.all(it => level < 1.02 * level_heard(it.voice))
+      fades += 1
+    }
+
+    _ = listen(edit synth, 2)
+  }
+
+  expect fades > 10
 }
 
 test "a collision that's faded before its turn comes is still heard" {

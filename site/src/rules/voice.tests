@@ -1,5 +1,7 @@
 import ./contact { softest_strike }
-import ./listening { amplitude_at, every_party, knock, left_of, link, party, peak, sample_rate }
+import ./listening {
+  amplitude_at, every_party, knock, left_of, level_heard, link, party, peak, sample_rate,
+}
 
 fn listen(edit voice: Voice, samples: Int, fade: F64 = 0.0) -> List<F64> {
   var stereo = List.filled(2 * samples, F32(0.0)), scratch = List.filled(samples, 0.0)
@@ -93,6 +95,34 @@ test "loudness follows what's heard" {
     // A sine's power is half its amplitude squared, and the left has half of that.
     heard = (4.0 * samples.sum(sample => sample * sample) / 480.0).sqrt()
     expect (1e6 * heard / F64(voice.loudness)).is_near(1.0, 0.05)
+  }
+}
+
+test "the loudness of every pair of pieces is what's heard, when fresh and part way through a beat" {
+  set_time_limit(120s)
+  parties = every_party()
+  for i, first in parties {
+    for second in parties[i..] {
+      var voice = voice_of(knock(first, second))
+      for _ in 0..2 {
+        expect F64(voice.loudness)
+          .is_near(1e6 * level_heard(voice), 0.01 * F64(voice.loudness) + 1.0)
+        _ = listen(edit voice, 3600)
+      }
+    }
+  }
+}
+
+test "no voice is over while it has a sample of -80 dB still to come" {
+  set_time_limit(120s)
+  first = each(every_party())
+
+  // The second piece is the same as the first, or else is of another shape with the same note.
+  for second in every_party() {
+    if not tones_of(second.piece)[0].hertz.is_near(tones_of(first.piece)[0].hertz, 2.0) { continue }
+    var voice = voice_of(knock(first, second, speed: softest_strike), across: 0.0)
+    while not voice.is_over() { _ = listen(edit voice, 128) }
+    expect peak(listen(edit voice, 24000)) < 1e-4
   }
 }
 

@@ -107,7 +107,7 @@ pub fn Mixer.play(edit self, edit stereo: [F32], sample_rate: F64) {
 
   // None is cut off. One goes only when it has had its turn, and has died to -80 dB or faded out.
   claim every Voice.play(voice, _, _, _) returned _ {
-    (voice.delay == 0 and (voice.loudness < 100 or voice.volume <= 0.0))
+    (voice.delay == 0 and (voice.ceiling() < 1e-4 or voice.volume <= 0.0))
       or any kept in @channels { identical(kept.voice, voice) }
   }
 

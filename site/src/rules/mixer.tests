@@ -12,7 +12,24 @@ fn Ring.level_of(self, tone: Tone, now: Int) -> F64 {
   tone.strength * (-F64(max(now - @start, 0)) / sample_rate / tone.decay).exp()
 }
 
-fn Ring.loudness(self, now: Int) -> F64 { @tones.sum(tone => @level_of(tone, now).powi(2)).sqrt() }
+fn Ring.ceiling(self, now: Int) -> F64 { @tones.sum(tone => @level_of(tone, now)) }
+
+// Each pair of tones adds a dying cosine to the power, which is averaged over about 960 samples.
+fn Ring.loudness(self, now: Int) -> F64 {
+  age = F64(max(now - @start, 0))
+  var power = 0.0
+  for a in @tones {
+    for b in @tones {
+      beat = tau * (a.hertz - b.hertz) / sample_rate
+      fall = 959.0 / 960.0 * (-(1.0 / a.decay + 1.0 / b.decay) / sample_rate).exp()
+      series = ((beat * age).cos() - fall * (beat * (age - 1.0)).cos())
+        / (1.0 - 2.0 * fall * beat.cos() + fall * fall)
+      power += @level_of(a, now) * @level_of(b, now) * series / 960.0
+    }
+  }
+
+  power.sqrt()
+}
 
 // A fade is a straight line that takes 40 ms, from when the voice is first heard if that's later.
 fn Ring.volume(self, now: Int) -> F64 {
@@ -46,7 +63,8 @@ fn Duet.start(edit self, it: Knock) {
   // The mixer may choose between voices that are equally quiet.
   fading = @mixer.channels.filter(channel => channel.is_fading).map(channel => channel.voice.number)
   [faded] = ringing.filter(ring => fading.has(ring.number)) else panic("just one should fade")
-  expect ringing.all(ring => faded.loudness(@now) <= ring.loudness(@now) + 2e-6)
+  quietest = faded.loudness(@now)
+  expect ringing.all(ring => quietest <= ring.loudness(@now) + 2e-6)
   for edit ring in @rings {
     if ring.number == faded.number { ring.fade_start = @now }
   }
@@ -69,7 +87,7 @@ fn Duet.play(edit self, samples: Int) {
   }
 
   now = @now
-  @rings.retain(ring => now < ring.start or (ring.loudness(now) >= 1e-4 and ring.volume(now) > 0.0))
+  @rings.retain(ring => now < ring.start or (ring.ceiling(now) >= 1e-4 and ring.volume(now) > 0.0))
 }
 
 // Only a sum that's near clipping is bent, and that stays on its own side and short of full scale.

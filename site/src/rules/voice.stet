@@ -6,8 +6,11 @@ import ./tones { Tone, tones_of }
 // A voice that's told to fade takes this many seconds, which is too gentle to click.
 pub const fade_seconds = 0.04
 
-// Loudness is counted in millionths of the loudest sample. A voice ends below this, at -80 dB.
-const least_loudness = 100
+// A voice ends once no sample of it can reach this, which is -80 dB.
+const faintest = 1e-4
+
+// The ear takes in about this many seconds at once.
+const ear_seconds = 0.02
 
 // A sine wave that's made by turning the point (x, y) round the origin, and drawing it in a little,
 // once for each sample. The sample is y, so a wave starts from silence.
@@ -39,14 +42,16 @@ fn Wave.add_to(edit self, edit samples: [F64]) {
 pub type Voice {
   // This is the number of the collision that it's the sound of.
   pub readonly number: Int,
+  // This is how loud it's about to be, in millionths of the loudest sample.
   pub readonly loudness: Int,
   waves: List<Wave>,
+  sample_rate: F64,
   pub readonly delay: Int,  // The voice starts after this many samples.
   right_share: F64,
   pub readonly volume: F64 = 1.0,
 }
   // What the mixer compares is never out of date.
-  claim @loudness == loudness_of(@waves)
+  claim @loudness == loudness_of(@waves, @sample_rate)
 
 // The voice has a wave for each tone of these two pieces that the sound card can play, and no
 // other.
@@ -83,7 +88,8 @@ pub fn Voice.new(
     if tone.hertz < sample_rate / 2.0 { waves.push(Wave(tone, tone.strength, sample_rate)) }
   }
 
-  Voice { number, loudness: loudness_of(waves), waves, delay, right_share: 0.15 + 0.7 * across }
+  loudness = loudness_of(waves, sample_rate)
+  Voice { number, loudness, waves, sample_rate, delay, right_share: 0.15 + 0.7 * across }
 }
 
 // The tones of both pieces, each with the amplitude that this collision gives it as its strength.
@@ -118,16 +124,39 @@ fn response(party: Party, other: Party) -> F64 {
   }
 }
 
-fn loudness_of(waves: [Wave]) -> Int {
+// The power of the waves' sum, averaged over the samples to come, of which each counts for `kept`
+// times as much as the last. Waves that are near in pitch swell or cancel each other, so this takes
+// every pair, and not each wave alone.
+fn loudness_of(waves: [Wave], sample_rate: F64) -> Int {
+  kept = 1.0 - 1.0 / (ear_seconds * sample_rate)
   var power = 0.0
-  for wave in waves { power += wave.x * wave.x + wave.y * wave.y }
-  (1e6 * power.sqrt()).to_int_clamped(0, 1_000_000)
+  for a in waves {
+    for b in waves {
+      // As complex numbers, a pair's share at each sample is `turn` times its share at the last. So
+      // its total is a geometric series, whose sum is share ÷ (1 - kept × turn).
+      (share_x, share_y) = times_conjugate(a.x, a.y, b.x, b.y)
+      (turn_x, turn_y) = times_conjugate(a.turn_x, a.turn_y, b.turn_x, b.turn_y)
+      (x, y) = (1.0 - kept * turn_x, -kept * turn_y)
+      power += (share_x * x + share_y * y) / (x * x + y * y)
+    }
+  }
+
+  (1e6 * ((1.0 - kept) * power).sqrt()).to_int_clamped(0, 1_000_000)
+}
+
+fn times_conjugate(x: F64, y: F64, other_x: F64, other_y: F64) -> (F64, F64) {
+  (x * other_x + y * other_y, y * other_x - x * other_y)
+}
+
+// No later sample can be larger than this. Loudness can't tell, since it rises again after a beat.
+pub fn Voice.ceiling(self) -> F64 {
+  var total = 0.0
+  for wave in @waves { total += (wave.x * wave.x + wave.y * wave.y).sqrt() }
+  total
 }
 
 // A voice that hasn't started yet isn't over, however quiet it's going to be.
-pub fn Voice.is_over(self) -> Bool {
-  @delay == 0 and (@loudness < least_loudness or @volume <= 0.0)
-}
+pub fn Voice.is_over(self) -> Bool { @delay == 0 and (@ceiling() < faintest or @volume <= 0.0) }
 
 // Adds the voice's next samples to `stereo`, which has a left and a right for each in `scratch`. At
 // each sample, the volume falls by `fade`.
@@ -148,5 +177,5 @@ pub fn Voice.play(edit self, edit stereo: [F32], edit scratch: [F64], fade: F64)
     stereo[2 * i + 1] += F32(scratch[i] * @volume * right)
   }
 
-  @loudness = loudness_of(@waves)
+  @loudness = loudness_of(@waves, @sample_rate)
 }

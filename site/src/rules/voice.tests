@@ -90,11 +90,12 @@ test "loudness follows what's heard" {
   var voice = voice_of(disk_and_leaf())
   for _ in 0..4 {
     _ = listen(edit voice, 12000)
-    samples = listen(edit voice, 480)
+    loudness = F64(voice.loudness)
+    samples = listen(edit voice, 1920)
 
     // A sine's power is half its amplitude squared, and the left has half of that.
-    heard = (4.0 * samples.sum(sample => sample * sample) / 480.0).sqrt()
-    expect (1e6 * heard / F64(voice.loudness)).is_near(1.0, 0.05)
+    heard = (4.0 * samples.sum(sample => sample * sample) / 1920.0).sqrt()
+    expect (1e6 * heard / loudness).is_near(1.0, 0.05)
   }
 }
 

@@ -61,6 +61,26 @@ class Listener:
         wait_until("there was a sound", lambda: self.tab.value_of(first) >= 0)
         return self.tab.value_of(first)
 
+    def interrupt(self):
+        """Stops the sound, as a phone does for a call."""
+        self.tab.value_of("void heard.context.suspend()")
+        state = "heard.context.state"
+        wait_until("the sound stopped", lambda: self.tab.value_of(state) == "suspended")
+
+    def wait_until_still(self):
+        """A fringe that's at rest is never redrawn, so this counts frames that change nothing."""
+        self.tab.value_of("""{
+            const drawn = () => document.querySelector(".hung").innerHTML
+            let last = drawn()
+            window.calm_frames = 0
+            requestAnimationFrame(function look() {
+                calm_frames = drawn() == last ? calm_frames + 1 : 0
+                last = drawn()
+                if (calm_frames < 60) requestAnimationFrame(look)
+            })
+        }""")
+        wait_until("it hung still", lambda: self.tab.value_of("calm_frames") >= 60)
+
     def amplitude_at(self, samples, hertz):
         """How much of one frequency there is, by a Fourier sum under a Hann window."""
         total = sum(
@@ -137,6 +157,19 @@ def half_the_volume_gives_a_quarter_of_the_level(chromium):
     assert math.isclose(levels[1] / levels[0], 0.25, rel_tol=0.01), levels
 
 
+def a_still_fringe_is_silent_when_interrupted_sound_comes_back(chromium):
+    with listening(chromium, TRIO) as page:
+        page.start_sound()
+        page.flick_disk()
+        page.onset()
+        page.interrupt()
+        page.wait_until_still()
+
+        start = page.now()
+        page.tab.press("x")
+        assert peak(page.samples(start, 0.5)) == 0, "a still fringe made a sound"
+
+
 def a_browser_with_no_sound_says_so_and_the_fringe_still_moves(chromium):
     # A page that isn't served by https has an AudioContext, but no audio thread.
     for missing in ["window.AudioContext", "BaseAudioContext.prototype.audioWorklet"]:
@@ -155,6 +188,7 @@ with visiting(os.environ["SITE"]) as chromium:
         mute_silences_a_ringing_fringe_until_it_is_turned_off,
         a_page_that_is_muted_before_its_sound_starts_is_silent,
         half_the_volume_gives_a_quarter_of_the_level,
+        a_still_fringe_is_silent_when_interrupted_sound_comes_back,
         a_browser_with_no_sound_says_so_and_the_fringe_still_moves,
     ]:
         check(chromium)

@@ -13,6 +13,7 @@ window.AudioContext = class extends AudioContext {
 
   constructor(options) {
     super(options)
+    heard.context = this
     heard.rate = this.sampleRate
     outlets.add(this.#outlet)
     this.#outlet.connect(super.destination)

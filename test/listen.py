@@ -27,6 +27,10 @@ class Listener:
         words = text.replace(",", "").split()
         return int(words[0]), int(words[2])
 
+    def unsounded(self):
+        recorded, sounded = self.tally()
+        return recorded - sounded
+
     def flick_disk(self):
         self.tab.click_at(*self.tab.value_of("""{
             const { x, y } = new DOMPoint(-288, 745)
@@ -55,9 +59,9 @@ class Listener:
         wait_until("the samples came", lambda: self.now() >= end)
         return self.tab.value_of(f"heard.{ear}.slice({start}, {end})")
 
-    def onset(self):
+    def onset(self, start=0):
         """Waits for the first sample that isn't silent, and says which it is."""
-        first = "heard.left.findIndex(sample => sample != 0)"
+        first = f"heard.left.findIndex((sample, i) => i >= {start} && sample != 0)"
         wait_until("there was a sound", lambda: self.tab.value_of(first) >= 0)
         return self.tab.value_of(first)
 
@@ -158,16 +162,24 @@ def half_the_volume_gives_a_quarter_of_the_level(chromium):
 
 
 def a_still_fringe_is_silent_when_interrupted_sound_comes_back(chromium):
+    """However it comes back, and however often, only new collisions are heard, and all of them."""
     with listening(chromium, TRIO) as page:
         page.start_sound()
-        page.flick_disk()
-        page.onset()
-        page.interrupt()
-        page.wait_until_still()
+        start, dropped = 0, 0
+        for bring_back in [
+            lambda: page.tab.press("x"),
+            lambda: page.tab.value_of("void heard.context.resume()"),
+        ]:
+            page.flick_disk()
+            assert page.amplitude_at(page.samples(page.onset(start), 0.1), 880) > 0.002
+            wait_until("all were sounded", lambda: page.unsounded() == dropped)
+            page.interrupt()
+            page.wait_until_still()
 
-        start = page.now()
-        page.tab.press("x")
-        assert peak(page.samples(start, 0.5)) == 0, "a still fringe made a sound"
+            start, dropped = page.now(), page.unsounded()
+            bring_back()
+            assert peak(page.samples(start, 0.5)) == 0, "a still fringe made a sound"
+            assert page.unsounded() == dropped
 
 
 def a_browser_with_no_sound_says_so_and_the_fringe_still_moves(chromium):

@@ -9,6 +9,9 @@ var audio: AudioContext? = none
 var master: GainNode? = none
 var is_running = false
 
+// How many times the browser has stopped the sound, as a phone does for a call.
+var interruptions = 0
+
 pub var is_unavailable = false
 pub var is_muted = false
 pub var volume = 85
@@ -54,11 +57,22 @@ pub fn set_volume(percent: Int) {
   @is_muted = false
 }
 
+fn follow_state(context: AudioContext) {
+  is_now_running = context.state == :running
+  if @is_running and not is_now_running { @interruptions += 1 }
+  @is_running = is_now_running
+}
+
+// After an interruption it starts over with a new synthesizer. The old one's voices would ring on
+// whenever the sound came back, though the fringe might be still by then.
 task speak {
   run while @audio is not none
+  restart on @interruptions
 
+  if @master.take() is some(stale) { stale.disconnect() }
   context = @audio else return
-  context.on_statechange(_ => @is_running = context.state == :running)
+  context.on_statechange(_ => follow_state(context))
+  follow_state(context)
   rate = context.sample_rate
   var (node, synth) = await sound.keep(context, () => Synth(rate), Synth.fill, channels: 2) else {
     @is_unavailable = true
@@ -69,7 +83,6 @@ task speak {
   node.connect(gain)
   gain.connect(context.destination)
   @master = gain
-  @is_running = context.state == :running
 
   loop {
     await until @is_ready and @has_waiting

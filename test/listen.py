@@ -9,6 +9,7 @@ import contextlib
 import math
 import os
 import sys
+import time
 
 sys.dont_write_bytecode = True
 from support.chromium import HERE, visiting, wait_until
@@ -182,6 +183,15 @@ def a_still_fringe_is_silent_when_interrupted_sound_comes_back(chromium):
             assert page.unsounded() == dropped
 
 
+def the_first_flick_is_heard_whole_on_a_slow_network(chromium):
+    with chromium.network(lambda path: time.sleep(1.5)), listening(chromium, TRIO) as page:
+        time.sleep(4)  # The visitor looks at the truck for a moment.
+        page.flick_disk()
+        wait_until("the pieces met", lambda: page.tally()[0] > 0)
+        page.wait_until_still()
+        assert page.unsounded() == 0, page.tally()
+
+
 def a_browser_with_no_sound_says_so_and_the_fringe_still_moves(chromium):
     # A page that isn't served by https has an AudioContext, but no audio thread.
     for missing in ["window.AudioContext", "BaseAudioContext.prototype.audioWorklet"]:
@@ -201,6 +211,7 @@ with visiting(os.environ["SITE"]) as chromium:
         a_page_that_is_muted_before_its_sound_starts_is_silent,
         half_the_volume_gives_a_quarter_of_the_level,
         a_still_fringe_is_silent_when_interrupted_sound_comes_back,
+        the_first_flick_is_heard_whole_on_a_slow_network,
         a_browser_with_no_sound_says_so_and_the_fringe_still_moves,
     ]:
         check(chromium)

@@ -20,6 +20,11 @@ PATIENCE = 60
 
 
 class Files(http.server.SimpleHTTPRequestHandler):
+    def do_GET(self):
+        if self.path != "/recorder.js":
+            self.server.before_reply(self.path)
+        super().do_GET()
+
     def translate_path(self, path):
         # The page's content policy only lets the audio thread load a script from its own site.
         return str(HERE / "recorder.js") if path == "/recorder.js" else super().translate_path(path)
@@ -29,8 +34,8 @@ class Files(http.server.SimpleHTTPRequestHandler):
 
 
 class Chromium:
-    def __init__(self, commands, replies, address):
-        self.commands, self.replies, self.address = commands, replies, address
+    def __init__(self, commands, replies, server):
+        self.commands, self.replies, self.server = commands, replies, server
         self.unread, self.last_id = b"", 0
 
     def call(self, method, session=None, **params):
@@ -61,9 +66,16 @@ class Chromium:
         tab = Tab(self, self.call("Target.attachToTarget", flatten=True, **target)["sessionId"])
         tab.call("Page.enable")
         tab.call("Page.addScriptToEvaluateOnNewDocument", source=first_script)
-        tab.call("Page.navigate", url=self.address + path)
+        tab.call("Page.navigate", url=f"http://127.0.0.1:{self.server.server_port}{path}")
         yield tab
         self.call("Target.disposeBrowserContext", **context)
+
+    @contextlib.contextmanager
+    def network(self, before_reply):
+        """Has the server call `before_reply` with the path of each of the site's files."""
+        usual, self.server.before_reply = self.server.before_reply, before_reply
+        yield
+        self.server.before_reply = usual
 
 
 class Tab:
@@ -95,9 +107,10 @@ def wait_until(what, condition):
 def serving(folder):
     files = functools.partial(Files, directory=folder)
     server = http.server.ThreadingHTTPServer(("127.0.0.1", 0), files)
+    server.before_reply = lambda path: None
     threading.Thread(target=server.serve_forever, daemon=True).start()
     try:
-        yield f"http://127.0.0.1:{server.server_port}"
+        yield server
     finally:
         server.shutdown()
 
@@ -117,7 +130,7 @@ def visiting(folder):
     assert program, "Chromium wasn't found on PATH, or by CHROME or CHROME_PATH"
     (its_input, commands), (replies, its_output) = high_pipe(), high_pipe()
     scratch = tempfile.TemporaryDirectory(ignore_cleanup_errors=True)
-    with serving(folder) as address, scratch as profile:
+    with serving(folder) as server, scratch as profile:
         flags = [
             "--headless",
             "--remote-debugging-pipe",
@@ -139,7 +152,7 @@ def visiting(folder):
         os.close(its_input)
         os.close(its_output)
         try:
-            yield Chromium(commands, replies, address)
+            yield Chromium(commands, replies, server)
         finally:
             os.killpg(pid, signal.SIGKILL)
             os.waitpid(pid, 0)

@@ -9,7 +9,7 @@ import contextlib
 import math
 import os
 import sys
-import time
+import threading
 
 sys.dont_write_bytecode = True
 from support.chromium import HERE, visiting, wait_until
@@ -46,9 +46,12 @@ class Listener:
             slider.dispatchEvent(new Event("input", {{ bubbles: true }}))
         }}""")
 
+    def wait_until_connected(self):
+        wait_until("it reached the loudspeaker", lambda: self.tab.value_of("heard.is_connected"))
+
     def start_sound(self, key="x"):
         self.tab.press(key)
-        wait_until("it reached the loudspeaker", lambda: self.tab.value_of("heard.is_connected"))
+        self.wait_until_connected()
         wait_until("the audio thread ran", lambda: self.now() > 0)
         self.rate = self.tab.value_of("heard.rate")
 
@@ -183,13 +186,38 @@ def a_still_fringe_is_silent_when_interrupted_sound_comes_back(chromium):
             assert page.unsounded() == dropped
 
 
-def the_first_flick_is_heard_whole_on_a_slow_network(chromium):
-    with chromium.network(lambda path: time.sleep(1.5)), listening(chromium, TRIO) as page:
-        time.sleep(4)  # The visitor looks at the truck for a moment.
+@contextlib.contextmanager
+def stalling(chromium, is_stalled):
+    """Holds back the files whose paths `is_stalled` picks, until the block ends."""
+    released = threading.Event()
+    with chromium.network(lambda path: is_stalled(path) and released.wait()):
+        try:
+            yield
+        finally:
+            released.set()
+
+
+def a_page_that_has_loaded_needs_no_network_to_sound_its_first_collisions(chromium):
+    for ring in [Listener.flick_disk, lambda page: page.tab.press("b")]:
+        with listening(chromium, TRIO) as page:
+            page.wait_until_connected()
+            with stalling(chromium, lambda path: True):
+                ring(page)
+                wait_until("the pieces met", lambda: page.tally()[0] > 0)
+                wait_until("all were sounded", lambda: page.unsounded() == 0)
+
+
+def a_page_whose_sound_is_still_loading_says_so(chromium):
+    is_loading = "document.querySelector('.hint')?.textContent == 'The sound is still loading'"
+    with contextlib.ExitStack() as visit:
+        with stalling(chromium, lambda path: "audio" in path):
+            page = visit.enter_context(listening(chromium, TRIO))
+            page.flick_disk()
+            wait_until("it said so", lambda: page.tab.value_of(is_loading))
+
+        wait_until("the hint went", lambda: not page.tab.value_of(is_loading))
         page.flick_disk()
-        wait_until("the pieces met", lambda: page.tally()[0] > 0)
-        page.wait_until_still()
-        assert page.unsounded() == 0, page.tally()
+        page.onset()
 
 
 def a_browser_with_no_sound_says_so_and_the_fringe_still_moves(chromium):
@@ -211,7 +239,8 @@ with visiting(os.environ["SITE"]) as chromium:
         a_page_that_is_muted_before_its_sound_starts_is_silent,
         half_the_volume_gives_a_quarter_of_the_level,
         a_still_fringe_is_silent_when_interrupted_sound_comes_back,
-        the_first_flick_is_heard_whole_on_a_slow_network,
+        a_page_that_has_loaded_needs_no_network_to_sound_its_first_collisions,
+        a_page_whose_sound_is_still_loading_says_so,
         a_browser_with_no_sound_says_so_and_the_fringe_still_moves,
     ]:
         check(chromium)

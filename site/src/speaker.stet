@@ -4,15 +4,21 @@ import sound
 import ./rules/synth { Synth }
 import ./yard
 
-// A browser allows sound only after a click or a key press, so this is made at the first one.
-var audio: AudioContext? = none
+// This is made as the page opens, so that the synthesizer has loaded by the first collision. The
+// browser keeps it from running until a click or a key press.
+var audio: AudioContext? = if window.supports("AudioContext") {
+  AudioContext(latency_hint: :interactive)
+} else {
+  none
+}
+
 var master: GainNode? = none
 var is_running = false
 
 // How many times the browser has stopped the sound, as a phone does for a call.
 var interruptions = 0
 
-pub var is_unavailable = false
+pub var is_unavailable = @audio is none
 pub var is_muted = false
 pub var volume = 85
 
@@ -22,24 +28,15 @@ pub var sounded = 0
 live is_ready = @is_running and @master is not none
 
 // The browser is holding the sound back until the next tap, as it does during a first touch.
-pub live is_held_back = @master is not none and not @is_running
+pub live is_held_back = not @is_unavailable and not @is_running
+pub live is_loading = not @is_unavailable and @master is none
 
 // A mouse allows sound as it goes down, a finger only as it comes up, and a screen reader by a
 // click.
 task wake_on_gestures {
   loop {
     await Window.wait_for(["pointerdown", "pointerup", "click", "keydown"])
-    wake()
-  }
-}
-
-fn wake() {
-  if @audio is some(context) {
-    if context.state != :running { resume(context) }
-  } else if window.supports("AudioContext") {
-    @audio = AudioContext(latency_hint: :interactive)
-  } else {
-    @is_unavailable = true
+    if @audio is some(context) and context.state != :running { resume(context) }
   }
 }
 
@@ -66,7 +63,6 @@ fn follow_state(context: AudioContext) {
 // After an interruption it starts over with a new synthesizer. The old one's voices would ring on
 // whenever the sound came back, though the fringe might be still by then.
 task speak {
-  run while @audio is not none
   restart on @interruptions
 
   if @master.take() is some(stale) { stale.disconnect() }

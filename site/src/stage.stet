@@ -83,9 +83,12 @@ view Fingers() {
 
 view Hint() {
   live is_untouched = yard.world.time == 0.0
+  live has_rung = yard.world.record.size() > 0
 
-  if speaker.is_held_back {
+  if @has_rung and speaker.is_held_back {
     <p class="hint">"The sound will start after a tap"</p>
+  } else if @has_rung and speaker.is_loading {
+    <p class="hint">"The sound is still loading"</p>
   } else if workshop.is_open {
     <p class="hint">"Tap under a hook, or drag along the fringe"</p>
   } else if @is_untouched {

@@ -33,11 +33,7 @@ class Listener:
         return recorded - sounded
 
     def flick_disk(self):
-        self.tab.click_at(*self.tab.value_of("""{
-            const { x, y } = new DOMPoint(-288, 745)
-                .matrixTransform(document.querySelector("svg.fringe").getScreenCTM());
-            [x, y]
-        }"""))
+        self.tab.click_at(*self.tab.place_in_picture(-288, 745))
 
     def set_volume(self, percent):
         self.tab.value_of(f"""{{

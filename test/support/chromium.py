@@ -87,6 +87,14 @@ class Tab:
         assert "exceptionDetails" not in reply, reply["exceptionDetails"]
         return reply["result"].get("value")
 
+    def place_in_picture(self, x, y):
+        """Where in the window this point of the picture is."""
+        return self.value_of(f"""{{
+            const picture = document.querySelector("svg.fringe")
+            const place = new DOMPoint({x}, {y}).matrixTransform(picture.getScreenCTM());
+            [place.x, place.y]
+        }}""")
+
     def click_at(self, x, y):
         for kind in ["mousePressed", "mouseReleased"]:
             self.call("Input.dispatchMouseEvent", type=kind, x=x, y=y, button="left", clickCount=1)

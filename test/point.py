@@ -1,0 +1,51 @@
+#!/usr/bin/env python3
+"""Works the built page with a mouse whose button is never reported as let go.
+
+A browser's own menu swallows the release like that, and page tests have no step for it.
+"""
+import contextlib
+import os
+import sys
+
+sys.dont_write_bytecode = True
+from support.chromium import visiting, wait_until
+
+BARE = "/?fringe=" + "---" * 23
+
+
+@contextlib.contextmanager
+def opened(chromium, panel):
+    with chromium.tab(BARE, "") as tab:
+        wait_until("the page was drawn", lambda: count(tab, ".tally"))
+        tab.value_of(f"[...document.querySelectorAll('[role=tab]')][{panel}].click()")
+        yield tab
+
+
+def count(tab, selector):
+    return tab.value_of(f"document.querySelectorAll('{selector}').length")
+
+
+def mouse(tab, kind, x, y, **buttons):
+    left, top = tab.place_in_picture(x, y)
+    tab.call("Input.dispatchMouseEvent", type=kind, x=left, y=top, **buttons)
+
+
+def press_and_lose_the_release(tab, x, y, has_taken_hold):
+    mouse(tab, "mousePressed", x, y, button="left", buttons=1, clickCount=1)
+    mouse(tab, "mouseMoved", x + 2, y, button="left", buttons=1)
+    wait_until("the press took hold", has_taken_hold)
+    mouse(tab, "mousePressed", x + 2, y, button="right", buttons=3, clickCount=1)
+    mouse(tab, "mouseMoved", x + 180, y, buttons=0)
+
+
+def a_mouse_with_no_button_down_hangs_nothing(chromium):
+    with opened(chromium, panel=1) as tab:
+        press_and_lose_the_release(tab, -396, 700, lambda: count(tab, ".hung .pendant") == 2)
+        wait_until("the mark followed", lambda: count(tab, '.ghost-hook[data-hook="6"]'))
+        assert count(tab, ".hung .pendant") == 2, "pieces were hung with no button down"
+
+
+with visiting(os.environ["SITE"]) as chromium:
+    for check in [a_mouse_with_no_button_down_hangs_nothing]:
+        check(chromium)
+        print("passed:", check.__name__.replace("_", " "), flush=True)

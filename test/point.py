@@ -45,7 +45,27 @@ def a_mouse_with_no_button_down_hangs_nothing(chromium):
         assert count(tab, ".hung .pendant") == 2, "pieces were hung with no button down"
 
 
+def a_mouse_with_no_button_down_brushes_nothing(chromium):
+    with opened(chromium, panel=0) as tab:
+        press_and_lose_the_release(tab, -396, 700, lambda: count(tab, ".finger"))
+        wait_until("the finger left the fringe", lambda: not count(tab, ".finger"))
+
+
+def a_mouse_with_no_button_down_lets_go_of_the_truck(chromium):
+    # How far the truck's body is drawn below its place, in percent. A hand keeps it over 3.
+    drop = "document.querySelector('.layer:has(#chevrons)').style.translate.split(' ')[1] ?? 0"
+    for panel in [0, 1]:
+        with opened(chromium, panel) as tab:
+            is_pressed = lambda: tab.value_of(f"parseFloat({drop})") > 3
+            press_and_lose_the_release(tab, -180, 400, is_pressed)
+            wait_until("the truck sprang back", lambda: tab.value_of(f"parseFloat({drop})") < 1.5)
+
+
 with visiting(os.environ["SITE"]) as chromium:
-    for check in [a_mouse_with_no_button_down_hangs_nothing]:
+    for check in [
+        a_mouse_with_no_button_down_hangs_nothing,
+        a_mouse_with_no_button_down_brushes_nothing,
+        a_mouse_with_no_button_down_lets_go_of_the_truck,
+    ]:
         check(chromium)
         print("passed:", check.__name__.replace("_", " "), flush=True)

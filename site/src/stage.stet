@@ -36,6 +36,8 @@ pub view Stage() {
         on.pointermove={pointers.move(event)}
         on.pointerup={pointers.up(event)}
         on.pointercancel={pointers.up(event)}
+        // The browser's own menu swallows the release, and then this is all that the page hears.
+        on.lostpointercapture={if event.target_is_self { pointers.up(event) }}
       >
         <Metals/>
         <FringeArt fringe={yard.world.fringe}/>

@@ -170,6 +170,18 @@ test "a change to a link's fringe outlasts a reload" {
   expect hung_pieces(tab) == ["61 mm bell", "52 mm leaf"]
 }
 
+test "the visitor's own fringe can be had back after they change a link's and reload" {
+  tab = open_bare()
+  tab.click("Hang on hook 12")
+  tab.visit("/?fringe={one_bell}")
+  tab.click("Decorate")
+  tab.click("Hang on hook 12")
+  tab.reload()
+  tab.click("Decorate")
+  tab.click("Your fringe 1")
+  expect hung_pieces(tab) == ["52 mm leaf"]
+}
+
 test "a damaged link or a damaged save gives the usual fringe" {
   tab = open_blank_tab()
   tab.store(:local, "fringe", each("\"bs8\"", "\{"))

@@ -170,16 +170,65 @@ test "a change to a link's fringe outlasts a reload" {
   expect hung_pieces(tab) == ["61 mm bell", "52 mm leaf"]
 }
 
-test "the visitor's own fringe can be had back after they change a link's and reload" {
+// Every fringe that the visitor has: the one that shows, and those that a button brings back.
+fn fringes_in_reach(tab: BrowserTab) -> List<List<Text>> {
+  tab.visit("/")
+  tab.click("Decorate")
+  var fringes: List<List<Text>> = [hung_pieces(tab)]
+  for number in 1..=tab.count(css(".set-aside button")) {
+    tab.click("Your fringe {number}")
+    fringes.push(hung_pieces(tab))
+  }
+
+  fringes
+}
+
+type Change = piece | pattern | removal | undo_and_redo | with_no_room | in_two_tabs
+
+test "however links' fringes are changed, none that the visitor had made is lost" {
+  set_time_limit(120s)
+  change = each(Change.all)
   tab = open_bare()
   tab.click("Hang on hook 12")
-  tab.visit("/?fringe={one_bell}")
+  var made = List<List<Text>>()
+  for link in [one_bell, "da3{"---".repeat(22)}"] {
+    made.push(hung_pieces(tab))
+    tab.visit("/?fringe={link}")
+    tab.click("Decorate")
+    tab.set_storage_full(change == :with_no_room)
+    match change {
+      :piece | :with_no_room | :in_two_tabs => tab.click("Hang on hook 12")
+      :pattern => tab.click("Anklet bells")
+      :removal => tab.click("Remove all")
+      :undo_and_redo => for button in ["Undo", "Redo"] { tab.click(button) }
+    }
+
+    tab.set_storage_full(false)
+    if change == :in_two_tabs { tab.store(:local, "fringe", "\"{link[..66]}la3\"") }
+
+    // They come back another day, and make something of the link's fringe if it was saved.
+    tab.visit("/")
+    tab.click("Decorate")
+    tab.click("Disk")
+    if change != :with_no_room { tab.click("Hang on hook 12") }
+  }
+
+  in_reach = fringes_in_reach(tab)
+  expect made.all(fringe => in_reach.has(fringe))
+}
+
+test "a fringe is set aside once, and not if it's ready-made or the link is only looked at" {
+  tab = open_page(address: "/?fringe={one_bell}")
   tab.click("Decorate")
   tab.click("Hang on hook 12")
-  tab.reload()
-  tab.click("Decorate")
-  tab.click("Your fringe 1")
-  expect hung_pieces(tab) == ["52 mm leaf"]
+  expect tab.count(css(".set-aside button")) == 0
+  for count in [0, 1] {
+    tab.visit("/?fringe={one_bell}")
+    tab.click("Decorate")
+    expect tab.count(css(".set-aside button")) == count
+    tab.click("Undo")
+    expect tab.count(css(".set-aside button")) == 1
+  }
 }
 
 test "a damaged link or a damaged save gives the usual fringe" {

@@ -34,6 +34,7 @@ pub view DecoratePanel() {
       </label>
     </div>
     <Patterns/>
+    if not workshop.set_aside.is_empty() { <SetAside/> }
     <Tools/>
   </div>
 }
@@ -114,16 +115,28 @@ view Slider(label: Str, reading: Str, number: Int, on.slide: Int, ...input) {
 view Patterns() {
   <div class="patterns" role="group" aria-label="Ready-made fringes">
     for pattern in Pattern.all {
-      <button
-        aria-label={pattern.label}
-        aria-pressed={workshop.plan == pattern.design()}
-        on.click={workshop.change_to(pattern.design())}
-      >
-        {pattern.label}
-        <small>"in raag {pattern.raag}"</small>
-      </button>
+      <Choice label={pattern.label} note="in raag {pattern.raag}" design={pattern.design()}/>
     }
   </div>
+}
+
+view SetAside() {
+  <div class="patterns set-aside" role="group" aria-label="Your earlier fringes">
+    for i, design in workshop.set_aside key i {
+      <Choice label="Your fringe {i + 1}" note="from before a link" design={design}/>
+    }
+  </div>
+}
+
+view Choice(label: Str, note: Str, design: Design) {
+  <button
+    aria-label={label}
+    aria-pressed={workshop.plan == design}
+    on.click={workshop.change_to(design)}
+  >
+    {label}
+    <small>{note}</small>
+  </button>
 }
 
 view Tools() {

@@ -1,4 +1,5 @@
 // The fringe's design, and the piece that's in hand to be hung next.
+import json { Json }
 import router
 import storage
 import extra/undo
@@ -8,6 +9,13 @@ import ./rules/patterns { Pattern }
 import ./rules/piece { Cut, Pendant, Shape }
 
 live saved = storage.slot("fringe", "", on.outside_change: reopen())
+
+// The visitor's own fringes that a link's has replaced, oldest first. None is ever removed.
+data Shelf { codes: List<Text> = [] }
+Shelf is Json
+
+live shelf = storage.slot("set-aside", Shelf {})
+pub live set_aside = @shelf.value.codes.filter_map(code => design_code.read(code))
 
 pub var plan = linked() else own()
 pub var history = first_history()
@@ -49,8 +57,18 @@ fn reopen() {
 }
 
 fn save() {
+  if linked() is not none and not set_own_aside() { return }
   @saved.set(design_code.write(@plan))
   if router.query("fringe") is not none { router.replace("/") }
+}
+
+// Returns false if it had to be kept and couldn't be.
+fn set_own_aside() -> Bool {
+  design = own()
+  if design == Design.bare() or Pattern.all.any(it => it.design() == design) { return true }
+  code = design_code.write(design)
+  @shelf.change(it => if not it.codes.has(code) { it.codes.push(code) })
+  not @shelf.has_failed
 }
 
 pub fn set_open(is_now_open: Bool) {

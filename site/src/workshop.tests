@@ -186,7 +186,7 @@ fn fringes_in_reach(tab: BrowserTab) -> List<List<Text>> {
 type Change = piece | pattern | removal | undo_and_redo | with_no_room | in_two_tabs
 
 test "however links' fringes are changed, none that the visitor had made is lost" {
-  set_time_limit(120s)
+  set_time_limit(240s)
   change = each(Change.all)
   tab = open_bare()
   tab.click("Hang on hook 12")

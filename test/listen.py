@@ -217,9 +217,13 @@ def a_page_whose_sound_is_still_loading_says_so(chromium):
 
 
 def a_browser_with_no_sound_says_so_and_the_fringe_still_moves(chromium):
-    # A page that isn't served by https has an AudioContext, but no audio thread.
-    for missing in ["window.AudioContext", "BaseAudioContext.prototype.audioWorklet"]:
-        with listening(chromium, TRIO, first_script=f"delete {missing}") as page:
+    for breakage in [
+        "delete window.AudioContext",
+        # A page that isn't served by https has an AudioContext, but no audio thread.
+        "delete BaseAudioContext.prototype.audioWorklet",
+        "window.AudioContext = function () { throw new DOMException('', 'NotSupportedError') }",
+    ]:
+        with listening(chromium, TRIO, first_script=breakage) as page:
             page.flick_disk()
             warning = "document.querySelector('.listening [role=alert]')?.textContent ?? ''"
             words = "won't let the page make sound"

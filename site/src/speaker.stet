@@ -6,12 +6,7 @@ import ./yard
 
 // This is made as the page opens, so that the synthesizer has loaded by the first collision. The
 // browser keeps it from running until a click or a key press.
-var audio: AudioContext? = if window.supports("AudioContext") {
-  AudioContext(latency_hint: :interactive)
-} else {
-  none
-}
-
+var audio = open_audio()
 var master: GainNode? = none
 var is_running = false
 
@@ -30,6 +25,11 @@ live is_ready = @is_running and @master is not none
 // The browser is holding the sound back until the next tap, as it does during a first touch.
 pub live is_held_back = not @is_unavailable and not @is_running
 pub live is_loading = not @is_unavailable and @master is none
+
+fn open_audio() -> AudioContext? {
+  if not window.supports("AudioContext") { return none }
+  AudioContext(latency_hint: :interactive) catch _ { return none }
+}
 
 // A mouse allows sound as it goes down, a finger only as it comes up, and a screen reader by a
 // click.

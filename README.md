@@ -9,6 +9,23 @@ It's a web page written in Stet, whose pages are experimental. It has only been 
     stet run --watch    # serves it at http://127.0.0.1:8080
     stet release        # writes the site to site/dist, to be served at the top of an https site
 
+## Questions for the owner
+
+1. **Should a phone ask for a tap before the truck moves?** A browser allows sound only once a first
+   finger has come up. The truck moves at once, with a hint, so a first drag's collisions are
+   recorded and never sounded: 84 of 246 in a drag of two seconds. That breaks "each recorded
+   collision sounds once". A "Tap to start" cover, or freezing the truck until sound can play, would
+   keep the rule, and cost the first touch.
+2. **Is a circle near enough to a piece's outline?** A leaf's tip can pass a neighbor in silence,
+   and a pendant that's drawn edge on can ring across a small gap. About one touch in a thousand is
+   too brief to be seen. True outlines and shorter steps would cost more work in every frame.
+3. **May the chains be silent at 8 kHz,** as on some headsets during a call? Their tones are too
+   high to play there, though they count as sounded. The alternative is tones that aren't theirs.
+4. **Should a change in another tab ring this one?** It swings the new pieces, as it does where the
+   change is made. They could be hung at rest.
+5. **Does the keyboard need finer control?** Only a pointer can flick one chosen pendant without
+   changing it, or choose how hard to press and where to park. Keys have the three set moves.
+
 ## How to use it
 
 - **Play.** Push down on the truck and let go, drag it sideways over the ruts, or drag through the
@@ -17,7 +34,9 @@ It's a web page written in Stet, whose pages are experimental. It has only been 
 - **Decorate.** Choose a leaf, a disk or a bell, its size and its chain, and tap or drag along the
   fringe to hang it. Each step of size is a semitone. Four ready-made fringes are tuned to raags.
 - **Keep it.** Your fringe is saved in the browser, and "Copy link" gives it to a friend. A link's
-  fringe replaces your own only once you change it, and until you leave, Undo brings yours back.
+  fringe replaces your own only once you change it. Yours is then set aside for good, and has a
+  button under the ready-made ones. Undo goes back 200 changes, until you leave or another tab
+  saves.
 
 ## The rules that it keeps
 
@@ -32,11 +51,12 @@ units a second or more. A unit is about a thousandth of the picture's width. Tou
   over once.
 - Proved: given those in order, the synthesizer starts one voice for each, and never a second for
   the same number. Each block of sound plays every voice once.
-- Tested: that the page carries the record to the synthesizer, and that the samples in each ear are
-  the sum of all the voices, with up to 600 started. No pair of pieces is silent at 48 kHz, even in
-  the softest collision.
-- The exception, which is tested too: a browser may not allow sound yet, as during a first touch.
-  Collisions then wait up to 0.4 seconds and are dropped, and the page's two counts differ. Muted
+- Tested: that the page keeps the same record and carries it to the synthesizer, and that the
+  samples in each ear are the sum of all the voices, with up to 600 started. No pair of pieces is
+  silent at 48 kHz, even in the softest collision.
+- The exception, which is tested too: the browser may not allow sound, as during a first touch or a
+  phone call, or the synthesizer may still be loading just after the page opens. Collisions then
+  wait up to 0.4 seconds and are dropped, a hint says why, and the page's two counts differ. Muted
   ones count as sounded.
 
 **It has the tones of the pieces that actually touched.**
@@ -53,10 +73,12 @@ units a second or more. A unit is about a thousandth of the picture's width. Tou
 - Proved: no more than 40 voices ring, not counting those that are fading. One more fades exactly
   one, and none that rings on is quieter than that one. Only a fade turns a voice's volume down.
 - Proved: no voice is cut off, whether by starting another or by playing. It goes only once its
-  delay is over, and its loudness is under -80 dB or its volume has faded to nothing.
-- Tested: that a voice's loudness follows what's heard, that it dies away at its tones' own rates,
-  and that a fade is a straight line that takes 40 ms. The quietest may be the newcomer, which is
-  still heard as it fades.
+  delay is over, and its ceiling is under -80 dB or its volume has faded to nothing.
+- Tested: the two measures that those proofs compare. A voice's loudness is the level of its next 20
+  ms or so, and is within 1% of its samples' for every pair of pieces. Its ceiling is the most that
+  any later sample can be.
+- Tested: that a voice dies away at its tones' own rates, and that a fade is a straight line that
+  takes 40 ms. The quietest may be the newcomer, which is still heard as it fades.
 
 **A fringe hanging still starts no new sound.**
 - Proved: a step that begins with no piece moving reports no collision, and a still fringe on a
@@ -64,7 +86,7 @@ units a second or more. A unit is about a thousandth of the picture's width. Tou
   hanging the same design again. A fringe that's left alone on a standing truck is still within 15
   seconds, since at that point it's stopped.
 - Tested: how far a finger reaches, that the truck comes to a stand, and that the samples end in
-  exact silence.
+  exact silence. Voices that the browser has interrupted don't come back when the sound does.
 
 It's also proved that hanging a piece changes the design at the chosen hook, and at its opposite if
 both sides are on, and nowhere else. The proofs are about calls that return, and don't rule out a
@@ -73,7 +95,8 @@ the controls, saving, links and what's drawn are only tested.
 
 Page tests don't run the audio thread, so test/listen.py records what the built page sends to the
 loudspeaker in Chromium. It checks the pitches, the stereo, the silence before and after, Mute, the
-volume, and a browser that has no sound. It needs Python 3.10 or later. Nobody has yet judged the
+volume, an interruption, a stalled network and a browser that has no sound. test/point.py tries a
+mouse whose release is never reported. They need Python 3.10 or later. Nobody has yet judged the
 sound by ear.
 
     stet prove --thorough

@@ -11,6 +11,7 @@ import ./rules/fringe { Fringe }
 import ./rules/world { World }
 import ./stage { Stage }
 import ./workshop
+import ./yard
 
 // Nowhere on the page can a collision happen unrecorded, or be recorded without happening.
 claim never uses Fringe.step except [World.advance]
@@ -18,6 +19,7 @@ claim never uses Record.add except [World.advance]
 
 // A fresh record would number from 0 again, and the synthesizer would take those for repeats.
 claim never uses Record.new except [World.new]
+claim never uses World.new except [yard.first_world]
 
 table Panel | label: Str {
   play      | "Play"

@@ -1,5 +1,5 @@
 import test_tabs { BrowserTab, css, wait }
-import ./visiting { open_page, picture, place_of_pendant, tally }
+import ./visiting { brush_roughly, open_page, picture, place_of_pendant, tally }
 
 with test_tabs
 
@@ -87,14 +87,7 @@ test "rough brushing tangles the chains, and they can be combed out" {
   set_time_limit(120s)
   tab = open_page()
   expect tab.is_visible("No tangles") and tab.is_disabled("Comb out")
-  tab.point_at(picture(), -450.0, 720.0)
-  tab.pointer_down()
-  for x in [450.0, -450.0, 450.0] {
-    tab.point_at(picture(), x, 720.0)
-    wait(600ms)
-  }
-
-  tab.pointer_up()
+  brush_roughly(tab)
   wait(5s)
   expect tab.count(css(".knot")) > 0
   expect tab.texts(css(".tangles span")) == [tab.count(css(".knot")).with_noun("tangle", "tangles")]

@@ -20,6 +20,9 @@ pub var volume = 85
 // How many collisions the synthesizer has said that it sounded.
 pub var sounded = 0
 
+// A record that had been replaced would have forgotten some of those.
+tested claim @sounded <= yard.world.record.handed_over
+
 live is_ready = @is_running and @master is not none
 
 // The browser is holding the sound back until the next tap, as it does during a first touch.

@@ -1,5 +1,5 @@
 import test_tabs { BrowserTab, becomes_true, wait }
-import ./visiting { open_page, picture, press_truck, tally }
+import ./visiting { brush_roughly, open_page, picture, press_truck, tally }
 
 with test_tabs
 
@@ -91,4 +91,37 @@ test "moving the volume turns muted sound back on" {
   expect tab.attribute("Mute", "aria-pressed") == "true"
   tab.type("Volume", "40")
   expect tab.attribute("Mute", "aria-pressed") == "false" and tab.value("Volume") == "40"
+}
+
+test "the counts go on from where they were after the tangles are combed out" {
+  set_time_limit(120s)
+  tab = open_page()
+  brush_roughly(tab)
+  wait(16s)
+  (before, _) = tally(tab)
+  tab.click("Comb out")
+  expect tally(tab).0 >= before > 0 and tally(tab).1 >= before
+  tab.click("Press the springs")
+  wait(20s)
+  (recorded, heard) = tally(tab)
+  expect recorded > before and heard == recorded
+}
+
+test "no control makes either count fall, or leaves a later collision unsounded" {
+  set_time_limit(120s)
+  tab = open_page()
+  brush_roughly(tab)
+  var counts = tally(tab)
+  play = "Comb out,Highway,Dirt track,Press the springs,Brush the fringe,Drive over the ruts,Mute"
+  hang = "Decorate,Disk,Both sides,Hang on hook 12,Remove,Clear hook 12,Remove all,Undo,Redo"
+  for control in "{play},{hang},Anklet bells,Copy link,Play,Drive over the ruts".split(',') {
+    tab.click(control)
+    wait(100ms)
+    expect tally(tab).0 >= counts.0 > 0 and tally(tab).1 >= counts.1
+    counts = tally(tab)
+  }
+
+  tab.hide()
+  wait(100ms)
+  expect tally(tab).1 == tally(tab).0
 }

@@ -36,6 +36,18 @@ pub fn press_truck(tab: BrowserTab) {
   tab.pointer_up()
 }
 
+// This leaves a tangle.
+pub fn brush_roughly(tab: BrowserTab) {
+  tab.point_at(picture(), -450.0, 720.0)
+  tab.pointer_down()
+  for x in [450.0, -450.0, 450.0] {
+    tab.point_at(picture(), x, 720.0)
+    wait(600ms)
+  }
+
+  tab.pointer_up()
+}
+
 // What's drawn on the hooks that aren't bare, from the left, as in "48 mm leaf".
 pub fn hung_pieces(tab: BrowserTab) -> List<Text> {
   List.filled_by(

@@ -11,12 +11,15 @@ import ./workshop
 const pressing_hand = -10
 const brushing_hand = -11
 
-pub var world = World(workshop.plan)
+pub var world = first_world()
 pub var heard = Trace()
 var presses = 0
 var sweeps = 0
 
 live is_moving = not @world.is_at_rest()
+
+// The page has this one world, and so one record, for the whole visit.
+fn first_world() -> World { World(workshop.plan) }
 
 // A world that's at rest asks for no frames.
 task move {

@@ -103,7 +103,6 @@ def peak(samples):
 @contextlib.contextmanager
 def listening(chromium, path, first_script=(HERE / "microphone.js").read_text()):
     with chromium.tab(path, first_script) as tab:
-        wait_until("the page was drawn", lambda: tab.value_of("!!document.querySelector('.tally')"))
         yield Listener(tab)
 
 

@@ -16,13 +16,8 @@ BARE = "/?fringe=" + "---" * 23
 @contextlib.contextmanager
 def opened(chromium, panel):
     with chromium.tab(BARE, "") as tab:
-        wait_until("the page was drawn", lambda: count(tab, ".tally"))
         tab.value_of(f"[...document.querySelectorAll('[role=tab]')][{panel}].click()")
         yield tab
-
-
-def count(tab, selector):
-    return tab.value_of(f"document.querySelectorAll('{selector}').length")
 
 
 def mouse(tab, kind, x, y, **buttons):
@@ -40,15 +35,15 @@ def press_and_lose_the_release(tab, x, y, has_taken_hold):
 
 def a_mouse_with_no_button_down_hangs_nothing(chromium):
     with opened(chromium, panel=1) as tab:
-        press_and_lose_the_release(tab, -396, 700, lambda: count(tab, ".hung .pendant") == 2)
-        wait_until("the mark followed", lambda: count(tab, '.ghost-hook[data-hook="6"]'))
-        assert count(tab, ".hung .pendant") == 2, "pieces were hung with no button down"
+        press_and_lose_the_release(tab, -396, 700, lambda: tab.count(".hung .pendant") == 2)
+        wait_until("the mark followed", lambda: tab.count('.ghost-hook[data-hook="6"]'))
+        assert tab.count(".hung .pendant") == 2, "pieces were hung with no button down"
 
 
 def a_mouse_with_no_button_down_brushes_nothing(chromium):
     with opened(chromium, panel=0) as tab:
-        press_and_lose_the_release(tab, -396, 700, lambda: count(tab, ".finger"))
-        wait_until("the finger left the fringe", lambda: not count(tab, ".finger"))
+        press_and_lose_the_release(tab, -396, 700, lambda: tab.count(".finger"))
+        wait_until("the finger left the fringe", lambda: not tab.count(".finger"))
 
 
 def a_mouse_with_no_button_down_lets_go_of_the_truck(chromium):

@@ -66,7 +66,7 @@ class Chromium:
         tab = Tab(self, self.call("Target.attachToTarget", flatten=True, **target)["sessionId"])
         tab.call("Page.enable")
         tab.call("Page.addScriptToEvaluateOnNewDocument", source=first_script)
-        tab.call("Page.navigate", url=f"http://127.0.0.1:{self.server.server_port}{path}")
+        tab.visit(path)
         yield tab
         self.call("Target.disposeBrowserContext", **context)
 
@@ -81,6 +81,14 @@ class Chromium:
 class Tab:
     def __init__(self, chromium, session):
         self.call = functools.partial(chromium.call, session=session)
+        self.site = f"http://127.0.0.1:{chromium.server.server_port}"
+
+    def visit(self, path):
+        self.call("Page.navigate", url=self.site + path)
+        wait_until("the page was drawn", lambda: self.count(".tally"))
+
+    def count(self, selector):
+        return self.value_of(f"document.querySelectorAll('{selector}').length")
 
     def value_of(self, script):
         reply = self.call("Runtime.evaluate", expression=script, returnByValue=True)
@@ -94,6 +102,19 @@ class Tab:
             const place = new DOMPoint({x}, {y}).matrixTransform(picture.getScreenCTM());
             [place.x, place.y]
         }}""")
+
+    def place_of_button(self, label):
+        """Scrolls to the button, and says where in the window its middle is."""
+        return self.value_of(f"""{{
+            const button = [...document.querySelectorAll("button")]
+                .find(it => (it.ariaLabel ?? it.textContent) == "{label}")
+            button.scrollIntoView({{ block: "center" }})
+            const box = button.getBoundingClientRect();
+            [box.x + box.width / 2, box.y + box.height / 2]
+        }}""")
+
+    def click(self, label):
+        self.click_at(*self.place_of_button(label))
 
     def click_at(self, x, y):
         for kind in ["mousePressed", "mouseReleased"]:

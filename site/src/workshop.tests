@@ -1,4 +1,5 @@
 import test_tabs { BrowserTab, css, open_blank_tab, open_tab, wait }
+import ./rules/patterns { Pattern }
 import ./visiting { hung_pieces, open_page, pendant_places, picture, place_of_pendant, tally }
 
 with test_tabs
@@ -242,4 +243,23 @@ test "another tab's change is followed, and can't be undone from here" {
   tab = open_bare()
   tab.store(:local, "fringe", "\"{one_bell}\"")
   expect hung_pieces(tab) == ["61 mm bell"] and tab.is_disabled("Undo")
+}
+
+fn save_elsewhere(tab: BrowserTab, design: Design) {
+  tab.store(:local, "fringe", "\"{design_code.write(design)}\"")
+}
+
+test "another tab's bells appear in silence, and a fringe that's then chosen here swings" {
+  set_time_limit(120s)
+  tab = open_page()
+  tab.click("Decorate")
+  save_elsewhere(tab, Pattern.anklet.design())
+  expect hung_pieces(tab).count(name => name.ends_with("bell")) == 23
+  places = pendant_places(tab)
+  wait(10s)
+  expect tally(tab) == (0, 0) and pendant_places(tab) == places
+
+  tab.click("Garland")
+  wait(2s)
+  expect tally(tab).1 > 10
 }

@@ -22,6 +22,11 @@ pub fn place_of_pendant(tab: BrowserTab, index: Int) -> (F64, F64) {
   (numbers[0], numbers[1])
 }
 
+// The line through every link and pendant, which changes if any of them moves.
+pub fn drawn_chains(tab: BrowserTab) -> Text {
+  tab.attribute(css(".hung > g:first-child > path:first-child"), "d") else panic("no chains")
+}
+
 // How many collisions the page says that there have been, and how many it says were sounded.
 pub fn tally(tab: BrowserTab) -> (Int, Int) {
   numbers =

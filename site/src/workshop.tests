@@ -1,6 +1,9 @@
 import test_tabs { BrowserTab, css, open_blank_tab, open_tab, wait }
 import ./rules/patterns { Pattern }
-import ./visiting { hung_pieces, open_page, pendant_places, picture, place_of_pendant, tally }
+import ./visiting {
+  brush_roughly, drawn_chains, hung_pieces, open_page, pendant_places, picture, place_of_pendant,
+  tally,
+}
 
 with test_tabs
 
@@ -262,4 +265,52 @@ test "another tab's bells appear in silence, and a fringe that's then chosen her
   tab.click("Garland")
   wait(2s)
   expect tally(tab).1 > 10
+}
+
+type Past = untouched | tangled | parked_in_a_rut | changed_here | undone_here
+
+test "however the fringe came to be still, nothing that another tab saves moves it or rings it" {
+  set_time_limit(240s)
+  tab = open_page()
+  past = each(Past.all)
+  match past {
+    :untouched => {}
+    :tangled => brush_roughly(tab)
+    :parked_in_a_rut => {
+      tab.point_at(picture(), 0.0, 400.0)
+      tab.pointer_down()
+      tab.point_at(picture(), 139.2, 400.0)
+      tab.pointer_up()
+    }
+    :changed_here | :undone_here => {
+      tab.click("Decorate")
+      tab.click("Rising moons")
+      if past == :undone_here { tab.click("Undo") }
+    }
+  }
+
+  wait(20s)
+  counts = tally(tab)
+  var gappy = Pattern.garland.design()
+  for hook in 0..23 by 2 { gappy.hang(hook, none, false) }
+  designs = [gappy, Design.bare()] + Pattern.all.map(it => it.design())
+  saves = designs.map(it => some("\"{design_code.write(it)}\"")) + [some("\{"), none]
+  for save in saves {
+    tab.store(:local, "fringe", save)
+    chains = drawn_chains(tab)
+    wait(1s)
+    expect tally(tab) == counts and drawn_chains(tab) == chains
+  }
+}
+
+test "a moving fringe goes on moving, though another tab changes every piece" {
+  set_time_limit(120s)
+  tab = open_page()
+  tab.click(each("Press the springs", "Brush the fringe", "Drive over the ruts"))
+  wait(1800ms)
+  save_elsewhere(tab, Pattern.anklet.design())
+  (before, _) = tally(tab)
+  wait(1s)
+  expect hung_pieces(tab).count(name => name.ends_with("bell")) == 23
+  expect tally(tab).0 > before + 10
 }

@@ -21,9 +21,7 @@ It's a web page written in Stet, whose pages are experimental. It has only been 
    too brief to be seen. True outlines and shorter steps would cost more work in every frame.
 3. **May the chains be silent at 8 kHz,** as on some headsets during a call? Their tones are too
    high to play there, though they count as sounded. The alternative is tones that aren't theirs.
-4. **Should a change in another tab ring this one?** It swings the new pieces, as it does where the
-   change is made. They could be hung at rest.
-5. **Does the keyboard need finer control?** Only a pointer can flick one chosen pendant without
+4. **Does the keyboard need finer control?** Only a pointer can flick one chosen pendant without
    changing it, or choose how hard to press and where to park. Keys have the three set moves.
 
 ## How to use it
@@ -36,7 +34,8 @@ It's a web page written in Stet, whose pages are experimental. It has only been 
 - **Keep it.** Your fringe is saved in the browser, and "Copy link" gives it to a friend. A link's
   fringe replaces your own only once you change it. Yours is then set aside for good, and has a
   button under the ready-made ones. Undo goes back 200 changes, until you leave or another tab
-  saves.
+  saves. Another tab's change appears without a swing. In a moving fringe, each new pendant takes
+  over the old one's speed, and in a still one, a chain that it frees from a tangle hangs straight.
 
 ## The rules that it keeps
 

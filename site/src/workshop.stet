@@ -20,6 +20,9 @@ pub live set_aside = @shelf.value.codes.filter_map(code => design_code.read(code
 pub var plan = linked() else own()
 pub var history = first_history()
 
+// Whether the plan's latest change was made in this tab.
+pub var was_changed_here = false
+
 // Whether a pointer on the fringe hangs pieces, where it would otherwise brush.
 pub var is_open = false
 
@@ -52,11 +55,13 @@ fn first_history() -> undo.History<Design> {
 // Another tab has saved a fringe. The history starts over, or Undo would erase that tab's work.
 fn reopen() {
   @plan = linked() else own()
+  @was_changed_here = false
   @history = first_history()
   @stroke = none
 }
 
 fn save() {
+  @was_changed_here = true
   if linked() is not none and not set_own_aside() { return }
   @saved.set(design_code.write(@plan))
   if router.query("fringe") is not none { router.replace("/") }

@@ -37,7 +37,11 @@ task move {
 task follow_plan {
   restart on workshop.plan
 
-  @world.rehang(workshop.plan)
+  if workshop.was_changed_here {
+    @world.rehang(workshop.plan)
+  } else {
+    @world.rehang_quietly(workshop.plan)
+  }
 }
 
 // A button that's let go in another window is never reported.

@@ -75,6 +75,40 @@ pub fn Fringe.rehang(edit self, design: Design) -> List<Hook> {
   changed
 }
 
+// Changes those same hooks, and neither starts the fringe nor stops it.
+pub fn Fringe.rehang_quietly(edit self, design: Design) {
+  claim @is_hung_with(design) and @is_still == old @is_still
+
+  earlier = copy self
+  changed = @rehang(design)
+  if earlier.is_still {
+    // A chain that was caught on one that has gone would be left standing out in the air.
+    for pair in earlier.tangles.pairs.filter(it => not @tangles.pairs.has(it)) {
+      invariant @is_hung_with(design)
+
+      @straighten(pair.first.hook)
+      @straighten(pair.second.hook)
+    }
+
+    @come_to_rest()
+  } else {
+    // Each new pendant moves on as the one that it replaces did.
+    for hook in changed {
+      invariant @is_hung_with(design) and not @is_still
+
+      if earlier.strands[hook].beads.last() is some(pendant) { @swing(hook, pendant.velocity.x) }
+    }
+  }
+}
+
+pub spec fn Fringe.is_hung_with(self, design: Design) -> Bool {
+  every hook in 0..hook_count { @strands[hook].hanging == design.hooks[hook] }
+}
+
+fn Fringe.straighten(edit self, hook: Hook) {
+  if @strands[hook].hanging is some(hanging) { @strands[hook] = Strand(hook, hanging, @pose) }
+}
+
 // Sets a strand swinging, so that its pendant moves sideways at this speed.
 pub fn Fringe.swing(edit self, hook: Hook, speed: F64) {
   claim @touching == old @touching

@@ -136,6 +136,32 @@ test "taking down a tangled strand frees the other" {
   _ = run(edit fringe, 1)
 }
 
+test "a still chain that's quietly freed from its tangle hangs straight, and the rest stay put" {
+  var design = Pattern.peepal.design(), fringe = Fringe(Pattern.peepal.design())
+  _ = sweep(edit fringe, 1500.0)
+  _ = run(edit fringe, 15)
+  (before, pair) = (fringe.strands, fringe.tangles.pairs[0])
+  design.hang(pair.second.hook, none, false)
+  fringe.rehang_quietly(design)
+  expect fringe.is_still and fringe.strands[pair.first.hook] != before[pair.first.hook]
+  for hook, strand in fringe.strands {
+    expect strand == if pair.involves(hook) { Fringe(design).strands[hook] } else { before[hook] }
+  }
+}
+
+test "in a moving fringe, a piece that's quietly hung moves only as the last one there did" {
+  var fringe = fringe_of([(4, disk, 6), (12, bell, 6)]), design = Design.bare()
+  fringe.swing(4, 200.0)
+  for hook in [4, 12, 20] {
+    design.hang(hook, Hanging { pendant: leaf, links: 3 }, false)
+  }
+
+  fringe.rehang_quietly(design)
+  expect not fringe.is_still
+  expect [4, 12, 20].map(hook => fringe.strands[hook].pendant_bead().velocity.x)
+    == [200.0, 0.0, 0.0]
+}
+
 // The hook and the bead of one piece, and then of another.
 type Pair = (Int, Int, Int, Int)
 

@@ -139,3 +139,10 @@ pub fn World.rehang(edit self, design: Design) {
     @fringe.swing(hook, if (hook < middle_hook) == (hook % 3 != 2) { speed } else { -speed })
   }
 }
+
+// Hangs a design with no swing, since nobody here has done anything.
+pub fn World.rehang_quietly(edit self, design: Design) {
+  claim @fringe.is_hung_with(design) and @is_at_rest() == old @is_at_rest()
+
+  @fringe.rehang_quietly(design)
+}

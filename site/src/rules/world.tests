@@ -105,6 +105,7 @@ type Deed =
   | move(id: Bool, x: i8, y: u8)
   | lift(id: Bool)
   | hang(hook: Hook, hanging: Hanging?)
+  | hang_elsewhere(hook: Hook, hanging: Hanging?)
   | drive(Bool)
   | pave(Road)
   | comb
@@ -117,6 +118,10 @@ fn perform(edit world: World, edit design: Design, deed: Deed) {
     :hang(hook, hanging) => {
       design.hang(hook, hanging, false)
       world.rehang(design)
+    }
+    :hang_elsewhere(hook, hanging) => {
+      design.hang(hook, hanging, false)
+      world.rehang_quietly(design)
     }
     :drive(is_driving) => world.set_driving(is_driving)
     :pave(road) => world.set_road(road)

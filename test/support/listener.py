@@ -1,0 +1,109 @@
+"""Works the built page, and hears what it sends to the loudspeaker."""
+import cmath
+import contextlib
+import math
+import threading
+
+from .chromium import HERE, wait_until
+
+# A disk at 880 Hz beside a bell at 1568 Hz, on the left, and a leaf at 1319 Hz by itself.
+TRIO = "/?fringe=" + "---" * 3 + "dp6bp6" + "---" * 7 + "ln6" + "---" * 10
+
+
+class Listener:
+    def __init__(self, tab):
+        self.tab = tab
+
+    def tally(self):
+        """How many collisions the page says there have been, and how many were sounded."""
+        text = self.tab.value_of("document.querySelector('.tally').textContent")
+        words = text.replace(",", "").split()
+        return int(words[0]), int(words[2])
+
+    def unsounded(self):
+        recorded, sounded = self.tally()
+        return recorded - sounded
+
+    def flick_disk(self):
+        self.tab.click_at(*self.tab.place_in_picture(-288, 745))
+
+    def set_volume(self, percent):
+        self.tab.value_of(f"""{{
+            const slider = document.querySelector("[aria-label=Volume]")
+            slider.value = {percent}
+            slider.dispatchEvent(new Event("input", {{ bubbles: true }}))
+        }}""")
+
+    def wait_until_connected(self):
+        wait_until("it reached the loudspeaker", lambda: self.tab.value_of("heard.is_connected"))
+
+    def start_sound(self, key="x"):
+        self.tab.press(key)
+        self.wait_until_connected()
+        wait_until("the audio thread ran", lambda: self.now() > 0)
+        self.rate = self.tab.value_of("heard.rate")
+
+    def now(self):
+        return self.tab.value_of("heard.left.length")
+
+    def samples(self, start, seconds, ear="left"):
+        end = start + round(seconds * self.rate)
+        wait_until("the samples came", lambda: self.now() >= end)
+        return self.tab.value_of(f"heard.{ear}.slice({start}, {end})")
+
+    def onset(self, start=0):
+        """Waits for the first sample that isn't silent, and says which it is."""
+        first = f"heard.left.findIndex((sample, i) => i >= {start} && sample != 0)"
+        wait_until("there was a sound", lambda: self.tab.value_of(first) >= 0)
+        return self.tab.value_of(first)
+
+    def interrupt(self):
+        """Stops the sound, as a phone does for a call."""
+        self.tab.value_of("void heard.context.suspend()")
+        state = "heard.context.state"
+        wait_until("the sound stopped", lambda: self.tab.value_of(state) == "suspended")
+
+    def wait_until_still(self):
+        """A fringe that's at rest is never redrawn, so this counts frames that change nothing."""
+        self.tab.value_of("""{
+            const drawn = () => document.querySelector(".hung").innerHTML
+            let last = drawn()
+            window.calm_frames = 0
+            requestAnimationFrame(function look() {
+                calm_frames = drawn() == last ? calm_frames + 1 : 0
+                last = drawn()
+                if (calm_frames < 60) requestAnimationFrame(look)
+            })
+        }""")
+        wait_until("it hung still", lambda: self.tab.value_of("calm_frames") >= 60)
+
+    def amplitude_at(self, samples, hertz):
+        """How much of one frequency there is, by a Fourier sum under a Hann window."""
+        total = sum(
+            sample
+            * (1 - math.cos(math.tau * i / len(samples)))
+            * cmath.rect(1, math.tau * hertz * i / self.rate)
+            for i, sample in enumerate(samples)
+        )
+        return 2 * abs(total) / len(samples)
+
+
+def peak(samples):
+    return max(map(abs, samples))
+
+
+@contextlib.contextmanager
+def listening(chromium, path, first_script=(HERE / "microphone.js").read_text()):
+    with chromium.tab(path, first_script) as tab:
+        yield Listener(tab)
+
+
+@contextlib.contextmanager
+def stalling(chromium, is_stalled):
+    """Holds back the files whose paths `is_stalled` picks, until the block ends."""
+    released = threading.Event()
+    with chromium.network(lambda path: is_stalled(path) and released.wait()):
+        try:
+            yield
+        finally:
+            released.set()

@@ -1,5 +1,7 @@
 import test_tabs { BrowserTab, becomes_true, wait }
-import ./visiting { brush_roughly, open_page, picture, press_truck, tally }
+import ./visiting {
+  brush_roughly, drawn_chains, open_on_phone, open_page, picture, press_truck, tally,
+}
 
 with test_tabs
 
@@ -124,4 +126,26 @@ test "no control makes either count fall, or leaves a later collision unsounded"
   tab.hide()
   wait(100ms)
   expect tally(tab).1 == tally(tab).0
+}
+
+test "on a phone, a first drag moves nothing, and after a tap the next one is heard whole" {
+  set_time_limit(120s)
+  tab = open_on_phone()
+  chains = drawn_chains(tab)
+  tab.finger_down(picture(), -400.0, 720.0)
+  for x in [400.0, -400.0] {
+    tab.finger_move(picture(), x, 720.0)
+    wait(1s)
+    expect tally(tab) == (0, 0) and drawn_chains(tab) == chains
+  }
+
+  tab.finger_up()
+  tab.tap(picture())
+  tab.finger_down(picture(), -400.0, 720.0)
+  tab.finger_move(picture(), 400.0, 720.0)
+  wait(1s)
+  tab.finger_up()
+  wait(20s)
+  (recorded, heard) = tally(tab)
+  expect recorded > 0 and heard == recorded
 }

@@ -1,9 +1,18 @@
 // Helpers for the tests that open the page.
-import test_tabs { BrowserTab, css, open_tab, wait }
+import test_tabs { BrowserTab, css, open_blank_tab, open_tab, wait }
 
 // Every frame has to be drawn, so there are as few as still keep the page in real time.
 pub fn open_page(address: Str = "/") -> BrowserTab {
   tab = open_tab(address)
+  tab.set_frame_rate(20)
+  tab
+}
+
+pub fn open_on_phone() -> BrowserTab {
+  tab = open_blank_tab()
+  tab.add_touch_screen()
+  tab.resize(390, 800)
+  tab.visit("/")
   tab.set_frame_rate(20)
   tab
 }

@@ -3,6 +3,7 @@ import cmath
 import contextlib
 import math
 import threading
+import time
 
 from .chromium import HERE, wait_until
 
@@ -62,6 +63,19 @@ class Listener:
         self.tab.value_of("void heard.context.suspend()")
         state = "heard.context.state"
         wait_until("the sound stopped", lambda: self.tab.value_of(state) == "suspended")
+
+    def drawn(self):
+        """Where the truck and every bead are drawn."""
+        return self.tab.value_of("""
+            [...document.querySelectorAll(".layer, .hung > g:first-child > path:first-child")]
+                .map(it => it.getAttribute("d") ?? it.style.cssText)
+        """)
+
+    def stays_put(self, seconds):
+        """Whether nothing moves and nothing is recorded for this long."""
+        before = self.drawn(), self.tally()[0]
+        time.sleep(seconds)
+        return (self.drawn(), self.tally()[0]) == before
 
     def wait_until_still(self):
         """A fringe that's at rest is never redrawn, so this counts frames that change nothing."""

@@ -1,7 +1,9 @@
 #!/usr/bin/env python3
 """Has the browser stop the built page's sound, as a phone does for a call. No page test can."""
 import os
+import random
 import sys
+import time
 
 sys.dont_write_bytecode = True
 from support.chromium import visiting, wait_until
@@ -25,9 +27,53 @@ def a_drive_waits_out_a_call_and_every_collision_is_sounded(chromium):
         assert page.unsounded() == 0, page.tally()
 
 
+# The sound stops just as a batch of collisions is sent to the synthesizer, which never answers.
+STOP_IN_MID_BATCH = """{
+    const post = MessagePort.prototype.postMessage
+    MessagePort.prototype.postMessage = () => {
+        MessagePort.prototype.postMessage = post
+        heard.context.suspend()
+    }
+}"""
+
+
+def whenever_the_sound_stops_nothing_moves_and_no_collision_is_lost(chromium):
+    """The truck is handled at random, both before each call and during it."""
+    with listening(chromium, "/") as page:
+        tab, dice = page.tab, random.Random(11)
+        deeds = [
+            lambda: tab.press("s"),
+            lambda: tab.press("b"),
+            lambda: tab.drag((0, 500), (dice.randint(-250, 250), 540)),
+            lambda: tab.drag((-400, 720), (400, 720)),
+            lambda: tab.click(dice.choice(["Highway", "Dirt track"])),
+            lambda: tab.click("Comb out"),
+        ]
+        page.start_sound()
+        tab.press("d")
+        for call, (earlier, meanwhile) in enumerate(zip(dice.sample(deeds, 6), deeds)):
+            earlier()
+            time.sleep(dice.uniform(0, 0.3))
+            tab.value_of("hold.is_on = true")
+            tab.value_of(STOP_IN_MID_BATCH if call % 2 else "void heard.context.suspend()")
+            page.wait_until_stopped()
+            before = page.drawn(), page.tally()[0]
+            meanwhile()
+            assert page.stays_put(0.3) and (page.drawn(), page.tally()[0]) == before, call
+
+            tab.value_of("hold.is_on = false")
+            tab.press("x")
+            wait_until("it rang again", lambda: page.tally()[1] > before[1])
+
+        tab.press("d")
+        page.wait_until_still()
+        assert page.unsounded() == 0, page.tally()
+
+
 with visiting(os.environ["SITE"]) as chromium:
     for check in [
         a_drive_waits_out_a_call_and_every_collision_is_sounded,
+        whenever_the_sound_stops_nothing_moves_and_no_collision_is_lost,
     ]:
         check(chromium)
         print("passed:", check.__name__.replace("_", " "), flush=True)

@@ -20,17 +20,12 @@ def opened(chromium, panel):
         yield tab
 
 
-def mouse(tab, kind, x, y, **buttons):
-    left, top = tab.place_in_picture(x, y)
-    tab.call("Input.dispatchMouseEvent", type=kind, x=left, y=top, **buttons)
-
-
 def press_and_lose_the_release(tab, x, y, has_taken_hold):
-    mouse(tab, "mousePressed", x, y, button="left", buttons=1, clickCount=1)
-    mouse(tab, "mouseMoved", x + 2, y, button="left", buttons=1)
+    tab.mouse("mousePressed", x, y, button="left", buttons=1, clickCount=1)
+    tab.mouse("mouseMoved", x + 2, y, button="left", buttons=1)
     wait_until("the press took hold", has_taken_hold)
-    mouse(tab, "mousePressed", x + 2, y, button="right", buttons=3, clickCount=1)
-    mouse(tab, "mouseMoved", x + 180, y, buttons=0)
+    tab.mouse("mousePressed", x + 2, y, button="right", buttons=3, clickCount=1)
+    tab.mouse("mouseMoved", x + 180, y, buttons=0)
 
 
 def a_mouse_with_no_button_down_hangs_nothing(chromium):

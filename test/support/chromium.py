@@ -120,6 +120,16 @@ class Tab:
         for kind in ["mousePressed", "mouseReleased"]:
             self.call("Input.dispatchMouseEvent", type=kind, x=x, y=y, button="left", clickCount=1)
 
+    def mouse(self, kind, x, y, **buttons):
+        """Sends one mouse event, at a point of the picture."""
+        left, top = self.place_in_picture(x, y)
+        self.call("Input.dispatchMouseEvent", type=kind, x=left, y=top, **buttons)
+
+    def drag(self, start, end):
+        self.mouse("mousePressed", *start, button="left", buttons=1, clickCount=1)
+        self.mouse("mouseMoved", *end, button="left", buttons=1)
+        self.mouse("mouseReleased", *end, button="left", clickCount=1)
+
     def tap_at(self, x, y):
         self.call("Input.dispatchTouchEvent", type="touchStart", touchPoints=[{"x": x, "y": y}])
         self.call("Input.dispatchTouchEvent", type="touchEnd", touchPoints=[])

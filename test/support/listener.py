@@ -61,6 +61,9 @@ class Listener:
     def interrupt(self):
         """Stops the sound, as a phone does for a call."""
         self.tab.value_of("void heard.context.suspend()")
+        self.wait_until_stopped()
+
+    def wait_until_stopped(self):
         state = "heard.context.state"
         wait_until("the sound stopped", lambda: self.tab.value_of(state) == "suspended")
 

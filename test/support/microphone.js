@@ -1,6 +1,9 @@
 // Runs before the page's own script, and keeps every sample that the page sends to the loudspeaker.
 window.heard = { left: [], right: [], rate: 0, is_connected: false }
 
+// A test sets these to make the sound slow to start, or to keep it from starting at all.
+window.hold = { milliseconds: 0, is_on: false }
+
 const outlets = new Set()
 const connect = AudioNode.prototype.connect
 AudioNode.prototype.connect = function (to, ...rest) {
@@ -25,6 +28,12 @@ window.AudioContext = class extends AudioContext {
         heard.right.push(...right)
       }
     })
+  }
+
+  async resume() {
+    if (hold.is_on) await new Promise(() => {})
+    if (hold.milliseconds) await new Promise(go => setTimeout(go, hold.milliseconds))
+    return super.resume()
   }
 
   get destination() { return this.#outlet }

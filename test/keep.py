@@ -18,18 +18,14 @@ FILL_STORAGE = """
 """
 
 
-def hung_pieces(tab):
-    return tab.value_of("[...document.querySelectorAll('.hung .pendant')].map(p => p.dataset.piece)")
-
-
 def decorate(tab, path, buttons):
     """Each of the buttons has to change the fringe."""
     tab.visit(path)
     tab.click("Decorate")
     for button in buttons:
-        before = hung_pieces(tab)
+        before = tab.hung_pieces()
         tab.click(button)
-        wait_until(f"{button} changed the fringe", lambda: hung_pieces(tab) != before)
+        wait_until(f"{button} changed the fringe", lambda: tab.hung_pieces() != before)
 
 
 def a_link_costs_nobody_their_fringe_when_it_cannot_be_set_aside(chromium):
@@ -41,12 +37,12 @@ def a_link_costs_nobody_their_fringe_when_it_cannot_be_set_aside(chromium):
             assert tab.value_of("localStorage['set-aside']") is None, "there was room after all"
 
             tab.visit("/")
-            assert hung_pieces(tab) == ["52 mm leaf"], hung_pieces(tab)
+            assert tab.hung_pieces() == ["52 mm leaf"], tab.hung_pieces()
 
             # So it wasn't just that storage refused everything.
             decorate(tab, "/", ["Remove all"])
             tab.visit("/")
-            assert hung_pieces(tab) == []
+            assert tab.hung_pieces() == []
 
 
 with visiting(os.environ["SITE"]) as chromium:

@@ -47,8 +47,12 @@ def mute_silences_a_ringing_fringe_until_it_is_turned_off(chromium):
 
 
 def a_page_that_is_muted_before_its_sound_starts_is_silent(chromium):
-    with listening(chromium, TRIO) as page:
-        page.start_sound(key="m")
+    with contextlib.ExitStack() as visit:
+        with stalling(chromium, lambda path: "audio" in path):
+            page = visit.enter_context(listening(chromium, TRIO))
+            page.tab.press("m")
+
+        page.start_sound()
         page.flick_disk()
         wait_until("a collision was sounded", lambda: page.tally()[1] > 0)
         assert peak(page.samples(0, page.now() / page.rate + 0.5)) == 0
@@ -68,25 +72,30 @@ def half_the_volume_gives_a_quarter_of_the_level(chromium):
     assert math.isclose(levels[1] / levels[0], 0.25, rel_tol=0.01), levels
 
 
-def a_still_fringe_is_silent_when_interrupted_sound_comes_back(chromium):
-    """However it comes back, and however often, only new collisions are heard, and all of them."""
-    with listening(chromium, TRIO) as page:
+def ringing_that_a_call_cut_off_stays_cut_off(chromium):
+    """However the sound comes back, and however often, only new collisions are heard, and all."""
+    with listening(chromium, "/") as page:
         page.start_sound()
-        start, dropped = 0, 0
+        start = 0
         for bring_back in [
             lambda: page.tab.press("x"),
             lambda: page.tab.value_of("void heard.context.resume()"),
         ]:
+            page.save_elsewhere(TRIO.removeprefix("/?fringe="))
             page.flick_disk()
             assert page.amplitude_at(page.samples(page.onset(start), 0.1), 880) > 0.002
-            wait_until("all were sounded", lambda: page.unsounded() == dropped)
-            page.interrupt()
-            page.wait_until_still()
 
-            start, dropped = page.now(), page.unsounded()
+            # With nothing left to strike, any sound from here on is old ringing.
+            page.save_elsewhere("---" * 23)
+            wait_until("all were sounded", lambda: page.unsounded() == 0)
+            assert peak(page.samples(page.now(), 0.01)) > 0, "there was nothing to cut off"
+            page.interrupt()
+            assert page.stays_put(0.5)
+
+            start = page.now()
             bring_back()
-            assert peak(page.samples(start, 0.5)) == 0, "a still fringe made a sound"
-            assert page.unsounded() == dropped
+            assert peak(page.samples(start, 0.5)) == 0, "the old ringing came back"
+            assert page.unsounded() == 0
 
 
 def a_page_that_has_loaded_needs_no_network_to_sound_its_first_collisions(chromium):
@@ -134,7 +143,7 @@ with visiting(os.environ["SITE"]) as chromium:
         mute_silences_a_ringing_fringe_until_it_is_turned_off,
         a_page_that_is_muted_before_its_sound_starts_is_silent,
         half_the_volume_gives_a_quarter_of_the_level,
-        a_still_fringe_is_silent_when_interrupted_sound_comes_back,
+        ringing_that_a_call_cut_off_stays_cut_off,
         a_page_that_has_loaded_needs_no_network_to_sound_its_first_collisions,
         a_page_whose_sound_is_still_loading_says_so,
         a_browser_with_no_sound_says_so_and_the_fringe_still_moves,

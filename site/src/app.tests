@@ -1,5 +1,5 @@
 import test_tabs { css, wait }
-import ./visiting { open_page, pendant_places, picture, place_of_pendant }
+import ./visiting { open_page, pendant_places, picture, place_of_pendant, start_sound }
 
 with test_tabs
 
@@ -37,6 +37,7 @@ test "a brush sweeps aside the pendants that it reaches, and no others" {
 test "a touch that's interrupted lets go of the truck" {
   set_time_limit(120s)
   tab = open_page()
+  start_sound(tab)
   tab.finger_down(picture(), 0.0, 400.0)
   wait(1s)
   expect place_of_pendant(tab, 11).1 > 775.0

@@ -24,9 +24,9 @@ pub fn press(event: KeyEvent) {
   if event.repeat and id is not (:undo | :redo) { return }
 
   match id {
-    :press => yard.press_springs()
-    :brush => yard.brush_fringe()
-    :drive => yard.toggle_driving()
+    :press => yard.play(:press)
+    :brush => yard.play(:brush)
+    :drive => yard.play(:drive)
     :mute => speaker.toggle_mute()
     :undo => workshop.step_back()
     :redo => workshop.step_forward()

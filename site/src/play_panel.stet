@@ -11,7 +11,7 @@ pub view PlayPanel() {
       hint="or push down on the truck"
       keys="s"
       class="press"
-      on.click={yard.press_springs()}
+      on.click={yard.play(:press)}
     >
       <Icon name={icons.arrow_down_to_line}/>
     </Move>
@@ -20,7 +20,7 @@ pub view PlayPanel() {
       hint="or drag through the chains"
       keys="b"
       class="brush"
-      on.click={yard.brush_fringe()}
+      on.click={yard.play(:brush)}
     >
       <Icon name={icons.hand}/>
     </Move>
@@ -32,7 +32,7 @@ pub view PlayPanel() {
       keys="d"
       class="drive"
       aria-pressed={yard.world.is_driving}
-      on.click={yard.toggle_driving()}
+      on.click={yard.play(:drive)}
     >
       <Icon name={if yard.world.is_driving { icons.pause } else { icons.truck }}/>
     </Move>
@@ -65,6 +65,6 @@ view Tangles() {
     <span>
       if @count == 0 { "No tangles" } else { {@count.with_noun("tangle", "tangles")} }
     </span>
-    <button class="small" disabled={@count == 0} on.click={yard.comb_out()}>"Comb out"</button>
+    <button class="small" disabled={@count == 0} on.click={yard.play(:comb)}>"Comb out"</button>
   </div>
 }

@@ -1,5 +1,5 @@
 import test_tabs { BrowserTab, css, wait }
-import ./visiting { brush_roughly, open_page, picture, place_of_pendant, tally }
+import ./visiting { brush_roughly, open_page, picture, place_of_pendant, start_sound, tally }
 
 with test_tabs
 
@@ -97,6 +97,7 @@ test "rough brushing tangles the chains, and they can be combed out" {
 
 test "a key that's held down counts once" {
   tab = open_page()
+  start_sound(tab)
   tab.key_down("d")
   tab.key_repeat("d")
   tab.key_up("d")

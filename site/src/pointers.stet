@@ -4,23 +4,62 @@ import ./rules/design { Hook }
 import ./rules/space { Point, point }
 import ./rules/strand { hook_y, nearest_hook }
 import ./rules/world { half_width }
+import ./speaker
 import ./workshop
 import ./yard
 
 // A pointer this far above the hooks still means them.
 const hook_margin = 20.0
 
+type Kind = mouse | finger
+
+// The pointers that came down while the truck was waiting, and so have no hand in the world.
+var idle = Map<Int, Kind>()
+var idle_mouse_at = Point.zero()
+
+pub live is_finger_waiting = @idle.any((_, kind) => kind == :finger)
+
 pub fn down(event: PointerEvent) {
   if event.button != 0 { return }
   if is_at_hooks(event) {
     workshop.begin_stroke(event.id, hook_near(event))
+  } else if not speaker.is_awaited {
+    take_hold(event.id, place_of(event))
+  } else if event.touch or event.pen {
+    @idle[event.id] = :finger
   } else {
-    yard.put_hand(event.id, place_of(event))
+    @idle[event.id] = :mouse
+    drag_once_started(event.id, place_of(event))
+  }
+}
+
+fn take_hold(id: Int, at: Point) {
+  _ = @idle.swap_remove(id)
+  yard.put_hand(id, at)
+}
+
+// A mouse starts the sound as it goes down, so its drag counts from there, even if it's over first.
+action drag_once_started(id: Int, from: Point) {
+  restart if running
+
+  @idle_mouse_at = from
+  if not await speaker.start() { return }
+  if @idle.has(id) {
+    take_hold(id, from)
+    yard.move_hand(id, @idle_mouse_at)
+  } else {
+    yard.drag(from, @idle_mouse_at)
   }
 }
 
 pub fn move(event: PointerEvent) {
-  if yard.world.hands.any(hand => hand.id == event.id and not hand.is_lifted) {
+  if @idle.get(event.id) is some(kind) {
+    if kind == :mouse and drag_once_started.running {
+      @idle_mouse_at = place_of(event)
+    } else if not speaker.is_awaited {
+      take_hold(event.id, place_of(event))
+    }
+  } else if yard.world.hands.any(hand => hand.id == event.id and not hand.is_lifted) {
     yard.move_hand(event.id, place_of(event))
   } else if workshop.is_stroking(event.id) or is_at_hooks(event) {
     workshop.point_at(event.id, hook_near(event))
@@ -28,8 +67,17 @@ pub fn move(event: PointerEvent) {
 }
 
 pub fn up(event: PointerEvent) {
+  _ = @idle.swap_remove(event.id)
   yard.lift_hand(event.id)
   workshop.end_stroke(event.id)
+}
+
+// A button that's let go in another window is never reported.
+task forget_on_blur {
+  loop {
+    await Window.wait_for(["blur"])
+    @idle.clear()
+  }
 }
 
 // The event gives pixels on the screen, and the picture may be drawn at any size.

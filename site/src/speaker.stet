@@ -4,6 +4,12 @@ import sound
 import ./rules/synth { Synth }
 import ./yard
 
+// The sound is given this long to start.
+const patience = 3s
+
+// A press that's made this much later doesn't seem to have been saved up.
+const moment = 250ms
+
 // This is made as the page opens, so that the synthesizer has loaded by the first collision. The
 // browser keeps it from running until a click or a key press.
 var audio = open_audio()
@@ -14,11 +20,15 @@ var is_running = false
 var interruptions = 0
 
 pub var is_unavailable = @audio is none
+pub var was_asked_for = false
 pub var is_muted = false
 pub var volume = 85
 
 // How many collisions the synthesizer has said that it sounded.
 pub var sounded = 0
+
+// How many have been sent to it that it hasn't answered for.
+var on_their_way = 0
 
 // A record that had been replaced would have forgotten some of those.
 tested claim @sounded <= yard.world.record.handed_over
@@ -28,6 +38,9 @@ live is_ready = @is_running and @master is not none
 // The browser is holding the sound back until the next tap, as it does during a first touch.
 pub live is_held_back = not @is_unavailable and not @is_running
 pub live is_loading = not @is_unavailable and @master is none
+
+// A collision couldn't be heard now, so the truck has to wait.
+pub live is_awaited = not @is_unavailable and not @is_ready
 
 fn open_audio() -> AudioContext? {
   if not window.supports("AudioContext") { return none }
@@ -39,15 +52,44 @@ fn open_audio() -> AudioContext? {
 task wake_on_gestures {
   loop {
     await Window.wait_for(["pointerdown", "pointerup", "click", "keydown"])
-    if @audio is some(context) and context.state != :running { resume(context) }
+    @was_asked_for = true
+    if @audio is some(context) and context.state != :running { wake() }
   }
 }
 
-action resume(context: AudioContext) {
+action wake() {
   restart if running
+
+  await resume()
+}
+
+fn resume() {
+  context = @audio else return
 
   // If this is refused, the page goes on asking for a tap.
   await context.resume() catch _ {}
+  follow_state(context)
+}
+
+// Sound takes a moment to start after the click that allows it. This waits out that moment, and
+// says whether the truck may then move. It doesn't wait for sound that's refused or slow to load.
+pub fn start() -> Bool {
+  if not @is_awaited { return true }
+  if not await ends_within(patience, () => await resume()) { return false }
+  await ends_within(moment, () => { await until not @is_loading }) and not @is_awaited
+}
+
+fn ends_within(time: Duration, work: concurrent fn()) -> Bool {
+  await race(
+    () => {
+      await work()
+      true
+    },
+    () => {
+      await sleep(time)
+      false
+    },
+  )
 }
 
 pub fn toggle_mute() { @is_muted = not @is_muted }
@@ -69,6 +111,9 @@ task speak {
   restart on @interruptions
 
   if @master.take() is some(stale) { stale.disconnect() }
+
+  // What was sent to the old one has been cut off with the rest of its ringing.
+  @sounded += replace(edit @on_their_way, 0)
   context = @audio else return
   context.on_statechange(_ => follow_state(context))
   follow_state(context)
@@ -86,21 +131,19 @@ task speak {
   loop {
     await until @is_ready and @has_waiting
     entries = yard.hand_over()
+    @on_their_way = entries.size
     count = await synth.run((edit it) => it.hear(entries))
+    @on_their_way = 0
     @sounded += count
   }
 }
 
 live has_waiting = not yard.world.record.waiting.is_empty()
 
-// Collisions wait a moment for the sound to start. Any later, they'd come as one unexplained crash.
 task forget_unheard {
-  run while @has_waiting and not @is_ready
+  run while @has_waiting and @is_unavailable
 
-  loop {
-    await sleep(400ms)
-    _ = yard.hand_over()
-  }
+  _ = yard.hand_over()
 }
 
 live level = level_of(@volume, @is_muted)

@@ -1,4 +1,4 @@
-import test_tabs { BrowserTab, becomes_true, wait }
+import test_tabs { wait }
 import ./visiting {
   brush_roughly, drawn_chains, open_on_phone, open_page, picture, press_truck, tally,
 }
@@ -34,42 +34,22 @@ test "the very first press is heard whole, though it's what starts the sound" {
   expect recorded > 50 and heard == recorded
 }
 
-// A browser allows sound only as a first finger comes up. This returns at the first collision.
-fn touch_without_sound(tab: BrowserTab) {
-  tab.finger_down(picture(), 0.0, 400.0)
-  expect becomes_true(2s, () => tally(tab).0 > 0)
-  expect tab.is_visible("The sound will start after a tap") and tally(tab).1 == 0
-}
+type First = tap | click | key | push
 
-// Lifts the finger, and returns how many collisions were never sounded.
-fn count_dropped(tab: BrowserTab) -> Int {
-  tab.finger_up()
-  wait(1s)
-  expect not tab.is_visible("The sound will start after a tap")
-  tab.hide()
-  wait(100ms)
+test "a first tap on a button, a first key or a first push with a mouse gives a whole bounce" {
+  set_time_limit(120s)
+  first = each(First.all)
+  tab = if first == :tap { open_on_phone() } else { open_page() }
+  match first {
+    :tap => tab.tap("Press the springs")
+    :click => tab.click("Press the springs")
+    :key => tab.press("s")
+    :push => press_truck(tab)
+  }
+
+  wait(20s)
   (recorded, heard) = tally(tab)
-  expect heard > 0
-  recorded - heard
-}
-
-test "collisions that have waited under 0.4 seconds for the sound to be allowed are all heard" {
-  set_time_limit(120s)
-  tab = open_page()
-  touch_without_sound(tab)
-  wait(340ms)
-  expect count_dropped(tab) == 0
-}
-
-test "none that has waited for over 0.4 seconds is heard, however long the touch" {
-  set_time_limit(120s)
-  tab = open_page()
-  touch_without_sound(tab)
-  wait(each(0s, 1s))
-  stale = tally(tab).0
-  wait(410ms)
-  recorded = tally(tab).0
-  expect stale <= count_dropped(tab) <= recorded
+  expect recorded > 50 and heard == recorded
 }
 
 test "the first collisions after a change of design are sounded like any others" {

@@ -19,13 +19,13 @@ const glint_seconds = 0.25
 pub view Stage() {
   live road = yard.world.road
   live truck_x = yard.world.truck.x()
-  live is_driving = yard.world.is_driving
+  live is_driving = yard.world.is_driving and not speaker.is_awaited
 
   <div class="stage">
     <div class="scene">
       <Sheet><Backdrop/></Sheet>
       <Ground road={@road} truck_x={@truck_x} is_driving={@is_driving}/>
-      <Layer pose={yard.world.truck.axle(@road)}><Wheels/></Layer>
+      <Layer pose={yard.world.axle}><Wheels/></Layer>
       <Layer pose={yard.world.truck.body()}><Body/></Layer>
       <svg
         class="fringe"
@@ -85,11 +85,10 @@ view Fingers() {
 
 view Hint() {
   live is_untouched = yard.world.time == 0.0
-  live has_rung = yard.world.record.size() > 0
 
-  if @has_rung and speaker.is_held_back {
+  if speaker.is_held_back and (yard.is_moving or pointers.is_finger_waiting) {
     <p class="hint">"The sound will start after a tap"</p>
-  } else if @has_rung and speaker.is_loading {
+  } else if speaker.is_loading and speaker.was_asked_for {
     <p class="hint">"The sound is still loading"</p>
   } else if workshop.is_open {
     <p class="hint">"Tap under a hook, or drag along the fringe"</p>

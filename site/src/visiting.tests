@@ -17,6 +17,12 @@ pub fn open_on_phone() -> BrowserTab {
   tab
 }
 
+// Any key allows sound, which starts a moment later.
+pub fn start_sound(tab: BrowserTab) {
+  tab.press("x")
+  wait(100ms)
+}
+
 pub fn picture() -> Text { css("svg.fringe") }
 
 // Where each pendant is drawn, from the left. A pendant's transform begins "translate(X Y)".

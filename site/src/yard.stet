@@ -5,25 +5,27 @@ import ./rules/space { Point, point }
 import ./rules/strand { hook_place }
 import ./rules/trace { Trace }
 import ./rules/world { World }
+import ./speaker
 import ./workshop
 
 // The buttons play through hands of their own, whose ids no pointer has.
 const pressing_hand = -10
 const brushing_hand = -11
+const dragging_hand = -12
 
 pub var world = first_world()
 pub var heard = Trace()
 var presses = 0
 var sweeps = 0
 
-live is_moving = not @world.is_at_rest()
+pub live is_moving = not @world.is_at_rest()
 
 // The page has this one world, and so one record, for the whole visit.
 fn first_world() -> World { World(workshop.plan) }
 
-// A world that's at rest asks for no frames.
+// A world that's at rest asks for no frames, and nor does one that's waiting for its sound.
 task move {
-  run while @is_moving
+  run while @is_moving and not speaker.is_awaited
 
   var last_frame = await Window.next_frame()
   loop {
@@ -53,27 +55,50 @@ task let_go_on_blur {
 }
 
 pub fn put_hand(id: Int, at: Point) { @world.put_hand(id, at) }
-pub fn move_hand(id: Int, to: Point) { @world.move_hand(id, to) }
 pub fn lift_hand(id: Int) { @world.lift_hand(id) }
+
+pub fn move_hand(id: Int, to: Point) {
+  if speaker.is_awaited { @world.slip_hand(id, to) } else { @world.move_hand(id, to) }
+}
 
 pub fn hand_over() -> List<Entry> { @world.hand_over() }
 pub fn set_road(road: Road) { @world.set_road(road) }
-pub fn toggle_driving() { @world.set_driving(not @world.is_driving) }
-pub fn comb_out() { @world.comb_out() }
+fn toggle_driving() { @world.set_driving(not @world.is_driving) }
+fn comb_out() { @world.comb_out() }
+
+// What a button or a key can do to the truck.
+pub type Move = press | brush | drive | comb
+
+// A move is made if there's sound, or if its own click starts it. Stopping needs none.
+pub action play(chosen: Move) {
+  restart if running for chosen
+
+  is_stop = chosen == :drive and @world.is_driving
+  if not is_stop and not await speaker.start() { return }
+  match chosen {
+    :press => press_springs()
+    :brush => brush_fringe()
+    :drive => toggle_driving()
+    :comb => comb_out()
+  }
+}
+
+// The buttons' hands go by the world's time, so that they stop wherever it does.
+fn play_until(time: F64) { await until @world.time >= time }
 
 // Leans on the truck and lets go, at one side and next time at the other.
-pub action press_springs() {
+action press_springs() {
   restart if running
 
   @presses += 1
   at = @world.truck.body().shift + point(if @presses % 2 == 0 { -40.0 } else { 40.0 }, 400.0)
   @world.put_hand(pressing_hand, at)
-  await sleep(380ms)
+  await play_until(@world.time + 0.38)
   @world.lift_hand(pressing_hand)
 }
 
 // Draws a finger through each pendant in turn, one way and next time the other.
-pub action brush_fringe() {
+action brush_fringe() {
   restart if running
 
   @sweeps += 1
@@ -84,11 +109,22 @@ pub action brush_fringe() {
 
   path = if @sweeps % 2 == 0 { places.reversed() } else { places }
   @world.put_hand(brushing_hand, path[0])
-  for place in path {
+  began = @world.time
+  for i, place in path {
     @world.move_hand(brushing_hand, place)
-    await sleep(60ms)
+    await play_until(began + 0.06 * F64(i + 1))
   }
 
-  await sleep(100ms)
+  await play_until(@world.time + 0.1)
   @world.lift_hand(brushing_hand)
+}
+
+// Makes a whole drag, in a straight line. It takes a second to cross the picture.
+pub action drag(from: Point, to: Point) {
+  restart if running
+
+  @world.put_hand(dragging_hand, from)
+  @world.move_hand(dragging_hand, to)
+  await play_until(@world.time + (to - from).length() / 1000.0)
+  @world.lift_hand(dragging_hand)
 }

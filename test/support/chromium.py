@@ -95,6 +95,10 @@ class Tab:
         assert "exceptionDetails" not in reply, reply["exceptionDetails"]
         return reply["result"].get("value")
 
+    def hung_pieces(self):
+        pendants = "[...document.querySelectorAll('.hung .pendant')]"
+        return self.value_of(pendants + ".map(it => it.dataset.piece)")
+
     def place_in_picture(self, x, y):
         """Where in the window this point of the picture is."""
         return self.value_of(f"""{{

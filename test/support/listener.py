@@ -35,12 +35,21 @@ class Listener:
             slider.dispatchEvent(new Event("input", {{ bubbles: true }}))
         }}""")
 
+    def save_elsewhere(self, code):
+        """Saves a fringe from another window, as another tab would, and waits for it to show."""
+        before = self.tab.hung_pieces()
+        self.tab.value_of(f"""{{
+            const frame = document.head.appendChild(document.createElement("iframe"))
+            frame.contentWindow.localStorage.fringe = '"{code}"'
+        }}""")
+        wait_until("the other tab's fringe showed", lambda: self.tab.hung_pieces() != before)
+
     def wait_until_connected(self):
         wait_until("it reached the loudspeaker", lambda: self.tab.value_of("heard.is_connected"))
 
     def start_sound(self, key="x"):
-        self.tab.press(key)
         self.wait_until_connected()
+        self.tab.press(key)
         wait_until("the audio thread ran", lambda: self.now() > 0)
         self.rate = self.tab.value_of("heard.rate")
 

@@ -37,5 +37,15 @@ pub fn Hand.stroke(edit self) -> (Point, Point)? {
   (moved, velocity)
 }
 
+// Follows the pointer, and takes the grip along, so that the hand does just what it did before.
+pub fn Hand.slip(edit self, to: Point) {
+  moved = to - @pointer
+  @pointer = to
+  @grip = match @grip {
+    :holding(from, press_x, truck_x) => :holding(from + moved, press_x, truck_x)
+    :brushing(finger) => :brushing(finger + moved)
+  }
+}
+
 // The finger comes in from one side, so that a tap flicks whatever is under it.
 pub fn Grip.flicking(at: Point) -> Grip { :brushing(at - point(26.0, 0.0)) }

@@ -6,7 +6,7 @@ import ./hands { Grip, Hand }
 import ./road { Road }
 import ./space { Point, tick }
 import ./strand { hook_y }
-import ./truck { Handling, Truck, farthest }
+import ./truck { Handling, Pose, Truck, farthest }
 
 // The bumper reaches this far to each side.
 pub const half_width = 430.0
@@ -16,6 +16,8 @@ const longest_frame = 0.05
 
 pub type World {
   pub readonly truck: Truck = Truck(),
+  // This is the pose of the wheels at the last step, so a change of road alone doesn't move them.
+  pub readonly axle: Pose = Pose {},
   pub readonly fringe: Fringe,
   pub readonly record: Record = Record(),
   pub readonly road: Road = :bazaar,
@@ -71,6 +73,7 @@ fn World.step(edit self) -> List<Collision> {
   handling = @handling()
   @toward = handling.toward.clamp(-farthest, farthest)
   @truck.step(handling, @road)
+  @axle = @truck.axle(@road)
 
   for edit hand in @hands {
     hand.age += 1
@@ -115,6 +118,13 @@ pub fn World.is_held(self) -> Bool { @hands.any(hand => hand.grip is :holding(..
 pub fn World.move_hand(edit self, id: Int, to: Point) {
   for edit hand in @hands {
     if hand.id == id and not hand.is_lifted { hand.pointer = to }
+  }
+}
+
+// Moves a hand while time stands still, without leaving a drag to be made up afterward.
+pub fn World.slip_hand(edit self, id: Int, to: Point) {
+  for edit hand in @hands {
+    if hand.id == id and not hand.is_lifted { hand.slip(to) }
   }
 }
 

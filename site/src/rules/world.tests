@@ -75,6 +75,20 @@ test "one hand holds the truck while another brushes, and a third can't take the
   expect world.hands.map(hand => hand.id) == [1]
 }
 
+test "a hand that slips drags nothing, and its next move counts from where it slipped to" {
+  var world = garland()
+  world.put_hand(1, point(0.0, 400.0))
+  world.put_hand(2, point(-470.0, 720.0))
+  world.slip_hand(1, point(200.0, 400.0))
+  world.slip_hand(2, point(470.0, 720.0))
+  var unslipped = garland()
+  unslipped.put_hand(1, point(0.0, 400.0))
+  expect play(edit world, 1.0) == play(edit unslipped, 1.0) and world.truck.x() == 0.0
+  world.move_hand(1, point(240.0, 400.0))
+  _ = play(edit world, 3.0)
+  expect world.truck.x() == 50.0
+}
+
 test "a change of road moves a truck that's parked in a rut" {
   var world = garland()
   world.put_hand(1, point(0.0, 400.0))
@@ -83,7 +97,11 @@ test "a change of road moves a truck that's parked in a rut" {
   _ = play(edit world, 30.0)
   expect world.is_at_rest()
   world.set_road(:track)
+
+  // One wheel is in the rut, so the axle's middle is down by half its depth.
+  expect world.axle.shift.y.is_near(9.0, 1e-6)
   expect not play(edit world, 2.0).is_empty()
+  expect world.axle.shift.y.is_near(17.0, 1e-6)
 }
 
 test "on a leaning truck, a pointer just under either end of the bumper brushes" {

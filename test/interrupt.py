@@ -9,6 +9,15 @@ sys.dont_write_bytecode = True
 from support.chromium import visiting, wait_until
 from support.listener import listening
 
+# How far across the picture the truck's body next moves, in percent. It weaves by 6 each way.
+MEASURE_NEXT_STEP = """{
+    const body = document.querySelector(".layer:has(#chevrons)")
+    const from = parseFloat(body.style.translate)
+    new MutationObserver(() => {
+        window.next_step ??= Math.abs(parseFloat(body.style.translate) - from)
+    }).observe(body, { attributes: true })
+}"""
+
 
 def a_drive_waits_out_a_call_and_every_collision_is_sounded(chromium):
     with listening(chromium, "/") as page:
@@ -18,10 +27,15 @@ def a_drive_waits_out_a_call_and_every_collision_is_sounded(chromium):
         wait_until("it rang", lambda: page.tally()[1] > 100)
         page.interrupt()
         assert page.stays_put(5), "the truck drove on with no sound"
+        assert page.says("Tap to start")
+        assert page.tab.count(".grit.driving") == 0, "the road still went by"
 
         before, _ = page.tally()
+        page.tab.value_of(MEASURE_NEXT_STEP)
         page.tab.tap_at(*page.tab.place_in_picture(0, 500))
         wait_until("it drove on", lambda: page.tally()[1] > before + 100)
+        assert page.tab.value_of("next_step") < 1, "the truck jumped"
+        assert not page.says("Tap to start")
         page.tab.click("Drive over the ruts")
         page.wait_until_still()
         assert page.unsounded() == 0, page.tally()

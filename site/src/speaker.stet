@@ -2,6 +2,7 @@
 import browser
 import sound
 import ./rules/synth { Synth }
+import ./rules/waiting { Sound, Wait }
 import ./yard
 
 // The sound is given this long to start.
@@ -15,12 +16,12 @@ const moment = 250ms
 var audio = open_audio()
 var master: GainNode? = none
 var is_running = false
+var wait = Wait.unasked
 
 // How many times the browser has stopped the sound, as a phone does for a call.
 var interruptions = 0
 
 pub var is_unavailable = @audio is none
-pub var was_asked_for = false
 pub var is_muted = false
 pub var volume = 85
 
@@ -35,26 +36,51 @@ tested claim @sounded <= yard.world.record.handed_over
 
 live is_ready = @is_running and @master is not none
 
-// The browser is holding the sound back until the next tap, as it does during a first touch.
-pub live is_held_back = not @is_unavailable and not @is_running
-pub live is_loading = not @is_unavailable and @master is none
+pub live state = Sound {
+  is_held_back: not @is_unavailable and not @is_running,
+  is_loading: not @is_unavailable and @master is none,
+  wait: @wait,
+}
 
-// A collision couldn't be heard now, so the truck has to wait.
-pub live is_awaited = not @is_unavailable and not @is_ready
+pub live is_awaited = @state.is_awaited()
 
 fn open_audio() -> AudioContext? {
   if not window.supports("AudioContext") { return none }
   AudioContext(latency_hint: :interactive) catch _ { return none }
 }
 
-// A mouse allows sound as it goes down, a finger only as it comes up, and a screen reader by a
-// click.
-task wake_on_gestures {
+// A mouse allows sound as it goes down. A finger doesn't, so this isn't yet counted as asking.
+task wake_on_press {
   loop {
-    await Window.wait_for(["pointerdown", "pointerup", "click", "keydown"])
-    @was_asked_for = true
-    if @audio is some(context) and context.state != :running { wake() }
+    await Window.wait_for(["pointerdown"])
+    wake()
   }
+}
+
+// A finger allows sound as it comes up, and a screen reader by a click.
+task ask_on_gestures {
+  loop {
+    await Window.wait_for(["pointerup", "click", "keydown"])
+    ask()
+  }
+}
+
+pub fn ask() {
+  if @is_awaited and @wait == :unasked { @wait = :asked }
+  wake()
+}
+
+task time_the_wait {
+  run while @wait == :asked
+
+  await sleep(patience)
+  @wait = :overdue
+}
+
+task end_the_wait {
+  run while @is_ready
+
+  @wait = :unasked
 }
 
 action wake() {
@@ -67,7 +93,10 @@ fn resume() {
   context = @audio else return
 
   // If this is refused, the page goes on asking for a tap.
-  await context.resume() catch _ {}
+  if context.state != :running {
+    await context.resume() catch _ {}
+  }
+
   follow_state(context)
 }
 
@@ -75,8 +104,9 @@ fn resume() {
 // says whether the truck may then move. It doesn't wait for sound that's refused or slow to load.
 pub fn start() -> Bool {
   if not @is_awaited { return true }
+  ask()
   if not await ends_within(patience, () => await resume()) { return false }
-  await ends_within(moment, () => { await until not @is_loading }) and not @is_awaited
+  await ends_within(moment, () => { await until not @state.is_loading }) and not @is_awaited
 }
 
 fn ends_within(time: Duration, work: concurrent fn()) -> Bool {

@@ -111,12 +111,13 @@ test "no control makes either count fall, or leaves a later collision unsounded"
 test "on a phone, a first drag moves nothing, and after a tap the next one is heard whole" {
   set_time_limit(120s)
   tab = open_on_phone()
+  expect tab.is_visible("Tap to start")
   chains = drawn_chains(tab)
   tab.finger_down(picture(), -400.0, 720.0)
   for x in [400.0, -400.0] {
     tab.finger_move(picture(), x, 720.0)
     wait(1s)
-    expect tally(tab) == (0, 0) and drawn_chains(tab) == chains
+    expect tally(tab) == (0, 0) and drawn_chains(tab) == chains and tab.is_visible("Tap to start")
   }
 
   tab.finger_up()
@@ -124,6 +125,7 @@ test "on a phone, a first drag moves nothing, and after a tap the next one is he
   tab.finger_down(picture(), -400.0, 720.0)
   tab.finger_move(picture(), 400.0, 720.0)
   wait(1s)
+  expect not tab.is_visible("Tap to start")
   tab.finger_up()
   wait(20s)
   (recorded, heard) = tally(tab)

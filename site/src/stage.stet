@@ -10,6 +10,7 @@ import ./rules/fringe { finger_radius }
 import ./rules/design { opposite }
 import ./rules/truck { Pose }
 import ./pointers
+import ./signs { Signs }
 import ./speaker
 import ./workshop
 import ./yard
@@ -45,6 +46,7 @@ pub view Stage() {
         <Glints/>
         <Fingers/>
       </svg>
+      <Signs/>
     </div>
     <Hint/>
   </div>
@@ -86,10 +88,8 @@ view Fingers() {
 view Hint() {
   live is_untouched = yard.world.time == 0.0
 
-  if speaker.is_held_back and (yard.is_moving or pointers.is_finger_waiting) {
-    <p class="hint">"The sound will start after a tap"</p>
-  } else if speaker.is_loading and speaker.was_asked_for {
-    <p class="hint">"The sound is still loading"</p>
+  if signs.notices.says_loading {
+    <p class="hint" role="status">"The sound is still loading"</p>
   } else if workshop.is_open {
     <p class="hint">"Tap under a hook, or drag along the fringe"</p>
   } else if @is_untouched {

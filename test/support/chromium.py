@@ -134,9 +134,13 @@ class Tab:
         self.mouse("mouseMoved", *end, button="left", buttons=1)
         self.mouse("mouseReleased", *end, button="left", clickCount=1)
 
+    def touch(self, kind, *places):
+        points = [{"x": x, "y": y} for x, y in places]
+        self.call("Input.dispatchTouchEvent", type=kind, touchPoints=points)
+
     def tap_at(self, x, y):
-        self.call("Input.dispatchTouchEvent", type="touchStart", touchPoints=[{"x": x, "y": y}])
-        self.call("Input.dispatchTouchEvent", type="touchEnd", touchPoints=[])
+        self.touch("touchStart", (x, y))
+        self.touch("touchEnd")
 
     def press(self, letter):
         for kind in ["keyDown", "keyUp"]:

@@ -25,6 +25,12 @@ class Listener:
         recorded, sounded = self.tally()
         return recorded - sounded
 
+    def says(self, words):
+        return words in self.tab.value_of("document.body.innerText")
+
+    def wait_until_it_says(self, words):
+        wait_until(f"it said {words}", lambda: self.says(words))
+
     def flick_disk(self):
         self.tab.click_at(*self.tab.place_in_picture(-288, 745))
 

@@ -1,0 +1,25 @@
+// The signs on the picture that say why the truck is waiting, and offer a way on.
+import icons { Icon }
+import ./pointers
+import ./rules/waiting { Visit, notices_for }
+import ./speaker
+import ./yard
+
+var has_touch_screen = Window.matches_media("(pointer: coarse)")
+
+pub live notices = notices_for(speaker.state, Visit {
+  has_touch_screen: @has_touch_screen,
+  is_finger_waiting: pointers.is_finger_waiting,
+  is_truck_moving: yard.is_moving,
+})
+
+pub view Signs() {
+  <div class="signs" aria-live="polite">
+    if @notices.asks_for_tap {
+      <button class="start" on.click={speaker.ask()}>
+        <Icon name={icons.bell_ring}/>"Tap to start"
+      </button>
+    }
+    if @notices.says_starting { <p>"Waiting for the browser to start the sound"</p> }
+  </div>
+}

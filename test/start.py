@@ -1,0 +1,77 @@
+#!/usr/bin/env python3
+"""Opens the built page in a browser whose sound is slow to start, or is held back."""
+import os
+import sys
+
+sys.dont_write_bytecode = True
+from support.chromium import visiting, wait_until
+from support.listener import listening
+
+
+def whatever_starts_a_slow_sound_does_its_whole_job(chromium):
+    """Each is over before the sound has started."""
+    for deed in [
+        lambda tab: tab.click("Press the springs"),
+        lambda tab: tab.tap_at(*tab.place_of_button("Drive over the ruts")),
+        lambda tab: tab.press("b"),
+        lambda tab: tab.drag((-420, 720), (420, 720)),
+    ]:
+        with listening(chromium, "/") as page:
+            page.wait_until_connected()
+            page.tab.value_of("hold.milliseconds = 700")
+            last_chain = lambda: page.drawn()[-1].split("M")[-1]
+            at_rest = last_chain()
+            deed(page.tab)
+            wait_until("it rang", lambda: page.tally()[1] > 50)
+            wait_until("it reached the far end", lambda: last_chain() != at_rest)
+            wait_until("all were sounded", lambda: page.unsounded() == 0)
+
+
+def nothing_is_saved_up_while_the_sound_is_held_back(chromium):
+    with listening(chromium, "/") as page:
+        tab = page.tab
+        page.wait_until_connected()
+        tab.value_of("hold.is_on = true")
+        tab.click("Press the springs")
+        page.wait_until_it_says("Waiting for the browser to start the sound")
+        tab.press("b")
+        tab.press("d")
+        tab.drag((0, 550), (200, 580))
+        tab.touch("touchStart", tab.place_in_picture(-400, 720))
+        tab.touch("touchMove", tab.place_in_picture(-100, 720))
+        page.wait_until_it_says("Tap to start")
+
+        tab.value_of("hold.is_on = false; void heard.context.resume()")
+        wait_until("the sign went", lambda: not page.says("Tap to start"))
+        assert page.stays_put(1) and page.tally() == (0, 0)
+
+        # The finger is still down, and brushes on from where it has got to.
+        first_chain = page.drawn()[-1].split("M")[1]
+        for x in [300, 400]:
+            tab.touch("touchMove", tab.place_in_picture(x, 720))
+        wait_until("it rang", lambda: page.tally()[1] > 0)
+        assert page.drawn()[-1].split("M")[1] == first_chain
+
+
+def decorating_works_while_the_truck_waits_and_the_swing_waits_too(chromium):
+    with listening(chromium, "/") as page:
+        page.wait_until_connected()
+        page.tab.value_of("hold.is_on = true")
+        page.tab.click("Decorate")
+        page.tab.click_at(*page.tab.place_in_picture(0, 720))
+        wait_until("it was hung", lambda: page.tab.hung_pieces()[11] == "52 mm leaf")
+        assert page.stays_put(0.5) and page.tally() == (0, 0) and page.says("Tap to start")
+
+        page.tab.value_of("hold.is_on = false")
+        page.tab.click("Tap to start")
+        wait_until("it rang", lambda: page.tally()[1] > 0)
+
+
+with visiting(os.environ["SITE"]) as chromium:
+    for check in [
+        whatever_starts_a_slow_sound_does_its_whole_job,
+        nothing_is_saved_up_while_the_sound_is_held_back,
+        decorating_works_while_the_truck_waits_and_the_swing_waits_too,
+    ]:
+        check(chromium)
+        print("passed:", check.__name__.replace("_", " "), flush=True)

@@ -3,8 +3,9 @@
   position: absolute;
   inset: 28% 0 auto;
   display: grid;
+  grid-template-rows: 4.4em;
   gap: 0.9em;
-  justify-items: center;
+  place-items: start center;
   font-size: clamp(0.85rem, var(--width) / 46, 1.3rem);
   pointer-events: none;
 }
@@ -30,6 +31,24 @@ button { height: auto; pointer-events: auto }
 }
 
 .start :global(svg) { width: 1.1em; height: 1.1em }
+
+/* It keeps its row, so that it can't move out from under a click when the sign above goes. */
+.do-without {
+  grid-row: 2;
+  min-height: 44px;
+  padding: 0.4em 1.1em;
+  color: var(--night);
+  font-size: 1.1em;
+  font-weight: 600;
+  background: #fff8e7;
+  border: 0;
+  border-radius: 2em;
+  outline-offset: 0.3em;
+  box-shadow: 0 0.2em 1.2em 0.4em #170d2bd0;
+}
+
+/* This one stays while the truck is played, so it keeps out of the way. */
+.signs:has(.silent) { top: 1% }
 
 p {
   margin: 0;

@@ -21,5 +21,13 @@ pub view Signs() {
       </button>
     }
     if @notices.says_starting { <p>"Waiting for the browser to start the sound"</p> }
+    if @notices.offers_silence {
+      <button class="do-without" on.click={speaker.give_up()}>
+        <Icon name={icons.volume_x}/>"Play without sound"
+      </button>
+    }
+    if @notices.says_silent {
+      <p class="silent">"The truck is silent until the sound comes"</p>
+    }
   </div>
 }

@@ -70,6 +70,11 @@ pub fn ask() {
   wake()
 }
 
+// The press on this offer may itself have started the sound.
+pub fn give_up() {
+  if @is_awaited { @wait = :given_up }
+}
+
 task time_the_wait {
   run while @wait == :asked
 
@@ -170,8 +175,9 @@ task speak {
 
 live has_waiting = not yard.world.record.waiting.is_empty()
 
+// While the truck plays without sound, no collision is kept for sound that may come later.
 task forget_unheard {
-  run while @has_waiting and @is_unavailable
+  run while @has_waiting and (@is_unavailable or @wait == :given_up)
 
   _ = yard.hand_over()
 }

@@ -1,13 +1,11 @@
 #!/usr/bin/env python3
-"""Changes a friend's fringe in a browser whose storage has no room to set the visitor's aside.
-
-Saving one fringe over another takes no more room. A page test's full storage refuses that too.
-"""
+"""Saves fringes in the built page, with storage that's nearly full and from another tab."""
 import os
 import sys
 
 sys.dont_write_bytecode = True
 from support.chromium import visiting, wait_until
+from support.listener import listening
 
 FRIENDS = "/?fringe=bs8" + "---" * 22
 
@@ -29,6 +27,7 @@ def decorate(tab, path, buttons):
 
 
 def a_link_costs_nobody_their_fringe_when_it_cannot_be_set_aside(chromium):
+    """Saving one fringe over another takes no room, though a page test's full storage refuses."""
     for changes in [["Hang on hook 12"], ["Anklet bells", "Remove all", "Undo", "Redo"]]:
         with chromium.tab("/", "") as tab:
             decorate(tab, "/", ["Remove all", "Hang on hook 12"])
@@ -45,6 +44,23 @@ def a_link_costs_nobody_their_fringe_when_it_cannot_be_set_aside(chromium):
             assert tab.hung_pieces() == []
 
 
+def a_fringe_from_another_tab_makes_no_sound_here(chromium):
+    with listening(chromium, "/") as page:
+        page.start_sound()
+        page.save_elsewhere("bs4" * 23)
+        page.samples(0, 10)
+        assert page.tab.value_of("[...heard.left, ...heard.right].every(sample => sample == 0)")
+        assert page.tally() == (0, 0)
+
+        page.tab.click("Decorate")
+        page.tab.click("Garland")
+        page.onset()
+
+
 with visiting(os.environ["SITE"]) as chromium:
-    a_link_costs_nobody_their_fringe_when_it_cannot_be_set_aside(chromium)
-    print("passed: a link costs nobody their fringe when it cannot be set aside")
+    for check in [
+        a_link_costs_nobody_their_fringe_when_it_cannot_be_set_aside,
+        a_fringe_from_another_tab_makes_no_sound_here,
+    ]:
+        check(chromium)
+        print("passed:", check.__name__.replace("_", " "), flush=True)

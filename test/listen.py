@@ -136,6 +136,16 @@ def a_browser_with_no_sound_says_so_and_the_fringe_still_moves(chromium):
             wait_until("the pieces met", lambda: page.tally()[0] > 0)
             assert page.tally()[1] == 0
 
+        with listening(chromium, "/", first_script=breakage) as page:
+            page.tab.call("Emulation.setTouchEmulationEnabled", enabled=True)
+            page.tab.visit("/")
+            assert page.tab.value_of("matchMedia('(pointer: coarse)').matches")
+            page.wait_until_it_says(words)
+            assert not page.says("Tap to start")
+            page.tab.tap_at(*page.tab.place_of_button("Press the springs"))
+            wait_until("it bounced", lambda: page.tally()[0] > 50)
+            assert page.tab.count(".signs > *") == 0
+
 
 with visiting(os.environ["SITE"]) as chromium:
     for check in [

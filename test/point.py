@@ -9,13 +9,16 @@ import sys
 
 sys.dont_write_bytecode = True
 from support.chromium import visiting, wait_until
+from support.listener import listening
 
 BARE = "/?fringe=" + "---" * 23
 
 
 @contextlib.contextmanager
 def opened(chromium, panel):
-    with chromium.tab(BARE, "") as tab:
+    with listening(chromium, BARE) as page:
+        page.wait_until_connected()
+        tab = page.tab
         tab.value_of(f"[...document.querySelectorAll('[role=tab]')][{panel}].click()")
         yield tab
 

@@ -67,11 +67,49 @@ def decorating_works_while_the_truck_waits_and_the_swing_waits_too(chromium):
         wait_until("it rang", lambda: page.tally()[1] > 0)
 
 
+def a_mouse_keeps_its_hold_through_a_call_and_drags_nothing_meanwhile(chromium):
+    # How far the truck's body is drawn from its place, in percent. A hand keeps it over 3 down.
+    body = "document.querySelector('.layer:has(#chevrons)')"
+    shift = lambda: tab.value_of(f"({body}.style.translate + ' 0').split(' ').map(parseFloat)")
+    with listening(chromium, "/") as page:
+        tab = page.tab
+        page.start_sound()
+        tab.mouse("mousePressed", 0, 550, button="left", buttons=1, clickCount=1)
+        wait_until("it was pressed", lambda: shift()[1] > 3)
+        page.interrupt()
+        tab.mouse("mouseMoved", 200, 550, button="left", buttons=1)
+        tab.press("x")
+        page.samples(page.now(), 1)
+        assert shift()[0] == 0, shift()
+
+        tab.mouse("mouseMoved", 160, 550, button="left", buttons=1)
+        wait_until("it was dragged back to the left", lambda: shift()[0] < -0.9)
+
+
+def a_brush_that_a_call_stops_goes_on_to_the_end(chromium):
+    with listening(chromium, "/") as page:
+        page.start_sound()
+        page.tab.value_of("""new MutationObserver(() => {
+            const x = document.querySelector(".finger")?.cx.baseVal.value
+            if (x > -300 && !window.farthest) heard.context.suspend()
+            if (x > -300) window.farthest = x
+        }).observe(document.querySelector(".fringe"), { attributes: true, subtree: true })""")
+        page.tab.press("b")
+        page.wait_until_stopped()
+        assert page.stays_put(2) and page.tab.value_of("farthest") < 300
+
+        page.tab.press("x")
+        wait_until("the finger left", lambda: not page.tab.count(".finger"))
+        assert page.tab.value_of("farthest") > 380
+
+
 with visiting(os.environ["SITE"]) as chromium:
     for check in [
         whatever_starts_a_slow_sound_does_its_whole_job,
         nothing_is_saved_up_while_the_sound_is_held_back,
         decorating_works_while_the_truck_waits_and_the_swing_waits_too,
+        a_mouse_keeps_its_hold_through_a_call_and_drags_nothing_meanwhile,
+        a_brush_that_a_call_stops_goes_on_to_the_end,
     ]:
         check(chromium)
         print("passed:", check.__name__.replace("_", " "), flush=True)

@@ -9,54 +9,59 @@ It's a web page written in Stet, whose pages are experimental. It has only been 
     stet run --watch    # serves it at http://127.0.0.1:8080
     stet release        # writes the site to site/dist, to be served at the top of an https site
 
-## Questions for the owner
-
-1. **Should a phone ask for a tap before the truck moves?** A browser allows sound only once a first
-   finger has come up. The truck moves at once, with a hint, so a first drag's collisions are
-   recorded and never sounded: 84 of 246 in a drag of two seconds. That breaks "each recorded
-   collision sounds once". A "Tap to start" cover, or freezing the truck until sound can play, would
-   keep the rule, and cost the first touch.
-2. **Is a circle near enough to a piece's outline?** A leaf's tip can pass a neighbor in silence,
-   and a pendant that's drawn edge on can ring across a small gap. About one touch in a thousand is
-   too brief to be seen. True outlines and shorter steps would cost more work in every frame.
-3. **May the chains be silent at 8 kHz,** as on some headsets during a call? Their tones are too
-   high to play there, though they count as sounded. The alternative is tones that aren't theirs.
-4. **Does the keyboard need finer control?** Only a pointer can flick one chosen pendant without
-   changing it, or choose how hard to press and where to park. Keys have the three set moves.
-
 ## How to use it
 
 - **Play.** Push down on the truck and let go, drag it sideways over the ruts, or drag through the
   chains. The buttons do the same, and so do the keys S, D and B. M mutes. Rough handling tangles
-  the chains until a jolt frees them or you comb them out.
+  the chains until a jolt frees them or you comb them out. Only a pointer can flick one chosen
+  pendant, or choose how hard to press and where to park.
 - **Decorate.** Choose a leaf, a disk or a bell, its size and its chain, and tap or drag along the
   fringe to hang it. Each step of size is a semitone. Four ready-made fringes are tuned to raags.
 - **Keep it.** Your fringe is saved in the browser, and "Copy link" gives it to a friend. A link's
   fringe replaces your own only once you change it. Yours is then set aside for good, and has a
-  button under the ready-made ones. Undo goes back 200 changes, until you leave or another tab
-  saves. Another tab's change appears without a swing. In a moving fringe, each new pendant takes
-  over the old one's speed, and in a still one, a chain that it frees from a tangle hangs straight.
+  button under the ready-made ones. If there's no room for that, the link's isn't saved. Undo goes
+  back 200 changes, until you leave or another tab saves.
+- **In two tabs,** the other's change appears without a swing. In a moving fringe, each new pendant
+  takes over the old one's speed. In a still one, a chain that's freed from a tangle hangs straight.
 
 ## The rules that it keeps
 
 A collision is a touch, between pieces on different hooks, that has just begun and is closing at 14
 units a second or more. A unit is about a thousandth of the picture's width. Touches are looked for
-240 times a second, so one that begins and ends between two steps isn't seen.
+240 times a second, so one that begins and ends between two steps isn't seen. That's about one in a
+thousand. Pieces touch as circles, so a leaf's tip can pass a neighbor in silence, and a pendant
+that's drawn edge on can ring across a small gap.
 
 **Each recorded collision sounds once.**
 - Proved: each step of a moving fringe reports every collision, once, and nothing else. A touch that
   lasts isn't reported again. The record gets exactly what the steps reported, and nothing else on
   the page steps the fringe or adds to the record. The record numbers them in order and hands each
-  over once.
+  over once. A world, with its record, is made only by the function that makes the page's first.
 - Proved: given those in order, the synthesizer starts one voice for each, and never a second for
   the same number. Each block of sound plays every voice once.
-- Tested: that the page keeps the same record and carries it to the synthesizer, and that the
-  samples in each ear are the sum of all the voices, with up to 600 started. No pair of pieces is
-  silent at 48 kHz, even in the softest collision.
-- The exception, which is tested too: the browser may not allow sound, as during a first touch or a
-  phone call, or the synthesizer may still be loading just after the page opens. Collisions then
-  wait up to 0.4 seconds and are dropped, a hint says why, and the page's two counts differ. Muted
-  ones count as sounded.
+- Tested: that no control replaces the record, that the page carries it to the synthesizer, and that
+  the samples in each ear are the sum of all the voices, with up to 600 started. No pair of pieces
+  is silent at 48 kHz, even in the softest collision.
+- Tested: once the fringe has settled, the page's two counts are equal, unless the browser has no
+  sound or you chose to play without it. Muted collisions count as sounded, and so do those that a
+  call cut off.
+
+**The truck waits for its sound, and never without saying why and giving a way on.**
+- While the browser holds the sound back, or the synthesizer is loading, nothing moves and nothing
+  is recorded. Pressing, brushing, dragging, starting a drive and combing do nothing, and aren't
+  saved up. You can still decorate, choose a road or stop a drive, and the truck and fringe answer
+  once they move again. A pointer that's still down then goes on from where it has got to.
+- A click, a key, a tap on a button or a mouse's drag that itself starts the sound does its whole
+  job. It's held for up to three seconds while the browser starts the sound, and for a quarter of a
+  second more if the synthesizer is loading. A drag that's over by then is made in a straight line.
+- "Tap to start" shows while the sound is held back: always on a touch screen, and elsewhere if a
+  finger or a moving truck is waiting. Three seconds after a tap, click or key that brought no
+  sound, "Play without sound" is offered. That choice lasts until the sound comes, and then only new
+  collisions are heard.
+- Proved, of the function that chooses the signs: if the sound is awaited and has been asked for, or
+  a finger or a moving truck is waiting, it gives a true reason. It makes the offer exactly when an
+  awaited sound is overdue, and says that the truck is silent exactly when it's going without.
+- Tested: the waiting itself, the three seconds, what that function is told, and what's drawn.
 
 **It has the tones of the pieces that actually touched.**
 - Proved: each collision names the two pieces that touched. A piece counts as a circle, and two
@@ -64,7 +69,7 @@ units a second or more. A unit is about a thousandth of the picture's width. Tou
   to 100 units, as far as 10,000 units from the top of the picture's middle.
 - Proved: the voice that's started for a collision has a wave for each tone of its two pieces and
   no other, and playing never retunes it. Tones of half the sound card's rate or more are left out,
-  so at 8 kHz the links are silent.
+  so at 8 kHz, as on some headsets during a call, the links are silent, though counted as sounded.
 - Tested: how fast two pieces are closing, that the pieces are the ones that the design hung there,
   the formulas for a piece's tones, how strong each is, and that a wave comes out at its pitch.
 
@@ -83,20 +88,29 @@ units a second or more. A unit is about a thousandth of the picture's width. Tou
 - Proved: a step that begins with no piece moving reports no collision, and a still fringe on a
   standing truck doesn't change at all. A finger that reaches nothing doesn't wake it, and nor does
   hanging the same design again. A fringe that's left alone on a standing truck is still within 15
-  seconds, since at that point it's stopped.
-- Tested: how far a finger reaches, that the truck comes to a stand, and that the samples end in
-  exact silence. Voices that the browser has interrupted don't come back when the sound does.
+  seconds, since at that point it's stopped. Hanging a design without a swing leaves a still fringe
+  still.
+- Tested: that another tab's change is hung that way, how far a finger reaches, that the truck comes
+  to a stand, and that the samples end in exact silence. Voices that the browser has interrupted
+  don't come back when the sound does.
 
 It's also proved that hanging a piece changes the design at the chosen hook, and at its opposite if
 both sides are on, and nowhere else. The proofs are about calls that return, and don't rule out a
 panic: indexes and ranges that aren't proved are checked as the page runs. The rest of the motion,
 the controls, saving, links and what's drawn are only tested.
 
-Page tests don't run the audio thread, so test/listen.py records what the built page sends to the
-loudspeaker in Chromium. It checks the pitches, the stereo, the silence before and after, Mute, the
-volume, an interruption, a stalled network and a browser that has no sound. test/point.py tries a
-mouse whose release is never reported. They need Python 3.10 or later. Nobody has yet judged the
-sound by ear.
+Page tests don't run the audio thread and can't stop the sound, so the scripts in test/ work the
+built page in Chromium, and record what it sends to the loudspeaker. They need Python 3.10 or later.
+Calls and phones are only imitated, and nobody has yet judged the sound by ear.
+
+| Script | What it tries |
+|-|-|
+| listen.py | The pitches, the stereo, silence, Mute, the volume, a stalled network, and no sound |
+| start.py | Sound that's slow to start or held back, and hands that are down meanwhile |
+| interrupt.py | Calls that come while the truck is driven and handled |
+| go_without.py | "Play without sound", and sound that comes afterward |
+| keep.py | Storage that's nearly full, and another tab's save |
+| point.py | A mouse whose release is never reported |
 
     stet prove --thorough
     stet test --thorough --scripts
@@ -106,7 +120,8 @@ sound by ear.
 - site/src/rules/ has no vars or views. A `World` moves the `Truck` and the `Fringe`, and writes
   collisions in a `Record`. A `Synth` turns each into a `Voice`, which its `Mixer` rings or fades.
 - In site/src/, yard.stet keeps the world moving, speaker.stet takes the record to the audio thread,
-  and workshop.stet keeps the design. The other files are the views and their input.
+  and workshop.stet keeps the design. rules/waiting.stet says when the truck waits, and which signs
+  signs.stet shows. The other files are the views and their input.
 - site/src/art/ has the painting, which is all SVG.
 - fringe.tests and mixer.tests, in site/src/rules/, each have a slow, plain version to compare the
   code with. Those and the `spec` functions are written apart from the code on purpose.

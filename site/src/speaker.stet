@@ -141,7 +141,7 @@ fn follow_state(context: AudioContext) {
 }
 
 // After an interruption it starts over with a new synthesizer. The old one's voices would ring on
-// whenever the sound came back, though the fringe might be still by then.
+// whenever the sound came back, long after the collisions that started them.
 task speak {
   restart on @interruptions
 

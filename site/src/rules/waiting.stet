@@ -8,9 +8,7 @@ pub type Wait = unasked | asked | overdue | given_up
 pub data Sound { is_held_back: Bool, is_loading: Bool, wait: Wait }
 
 // Whether the truck has to wait for it.
-pub fn Sound.is_awaited(self) -> Bool {
-  (@is_held_back or @is_loading) and @wait != :given_up
-}
+pub fn Sound.is_awaited(self) -> Bool { (@is_held_back or @is_loading) and @wait != :given_up }
 
 pub data Visit { has_touch_screen: Bool, is_finger_waiting: Bool, is_truck_moving: Bool }
 
@@ -38,7 +36,9 @@ pub fn notices_for(sound: Sound, visit: Visit) -> Notices {
   claim result.offers_silence == (sound.is_awaited() and sound.wait == :overdue)
   claim result.says_silent == ((sound.is_held_back or sound.is_loading) and not sound.is_awaited())
 
-  if not sound.is_awaited() { return Notices { says_silent: sound.is_held_back or sound.is_loading } }
+  if not sound.is_awaited() {
+    return Notices { says_silent: sound.is_held_back or sound.is_loading }
+  }
 
   // A mouse needs no tap to begin with, so it isn't asked for one.
   needs_tap = visit.has_touch_screen
@@ -49,12 +49,11 @@ pub fn notices_for(sound: Sound, visit: Visit) -> Notices {
 
   // The synthesizer usually loads before anyone has missed it.
   says_loading = sound.is_loading
-    and (
-      sound.wait != :unasked
-        or visit.is_finger_waiting
-        or (visit.is_truck_moving and not sound.is_held_back)
-    )
+    and (sound.wait != :unasked
+      or visit.is_finger_waiting
+      or (visit.is_truck_moving and not sound.is_held_back))
 
-  says_starting = sound.is_held_back and sound.wait == :asked and not asks_for_tap and not says_loading
+  says_starting =
+    sound.is_held_back and sound.wait == :asked and not asks_for_tap and not says_loading
   Notices { asks_for_tap, says_starting, says_loading, offers_silence: sound.wait == :overdue }
 }

@@ -13,14 +13,24 @@ It's a web page written in Stet, whose pages are experimental. It has only been 
 
 - **Play.** Push down on the truck and let go, drag it sideways over the ruts, or drag through the
   chains. The buttons do the same, and so do the keys S, D and B. M mutes. Rough handling tangles
-  the chains until a jolt frees them or you comb them out. Only a pointer can flick one chosen
-  pendant, or choose how hard to press and where to park.
+  the chains until a jolt frees them or you comb them out. Only a pointer can choose how hard to
+  press and where to park.
 - **Decorate.** Choose a leaf, a disk or a bell, its size and its chain, and tap or drag along the
-  fringe to hang it. Each step of size is a semitone. Four ready-made fringes are tuned to raags.
+  fringe to hang it. The panel says what hangs on the chosen hook. "Pick up" copies that into your
+  hand, and the next tap hangs it. Until then your hand is empty, as it is with "Remove".
+- **Tune by ear.** "Hear it", or H, taps the piece in hand with a steel striker. So does choosing a
+  shape, moving Size or picking a piece up. "Flick", or F, swings the chosen hook's pendant toward
+  the middle, and the middle one to the right. H and F work only in Decorate.
+- **Keep to a raag.** A fringe is in Bhupali, Durga, Tilang or Malkauns, or is Free, with all 19
+  sizes a semitone apart. Choosing a raag gives each pendant outside it the nearest size inside, or
+  the larger of two. The piece in hand follows, and Size stops only at the raag's notes. Each
+  ready-made fringe brings its raag, and "Remove all" keeps it.
 - **Keep it.** Your fringe is saved in the browser, and "Copy link" gives it to a friend. A link's
   fringe replaces your own only once you change it. Yours is then set aside for good, and has a
   button under the ready-made ones. If there's no room for that, the link's isn't saved. Undo goes
-  back 200 changes, until you leave or another tab saves.
+  back 200 changes, until you leave or another tab saves. The raag goes wherever the fringe does, and
+  a fringe from before there were raags is Free. A link that can't be read, or has a pendant outside
+  its raag, shows your own fringe and says that it's damaged.
 - **In two tabs,** the other's change appears without a swing. In a moving fringe, each new pendant
   takes over the old one's speed. In a still one, a chain that's freed from a tangle hangs straight.
 
@@ -30,7 +40,7 @@ A collision is a touch, between pieces on different hooks, that has just begun a
 units a second or more. A unit is about a thousandth of the picture's width. Touches are looked for
 240 times a second, so one that begins and ends between two steps isn't seen. That's about one in a
 thousand. Pieces touch as circles, so a leaf's tip can pass a neighbor in silence, and a pendant
-that's drawn edge on can ring across a small gap.
+that's drawn edge on can ring across a small gap. A strike on the piece in hand is a collision too.
 
 **Each recorded collision sounds once.**
 - Proved: each step of a moving fringe reports every collision, once, and nothing else. A touch that
@@ -48,9 +58,10 @@ that's drawn edge on can ring across a small gap.
 
 **The truck waits for its sound, and never without saying why and giving a way on.**
 - While the browser holds the sound back, or the synthesizer is loading, nothing moves and nothing
-  is recorded. Pressing, brushing, dragging, starting a drive and combing do nothing, and aren't
-  saved up. You can still decorate, choose a road or stop a drive, and the truck and fringe answer
-  once they move again. A pointer that's still down then goes on from where it has got to.
+  is recorded. Pressing, brushing, dragging, starting a drive, combing, striking and flicking do
+  nothing, and aren't saved up. You can still decorate, choose a road or stop a drive, and the truck
+  and fringe answer once they move again. A pointer that's still down then goes on from where it has
+  got to.
 - A click, a key, a tap on a button or a mouse's drag that itself starts the sound does its whole
   job. It's held for up to three seconds while the browser starts the sound, and for a quarter of a
   second more if the synthesizer is loading. A drag that's over by then is made in a straight line.
@@ -93,6 +104,10 @@ that's drawn edge on can ring across a small gap.
 - Tested: that another tab's change is hung that way, how far a finger reaches, that the truck comes
   to a stand, and that the samples end in exact silence. Voices that the browser has interrupted
   don't come back when the sound does.
+
+**Each strike is one recorded collision, and the striker moves only for what's done in this tab.**
+
+**In a raag, every pendant on the bumper, and the one in hand, is one of its notes.**
 
 It's also proved that hanging a piece changes the design at the chosen hook, and at its opposite if
 both sides are on, and nowhere else. The proofs are about calls that return, and don't rule out a

@@ -115,7 +115,7 @@ view Slider(label: Str, reading: Str, number: Int, on.slide: Int, ...input) {
 view Patterns() {
   <div class="patterns" role="group" aria-label="Ready-made fringes">
     for pattern in Pattern.all {
-      <Choice label={pattern.label} note="in raag {pattern.raag}" design={pattern.design()}/>
+      <Choice label={pattern.label} note="in raag {pattern.raag.label}" design={pattern.design()}/>
     }
   </div>
 }

@@ -2,14 +2,14 @@
 import ./design { Design, Hanging, Hook, Links, hook_count, middle_hook }
 import ./notes
 import ./piece { Cut, Pendant, Shape, largest_cut }
+import ./raag { Raag }
 import ./tones { pitch }
 
-// A scale is a raag's notes, in semitones above D.
-pub table Pattern | label: Str      | raag: Str  | scale: [Int] {
-  garland         | "Garland"       | "Bhupali"  | [0, 2, 4, 7, 9]
-  peepal          | "Peepal leaves" | "Durga"    | [0, 2, 5, 7, 9]
-  anklet          | "Anklet bells"  | "Tilang"   | [0, 4, 5, 7, 10]
-  moons           | "Rising moons"  | "Malkauns" | [0, 3, 5, 8, 10]
+pub table Pattern | label: Str      | raag: Raag {
+  garland         | "Garland"       | :bhupali
+  peepal          | "Peepal leaves" | :durga
+  anklet          | "Anklet bells"  | :tilang
+  moons           | "Rising moons"  | :malkauns
 }
 
 pub fn Pattern.design(self) -> Design {
@@ -30,13 +30,11 @@ fn Pattern.hanging_at(self, hook: Hook) -> Hanging {
   }
 }
 
-// Uses the stock size nearest to `cut` whose note is in the scale.
+// Uses the stock size nearest to `cut` whose note is in the raag. These were laid out with a tie
+// going to the smaller, so `Raag.tuned` would give other pieces.
 fn Pattern.tuned(self, shape: Shape, cut: Cut, links: Links) -> Hanging {
-  in_scale = List
-    .filled_by(largest_cut + 1, it => Pendant { shape, cut: it })
-    .filter(pendant => @scale.has((notes.number(pitch(pendant)) - 2) % 12))
-  pendant = in_scale.min_by(it => (it.cut - cut).abs()) else panic("the sizes span an octave")
-  Hanging { pendant, links }
+  nearest = @raag.cuts(shape).min_by(it => (it - cut).abs()) else panic("the sizes span an octave")
+  Hanging { pendant: Pendant { shape, cut: nearest }, links }
 }
 
 fn notes_in(pattern: Pattern) -> List<Text> {

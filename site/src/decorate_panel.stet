@@ -7,7 +7,7 @@ import ./rules/design { Design, fewest_links, hook_count, most_links }
 import ./rules/design_code
 import ./rules/notes
 import ./rules/patterns { Pattern }
-import ./rules/piece { Pendant, Shape, largest_cut }
+import ./rules/piece { Shape }
 import ./rules/tones { pitch, tones_of }
 import ./workshop
 
@@ -17,7 +17,7 @@ pub view DecoratePanel() {
     <Sliders/>
     <div class="row">
       <button class="primary hang" on.click={workshop.hang()}>
-        if workshop.shape is none {
+        if workshop.bench.shape is none {
           "Clear hook {workshop.hook + 1}"
         } else {
           "Hang on hook {workshop.hook + 1}"
@@ -42,12 +42,12 @@ pub view DecoratePanel() {
 view Shapes() {
   <div class="shapes" role="group" aria-label="Piece">
     for shape in Shape.all {
-      <button aria-pressed={workshop.shape == shape} on.click={workshop.set_shape(shape)}>
-        <PendantIcon pendant={Pendant { shape, cut: workshop.cut }}/>
+      <button aria-pressed={workshop.bench.shape == shape} on.click={workshop.set_shape(shape)}>
+        <PendantIcon pendant={workshop.bench.pendant_for(shape)}/>
         {shape.label}
       </button>
     }
-    <button aria-pressed={workshop.shape is none} on.click={workshop.set_shape(none)}>
+    <button aria-pressed={workshop.bench.shape is none} on.click={workshop.set_shape(none)}>
       <Icon name={icons.scissors}/>
       "Remove"
     </button>
@@ -67,17 +67,17 @@ view Sliders() {
       label="Size"
       reading={size}
       min="0"
-      max={largest_cut}
-      number={workshop.cut}
+      max={workshop.bench.stops().size - 1}
+      number={workshop.bench.stop()}
       disabled={pendant is none}
-      on.slide={workshop.set_cut(value)}
+      on.slide={workshop.set_size(value)}
     />
     <Slider
       label="Chain"
-      reading={if pendant is none { "" } else { "{workshop.links} links" }}
+      reading={if pendant is none { "" } else { "{workshop.bench.links} links" }}
       min={fewest_links}
       max={most_links}
-      number={workshop.links}
+      number={workshop.bench.links}
       disabled={pendant is none}
       on.slide={workshop.set_links(value)}
     />
@@ -161,8 +161,8 @@ view Tools() {
     </button>
     <button
       class="ghost small"
-      disabled={workshop.plan == Design.bare()}
-      on.click={workshop.change_to(Design.bare())}
+      disabled={workshop.plan.is_bare()}
+      on.click={workshop.change_to(Design.bare(raag: workshop.plan.raag))}
     >
       "Remove all"
     </button>

@@ -3,10 +3,11 @@ import json { Json }
 import router
 import storage
 import extra/undo
-import ./rules/design { Design, Hanging, Hook, Links, middle_hook }
+import ./rules/bench { Bench }
+import ./rules/design { Design, Hook, middle_hook }
 import ./rules/design_code
 import ./rules/patterns { Pattern }
-import ./rules/piece { Cut, Pendant, Shape }
+import ./rules/piece { Shape }
 
 live saved = storage.slot("fringe", "", on.outside_change: reopen())
 
@@ -17,7 +18,9 @@ Shelf is Json
 live shelf = storage.slot("set-aside", Shelf {})
 pub live set_aside = @shelf.value.codes.filter_map(code => design_code.read(code))
 
-pub var plan = linked() else own()
+pub var bench = Bench(linked() else own())
+pub live plan = @bench.design
+pub live in_hand = @bench.in_hand()
 pub var history = first_history()
 
 // Whether the plan's latest change was made in this tab.
@@ -26,10 +29,6 @@ pub var was_changed_here = false
 // Whether a pointer on the fringe hangs pieces, where it would otherwise brush.
 pub var is_open = false
 
-// With no shape in hand, pieces are taken down.
-pub var shape: Shape? = :leaf
-pub var cut: Cut = 13
-pub var links: Links = 7
 pub var hook: Hook = middle_hook
 pub var is_mirrored = true
 
@@ -37,9 +36,6 @@ pub var is_mirrored = true
 data Stroke { pointer: Int, has_changed: Bool = false }
 
 var stroke: Stroke? = none
-
-pub live in_hand =
-  @shape.map(it => Hanging { pendant: Pendant { shape: it, cut: @cut }, links: @links })
 
 fn own() -> Design { design_code.read(@saved.value) else Pattern.garland.design() }
 
@@ -54,13 +50,15 @@ fn first_history() -> undo.History<Design> {
 
 // Another tab has saved a fringe. The history starts over, or Undo would erase that tab's work.
 fn reopen() {
-  @plan = linked() else own()
+  @bench.set_design(linked() else own())
   @was_changed_here = false
   @history = first_history()
   @stroke = none
 }
 
-fn save() {
+// Makes this the plan, and saves it.
+fn keep(next: Design) {
+  @bench.set_design(next)
   @was_changed_here = true
   if linked() is not none and not set_own_aside() { return }
   @saved.set(design_code.write(@plan))
@@ -70,7 +68,7 @@ fn save() {
 // Returns false if it had to be kept and couldn't be.
 fn set_own_aside() -> Bool {
   design = own()
-  if design == Design.bare() or Pattern.all.any(it => it.design() == design) { return true }
+  if design.is_bare() or Pattern.all.any(it => it.design() == design) { return true }
   code = design_code.write(design)
   @shelf.change(it => if not it.codes.has(code) { it.codes.push(code) })
   not @shelf.has_failed
@@ -81,28 +79,20 @@ pub fn set_open(is_now_open: Bool) {
   @stroke = none
 }
 
-pub fn set_shape(chosen: Shape?) { @shape = chosen }
-pub fn set_cut(chosen: Int) { @cut = chosen }
-pub fn set_links(chosen: Int) { @links = chosen }
+pub fn set_shape(chosen: Shape?) { @bench.set_shape(chosen) }
+pub fn set_size(stop: Int) { @bench.set_stop(stop) }
+pub fn set_links(chosen: Int) { @bench.set_links(chosen) }
 pub fn set_hook(chosen: Int) { @hook = chosen }
 pub fn set_mirrored(chosen: Bool) { @is_mirrored = chosen }
 
-// The design with what's in hand on every hook from one to another.
-fn hung_between(from: Hook, to: Hook) -> Design {
-  var next = @plan
-  for at in min(from, to)..=max(from, to) { next.hang(at, @in_hand, @is_mirrored) }
-  next
-}
-
-pub fn hang() { change_to(hung_between(@hook, @hook)) }
+pub fn hang() { change_to(@bench.hung_between(@hook, @hook, @is_mirrored)) }
 
 // Changes the design, as one step to undo.
 pub fn change_to(next: Design) {
   if next == @plan { return }
   @stroke = none
   @history.record(@plan)
-  @plan = next
-  save()
+  keep(next)
 }
 
 pub fn begin_stroke(pointer: Int, at: Hook) {
@@ -115,12 +105,11 @@ pub fn begin_stroke(pointer: Int, at: Hook) {
 pub fn point_at(pointer: Int, at: Hook) {
   if @stroke is some(stroke) {
     if stroke.pointer != pointer { return }
-    next = hung_between(@hook, at)
+    next = @bench.hung_between(@hook, at, @is_mirrored)
     if next != @plan {
       if not stroke.has_changed { @history.record(@plan) }
       @stroke = Stroke { pointer, has_changed: true }
-      @plan = next
-      save()
+      keep(next)
     }
   }
 
@@ -143,10 +132,12 @@ task end_stroke_on_blur {
 
 pub fn step_back() {
   @stroke = none
-  if @history.undo(edit @plan) { save() }
+  var next = copy @plan
+  if @history.undo(edit next) { keep(next) }
 }
 
 pub fn step_forward() {
   @stroke = none
-  if @history.redo(edit @plan) { save() }
+  var next = copy @plan
+  if @history.redo(edit next) { keep(next) }
 }

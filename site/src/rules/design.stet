@@ -1,5 +1,6 @@
-// What hangs from each hook along the bumper.
+// What hangs from each hook along the bumper, and the raag that it keeps to.
 import ./piece { Pendant }
+import ./raag { Raag }
 
 pub const hook_count = 23
 pub const middle_hook = hook_count / 2
@@ -13,15 +14,51 @@ pub type Links = Int where fewest_links <= it <= most_links
 // A pendant on its chain.
 pub data Hanging { pendant: Pendant, links: Links }
 
-pub data Design { hooks: List<Hanging?> } where hooks.size == hook_count
+// A bare hook, or an empty hand, suits any raag.
+pub fn suits(raag: Raag, hanging: Hanging?) -> Bool {
+  if hanging is some(it) { raag.has(it.pendant) } else { true }
+}
 
-pub fn Design.bare() -> Design { Design { hooks: List.filled(hook_count, none) } }
+pub fn tuned(raag: Raag, hanging: Hanging?) -> Hanging? {
+  hanging.map(it => Hanging { ..it, pendant: raag.tuned(it.pendant) })
+}
+
+pub type Design { pub readonly raag: Raag, pub readonly hooks: List<Hanging?> }
+  claim @hooks.size == hook_count
+  claim every hanging in @hooks { suits(@raag, hanging) }
+
+pub fn Design.bare(raag: Raag = :free) -> Design {
+  Design { raag, hooks: List.filled(hook_count, none) }
+}
+
+// Gives none unless there's an entry for each hook, and all of them suit the raag.
+pub fn Design.of(raag: Raag, hooks: [Hanging?]) -> Design? {
+  if hooks.size != hook_count or not hooks.all(it => suits(raag, it)) { return none }
+  Design { raag, hooks }
+}
+
+pub fn Design.is_bare(self) -> Bool { @hooks.all(hanging => hanging is none) }
+
+pub fn Design.tuned_to(self, raag: Raag) -> Design {
+  claim result.raag == raag
+  claim every at, hanging in @hooks {
+    match (hanging, result.hooks[at]) {
+      (some(was), some(now)) => now.links == was.links and now.pendant == raag.tuned(was.pendant)
+      (none, none) => true
+      else => false
+    }
+  }
+
+  Design { raag, hooks: @hooks.map(hanging => tuned(raag, hanging)) }
+}
 
 // The hook that's as far from the right end as this one is from the left.
 pub fn opposite(hook: Hook) -> Hook { hook_count - 1 - hook }
 
 // Hangs something on a hook in place of what was there, or with none leaves the hook bare.
 pub fn Design.hang(edit self, hook: Hook, hanging: Hanging?, is_mirrored: Bool) {
+  proved require suits(@raag, hanging)
+  claim @raag == old @raag
   claim every at in 0..hook_count {
     is_chosen = at == hook or (is_mirrored and at + hook == hook_count - 1)
     @hooks[at] == if is_chosen { hanging } else { old @hooks[at] }

@@ -13,7 +13,8 @@ pub table Pattern | label: Str      | raag: Raag {
 }
 
 pub fn Pattern.design(self) -> Design {
-  Design { hooks: List.filled_by(hook_count, hook => some(@hanging_at(hook))) }
+  hooks = List.filled_by(hook_count, hook => some(@hanging_at(hook)))
+  Design.of(@raag, hooks) else panic("each was tuned to the raag")
 }
 
 fn Pattern.hanging_at(self, hook: Hook) -> Hanging {

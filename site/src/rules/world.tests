@@ -152,7 +152,7 @@ test "whatever is done to it, the fringe holds together and then falls silent" (
   deeds: List<Deed>,
 ) {
   set_time_limit(120s)
-  var design = pattern.design(), world = World(pattern.design())
+  var design = pattern.design().tuned_to(:free), world = World(pattern.design())
   for deed in deeds[..min(deeds.size, 12)] {
     perform(edit world, edit design, deed)
     _ = play(edit world, 0.2)
@@ -180,7 +180,9 @@ test "whatever is done to it, each collision is of what's hung there, and reache
   session: Session,
 ) {
   set_time_limit(120s)
-  var design = pattern.design(), world = World(pattern.design()), synth = Synth(sample_rate)
+  var design = pattern.design().tuned_to(:free)
+  var world = World(pattern.design())
+  var synth = Synth(sample_rate)
   var happened = bounce(edit world, 0.3), handed = List<Entry>()
   for (deed, is_heard) in session + [(Deed.comb, true)] {
     perform(edit world, edit design, deed)

@@ -1,0 +1,54 @@
+// A design that's being worked on, and the piece that's in hand to be hung next.
+import ./design { Design, Hanging, Hook, Links, suits, tuned }
+import ./piece { Cut, Pendant, Shape }
+
+pub type Bench {
+  pub readonly design: Design,
+  // With no shape in hand, pieces are taken down.
+  pub readonly shape: Shape?,
+  cut: Cut,
+  pub readonly links: Links,
+}
+  claim suits(@design.raag, @in_hand())
+
+pub fn Bench.new(design: Design) -> Bench {
+  Pendant { shape, cut } = design.raag.tuned(Pendant { shape: :leaf, cut: 13 })
+  Bench { design, shape, cut, links: 7 }
+}
+
+pub fn Bench.in_hand(self) -> Hanging? {
+  @shape.map(shape => Hanging { pendant: Pendant { shape, cut: @cut }, links: @links })
+}
+
+// What would be in hand if this shape were chosen.
+pub fn Bench.pendant_for(self, shape: Shape) -> Pendant {
+  @design.raag.tuned(Pendant { shape, cut: @cut })
+}
+
+pub fn Bench.set_design(edit self, design: Design) {
+  claim identical(@design, design) and @in_hand() == tuned(design.raag, old @in_hand())
+
+  if @shape is some(shape) { @cut = design.raag.tuned(Pendant { shape, cut: @cut }).cut }
+  @design = design
+}
+
+pub fn Bench.set_shape(edit self, chosen: Shape?) {
+  if chosen is some(shape) { @cut = @pendant_for(shape).cut }
+  @shape = chosen
+}
+
+// The sizes that the piece in hand can have, smallest first.
+pub fn Bench.stops(self) -> List<Cut> { @design.raag.cuts(@shape else :leaf) }
+
+// Which of those it has.
+pub fn Bench.stop(self) -> Int { @stops().count(cut => cut < @cut) }
+
+pub fn Bench.set_stop(edit self, stop: Int) { @cut = @stops()[stop] }
+pub fn Bench.set_links(edit self, links: Links) { @links = links }
+
+// The design with what's in hand on every hook from one to another.
+pub fn Bench.hung_between(self, from: Hook, to: Hook, is_mirrored: Bool) -> Design {
+  var next = @design
+  for at in min(from, to)..=max(from, to) { next.hang(at, @in_hand(), is_mirrored) }
+  next
+}

@@ -7,12 +7,14 @@ import ./rules/design { Design, fewest_links, hook_count, most_links }
 import ./rules/design_code
 import ./rules/notes
 import ./rules/patterns { Pattern }
-import ./rules/piece { Shape }
+import ./rules/piece { Pendant, Shape }
+import ./rules/raag { Raag, sargam }
 import ./rules/tones { pitch, tones_of }
 import ./workshop
 
 pub view DecoratePanel() {
   <div class="decorate">
+    <Raags/>
     <Shapes/>
     <Sliders/>
     <div class="row">
@@ -39,6 +41,16 @@ pub view DecoratePanel() {
   </div>
 }
 
+view Raags() {
+  <div class="segmented raags" role="group" aria-label="Raag">
+    for raag in Raag.all {
+      <button aria-pressed={workshop.plan.raag == raag} on.click={workshop.set_raag(raag)}>
+        {raag.label}
+      </button>
+    }
+  </div>
+}
+
 view Shapes() {
   <div class="shapes" role="group" aria-label="Piece">
     for shape in Shape.all {
@@ -54,13 +66,15 @@ view Shapes() {
   </div>
 }
 
+// Such as "52 mm, E6, Re".
+fn size_reading(pendant: Pendant, raag: Raag) -> Text {
+  size = "{pendant.width().to_fixed(0)} mm, {notes.name(pitch(pendant))}"
+  if raag == :free { size } else { "{size}, {sargam(pendant)}" }
+}
+
 view Sliders() {
   pendant = workshop.in_hand?.pendant
-  size = if pendant is some(it) {
-    "{it.width().to_fixed(0)} mm, {notes.name(pitch(it))}"
-  } else {
-    ""
-  }
+  size = pendant.map(it => size_reading(it, workshop.plan.raag)) else ""
 
   <div class="sliders">
     <Slider

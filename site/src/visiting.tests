@@ -75,3 +75,14 @@ pub fn hung_pieces(tab: BrowserTab) -> List<Text> {
     i => tab.attribute(css(".hung .pendants > :nth-child({i + 1})"), "data-piece") else "",
   )
 }
+
+pub fn open_decorate(address: Str = "/") -> BrowserTab {
+  tab = open_page(address: address)
+  tab.click("Decorate")
+  tab
+}
+
+pub fn chosen_raag(tab: BrowserTab) -> Text { tab.texts(css(`.raags [aria-pressed="true"]`)).join(" and ") }
+
+// What the piece in hand reads, as in "52 mm, E6, Re".
+pub fn size_in_hand(tab: BrowserTab) -> Text { tab.texts(css(".reading"))[0] }

@@ -8,6 +8,7 @@ import ./rules/design { Design, Hook, middle_hook }
 import ./rules/design_code
 import ./rules/patterns { Pattern }
 import ./rules/piece { Shape }
+import ./rules/raag { Raag }
 
 live saved = storage.slot("fringe", "", on.outside_change: reopen())
 
@@ -80,6 +81,7 @@ pub fn set_open(is_now_open: Bool) {
 }
 
 pub fn set_shape(chosen: Shape?) { @bench.set_shape(chosen) }
+pub fn set_raag(chosen: Raag) { change_to(@plan.tuned_to(chosen)) }
 pub fn set_size(stop: Int) { @bench.set_stop(stop) }
 pub fn set_links(chosen: Int) { @bench.set_links(chosen) }
 pub fn set_hook(chosen: Int) { @hook = chosen }

@@ -21,10 +21,9 @@ fn hung_hooks(tab: BrowserTab) -> List<Int> {
 
 test "a chosen piece shows its tones, and is hung on the chosen hook and its opposite" {
   tab = open_bare()
+  tab.click("Free")
   tab.click("Disk")
-
-  // It's the seventh of the disks in Bhupali.
-  tab.type("Size", "6")
+  tab.type("Size", "15")
   tab.type("Chain", "4")
   tab.type("Hook", "2")
   expect tab.texts(css(".reading")) == ["56 mm, A5", "4 links", "3 of 23"]

@@ -127,6 +127,31 @@ test "a link or a save from before there were raags is Free, with every piece as
   expect hung_pieces(tab) == garland and chosen_raag(tab) == "Free"
 }
 
+test "a damaged link shows the visitor's own fringe, in its own raag, and says so" {
+  set_time_limit(120s)
+  notice = "That link is damaged, so this is your own fringe."
+  tab = open_decorate()
+  tab.click("Durga")
+  own = hung_pieces(tab)
+  for code in [
+    old_garland[..68],
+    "bhupali.{old_garland[..68]}",
+    "tilang.{old_garland}",
+    "",
+    "%E0%A4",
+  ] {
+    tab.visit("/?fringe={code}")
+    expect tab.is_visible(notice)
+    tab.click("Decorate")
+    expect hung_pieces(tab) == own and chosen_raag(tab) == "Durga" and tab.is_disabled("Undo")
+  }
+
+  for address in ["/", "/?fringe={old_garland}", "/?fringe=bhupali.{old_garland}"] {
+    tab.visit(address)
+    expect not tab.is_visible(notice)
+  }
+}
+
 test "a fringe is set aside with its raag" {
   tab = open_decorate()
   tab.click("Durga")

@@ -3,6 +3,7 @@ import json { Json }
 import router
 import storage
 import extra/undo
+import widgets/toasts
 import ./rules/bench { Bench }
 import ./rules/design { Design, Hook, middle_hook }
 import ./rules/design_code
@@ -42,6 +43,13 @@ fn own() -> Design { design_code.read(@saved.value) else Pattern.garland.design(
 
 // A link's fringe is shown in place of the visitor's own, but isn't saved until they change it.
 fn linked() -> Design? { design_code.read(try router.query("fringe")) }
+
+// The notice stays until it's dismissed, since a link is often opened in a tab that isn't showing.
+task report_damaged_link {
+  if router.query("fringe") is not none and linked() is none {
+    toasts.show("That link is damaged, so this is your own fringe.", kind: :warning, duration: 0s)
+  }
+}
 
 fn first_history() -> undo.History<Design> {
   var steps = undo.History<Design>.new(max_steps: 200)

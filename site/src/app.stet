@@ -15,7 +15,7 @@ import ./yard
 
 // Nowhere on the page can a collision happen unrecorded, or be recorded without happening.
 claim never uses Fringe.step except [World.advance]
-claim never uses Record.add except [World.advance]
+claim never uses Record.add except [World.advance, World.strike]
 
 // A fresh record would number from 0 again, and the synthesizer would take those for repeats.
 claim never uses Record.new except [World.new]

@@ -10,7 +10,7 @@ var has_touch_screen = Window.matches_media("(pointer: coarse)")
 pub live notices = notices_for(speaker.state, Visit {
   has_touch_screen: @has_touch_screen,
   is_finger_waiting: pointers.is_finger_waiting,
-  is_truck_moving: yard.is_moving,
+  is_truck_moving: not yard.world.is_truck_at_rest(),
 })
 
 pub view Signs() {

@@ -86,7 +86,7 @@ view Fingers() {
 }
 
 view Hint() {
-  live is_untouched = yard.world.time == 0.0
+  live is_untouched = not yard.world.has_stirred
 
   if signs.notices.says_loading {
     <p class="hint" role="status">"The sound is still loading"</p>

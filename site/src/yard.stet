@@ -18,7 +18,7 @@ pub var heard = Trace()
 var presses = 0
 var sweeps = 0
 
-pub live is_moving = not @world.is_at_rest()
+live is_moving = not @world.is_at_rest()
 
 // The page has this one world, and so one record, for the whole visit.
 fn first_world() -> World { World(workshop.plan) }

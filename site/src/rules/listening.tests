@@ -12,10 +12,10 @@ pub fn party(shape: Shape, cut: Cut, hook: Int = 11) -> Party {
 
 pub fn link(width: u8, hook: Int = 11) -> Party { Party { hook, piece: :link(width) } }
 
-// Every stock pendant, and every width of link that a chain is made of.
+// Every stock pendant, every width of link that a chain is made of, and the striker.
 pub fn every_party() -> List<Party> {
   pendants = Shape.all.flat_map(shape => List.filled_by(largest_cut + 1, cut => party(shape, cut)))
-  pendants + List.filled_by(7, i => link(u8(16 + i)))
+  pendants + List.filled_by(7, i => link(u8(16 + i))) + [Party { hook: 11, piece: :striker }]
 }
 
 pub fn knock(first: Party, second: Party, speed: F64 = 300.0, time: F64 = 0.0) -> Collision {

@@ -30,6 +30,7 @@ table Build | k: F64 | thickness: F64 | sound_speed: F64 | quality: F64 {
   disk      | plate  | 0.7638         | brass            | 1300.0
   bell      | hoop   | 2.883          | bronze           | 3000.0
   link      | hoop   | 0.8            | steel            | 260.0
+  striker   | bar    | 3.258          | steel            | 700.0
 }
 
 // A leaf's second mode twists it, and the rest are those of a bar.
@@ -46,6 +47,10 @@ const disk_modes = [
 // No bell is quite round, so its lowest tone has a near twin, and the two beat.
 const bell_modes = [mode(1.0, 0.8), mode(1.003, 0.4), mode(2.42, 0.5), mode(4.27, 0.3)]
 const link_modes = [mode(1.0, 1.0), mode(1.37, 0.8), mode(2.83, 0.6)]
+const striker_modes = [mode(1.0, 1.0), mode(2.756, 0.7)]
+
+// This puts the striker at D8, which is in every raag and above every pendant's note.
+const striker_length = 60.0
 
 fn mode(ratio: F64, strength: F64) -> Mode { Mode { ratio, strength } }
 
@@ -55,6 +60,7 @@ fn Build.modes(self) -> List<Mode> {
     :disk => disk_modes.list()
     :bell => bell_modes.list()
     :link => link_modes.list()
+    :striker => striker_modes.list()
   }
 }
 
@@ -62,6 +68,7 @@ fn Build.modes(self) -> List<Mode> {
 fn measure(piece: Piece) -> (Build, F64) {
   match piece {
     :link(width) => (:link, F64(width))
+    :striker => (:striker, striker_length)
     :pendant(pendant) => match pendant.shape {
       :leaf => (:leaf, 1.5 * pendant.width())
       :disk => (:disk, pendant.width())

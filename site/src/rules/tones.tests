@@ -44,3 +44,9 @@ test "a link only ticks" {
   tones = tones_of(:link(20))
   expect tones.size == 3 and tones.all(tone => tone.hertz > 4000.0 and tone.decay < 0.02)
 }
+
+test "the striker rings briefly at D8, with a bar's overtone" {
+  tones = tones_of(:striker)
+  expect tones.map(tone => tone.hertz.round()) == [4698.0, 12948.0]
+  expect notes.name(tones[0].hertz) == "D8" and tones.all(tone => tone.decay < 0.05)
+}

@@ -115,12 +115,15 @@ fn struck(party: Party, other: Party, speed: F64) -> List<Tone> {
   })
 }
 
-// A link is too light to ring a pendant as another pendant does.
+// A link is too light to ring a pendant as another pendant does. The striker is held, which damps
+// it, so it's the pendant that's heard.
 fn response(party: Party, other: Party) -> F64 {
   match (party.piece, other.piece) {
     (:pendant(_), :pendant(_)) => 0.18
     (:pendant(_), :link(_)) => 0.04
+    (:pendant(_), :striker) => 0.27
     (:link(_), _) => 0.075
+    (:striker, _) => 0.06
   }
 }
 

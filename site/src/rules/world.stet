@@ -1,8 +1,9 @@
 // Everything that moves, and the record of its collisions.
-import ./collision { Collision, Entry, Record }
+import ./collision { Collision, Entry, Party, Record }
 import ./design { Design, middle_hook }
 import ./fringe { Fringe }
 import ./hands { Grip, Hand }
+import ./piece { Pendant }
 import ./road { Road }
 import ./space { Point, tick }
 import ./strand { hook_y }
@@ -13,6 +14,10 @@ pub const half_width = 430.0
 
 // A hidden tab gets no frames, so a longer gap than this isn't made up.
 const longest_frame = 0.05
+
+// The striker meets the piece in hand at this speed, and is at rest again after this many seconds.
+const striker_speed = 260.0
+pub const striker_seconds = 0.8
 
 pub type World {
   pub readonly truck: Truck = Truck(),
@@ -25,13 +30,26 @@ pub type World {
   pub readonly is_driving: Bool = false,
   // This is in seconds, and only passes while something moves.
   pub readonly time: F64 = 0.0,
+  // Whether the truck or its fringe has ever moved.
+  pub readonly has_stirred: Bool = false,
+  // This is the time of the latest strike.
+  pub readonly struck_at: F64? = none,
   unspent: F64 = 0.0,
   toward: F64 = 0.0,
 }
 
 pub fn World.new(design: Design) -> World { World { fringe: Fringe(design) } }
 
-pub fn World.is_at_rest(self) -> Bool {
+pub fn World.is_at_rest(self) -> Bool { @is_truck_at_rest() and @since_strike() is none }
+
+// How many seconds ago the striker struck, or none if it's at rest.
+pub fn World.since_strike(self) -> F64? {
+  seconds = @time - try @struck_at
+  if seconds < striker_seconds { seconds } else { none }
+}
+
+// Whether the truck and its fringe would stay just as they are.
+pub fn World.is_truck_at_rest(self) -> Bool {
   @fringe.is_still
     and @hands.is_empty()
     and not @is_driving
@@ -44,12 +62,25 @@ pub fn World.advance(edit self, seconds: F64) -> List<Collision> {
   claim @record.handed_over == old @record.handed_over
   claim identical(@record.collisions(), old @record.collisions() + result)
 
+  // Time alone makes no strike, and a striker that's swinging back stirs nothing.
+  claim identical(@struck_at, old @struck_at)
+  claim if old @is_truck_at_rest() {
+    result.is_empty() and identical(self, World { ..old self, time: @time })
+  }
+
   // They're exactly what the fringe's steps reported, in order.
   claim identical(result, Fringe.step.calls.flat_map(call => call.result else []))
 
   var collisions = List<Collision>()
   if @is_at_rest() { return collisions }
-  @unspent += seconds.clamp(0.0, longest_frame)
+  elapsed = seconds.clamp(0.0, longest_frame)
+  if @is_truck_at_rest() {
+    @time += elapsed
+    return collisions
+  }
+
+  @has_stirred = true
+  @unspent += elapsed
   while @unspent >= tick {
     @unspent -= tick
     collisions.append(@step())
@@ -60,7 +91,7 @@ pub fn World.advance(edit self, seconds: F64) -> List<Collision> {
 }
 
 fn World.step(edit self) -> List<Collision> {
-  claim identical(@record, old @record)
+  claim identical(@record, old @record) and identical(@struck_at, old @struck_at)
 
   // It's the world's own fringe that's moved on, once, with the truck where it now is.
   claim Fringe.step.calls.size == 1
@@ -93,6 +124,26 @@ fn World.handling(self) -> Handling {
   }
 
   Handling { toward: @toward }
+}
+
+// Taps a pendant with the striker, and returns the collision, which has been added to the record
+// too.
+pub fn World.strike(edit self, pendant: Pendant) -> Collision {
+  claim result.first.piece == :pendant(pendant) and result.second.piece == :striker
+  claim @record.handed_over == old @record.handed_over
+  claim identical(@record.collisions(), old @record.collisions() + [result])
+  claim identical(self, World { ..old self, record: @record, struck_at: old @time })
+
+  collision = Collision {
+    first: Party { hook: middle_hook, piece: :pendant(pendant) },
+    second: Party { hook: middle_hook, piece: :striker },
+    speed: striker_speed,
+    time: @time,
+  }
+
+  @record.add([collision])
+  @struck_at = @time
+  collision
 }
 
 pub fn World.hand_over(edit self) -> List<Entry> {
@@ -153,6 +204,7 @@ pub fn World.rehang(edit self, design: Design) {
 // Hangs a design with no swing, since nobody here has done anything.
 pub fn World.rehang_quietly(edit self, design: Design) {
   claim @fringe.is_hung_with(design) and @is_at_rest() == old @is_at_rest()
+  claim identical(self, World { ..old self, fringe: @fringe })
 
   @fringe.rehang_quietly(design)
 }

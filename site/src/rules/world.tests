@@ -2,9 +2,10 @@ import ./collision { Party }
 import ./design { Hanging, Hook }
 import ./listening { amplitude_at, left_of, sample_rate }
 import ./patterns { Pattern }
-import ./piece { Pendant, Piece }
+import ./piece { Cut, Pendant, Piece, Shape }
 import ./space { point }
 import ./synth { Synth }
+import ./tones { tones_of }
 
 fn play(edit world: World, seconds: F64, frame_rate: Int = 60) -> List<Collision> {
   var collisions = List<Collision>()
@@ -127,8 +128,10 @@ type Deed =
   | drive(Bool)
   | pave(Road)
   | comb
+  | strike(Pendant)
 
-fn perform(edit world: World, edit design: Design, deed: Deed) {
+// Returns the collisions that the deed itself makes.
+fn perform(edit world: World, edit design: Design, deed: Deed) -> List<Collision> {
   match deed {
     :put(id, x, y) => world.put_hand(Int(id), point(5.0 * F64(x), 800.0 - 3.0 * F64(y)))
     :move(id, x, y) => world.move_hand(Int(id), point(20.0 * F64(x), 800.0 - 6.0 * F64(y)))
@@ -144,7 +147,10 @@ fn perform(edit world: World, edit design: Design, deed: Deed) {
     :drive(is_driving) => world.set_driving(is_driving)
     :pave(road) => world.set_road(road)
     :comb => world.comb_out()
+    :strike(pendant) => return [world.strike(pendant)]
   }
+
+  []
 }
 
 test "whatever is done to it, the fringe holds together and then falls silent" (
@@ -154,7 +160,7 @@ test "whatever is done to it, the fringe holds together and then falls silent" (
   set_time_limit(120s)
   var design = pattern.design().tuned_to(:free), world = World(pattern.design())
   for deed in deeds[..min(deeds.size, 12)] {
-    perform(edit world, edit design, deed)
+    _ = perform(edit world, edit design, deed)
     _ = play(edit world, 0.2)
     for strand in world.fringe.strands {
       expect strand.beads.all(bead => bead.position.is_finite() and bead.velocity.length() < 8000.0)
@@ -185,7 +191,7 @@ test "whatever is done to it, each collision is of what's hung there, and reache
   var synth = Synth(sample_rate)
   var happened = bounce(edit world, 0.3), handed = List<Entry>()
   for (deed, is_heard) in session + [(Deed.comb, true)] {
-    perform(edit world, edit design, deed)
+    happened.append(perform(edit world, edit design, deed))
     collisions = play(edit world, 0.1)
     expect collisions.all(it => is_hung(it.first, design) and is_hung(it.second, design))
     happened.append(collisions)
@@ -219,4 +225,52 @@ test "from hand to ear, what's heard is the pair that touched and not the pendan
   expect sounded > 0 and sounded == world.record.size()
   expect amplitude_at(samples, 880.0) > 0.005 and amplitude_at(samples, 1568.0) > 0.005
   expect amplitude_at(samples, 1319.0) < 0.0001
+}
+
+test "in a strike both pieces ring, and the pendant's note is plainly the loudest" {
+  set_time_limit(120s)
+  shape = each(Shape.all)
+  for cut in 0..=18 {
+    var world = garland(), synth = Synth(sample_rate), stereo = List.filled(19200, F32(0.0))
+    _ = world.strike(Pendant { shape, cut })
+    expect synth.hear(world.hand_over()) == 1
+    synth.fill(edit stereo)
+    samples = left_of(stereo)
+
+    // A bell's twin is part of its note.
+    own = tones_of(:pendant(Pendant { shape, cut })).map(tone => tone.hertz)
+    note = amplitude_at(samples, own[0])
+    for hertz in own.filter(it => it > 1.01 * own[0]) {
+      expect amplitude_at(samples, hertz) < note / 1.5
+    }
+
+    expect 0.002 < amplitude_at(samples, 4698.0) < note / 4.0
+
+    // The highest tones are gone within 40 ms.
+    for hertz in own + [12948.0] { expect amplitude_at(samples[..1920], hertz) > 0.001 }
+  }
+}
+
+test "a strike is one collision, and the striker swings back while the truck and fringe stay put" {
+  var world = garland()
+  _ = world.strike(Pendant { shape: :bell, cut: 18 })
+  expect world.since_strike() == 0.0 and not world.is_at_rest()
+  expect play(edit world, 2.0).is_empty() and world.record.size() == 1
+  expect world.is_at_rest() and not world.has_stirred and world.time.is_near(0.8, 0.02)
+  expect world.fringe == garland().fringe and world.truck == garland().truck
+}
+
+test "a strike changes nothing that a moving fringe goes on to do" {
+  var struck = garland(), unstruck = garland()
+  expect bounce(edit struck, 0.5) == bounce(edit unstruck, 0.5)
+  _ = struck.strike(Pendant { shape: :bell, cut: 18 })
+  expect play(edit struck, 1.0) == play(edit unstruck, 1.0)
+  expect struck.record.size() == unstruck.record.size() + 1
+}
+
+test "strikes share the 40 voices" {
+  var world = garland(), synth = Synth(sample_rate)
+  count = bounce(edit world, 1.0).size
+  for _ in 0..50 { _ = world.strike(Pendant { shape: :leaf, cut: 13 }) }
+  expect synth.hear(world.hand_over()) == count + 50 and synth.mixer.ringing_count() == 40
 }

@@ -4,9 +4,9 @@ import ./speaker
 import ./workshop
 import ./yard
 
-type Id = press | brush | drive | mute | undo | redo
+type Id = press | brush | drive | mute | undo | redo | hear
 
-live all: List<Command<Id>> = [
+live everywhere: List<Command<Id>> = [
   Command { id: :press, label: "Press the springs", keys: "s" },
   Command { id: :brush, label: "Brush the fringe", keys: "b" },
   Command { id: :drive, label: "Drive over the ruts", keys: "d" },
@@ -14,6 +14,10 @@ live all: List<Command<Id>> = [
   Command { id: :undo, label: "Undo", keys: "mod+z" },
   Command { id: :redo, label: "Redo", keys: "mod+shift+z" },
 ]
+
+const in_decorate: List<Command<Id>> = [Command { id: :hear, label: "Hear it", keys: "h" }]
+
+live all = if workshop.is_open { @everywhere + in_decorate } else { @everywhere }
 
 var listener = Listener()
 
@@ -30,5 +34,6 @@ pub fn press(event: KeyEvent) {
     :mute => speaker.toggle_mute()
     :undo => workshop.step_back()
     :redo => workshop.step_forward()
+    :hear => workshop.hear()
   }
 }

@@ -16,11 +16,24 @@
   box-shadow: inset 0 0 0 2px var(--yellow);
 }
 
-.sliders { display: grid; grid-template-columns: 2.8em 1fr 6.2em; gap: 2px 8px; align-items: center }
+.sliders { display: grid; grid-template-columns: 2.8em 1fr 4.2em; gap: 2px 8px; align-items: center }
 .sliders input { min-width: 0 }
 .reading { text-align: right; font-variant-numeric: tabular-nums }
 
-.tones { margin: 0; color: var(--muted-foreground); font-size: 0.8rem }
+.in-hand { display: grid; grid-template-columns: minmax(0, 1fr) 5.4rem; gap: 4px 12px }
+.in-hand .sliders { grid-template-columns: 2.8em 1fr 3.2em }
+.in-hand strong { grid-column: 1 / -1; font: 700 1rem/1.4 var(--font-heading); text-align: left; white-space: nowrap }
+.size { grid-column: span 2 }
+
+.hear { flex-direction: column; gap: 0; height: auto; padding: 0 0 4px }
+.hear > :global(svg) { width: 68px; height: 53px; overflow: visible }
+.hear span { display: flex; align-items: center; gap: 5px }
+
+@media (hover: none) {
+  .decorate :global(kbd) { display: none }
+}
+
+.tones { grid-column: 1 / -1; margin: 0; color: var(--muted-foreground); font-size: 0.8rem }
 .hang { flex: 1 }
 .tools { display: flex; align-items: center; gap: 2px }
 .share { margin-left: auto }

@@ -1,8 +1,10 @@
 // The controls for choosing pieces and hanging them.
 import browser
 import icons { Icon }
+import widgets/shortcuts { KeyCaps }
 import widgets/toasts
 import ./art/pendants { PendantIcon }
+import ./art/striker { StrikerArt }
 import ./rules/design { Design, fewest_links, hook_count, most_links }
 import ./rules/design_code
 import ./rules/notes
@@ -11,12 +13,14 @@ import ./rules/piece { Pendant, Shape }
 import ./rules/raag { Raag, sargam }
 import ./rules/tones { pitch, tones_of }
 import ./workshop
+import ./yard
 
 pub view DecoratePanel() {
   <div class="decorate">
     <Raags/>
     <Shapes/>
-    <Sliders/>
+    <InHand/>
+    <ChosenHook/>
     <div class="row">
       <button class="primary hang" on.click={workshop.hang()}>
         if workshop.bench.shape is none {
@@ -72,45 +76,75 @@ fn size_reading(pendant: Pendant, raag: Raag) -> Text {
   if raag == :free { size } else { "{size}, {sargam(pendant)}" }
 }
 
-view Sliders() {
+view InHand() {
   pendant = workshop.in_hand?.pendant
-  size = pendant.map(it => size_reading(it, workshop.plan.raag)) else ""
+  size = pendant.map(it => size_reading(it, workshop.plan.raag)) else "Nothing in hand"
 
-  <div class="sliders">
-    <Slider
-      label="Size"
-      reading={size}
-      min="0"
-      max={workshop.bench.stops().size - 1}
-      number={workshop.bench.stop()}
-      disabled={pendant is none}
-      on.slide={workshop.set_size(value)}
-    />
-    <Slider
-      label="Chain"
-      reading={if pendant is none { "" } else { "{workshop.bench.links} links" }}
-      min={fewest_links}
-      max={most_links}
-      number={workshop.bench.links}
-      disabled={pendant is none}
-      on.slide={workshop.set_links(value)}
-    />
+  <div class="in-hand">
+    <div class="sliders">
+      <strong class="reading" class.muted={pendant is none}>{size}</strong>
+      <Slider
+        label="Size"
+        reading={size}
+        min="0"
+        max={workshop.bench.stops().size - 1}
+        number={workshop.bench.stop()}
+        disabled={pendant is none}
+        class="size"
+        on.slide={workshop.set_size(value)}
+      />
+      links = if pendant is none { "" } else { "{workshop.bench.links} links" }
+      <Slider
+        label="Chain"
+        reading={links}
+        min={fewest_links}
+        max={most_links}
+        number={workshop.bench.links}
+        disabled={pendant is none}
+        on.slide={workshop.set_links(value)}
+      />
+      <span class="reading" aria-hidden="true">{links}</span>
+    </div>
+    <HearIt/>
+    <p class="tones">
+      if pendant is some(it) {
+        "Rings at {tones_of(:pendant(it)).map(tone => tone.hertz.to_fixed(0)).join(", ")} Hz"
+      } else {
+        "Takes down whatever is on the hook"
+      }
+    </p>
+  </div>
+}
+
+view HearIt() {
+  live since = yard.world.since_strike()
+
+  <button
+    class="hear"
+    aria-label="Hear it"
+    aria-keyshortcuts="h"
+    disabled={workshop.in_hand is none}
+    on.click={workshop.hear()}
+  >
+    <StrikerArt pendant={workshop.in_hand?.pendant} since={@since}/>
+    <span>"Hear it"<KeyCaps keys="h"/></span>
+  </button>
+}
+
+view ChosenHook() {
+  place = "{workshop.hook + 1} of {hook_count}"
+
+  <div class="sliders chosen-hook">
     <Slider
       label="Hook"
-      reading="{workshop.hook + 1} of {hook_count}"
+      reading={place}
       min="0"
       max={hook_count - 1}
       number={workshop.hook}
       on.slide={workshop.set_hook(value)}
     />
+    <span class="reading" aria-hidden="true">{place}</span>
   </div>
-  <p class="tones">
-    if pendant is some(it) {
-      "Rings at {tones_of(:pendant(it)).map(tone => tone.hertz.to_fixed(0)).join(", ")} Hz"
-    } else {
-      "Takes down whatever is on the hook"
-    }
-  </p>
 }
 
 view Slider(label: Str, reading: Str, number: Int, on.slide: Int, ...input) {
@@ -123,7 +157,6 @@ view Slider(label: Str, reading: Str, number: Int, on.slide: Int, ...input) {
     value={number}
     on.input={on.slide(value)}
   />
-  <span class="reading" aria-hidden="true">{reading}</span>
 }
 
 view Patterns() {

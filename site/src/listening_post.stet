@@ -2,6 +2,7 @@
 import icons { Icon }
 import ./art/paint { enamel_of }
 import ./art/pendants { PendantIcon }
+import ./art/striker { StrikerIcon }
 import ./rules/notes
 import ./rules/tones { pitch }
 import ./rules/trace { Clink, seconds_kept }
@@ -74,7 +75,7 @@ view Latest() {
     if @latest is some((left, right)) {
       <Struck clink={left}/>
       <span class="against">"against"</span>
-      <Struck clink={right}/>
+      if right is some(clink) { <Struck clink={clink}/> } else { <Striker/> }
     } else {
       <p>"The last two pendants to strike each other will show here."</p>
     }
@@ -87,6 +88,13 @@ view Struck(clink: Clink) {
     <span>
       <strong>{notes.name(pitch(clink.pendant))}</strong>" "<small>{clink.pendant.name()}</small>
     </span>
+  </div>
+}
+
+view Striker() {
+  <div class="struck">
+    <StrikerIcon/>
+    <span><strong>"Striker"</strong>" "<small>"steel"</small></span>
   </div>
 }
 

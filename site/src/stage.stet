@@ -66,7 +66,7 @@ view Glints() {
   now = yard.world.time
 
   for clink in yard.heard.clinks.filter(it => now - it.time < glint_seconds) {
-    strand = yard.world.fringe.strands[clink.hook]
+    strand = yard.world.fringe.strands[clink.hook else continue]
     if strand.hanging?.pendant != clink.pendant or yard.world.fringe.is_still { continue }
     size = (0.6 + min(clink.speed / 250.0, 1.0)) * (1.0 - (now - clink.time) / glint_seconds)
     at = strand.pendant_bead().position

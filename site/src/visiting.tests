@@ -82,7 +82,9 @@ pub fn open_decorate(address: Str = "/") -> BrowserTab {
   tab
 }
 
-pub fn chosen_raag(tab: BrowserTab) -> Text { tab.texts(css(`.raags [aria-pressed="true"]`)).join(" and ") }
+pub fn chosen_raag(tab: BrowserTab) -> Text {
+  tab.texts(css(`.raags [aria-pressed="true"]`)).join(" and ")
+}
 
 // What the piece in hand reads, as in "52 mm, E6, Re".
 pub fn size_in_hand(tab: BrowserTab) -> Text { tab.texts(css(".reading"))[0] }

@@ -10,6 +10,7 @@ import ./rules/design_code
 import ./rules/patterns { Pattern }
 import ./rules/piece { Shape }
 import ./rules/raag { Raag }
+import ./yard
 
 live saved = storage.slot("fringe", "", on.outside_change: reopen())
 
@@ -88,9 +89,22 @@ pub fn set_open(is_now_open: Bool) {
   @stroke = none
 }
 
-pub fn set_shape(chosen: Shape?) { @bench.set_shape(chosen) }
+pub fn hear() {
+  if @in_hand is not none { yard.play(:strike) }
+}
+
+pub fn set_shape(chosen: Shape?) {
+  @bench.set_shape(chosen)
+  hear()
+}
+
+pub fn set_size(stop: Int) {
+  if stop == @bench.stop() { return }
+  @bench.set_stop(stop)
+  hear()
+}
+
 pub fn set_raag(chosen: Raag) { change_to(@plan.tuned_to(chosen)) }
-pub fn set_size(stop: Int) { @bench.set_stop(stop) }
 pub fn set_links(chosen: Int) { @bench.set_links(chosen) }
 pub fn set_hook(chosen: Int) { @hook = chosen }
 pub fn set_mirrored(chosen: Bool) { @is_mirrored = chosen }

@@ -35,7 +35,7 @@ test "a chosen piece shows its tones, and is hung on the chosen hook and its opp
   expect place_of_pendant(tab, 0).1.is_near(704.4, 0.2)
 }
 
-test "a piece on its own is silent, and is heard once it has a neighbor" {
+test "a piece that's hung on its own is silent, and is heard once it has a neighbor" {
   tab = open_bare()
   tab.click("Both sides")
   tab.click("Hang on hook 12")

@@ -66,8 +66,16 @@ pub fn set_road(road: Road) { @world.set_road(road) }
 fn toggle_driving() { @world.set_driving(not @world.is_driving) }
 fn comb_out() { @world.comb_out() }
 
-// What a button or a key can do to the truck.
-pub type Move = press | brush | drive | comb
+// The hand may have been emptied, or put out of sight, while the strike waited for the sound.
+fn strike() {
+  if workshop.is_open and workshop.in_hand is some(held) {
+    collision = @world.strike(held.pendant)
+    @heard.add([collision], @world.time)
+  }
+}
+
+// What a button or a key can do to the truck, or to the piece in hand.
+pub type Move = press | brush | drive | comb | strike
 
 // A move is made if there's sound, or if its own click starts it. Stopping needs none.
 pub action play(chosen: Move) {
@@ -80,6 +88,7 @@ pub action play(chosen: Move) {
     :brush => brush_fringe()
     :drive => toggle_driving()
     :comb => comb_out()
+    :strike => strike()
   }
 }
 

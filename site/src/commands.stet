@@ -4,7 +4,7 @@ import ./speaker
 import ./workshop
 import ./yard
 
-type Id = press | brush | drive | mute | undo | redo | hear
+type Id = press | brush | drive | mute | undo | redo | hear | flick
 
 live everywhere: List<Command<Id>> = [
   Command { id: :press, label: "Press the springs", keys: "s" },
@@ -15,7 +15,10 @@ live everywhere: List<Command<Id>> = [
   Command { id: :redo, label: "Redo", keys: "mod+shift+z" },
 ]
 
-const in_decorate: List<Command<Id>> = [Command { id: :hear, label: "Hear it", keys: "h" }]
+const in_decorate: List<Command<Id>> = [
+  Command { id: :hear, label: "Hear it", keys: "h" },
+  Command { id: :flick, label: "Flick", keys: "f" },
+]
 
 live all = if workshop.is_open { @everywhere + in_decorate } else { @everywhere }
 
@@ -35,5 +38,6 @@ pub fn press(event: KeyEvent) {
     :undo => workshop.step_back()
     :redo => workshop.step_forward()
     :hear => workshop.hear()
+    :flick => workshop.flick()
   }
 }

@@ -34,6 +34,8 @@
 }
 
 .tones { grid-column: 1 / -1; margin: 0; color: var(--muted-foreground); font-size: 0.8rem }
+.on-hook { display: flex; align-items: center; justify-content: space-between; gap: 8px }
+.on-hook p { margin: 0; font-size: 0.8rem; line-height: 1.1 }
 .hang { flex: 1 }
 .tools { display: flex; align-items: center; gap: 2px }
 .share { margin-left: auto }

@@ -5,7 +5,7 @@ import widgets/shortcuts { KeyCaps }
 import widgets/toasts
 import ./art/pendants { PendantIcon }
 import ./art/striker { StrikerArt }
-import ./rules/design { Design, fewest_links, hook_count, most_links }
+import ./rules/design { Design, Hanging, fewest_links, hook_count, most_links }
 import ./rules/design_code
 import ./rules/notes
 import ./rules/patterns { Pattern }
@@ -144,6 +144,24 @@ view ChosenHook() {
       on.slide={workshop.set_hook(value)}
     />
     <span class="reading" aria-hidden="true">{place}</span>
+  </div>
+  <div class="on-hook">
+    <p aria-live="polite">
+      if workshop.on_hook is some(Hanging { pendant, links }) {
+        "Holds a {pendant.name()}, {notes.name(pitch(pendant))}, on {links} links"
+      } else {
+        "This hook is bare"
+      }
+    </p>
+    <button
+      class="small"
+      aria-label="Flick"
+      aria-keyshortcuts="f"
+      disabled={workshop.on_hook is none}
+      on.click={workshop.flick()}
+    >
+      "Flick"<KeyCaps keys="f"/>
+    </button>
   </div>
 }
 

@@ -172,3 +172,15 @@ test "another tab's raag retunes the piece in hand, in silence" {
   expect chosen_raag(tab) == "Malkauns" and size_in_hand(tab) == "51 mm, F6, komal Ga"
   expect tally(tab) == (0, 0)
 }
+
+test "the panel says what hangs on the chosen hook, whatever is in hand" {
+  tab = open_decorate()
+  expect tab.is_visible("Holds a 61 mm bell, E6, on 8 links")
+  tab.type("Hook", "4")
+  expect tab.is_visible("Holds a 49 mm leaf, F♯6, on 7 links")
+  tab.click("Remove")
+  tab.click("Durga")
+  expect tab.is_visible("Holds a 48 mm leaf, G6, on 7 links")
+  tab.click("Clear hook 5")
+  expect tab.is_visible("This hook is bare")
+}

@@ -55,7 +55,10 @@ pub view Stage() {
 view Ghosts() {
   (hook, fringe) = (workshop.hook, yard.world.fringe)
 
-  <Ghost there={fringe.strands[hook]} hanging={workshop.in_hand} pose={fringe.pose}/>
+  // A pendant that has just been flicked isn't covered by what would replace it.
+  shown = if yard.flicked == hook { workshop.on_hook } else { workshop.in_hand }
+
+  <Ghost there={fringe.strands[hook]} hanging={shown} pose={fringe.pose}/>
   if workshop.is_mirrored and opposite(hook) != hook {
     <Ghost there={fringe.strands[opposite(hook)]} hanging={workshop.in_hand} pose={fringe.pose}/>
   }

@@ -35,6 +35,8 @@ pub var is_open = false
 pub var hook: Hook = middle_hook
 pub var is_mirrored = true
 
+pub live on_hook = @plan.hooks[@hook]
+
 // A pointer that's being dragged along the hooks. All that it changes is one step to undo.
 data Stroke { pointer: Int, has_changed: Bool = false }
 
@@ -91,6 +93,10 @@ pub fn set_open(is_now_open: Bool) {
 
 pub fn hear() {
   if @in_hand is not none { yard.play(:strike) }
+}
+
+pub fn flick() {
+  if @on_hook is not none { yard.play(:flick(@hook)) }
 }
 
 pub fn set_shape(chosen: Shape?) {

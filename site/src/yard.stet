@@ -1,5 +1,6 @@
 // The world that the page shows, and the loop that keeps it moving.
 import ./rules/collision { Entry }
+import ./rules/design { Hook }
 import ./rules/road { Road }
 import ./rules/space { Point, point }
 import ./rules/strand { hook_place }
@@ -15,6 +16,10 @@ const dragging_hand = -12
 
 pub var world = first_world()
 pub var heard = Trace()
+
+// The hook whose pendant has just been flicked.
+pub var flicked: Hook? = none
+
 var presses = 0
 var sweeps = 0
 
@@ -74,8 +79,17 @@ fn strike() {
   }
 }
 
+action flick(hook: Hook) {
+  restart if running
+
+  @world.flick(hook)
+  @flicked = hook
+  await sleep(2s)
+  @flicked = none
+}
+
 // What a button or a key can do to the truck, or to the piece in hand.
-pub type Move = press | brush | drive | comb | strike
+pub type Move = press | brush | drive | comb | strike | flick(Hook)
 
 // A move is made if there's sound, or if its own click starts it. Stopping needs none.
 pub action play(chosen: Move) {
@@ -89,6 +103,7 @@ pub action play(chosen: Move) {
     :drive => toggle_driving()
     :comb => comb_out()
     :strike => strike()
+    :flick(hook) => flick(hook)
   }
 }
 

@@ -1,5 +1,7 @@
-import test_tabs { BrowserTab, css, wait }
-import ./visiting { drawn_chains, open_decorate, size_in_hand, start_sound, tally }
+import test_tabs { BrowserTab, becomes_true, css, wait }
+import ./visiting {
+  drawn_chains, open_decorate, pendant_places, place_of_pendant, size_in_hand, start_sound, tally,
+}
 
 with test_tabs
 
@@ -99,4 +101,42 @@ test "another tab's strikes and raag neither sound here nor move the striker" {
   }
 
   expect size_in_hand(tab) == "51 mm, F6, komal Ga"
+}
+
+test "the middle bell is flicked to the right, in plain view, and strikes the leaf on hook 13" {
+  set_time_limit(120s)
+
+  // On the whole of Garland, the leaf goes on to strike its other neighbor within the same frame.
+  tab = open_decorate(address: "/?fringe={"---".repeat(10)}ln8bs8ln8{"---".repeat(10)}")
+  expect tab.count(css(".ghost-hook .pendant")) == 1
+  if each(false, true) { tab.click("Flick") } else { tab.press("f") }
+  expect becomes_true(1s, () => tab.count(css(".struck")) == 2)
+  expect tab.texts(css(".struck")) == ["E6 61 mm bell", "E6 52 mm leaf"]
+  expect place_of_pendant(tab, 1).0 > 0.0 and place_of_pendant(tab, 2).0 > 36.0
+  expect place_of_pendant(tab, 0).0 == -36.0 and tab.count(css(".ghost-hook .pendant")) == 0
+  wait(16s)
+  (recorded, sounded) = tally(tab)
+  expect recorded == sounded > 0 and tab.count(css(".ghost-hook .pendant")) == 1
+  expect tab.stored(:local, "fringe") is none
+}
+
+test "only the chosen hook is flicked, though both sides are on" {
+  tab = open_decorate(address: "/?fringe=ln7{"---".repeat(21)}ln7")
+  tab.type("Hook", "22")
+  tab.click("Flick")
+  wait(300ms)
+  places = pendant_places(tab)
+  expect places[0].0 == -396.0 and places[1].0 < 380.0
+}
+
+test "F does nothing on a bare hook, or outside Decorate" {
+  tab = open_decorate(address: "/?fringe=ln7{"---".repeat(22)}")
+  chains = drawn_chains(tab)
+  expect tab.is_disabled("Flick")
+  tab.press("f")
+  tab.type("Hook", "0")
+  tab.click("Play")
+  tab.press("f")
+  wait(1s)
+  expect drawn_chains(tab) == chains
 }

@@ -1,6 +1,6 @@
 // Everything that moves, and the record of its collisions.
 import ./collision { Collision, Entry, Party, Record }
-import ./design { Design, middle_hook }
+import ./design { Design, Hook, middle_hook }
 import ./fringe { Fringe }
 import ./hands { Grip, Hand }
 import ./piece { Pendant }
@@ -18,6 +18,9 @@ const longest_frame = 0.05
 // The striker meets the piece in hand at this speed, and is at rest again after this many seconds.
 const striker_speed = 260.0
 pub const striker_seconds = 0.8
+
+// This is enough for even the longest chain to reach a neighbor on the shortest.
+const flick_speed = 380.0
 
 pub type World {
   pub readonly truck: Truck = Truck(),
@@ -192,6 +195,15 @@ pub fn World.lift_all_hands(edit self) {
 pub fn World.set_driving(edit self, is_driving: Bool) { @is_driving = is_driving }
 pub fn World.set_road(edit self, road: Road) { @road = road }
 pub fn World.comb_out(edit self) { @fringe.comb_out() }
+
+// Sends a hook's pendant toward the middle. Like a finger, it sets the speed and doesn't add to it.
+pub fn World.flick(edit self, hook: Hook) {
+  claim identical(self, World { ..old self, fringe: @fringe })
+  claim if old @fringe.strands[hook].beads.is_empty() { identical(self, old self) }
+
+  had = @fringe.strands[hook].beads.last()?.velocity.x else return
+  @fringe.swing(hook, (if hook <= middle_hook { flick_speed } else { -flick_speed }) - had)
+}
 
 // Each strand that's newly hung is let go with a swing, so that it's heard against its neighbors.
 pub fn World.rehang(edit self, design: Design) {

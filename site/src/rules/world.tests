@@ -274,3 +274,52 @@ test "strikes share the 40 voices" {
   for _ in 0..50 { _ = world.strike(Pendant { shape: :leaf, cut: 13 }) }
   expect synth.hear(world.hand_over()) == count + 50 and synth.mixer.ringing_count() == 40
 }
+
+test "a flick sends its own pendant toward the middle, no faster for being repeated" {
+  hook = each(0..23)
+  var world = garland()
+  for _ in 0..3 { world.flick(hook) }
+  speeds = world.fringe.strands.map(strand => strand.pendant_bead().velocity.x)
+  expect speeds[hook] == if hook <= 11 { 380.0 } else { -380.0 }
+  expect speeds.count(speed => speed != 0.0) == 1
+}
+
+test "Garland's middle bell is flicked into the leaf on its right" {
+  var world = garland()
+  world.flick(11)
+  first = play(edit world, 1.0)[0]
+  expect first.first == Party { hook: 11, piece: :pendant(Pendant { shape: :bell, cut: 18 }) }
+  expect first.second == Party { hook: 12, piece: :pendant(Pendant { shape: :leaf, cut: 13 }) }
+}
+
+test "a flick turns back a pendant that's swinging outward" {
+  var world = garland()
+  world.fringe.swing(3, -900.0)
+  world.flick(3)
+  expect world.fringe.strands[3].pendant_bead().velocity.x.is_near(380.0, 1e-9)
+}
+
+test "a flick on a bare hook wakes nothing" {
+  var world = World(Design.bare())
+  world.flick(4)
+  expect world.is_at_rest()
+}
+
+test "a flicked pendant strikes its neighbor within half a second, whatever the two are" {
+  set_time_limit(120s)
+  (hook, next) = each((4, 5), (11, 12), (18, 17))
+  extremes = Shape.all.flat_map(shape => [0, 18].flat_map(cut => {
+    [3, 6, 9].map(links => Hanging { pendant: Pendant { shape, cut }, links })
+  }))
+
+  for flicked in extremes {
+    for neighbor in extremes {
+      var design = Design.bare()
+      design.hang(hook, flicked, false)
+      design.hang(next, neighbor, false)
+      var world = World(design)
+      world.flick(hook)
+      expect not play(edit world, 0.5).is_empty()
+    }
+  }
+}

@@ -2,7 +2,7 @@
 
 .raags > button { flex: auto; padding-inline: 0; font-size: 0.8rem }
 
-.shapes { display: grid; grid-template-columns: repeat(4, 1fr); gap: 6px }
+.shapes { display: grid; grid-template-columns: repeat(5, 1fr); gap: 6px }
 .shapes button { flex-direction: column; gap: 0; height: auto; padding: 4px 0 }
 .shapes :global(svg) { width: 22px; height: 32px }
 

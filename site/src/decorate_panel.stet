@@ -5,6 +5,7 @@ import widgets/shortcuts { KeyCaps }
 import widgets/toasts
 import ./art/pendants { PendantIcon }
 import ./art/striker { StrikerArt }
+import ./rules/bench { Tool }
 import ./rules/design { Design, Hanging, fewest_links, hook_count, most_links }
 import ./rules/design_code
 import ./rules/notes
@@ -22,11 +23,11 @@ pub view DecoratePanel() {
     <InHand/>
     <ChosenHook/>
     <div class="row">
-      <button class="primary hang" on.click={workshop.hang()}>
-        if workshop.bench.shape is none {
-          "Clear hook {workshop.hook + 1}"
-        } else {
-          "Hang on hook {workshop.hook + 1}"
+      <button class="primary hang" on.click={workshop.use_tool()}>
+        match workshop.bench.tool {
+          :hang(_) => "Hang on hook {workshop.hook + 1}"
+          :pick_up => "Pick up from hook {workshop.hook + 1}"
+          :remove => "Clear hook {workshop.hook + 1}"
         }
       </button>
       <label>
@@ -58,16 +59,20 @@ view Raags() {
 view Shapes() {
   <div class="shapes" role="group" aria-label="Piece">
     for shape in Shape.all {
-      <button aria-pressed={workshop.bench.shape == shape} on.click={workshop.set_shape(shape)}>
+      <ToolButton tool={:hang(shape)}>
         <PendantIcon pendant={workshop.bench.pendant_for(shape)}/>
         {shape.label}
-      </button>
+      </ToolButton>
     }
-    <button aria-pressed={workshop.bench.shape is none} on.click={workshop.set_shape(none)}>
-      <Icon name={icons.scissors}/>
-      "Remove"
-    </button>
+    <ToolButton tool={:pick_up}><Icon name={icons.pipette}/>"Pick up"</ToolButton>
+    <ToolButton tool={:remove}><Icon name={icons.scissors}/>"Remove"</ToolButton>
   </div>
+}
+
+view ToolButton(tool: Tool, children: view()) {
+  <button aria-pressed={workshop.bench.tool == tool} on.click={workshop.set_tool(tool)}>
+    children()
+  </button>
 }
 
 // Such as "52 mm, E6, Re".
@@ -109,6 +114,8 @@ view InHand() {
     <p class="tones">
       if pendant is some(it) {
         "Rings at {tones_of(:pendant(it)).map(tone => tone.hertz.to_fixed(0)).join(", ")} Hz"
+      } else if workshop.is_picking_up {
+        "Copies what's on the hook into your hand"
       } else {
         "Takes down whatever is on the hook"
       }

@@ -95,7 +95,7 @@ test "no control makes either count fall, or leaves a later collision unsounded"
   brush_roughly(tab)
   var counts = tally(tab)
   play = "Comb out,Highway,Dirt track,Press the springs,Brush the fringe,Drive over the ruts,Mute"
-  hang = "Decorate,Disk,Both sides,Hang on hook 12,Remove,Clear hook 12,Remove all,Undo,Redo"
+  hang = "Decorate,Hear it,Flick,Pick up,Pick up from hook 12,Durga,Disk,Both sides,Hang on hook 12,Remove,Clear hook 12,Remove all,Undo,Redo"
   for control in "{play},{hang},Anklet bells,Copy link,Play,Drive over the ruts".split(',') {
     tab.click(control)
     wait(100ms)

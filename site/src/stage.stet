@@ -55,11 +55,12 @@ pub view Stage() {
 view Ghosts() {
   (hook, fringe) = (workshop.hook, yard.world.fringe)
 
-  // A pendant that has just been flicked isn't covered by what would replace it.
-  shown = if yard.flicked == hook { workshop.on_hook } else { workshop.in_hand }
+  // A pendant isn't covered while it's there to be picked up, or has just been flicked.
+  is_uncovered = workshop.is_picking_up or yard.flicked == hook
+  shown = if is_uncovered { workshop.on_hook } else { workshop.in_hand }
 
   <Ghost there={fringe.strands[hook]} hanging={shown} pose={fringe.pose}/>
-  if workshop.is_mirrored and opposite(hook) != hook {
+  if workshop.is_mirrored and not workshop.is_picking_up and opposite(hook) != hook {
     <Ghost there={fringe.strands[opposite(hook)]} hanging={workshop.in_hand} pose={fringe.pose}/>
   }
 }
@@ -93,6 +94,8 @@ view Hint() {
 
   if signs.notices.says_loading {
     <p class="hint" role="status">"The sound is still loading"</p>
+  } else if workshop.is_open and workshop.is_picking_up {
+    <p class="hint">"Tap under a hook to pick up its piece"</p>
   } else if workshop.is_open {
     <p class="hint">"Tap under a hook, or drag along the fringe"</p>
   } else if @is_untouched {

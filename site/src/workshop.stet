@@ -4,11 +4,10 @@ import router
 import storage
 import extra/undo
 import widgets/toasts
-import ./rules/bench { Bench }
+import ./rules/bench { Bench, Tool }
 import ./rules/design { Design, Hook, middle_hook }
 import ./rules/design_code
 import ./rules/patterns { Pattern }
-import ./rules/piece { Shape }
 import ./rules/raag { Raag }
 import ./yard
 
@@ -24,6 +23,7 @@ pub live set_aside = @shelf.value.codes.filter_map(code => design_code.read(code
 pub var bench = Bench(linked() else own())
 pub live plan = @bench.design
 pub live in_hand = @bench.in_hand()
+pub live is_picking_up = @bench.tool == :pick_up
 pub var history = first_history()
 
 // Whether the plan's latest change was made in this tab.
@@ -99,8 +99,8 @@ pub fn flick() {
   if @on_hook is not none { yard.play(:flick(@hook)) }
 }
 
-pub fn set_shape(chosen: Shape?) {
-  @bench.set_shape(chosen)
+pub fn set_tool(chosen: Tool) {
+  @bench.set_tool(chosen)
   hear()
 }
 
@@ -115,7 +115,19 @@ pub fn set_links(chosen: Int) { @bench.set_links(chosen) }
 pub fn set_hook(chosen: Int) { @hook = chosen }
 pub fn set_mirrored(chosen: Bool) { @is_mirrored = chosen }
 
-pub fn hang() { change_to(@bench.hung_between(@hook, @hook, @is_mirrored)) }
+pub fn use_tool() {
+  if @is_picking_up {
+    pick_up()
+  } else {
+    change_to(@bench.hung_between(@hook, @hook, @is_mirrored))
+  }
+}
+
+// No pointer that's already down goes on to hang what's picked up.
+fn pick_up() {
+  @stroke = none
+  if @bench.pick_up(@hook) { hear() }
+}
 
 // Changes the design, as one step to undo.
 pub fn change_to(next: Design) {
@@ -126,9 +138,13 @@ pub fn change_to(next: Design) {
 }
 
 pub fn begin_stroke(pointer: Int, at: Hook) {
-  @stroke = Stroke { pointer }
   @hook = at
-  point_at(pointer, at)
+  if @is_picking_up {
+    pick_up()
+  } else {
+    @stroke = Stroke { pointer }
+    point_at(pointer, at)
+  }
 }
 
 // A quick drag skips hooks between one event and the next, so those are hung too.

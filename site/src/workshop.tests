@@ -1,8 +1,8 @@
 import test_tabs { BrowserTab, css, open_blank_tab, open_tab, wait }
 import ./rules/patterns { Pattern }
 import ./visiting {
-  brush_roughly, drawn_chains, hung_pieces, open_page, pendant_places, picture, place_of_pendant,
-  tally,
+  brush_roughly, drawn_chains, hung_pieces, open_decorate, open_page, pendant_places, picture,
+  place_of_pendant, size_in_hand, tally,
 }
 
 with test_tabs
@@ -127,6 +127,67 @@ test "two fingers far apart don't fill the hooks between them" {
   tab.finger_move(picture(), -390.0, 720.0, finger: 1)
   tab.finger_move(picture(), 360.0, 700.0, finger: 2)
   expect hung_hooks(tab) == [1, 22, 23]
+}
+
+test "a drag with Pick up copies the first hook's piece, strikes it once, and hangs nothing" {
+  tab = open_decorate()
+  (garland, chains) = (hung_pieces(tab), drawn_chains(tab))
+  tab.click("Pick up")
+  tab.point_at(picture(), 0.0, 720.0)
+  tab.pointer_down()
+  for x in [36.0, 108.0] { tab.point_at(picture(), x, 720.0) }
+  tab.pointer_up()
+  wait(1s)
+  expect tab.texts(css(".reading")) == ["61 mm, E6, Re", "8 links", "15 of 23"]
+  expect tab.attribute("Bell", "aria-pressed") == "true" and tally(tab) == (1, 1)
+  expect tab.texts(css(".struck")) == ["E6 61 mm bell", "Striker steel"]
+  expect hung_pieces(tab) == garland and drawn_chains(tab) == chains and tab.is_disabled("Undo")
+
+  tab.point_at(picture(), -396.0, 720.0)
+  tab.pointer_down()
+  tab.pointer_up()
+  expect hung_pieces(tab)[1..22] == garland[1..22]
+  for hook in ["0", "22"] {
+    tab.type("Hook", hook)
+    expect tab.is_visible("Holds a 61 mm bell, E6, on 8 links")
+  }
+}
+
+test "the main button picks up too, and leaves a link's fringe unsaved" {
+  tab = open_decorate(address: "/?fringe=da3{"---".repeat(22)}")
+  tab.click("Pick up")
+  tab.press("h")
+  tab.type("Hook", "0")
+  expect tab.count(css(".ghost-hook")) == 1 and tab.is_disabled("Hear it")
+  tab.click("Pick up from hook 1")
+  wait(1s)
+  expect tab.texts(css(".reading")) == ["36 mm, C7", "3 links", "1 of 23"] and tally(tab) == (1, 1)
+  expect tab.is_visible("Hang on hook 1") and tab.stored(:local, "fringe") is none
+}
+
+test "Pick up does nothing on a bare hook, even if it's dragged on to a full one" {
+  tab = open_decorate(address: "/?fringe=da3{"---".repeat(22)}")
+  tab.click("Pick up")
+  tab.click("Pick up from hook 12")
+  tab.point_at(picture(), -360.0, 720.0)
+  tab.pointer_down()
+  tab.point_at(picture(), -396.0, 720.0)
+  tab.pointer_up()
+  wait(1s)
+  expect size_in_hand(tab) == "Nothing in hand" and tab.is_visible("Pick up from hook 1")
+  expect hung_pieces(tab) == ["36 mm disk"] and tally(tab) == (0, 0)
+}
+
+test "a finger that was hanging changes nothing more once another has chosen Pick up" {
+  tab = open_decorate()
+  tab.finger_down(picture(), -396.0, 720.0, finger: 1)
+  pieces = hung_pieces(tab)
+  tab.press_in("Pick up", "enter")
+  tab.finger_move(picture(), -288.0, 720.0, finger: 1)
+  tab.finger_down(picture(), 0.0, 720.0, finger: 2)
+  tab.finger_move(picture(), -180.0, 720.0, finger: 1)
+  tab.finger_move(picture(), 180.0, 720.0, finger: 2)
+  expect hung_pieces(tab) == pieces and size_in_hand(tab) == "61 mm, E6, Re"
 }
 
 const one_bell = "bs8{"---".repeat(22)}"

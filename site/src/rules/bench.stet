@@ -2,10 +2,12 @@
 import ./design { Design, Hanging, Hook, Links, suits, tuned }
 import ./piece { Cut, Pendant, Shape }
 
+// What a tap under a hook does. Only while hanging is there a piece in hand.
+pub type Tool = hang(Shape) | pick_up | remove
+
 pub type Bench {
   pub readonly design: Design,
-  // With no shape in hand, pieces are taken down.
-  pub readonly shape: Shape?,
+  pub readonly tool: Tool,
   cut: Cut,
   pub readonly links: Links,
 }
@@ -13,11 +15,12 @@ pub type Bench {
 
 pub fn Bench.new(design: Design) -> Bench {
   Pendant { shape, cut } = design.raag.tuned(Pendant { shape: :leaf, cut: 13 })
-  Bench { design, shape, cut, links: 7 }
+  Bench { design, tool: :hang(shape), cut, links: 7 }
 }
 
 pub fn Bench.in_hand(self) -> Hanging? {
-  @shape.map(shape => Hanging { pendant: Pendant { shape, cut: @cut }, links: @links })
+  :hang(shape) = @tool else return none
+  Hanging { pendant: Pendant { shape, cut: @cut }, links: @links }
 }
 
 // What would be in hand if this shape were chosen.
@@ -28,17 +31,27 @@ pub fn Bench.pendant_for(self, shape: Shape) -> Pendant {
 pub fn Bench.set_design(edit self, design: Design) {
   claim identical(@design, design) and @in_hand() == tuned(design.raag, old @in_hand())
 
-  if @shape is some(shape) { @cut = design.raag.tuned(Pendant { shape, cut: @cut }).cut }
+  if @tool is :hang(shape) { @cut = design.raag.tuned(Pendant { shape, cut: @cut }).cut }
   @design = design
 }
 
-pub fn Bench.set_shape(edit self, chosen: Shape?) {
-  if chosen is some(shape) { @cut = @pendant_for(shape).cut }
-  @shape = chosen
+pub fn Bench.set_tool(edit self, tool: Tool) {
+  if tool is :hang(shape) { @cut = @pendant_for(shape).cut }
+  @tool = tool
+}
+
+// Copies what's on a hook into the hand. Returns false if it's bare.
+pub fn Bench.pick_up(edit self, hook: Hook) -> Bool {
+  claim identical(@design, old @design) and result == (@design.hooks[hook] is not none)
+  claim if result { @in_hand() == @design.hooks[hook] } else { identical(self, old self) }
+
+  Hanging { pendant, links } = @design.hooks[hook] else return false
+  (@tool, @cut, @links) = (:hang(pendant.shape), pendant.cut, links)
+  true
 }
 
 // The sizes that the piece in hand can have, smallest first.
-pub fn Bench.stops(self) -> List<Cut> { @design.raag.cuts(@shape else :leaf) }
+pub fn Bench.stops(self) -> List<Cut> { @design.raag.cuts(@in_hand()?.pendant.shape else :leaf) }
 
 // Which of those it has.
 pub fn Bench.stop(self) -> Int { @stops().count(cut => cut < @cut) }
@@ -48,6 +61,7 @@ pub fn Bench.set_links(edit self, links: Links) { @links = links }
 
 // The design with what's in hand on every hook from one to another.
 pub fn Bench.hung_between(self, from: Hook, to: Hook, is_mirrored: Bool) -> Design {
+  if @tool == :pick_up { return @design }
   var next = @design
   for at in min(from, to)..=max(from, to) { next.hang(at, @in_hand(), is_mirrored) }
   next

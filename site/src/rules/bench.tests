@@ -2,7 +2,8 @@ import ./patterns { Pattern }
 import ./raag { Raag, is_heard_in }
 
 type Deed =
-  | shape(Shape?)
+  | tool(Tool)
+  | pick_up(Hook)
   | size(u8)
   | chain(Links)
   | hang(from: Hook, to: Hook, is_mirrored: Bool)
@@ -16,7 +17,8 @@ test "whatever is done, all that's hung or held rings at one of the raag's notes
   var bench = Bench(Design.bare(raag: first))
   for deed in [Deed.chain(7)] + deeds {
     match deed {
-      :shape(shape) => bench.set_shape(shape)
+      :tool(tool) => bench.set_tool(tool)
+      :pick_up(hook) => _ = bench.pick_up(hook)
       :size(stop) => bench.set_stop(Int(stop) % bench.stops().size)
       :chain(links) => bench.set_links(links)
       :hang(from, to, is_mirrored) => bench.set_design(bench.hung_between(from, to, is_mirrored))

@@ -58,6 +58,44 @@ test "the whole fringe shows, and nothing spills sideways, on a phone or a monit
   expect fringe.y + fringe.height < stage.y + stage.height and fringe.width > 0.5 * stage.width
 }
 
+test "the hint is clear of the longest pendants, on any screen" {
+  set_time_limit(120s)
+  tab = open_page(address: "/?fringe={"ls9".repeat(23)}")
+  for panel in ["Play", "Decorate"] {
+    tab.click(panel)
+    for (width, height) in [
+      (320, 480), (320, 568), (320, 800), (568, 320), (844, 390), (600, 960), (1280, 800),
+    ] {
+      tab.resize(width, height)
+      (hint, stage) = (tab.bounding_box(css(".hint")), tab.bounding_box(css(".stage")))
+      expect not hint.overlaps(tab.bounding_box(css(".hung")))
+      expect hint.y + hint.height <= stage.y + stage.height
+    }
+  }
+}
+
+test "at 1280 × 800, the whole of Decorate shows without scrolling, and so do the counts" {
+  tab = open_page()
+  tab.resize(1280, 800)
+  for control in ["Decorate", "Malkauns", "Disk"] { tab.click(control) }
+  (top, bottom) = (tab.bounding_box(css("h1")), tab.bounding_box(css(".tally")))
+  expect top.y >= 0.0 and bottom.y + bottom.height <= 800.0
+}
+
+test "on the narrowest screens, the longest reading fits, and no control spills" {
+  (width, height) = each((320, 568), (568, 320))
+  tab = open_page()
+  tab.resize(width, height)
+  for control in ["Decorate", "Malkauns", "Disk"] { tab.click(control) }
+  tab.press_in("Size", "right")
+  expect tab.is_visible("54 mm, A♯5, komal Dha")
+  expect not tab.overflows_horizontally(css(".in-hand strong"))
+  tab.click("Pick up")
+  for part in ["aside", ".raags", ".shapes", ".at-hook"] {
+    expect not tab.overflows_horizontally(css(part))
+  }
+}
+
 test "nothing that's done at random breaks the page" {
   set_time_limit(240s)
   open_page().run_random_steps(40)

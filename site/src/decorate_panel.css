@@ -1,9 +1,16 @@
-.decorate { display: grid; gap: 8px; font-size: 0.9rem }
+.decorate { display: grid; grid-template-columns: minmax(0, 1fr); gap: 10px; font-size: 0.9rem }
 
-.raags > button { flex: auto; padding-inline: 0; font-size: 0.8rem }
+.raags { container-type: inline-size; display: flex; align-items: center; gap: 8px }
+.raags .segmented { flex: 1; width: auto }
+.raags button { flex: auto; padding-inline: 0; font-size: 0.78rem }
 
-.shapes { display: grid; grid-template-columns: repeat(5, 1fr); gap: 6px }
-.shapes button { flex-direction: column; gap: 0; height: auto; padding: 4px 0 }
+/* In the narrowest panels, the names need the whole row. */
+@container (max-width: 300px) {
+  .raags span { display: none }
+}
+
+.shapes { display: grid; grid-template-columns: repeat(5, 1fr); gap: 5px }
+.shapes button { flex-direction: column; gap: 0; height: auto; padding: 3px 0; font-size: 0.75rem }
 .shapes :global(svg) { width: 22px; height: 32px }
 
 .patterns { display: grid; grid-template-columns: 1fr 1fr; gap: 6px }
@@ -20,9 +27,9 @@
 .sliders input { min-width: 0 }
 .reading { text-align: right; font-variant-numeric: tabular-nums }
 
-.in-hand { display: grid; grid-template-columns: minmax(0, 1fr) 5.4rem; gap: 4px 12px }
+.in-hand { display: grid; grid-template-columns: minmax(0, 1fr) 5.4rem; gap: 2px 12px }
 .in-hand .sliders { grid-template-columns: 2.8em 1fr 3.2em }
-.in-hand strong { grid-column: 1 / -1; font: 700 1rem/1.4 var(--font-heading); text-align: left; white-space: nowrap }
+.in-hand strong { grid-column: 1 / -1; font-size: 0.95rem; text-align: left; white-space: nowrap }
 .size { grid-column: span 2 }
 
 .hear { flex-direction: column; gap: 0; height: auto; padding: 0 0 4px }
@@ -34,8 +41,10 @@
 }
 
 .tones { grid-column: 1 / -1; margin: 0; color: var(--muted-foreground); font-size: 0.8rem }
+.at-hook { display: grid; gap: 4px; padding-block: 6px 10px; border-block: 1px solid var(--border) }
+.at-hook .row { flex-wrap: nowrap; margin-top: 2px; white-space: nowrap }
 .on-hook { display: flex; align-items: center; justify-content: space-between; gap: 8px }
 .on-hook p { margin: 0; font-size: 0.8rem; line-height: 1.1 }
-.hang { flex: 1 }
+.hang { flex: 1; padding-inline: 0 }
 .tools { display: flex; align-items: center; gap: 2px }
 .share { margin-left: auto }

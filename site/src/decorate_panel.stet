@@ -21,24 +21,26 @@ pub view DecoratePanel() {
     <Raags/>
     <Shapes/>
     <InHand/>
-    <ChosenHook/>
-    <div class="row">
-      <button class="primary hang" on.click={workshop.use_tool()}>
-        match workshop.bench.tool {
-          :hang(_) => "Hang on hook {workshop.hook + 1}"
-          :pick_up => "Pick up from hook {workshop.hook + 1}"
-          :remove => "Clear hook {workshop.hook + 1}"
-        }
-      </button>
-      <label>
-        <input
-          type="checkbox"
-          role="switch"
-          checked={workshop.is_mirrored}
-          on.change={workshop.set_mirrored(checked)}
-        />
-        "Both sides"
-      </label>
+    <div class="at-hook">
+      <ChosenHook/>
+      <div class="row">
+        <button class="primary hang" on.click={workshop.use_tool()}>
+          match workshop.bench.tool {
+            :hang(_) => "Hang on hook {workshop.hook + 1}"
+            :pick_up => "Pick up from hook {workshop.hook + 1}"
+            :remove => "Clear hook {workshop.hook + 1}"
+          }
+        </button>
+        <label>
+          <input
+            type="checkbox"
+            role="switch"
+            checked={workshop.is_mirrored}
+            on.change={workshop.set_mirrored(checked)}
+          />
+          "Both sides"
+        </label>
+      </div>
     </div>
     <Patterns/>
     if not workshop.set_aside.is_empty() { <SetAside/> }
@@ -47,12 +49,15 @@ pub view DecoratePanel() {
 }
 
 view Raags() {
-  <div class="segmented raags" role="group" aria-label="Raag">
-    for raag in Raag.all {
-      <button aria-pressed={workshop.plan.raag == raag} on.click={workshop.set_raag(raag)}>
-        {raag.label}
-      </button>
-    }
+  <div class="raags" role="group" aria-label="Raag">
+    <span aria-hidden="true">"Raag"</span>
+    <div class="segmented">
+      for raag in Raag.all {
+        <button aria-pressed={workshop.plan.raag == raag} on.click={workshop.set_raag(raag)}>
+          {raag.label}
+        </button>
+      }
+    </div>
   </div>
 }
 
@@ -141,7 +146,7 @@ view HearIt() {
 view ChosenHook() {
   place = "{workshop.hook + 1} of {hook_count}"
 
-  <div class="sliders chosen-hook">
+  <div class="sliders">
     <Slider
       label="Hook"
       reading={place}

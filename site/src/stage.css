@@ -8,9 +8,10 @@
 
 /* The scene is as large as fits. Its layers all have this one box, and scenery spills out of it. */
 .scene {
-  --width: min(108cqw, 100cqh * 1000 / 880);
+  --road: 0px;
+  --width: min(108cqw, (100cqh - var(--road)) * 1000 / 880);
   position: absolute;
-  bottom: 0;
+  bottom: var(--road);
   left: calc(50% - var(--width) / 2);
   width: var(--width);
   height: calc(var(--width) * 0.88);
@@ -49,4 +50,19 @@
   border-radius: 2em;
   pointer-events: none;
 }
+
+/* A small picture has no room for the hint under its pendants, so more of the road is shown. */
+@container (max-width: 560px) or (max-height: 520px) {
+  .scene { --road: 20px }
+
+  .hint {
+    bottom: 4px;
+    padding-block: 0.3em;
+    font-size: 0.72rem;
+    line-height: 1.15;
+    text-align: center;
+    text-wrap: balance;
+  }
+}
+
 .glint { fill: #fff }

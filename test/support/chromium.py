@@ -146,6 +146,11 @@ class Tab:
         for kind in ["keyDown", "keyUp"]:
             self.call("Input.dispatchKeyEvent", type=kind, key=letter, code="Key" + letter.upper())
 
+    def press_right_on(self, label):
+        self.value_of(f"document.querySelector('[aria-label={label}]').focus()")
+        for kind in ["rawKeyDown", "keyUp"]:
+            self.call("Input.dispatchKeyEvent", type=kind, key="ArrowRight", windowsVirtualKeyCode=39)
+
 
 def wait_until(what, condition):
     deadline = time.monotonic() + PATIENCE

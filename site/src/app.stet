@@ -17,6 +17,9 @@ import ./yard
 claim never uses Fringe.step except [World.advance]
 claim never uses Record.add except [World.advance, World.strike]
 
+// The striker moves only when it's asked to.
+claim never uses World.strike except [workshop.hear]
+
 // A fresh record would number from 0 again, and the synthesizer would take those for repeats.
 claim never uses Record.new except [World.new]
 claim never uses World.new except [yard.first_world]

@@ -62,6 +62,8 @@ fn first_history() -> undo.History<Design> {
 
 // Another tab has saved a fringe. The history starts over, or Undo would erase that tab's work.
 fn reopen() {
+  claim never uses yard.strike
+
   @bench.set_design(linked() else own())
   @was_changed_here = false
   @history = first_history()
@@ -92,7 +94,7 @@ pub fn set_open(is_now_open: Bool) {
 }
 
 pub fn hear() {
-  if @in_hand is not none { yard.play(:strike) }
+  if @in_hand is not none { yard.strike() }
 }
 
 pub fn flick() {

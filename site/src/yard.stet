@@ -71,14 +71,6 @@ pub fn set_road(road: Road) { @world.set_road(road) }
 fn toggle_driving() { @world.set_driving(not @world.is_driving) }
 fn comb_out() { @world.comb_out() }
 
-// The hand may have been emptied, or put out of sight, while the strike waited for the sound.
-fn strike() {
-  if workshop.is_open and workshop.in_hand is some(held) {
-    collision = @world.strike(held.pendant)
-    @heard.add([collision], @world.time)
-  }
-}
-
 action flick(hook: Hook) {
   restart if running
 
@@ -88,8 +80,8 @@ action flick(hook: Hook) {
   @flicked = none
 }
 
-// What a button or a key can do to the truck, or to the piece in hand.
-pub type Move = press | brush | drive | comb | strike | flick(Hook)
+// What a button or a key can do to the truck.
+pub type Move = press | brush | drive | comb | flick(Hook)
 
 // A move is made if there's sound, or if its own click starts it. Stopping needs none.
 pub action play(chosen: Move) {
@@ -102,8 +94,23 @@ pub action play(chosen: Move) {
     :brush => brush_fringe()
     :drive => toggle_driving()
     :comb => comb_out()
-    :strike => strike()
     :flick(hook) => flick(hook)
+  }
+}
+
+// Taps the piece in hand. This waits for the sound as a move does.
+pub action strike() {
+  restart if running
+
+  claim before World.strike(_, _) { speaker.start() returned true }
+  claim World.strike.calls.size <= 1
+
+  if not await speaker.start() { return }
+
+  // The hand may have been emptied meanwhile, or put out of sight.
+  if workshop.is_open and workshop.in_hand is some(held) {
+    collision = @world.strike(held.pendant)
+    @heard.add([collision], @world.time)
   }
 }
 

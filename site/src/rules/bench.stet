@@ -36,6 +36,12 @@ pub fn Bench.set_design(edit self, design: Design) {
 }
 
 pub fn Bench.set_tool(edit self, tool: Tool) {
+  claim identical(@design, old @design) and (@in_hand() is none) == (tool is not :hang(_))
+  claim if tool is :hang(shape) {
+    pendant = @design.raag.tuned(Pendant { shape, cut: old @cut })
+    @in_hand() == Hanging { pendant, links: old @links }
+  }
+
   if tool is :hang(shape) { @cut = @pendant_for(shape).cut }
   @tool = tool
 }
@@ -61,6 +67,8 @@ pub fn Bench.set_links(edit self, links: Links) { @links = links }
 
 // The design with what's in hand on every hook from one to another.
 pub fn Bench.hung_between(self, from: Hook, to: Hook, is_mirrored: Bool) -> Design {
+  claim if @tool == :pick_up { identical(result, @design) }
+
   if @tool == :pick_up { return @design }
   var next = @design
   for at in min(from, to)..=max(from, to) { next.hang(at, @in_hand(), is_mirrored) }

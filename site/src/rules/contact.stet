@@ -148,7 +148,14 @@ pub fn strikes_among(strands: [Strand], contacts: [Contact], earlier: [Contact])
     contacts.has(strike) and not earlier.has(strike) and speed_of(strands, strike) >= softest_strike
   }
 
-  contacts.filter(it => not earlier.has(it) and speed_of(strands, it) >= softest_strike)
+  var strikes = List<Contact>()
+  for done, it in contacts {
+    invariant strikes == strikes_due(strands, contacts[..done], earlier)
+
+    if not earlier.has(it) and speed_of(strands, it) >= softest_strike { strikes.push(it) }
+  }
+
+  strikes
 }
 
 pub fn speed_of(strands: [Strand], contact: Contact) -> F64 {

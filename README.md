@@ -24,7 +24,7 @@ It's a web page written in Stet, whose pages are experimental. It has only been 
 - **Keep to a raag.** A fringe is in Bhupali, Durga, Tilang or Malkauns, or is Free, with all 19
   sizes a semitone apart. Choosing a raag gives each pendant outside it the nearest size inside, or
   the larger of two. The piece in hand follows, and Size stops only at the raag's notes. Each
-  ready-made fringe brings its raag, and "Remove all" keeps it.
+  ready-made fringe brings its raag, and "Remove all" keeps it. Notes are named from D as Sa.
 - **Keep it.** Your fringe is saved in the browser, and "Copy link" gives it to a friend. A link's
   fringe replaces your own only once you change it. Yours is then set aside for good, and has a
   button under the ready-made ones. If there's no room for that, the link's isn't saved. Undo goes
@@ -44,9 +44,10 @@ that's drawn edge on can ring across a small gap. A strike on the piece in hand 
 
 **Each recorded collision sounds once.**
 - Proved: each step of a moving fringe reports every collision, once, and nothing else. A touch that
-  lasts isn't reported again. The record gets exactly what the steps reported, and nothing else on
-  the page steps the fringe or adds to the record. The record numbers them in order and hands each
-  over once. A world, with its record, is made only by the function that makes the page's first.
+  lasts isn't reported again. The record gets exactly what the steps reported, and the strikes, and
+  nothing else on the page steps the fringe or adds to the record. The record numbers them in order
+  and hands each over once. A world, with its record, is made only by the function that makes the
+  page's first.
 - Proved: given those in order, the synthesizer starts one voice for each, and never a second for
   the same number. Each block of sound plays every voice once.
 - Tested: that no control replaces the record, that the page carries it to the synthesizer, and that
@@ -65,6 +66,7 @@ that's drawn edge on can ring across a small gap. A strike on the piece in hand 
 - A click, a key, a tap on a button or a mouse's drag that itself starts the sound does its whole
   job. It's held for up to three seconds while the browser starts the sound, and for a quarter of a
   second more if the synthesizer is loading. A drag that's over by then is made in a straight line.
+  Strikes that are held together make one, on what's in hand by then, if Decorate is still open.
 - "Tap to start" shows while the sound is held back: always on a touch screen, and elsewhere if a
   finger or a moving truck is waiting. Three seconds after a tap, click or key that brought no
   sound, "Play without sound" is offered. That choice lasts until the sound comes, and then only new
@@ -75,12 +77,13 @@ that's drawn edge on can ring across a small gap. A strike on the piece in hand 
 - Tested: the waiting itself, the three seconds, what that function is told, and what's drawn.
 
 **It has the tones of the pieces that actually touched.**
-- Proved: each collision names the two pieces that touched. A piece counts as a circle, and two
-  touch if their circles overlap, give or take a hundredth of a unit. That's proved for radii of 1
-  to 100 units, as far as 10,000 units from the top of the picture's middle.
+- Proved: each collision in the fringe names the two pieces that touched. A piece counts as a
+  circle, and two touch if their circles overlap, give or take a hundredth of a unit. That's proved
+  for radii of 1 to 100 units, as far as 10,000 units from the top of the picture's middle.
 - Proved: the voice that's started for a collision has a wave for each tone of its two pieces and
   no other, and playing never retunes it. Tones of half the sound card's rate or more are left out,
-  so at 8 kHz, as on some headsets during a call, the links are silent, though counted as sounded.
+  so at 8 kHz, as on some headsets during a call, the links and the striker are silent, though
+  counted as sounded.
 - Tested: how fast two pieces are closing, that the pieces are the ones that the design hung there,
   the formulas for a piece's tones, how strong each is, and that a wave comes out at its pitch.
 
@@ -106,8 +109,22 @@ that's drawn edge on can ring across a small gap. A strike on the piece in hand 
   don't come back when the sound does.
 
 **Each strike is one recorded collision, and the striker moves only for what's done in this tab.**
+- Proved: a strike records one collision, between the striker and the pendant that it's given, which
+  then sounds like any other. Neither the strike nor the striker's swing back stirs a resting truck
+  or its fringe. Time passing makes no strike, and nor does taking in another tab's save.
+- Tested: which controls strike, that it's the piece in hand that's struck, how the striker is
+  drawn, and where a flick goes. For every pendant, its note is over 1.5 times as strong as any of
+  its overtones, and 4 times as strong as the striker's note. That's D8, which is in every raag.
 
 **In a raag, every pendant on the bumper, and the one in hand, is one of its notes.**
+- Proved: no design can have a pendant outside its raag, wherever it came from, and the piece in
+  hand is always in the design's raag. Choosing a raag gives each pendant the nearest size inside,
+  or the larger of two, and keeps shapes, chains and bare hooks. So it changes no piece that's in
+  tune. The piece in hand follows that rule when its shape or the raag changes.
+- Proved: picking up copies exactly what's on the hook, and leaves the design as it was.
+- Tested: that the sizes which those proofs count as a raag's really ring at its notes, for every
+  size, shape and raag. Also that the bumper is hung with the design, and that the raag is carried
+  through saves, links and Undo. A link that's cut short anywhere is refused.
 
 It's also proved that hanging a piece changes the design at the chosen hook, and at its opposite if
 both sides are on, and nowhere else. The proofs are about calls that return, and don't rule out a
@@ -124,6 +141,7 @@ Calls and phones are only imitated, and nobody has yet judged the sound by ear.
 | start.py | Sound that's slow to start or held back, and hands that are down meanwhile |
 | interrupt.py | Calls that come while the truck is driven and handled |
 | go_without.py | "Play without sound", and sound that comes afterward |
+| tune.py | Strikes and flicks, with sound and while it's awaited, and a pointer on Size |
 | keep.py | Storage that's nearly full, and another tab's save |
 | point.py | A mouse whose release is never reported |
 
@@ -133,9 +151,10 @@ Calls and phones are only imitated, and nobody has yet judged the sound by ear.
 ## The code
 
 - site/src/rules/ has no vars or views. A `World` moves the `Truck` and the `Fringe`, and writes
-  collisions in a `Record`. A `Synth` turns each into a `Voice`, which its `Mixer` rings or fades.
+  collisions in a `Record`. A `Synth` turns each into a `Voice`, which its `Mixer` rings or fades. A
+  `Bench` holds the `Design` and the piece in hand, and keeps both to a `Raag`.
 - In site/src/, yard.stet keeps the world moving, speaker.stet takes the record to the audio thread,
-  and workshop.stet keeps the design. rules/waiting.stet says when the truck waits, and which signs
+  and workshop.stet keeps the bench. rules/waiting.stet says when the truck waits, and which signs
   signs.stet shows. The other files are the views and their input.
 - site/src/art/ has the painting, which is all SVG.
 - fringe.tests and mixer.tests, in site/src/rules/, each have a slow, plain version to compare the

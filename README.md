@@ -28,9 +28,9 @@ It's a web page written in Stet, whose pages are experimental. It has only been 
 - **Keep it.** Your fringe is saved in the browser, and "Copy link" gives it to a friend. A link's
   fringe replaces your own only once you change it. Yours is then set aside for good, and has a
   button under the ready-made ones. If there's no room for that, the link's isn't saved. Undo goes
-  back 200 changes, until you leave or another tab saves. The raag goes wherever the fringe does, and
-  a fringe from before there were raags is Free. A link that can't be read, or has a pendant outside
-  its raag, shows your own fringe and says that it's damaged.
+  back 200 changes, until you leave or another tab saves. The raag goes wherever the fringe does,
+  and a fringe from before there were raags is Free. A link that can't be read, or has a pendant
+  outside its raag, shows your own fringe and says that it's damaged.
 - **In two tabs,** the other's change appears without a swing. In a moving fringe, each new pendant
   takes over the old one's speed. In a still one, a chain that's freed from a tangle hangs straight.
 

@@ -25,6 +25,11 @@ It's a web page written in Stet, whose pages are experimental. It has only been 
   sizes a semitone apart. Choosing a raag gives each pendant outside it the nearest size inside, or
   the larger of two. The piece in hand follows, and Size stops only at the raag's notes. Each
   ready-made fringe brings its raag, and "Remove all" keeps it. Notes are named from D as Sa.
+- **Higher and Lower** give every pendant on the bumper the next smaller size, or the next larger,
+  as one step to undo. In a raag that's the raag's next note, as it is for Size, so the raag stays
+  and some pendants move further than others. In Free it's a semitone, which keeps the tune exactly.
+  A button is disabled if any pendant has no next size, or the bumper is bare. Each button takes
+  back what the other did, and neither changes or strikes the piece in hand.
 - **Keep it.** Your fringe is saved in the browser, and "Copy link" gives it to a friend. A link's
   fringe replaces your own only once you change it. Yours is then set aside for good, and has a
   button under the ready-made ones. If there's no room for that, the link's isn't saved. Undo goes

@@ -1,6 +1,6 @@
 // What hangs from each hook along the bumper, and the raag that it keeps to.
 import ./piece { Pendant }
-import ./raag { Raag }
+import ./raag { Direction, Raag }
 
 pub const hook_count = 23
 pub const middle_hook = hook_count / 2
@@ -50,6 +50,21 @@ pub fn Design.tuned_to(self, raag: Raag) -> Design {
   }
 
   Design { raag, hooks: @hooks.map(hanging => tuned(raag, hanging)) }
+}
+
+// The design with every pendant at the raag's next note. Gives none if any of them has no next
+// note, or if there are none to move.
+pub fn Design.shifted(self, direction: Direction) -> Design? {
+  if @is_bare() { return none }
+  var hooks = List<Hanging?>()
+  for hanging in @hooks {
+    hooks.push(match hanging {
+      some(it) => some(Hanging { ..it, pendant: try @raag.next(it.pendant, direction) })
+      none => none
+    })
+  }
+
+  Design { raag: @raag, hooks }
 }
 
 // The hook that's as far from the right end as this one is from the left.

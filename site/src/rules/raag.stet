@@ -53,6 +53,20 @@ pub fn Raag.tuned(self, pendant: Pendant) -> Pendant {
   Pendant { ..pendant, cut: nearest else panic("the sizes span an octave") }
 }
 
+// A smaller pendant rings higher.
+pub type Direction = higher | lower
+
+// The pendant of the same shape at the raag's next note, or none if the sizes have run out.
+pub fn Raag.next(self, pendant: Pendant, direction: Direction) -> Pendant? {
+  cuts = @cuts(pendant.shape)
+  cut = try match direction {
+    :higher => cuts.filter(it => it < pendant.cut).max()
+    :lower => cuts.filter(it => it > pendant.cut).min()
+  }
+
+  Pendant { ..pendant, cut }
+}
+
 const sargam_names = [
   "Sa",
   "komal Re",

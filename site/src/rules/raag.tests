@@ -47,3 +47,13 @@ test "each raag's notes are named upward from D as Sa" {
   octave = raag.cuts(:leaf).filter(cut => 3 < cut <= 15).reversed()
   expect octave.map(cut => sargam(Pendant { shape: :leaf, cut })).join(", ") == sung_in(raag)
 }
+
+test "the next size rings at the nearest of the raag's notes that's higher, or that's lower" {
+  (raag, shape) = (each(Raag.all), each(Shape.all))
+  sizes = List.filled_by(19, cut => Pendant { shape, cut })
+  rising = sizes.filter(it => is_heard_in(raag, it)).sorted_by(it => notes.number(pitch(it)))
+  for pendant in sizes {
+    expect raag.next(pendant, :higher) == rising.first_where(it => pitch(it) > pitch(pendant))
+    expect raag.next(pendant, :lower) == rising.last_where(it => pitch(it) < pitch(pendant))
+  }
+}

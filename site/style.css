@@ -74,7 +74,7 @@ aside > header p { margin: 6px 0 0; color: var(--muted-foreground); font-size: 0
 .toasts { --toasts-inset: 1rem auto auto 1rem }
 
 @media (max-height: 920px) and (orientation: landscape) {
-  aside { gap: 8px; padding-top: 12px }
+  aside { gap: 6px; padding-block: 10px 6px }
   aside > header p { display: none }
   h1 { font-size: 1.15rem }
 }

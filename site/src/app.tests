@@ -80,6 +80,10 @@ test "at 1280 × 800, the whole of Decorate shows without scrolling, and so do t
   for control in ["Decorate", "Malkauns", "Disk"] { tab.click(control) }
   (top, bottom) = (tab.bounding_box(css("h1")), tab.bounding_box(css(".tally")))
   expect top.y >= 0.0 and bottom.y + bottom.height <= 800.0
+
+  // The panel has its bottom margin too, so it gets no scroll bar.
+  volume = tab.bounding_box(css(".volume"))
+  expect volume.y + volume.height <= 794.0
 }
 
 test "on the narrowest screens, the longest reading fits, and no control spills" {
@@ -91,7 +95,7 @@ test "on the narrowest screens, the longest reading fits, and no control spills"
   expect tab.is_visible("54 mm, A♯5, komal Dha")
   expect not tab.overflows_horizontally(css(".in-hand strong"))
   tab.click("Pick up")
-  for part in ["aside", ".raags", ".shapes", ".at-hook"] {
+  for part in ["aside", ".raags", ".shapes", ".at-hook", ".shifts"] {
     expect not tab.overflows_horizontally(css(part))
   }
 }

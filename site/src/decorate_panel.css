@@ -13,6 +13,9 @@
 .shapes button { flex-direction: column; gap: 0; height: auto; padding: 3px 0; font-size: 0.75rem }
 .shapes :global(svg) { width: 22px; height: 32px }
 
+.shifts { display: flex; align-items: center; gap: 6px }
+.shifts span { flex: 1 }
+
 .patterns { display: grid; grid-template-columns: 1fr 1fr; gap: 6px }
 .patterns button { flex-direction: column; gap: 0; height: auto; padding: 4px 0; line-height: 1.25 }
 .patterns small { font-size: 0.75rem; font-weight: 400 }

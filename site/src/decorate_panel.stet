@@ -11,7 +11,7 @@ import ./rules/design_code
 import ./rules/notes
 import ./rules/patterns { Pattern }
 import ./rules/piece { Pendant, Shape }
-import ./rules/raag { Raag, sargam }
+import ./rules/raag { Direction, Raag, sargam }
 import ./rules/tones { pitch, tones_of }
 import ./workshop
 import ./yard
@@ -42,6 +42,7 @@ pub view DecoratePanel() {
         </label>
       </div>
     </div>
+    <Shifts/>
     <Patterns/>
     if not workshop.set_aside.is_empty() { <SetAside/> }
     <Tools/>
@@ -187,6 +188,25 @@ view Slider(label: Str, reading: Str, number: Int, on.slide: Int, ...input) {
     value={number}
     on.input={on.slide(value)}
   />
+}
+
+// These go above the earlier fringes, since a click can add one, which moves down what's below.
+view Shifts() {
+  <div class="shifts" role="group" aria-label="Whole fringe">
+    <span aria-hidden="true">"Whole fringe"</span>
+    <Shift direction={:higher}><Icon name={icons.arrow_up}/>"Higher"</Shift>
+    <Shift direction={:lower}><Icon name={icons.arrow_down}/>"Lower"</Shift>
+  </div>
+}
+
+view Shift(direction: Direction, children: view()) {
+  <button
+    class="small"
+    disabled={workshop.plan.shifted(direction) is none}
+    on.click={workshop.shift(direction)}
+  >
+    children()
+  </button>
 }
 
 view Patterns() {

@@ -1,6 +1,10 @@
 .listening { display: grid; gap: 8px; margin-top: auto }
 .listening p { margin: 0 }
 
+@media (max-height: 920px) and (orientation: landscape) {
+  .listening { gap: 2px }
+}
+
 .tally { color: var(--muted-foreground); font-size: 0.85rem; font-variant-numeric: tabular-nums }
 
 .volume { display: flex; align-items: center; gap: 8px }

@@ -8,7 +8,7 @@ import ./rules/bench { Bench, Tool }
 import ./rules/design { Design, Hook, middle_hook }
 import ./rules/design_code
 import ./rules/patterns { Pattern }
-import ./rules/raag { Raag }
+import ./rules/raag { Direction, Raag }
 import ./yard
 
 live saved = storage.slot("fringe", "", on.outside_change: reopen())
@@ -116,6 +116,10 @@ pub fn set_raag(chosen: Raag) { change_to(@plan.tuned_to(chosen)) }
 pub fn set_links(chosen: Int) { @bench.set_links(chosen) }
 pub fn set_hook(chosen: Int) { @hook = chosen }
 pub fn set_mirrored(chosen: Bool) { @is_mirrored = chosen }
+
+pub fn shift(direction: Direction) {
+  if @plan.shifted(direction) is some(next) { change_to(next) }
+}
 
 pub fn use_tool() {
   if @is_picking_up {

@@ -118,6 +118,8 @@ pub fn set_hook(chosen: Int) { @hook = chosen }
 pub fn set_mirrored(chosen: Bool) { @is_mirrored = chosen }
 
 pub fn shift(direction: Direction) {
+  claim never uses yard.strike
+
   if @plan.shifted(direction) is some(next) { change_to(next) }
 }
 

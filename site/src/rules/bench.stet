@@ -30,6 +30,7 @@ pub fn Bench.pendant_for(self, shape: Shape) -> Pendant {
 
 pub fn Bench.set_design(edit self, design: Design) {
   claim identical(@design, design) and @in_hand() == tuned(design.raag, old @in_hand())
+  claim if design.raag == old @design.raag { identical(self, Bench { ..old self, design }) }
 
   if @tool is :hang(shape) { @cut = design.raag.tuned(Pendant { shape, cut: @cut }).cut }
   @design = design

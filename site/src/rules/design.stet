@@ -1,6 +1,6 @@
 // What hangs from each hook along the bumper, and the raag that it keeps to.
 import ./piece { Pendant }
-import ./raag { Direction, Raag }
+import ./raag { Direction, Raag, is_beyond }
 
 pub const hook_count = 23
 pub const middle_hook = hook_count / 2
@@ -55,6 +55,27 @@ pub fn Design.tuned_to(self, raag: Raag) -> Design {
 // The design with every pendant at the raag's next note. Gives none if any of them has no next
 // note, or if there are none to move.
 pub fn Design.shifted(self, direction: Direction) -> Design? {
+  spec pendants = @hooks.filter_map(it => it?.pendant)
+  claim (result is none)
+    == (pendants.is_empty() or any it in pendants { @raag.next(it, direction) is none })
+  claim if result is some(design) {
+    design.raag == @raag and every at, hanging in @hooks {
+      match (hanging, design.hooks[at]) {
+        (some(was), some(now)) =>
+          now.links == was.links and @raag.next(was.pendant, direction) == now.pendant
+        (none, none) => true
+        else => false
+      }
+    }
+  }
+
+  // No pendant is left behind, or goes the other way.
+  claim every at, hanging in @hooks {
+    if result is some(design) and hanging is some(was) {
+      design.hooks[at] is some(now) and is_beyond(now.pendant.cut, was.pendant.cut, direction)
+    }
+  }
+
   if @is_bare() { return none }
   var hooks = List<Hanging?>()
   for hanging in @hooks {
@@ -65,6 +86,12 @@ pub fn Design.shifted(self, direction: Direction) -> Design? {
   }
 
   Design { raag: @raag, hooks }
+}
+
+// Trying a fringe higher or lower never loses it: the other direction gives it back exactly.
+pub proof fn shifts_back(design: Design, there: Direction, back: Direction) {
+  require there != back
+  claim if design.shifted(there) is some(moved) { moved.shifted(back) == design }
 }
 
 // The hook that's as far from the right end as this one is from the left.

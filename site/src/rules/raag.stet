@@ -56,8 +56,23 @@ pub fn Raag.tuned(self, pendant: Pendant) -> Pendant {
 // A smaller pendant rings higher.
 pub type Direction = higher | lower
 
+pub spec fn is_beyond(cut: Cut, from: Cut, direction: Direction) -> Bool {
+  if direction == :higher { cut < from } else { cut > from }
+}
+
 // The pendant of the same shape at the raag's next note, or none if the sizes have run out.
 pub fn Raag.next(self, pendant: Pendant, direction: Direction) -> Pendant? {
+  claim if result is some(it) {
+    it.shape == pendant.shape and @has(it) and is_beyond(it.cut, pendant.cut, direction)
+  }
+
+  // No size that's in the raag is passed over, or missed at the end.
+  claim every cut: Cut {
+    if @has(Pendant { ..pendant, cut }) and is_beyond(cut, pendant.cut, direction) {
+      result is some(it) and not is_beyond(it.cut, cut, direction)
+    }
+  }
+
   cuts = @cuts(pendant.shape)
   cut = try match direction {
     :higher => cuts.filter(it => it < pendant.cut).max()

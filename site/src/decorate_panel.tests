@@ -328,3 +328,13 @@ test "a finger that was hanging hangs no more once another has pressed Higher" {
   tab.press("ctrl+z")
   expect hung_pieces(tab) == before
 }
+
+test "once the keyboard has run Higher out, Tab goes on to Lower" {
+  tab = open_decorate()
+  tab.focus("Higher")
+  for _ in 0..3 { tab.press("enter") }
+  wait(100ms)
+  expect tab.is_disabled("Higher") and hung_pieces(tab)[0] == "37 mm leaf"
+  tab.press("tab")
+  expect tab.is_focused("Lower")
+}

@@ -131,6 +131,16 @@ that's drawn edge on can ring across a small gap. A strike on the piece in hand 
   size, shape and raag. Also that the bumper is hung with the design, and that the raag is carried
   through saves, links and Undo. A link that's cut short anywhere is refused.
 
+**Higher and Lower move every pendant the same way, and each takes back the other.**
+- Proved: a step gives every pendant the nearest smaller size in the raag, or every pendant the
+  nearest larger, and keeps the raag, shapes, chains and bare hooks. It's refused exactly when the
+  bumper is bare or a pendant has no such size. After a step, the opposite one is always allowed,
+  and gives back exactly the same design.
+- Proved: the buttons' function makes no strike, and a new design in the same raag leaves the tool
+  and the piece in hand as they were.
+- Tested: that a smaller size really rings higher, for every size, shape and raag. Also which button
+  takes which step, when each is disabled, the swing, saving and Undo.
+
 It's also proved that hanging a piece changes the design at the chosen hook, and at its opposite if
 both sides are on, and nowhere else. The proofs are about calls that return, and don't rule out a
 panic: indexes and ranges that aren't proved are checked as the page runs. The rest of the motion,
@@ -147,6 +157,7 @@ Calls and phones are only imitated, and nobody has yet judged the sound by ear.
 | interrupt.py | Calls that come while the truck is driven and handled |
 | go_without.py | "Play without sound", and sound that comes afterward |
 | tune.py | Strikes and flicks, with sound and while it's awaited, and a pointer on Size |
+| shift.py | The pitches after Higher and Lower, and 220 clicks on them during a drive |
 | keep.py | Storage that's nearly full, and another tab's save |
 | point.py | A mouse whose release is never reported |
 

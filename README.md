@@ -41,23 +41,26 @@ It's a web page written in Stet, whose pages are experimental. It has only been 
 
 ## The rules that it keeps
 
+The proofs cover the steps that move the fringe, make the sound and change a design. Which step each
+control takes is only tested, and so are saving, links, what's drawn and the rest of the motion. The
+proofs don't rule out a panic: indexes and ranges that aren't proved are checked as the page runs.
+
 A collision is a touch, between pieces on different hooks, that has just begun and is closing at 14
 units a second or more. A unit is about a thousandth of the picture's width. Touches are looked for
 240 times a second, so one that begins and ends between two steps isn't seen. That's about one in a
 thousand. Pieces touch as circles, so a leaf's tip can pass a neighbor in silence, and a pendant
 that's drawn edge on can ring across a small gap. A strike on the piece in hand is a collision too.
+A voice is the sound of one collision.
 
 **Each recorded collision sounds once.**
-- Proved: each step of a moving fringe reports every collision, once, and nothing else. A touch that
-  lasts isn't reported again. The record gets exactly what the steps reported, and the strikes, and
-  nothing else on the page steps the fringe or adds to the record. The record numbers them in order
-  and hands each over once. A world, with its record, is made only by the function that makes the
-  page's first.
-- Proved: given those in order, the synthesizer starts one voice for each, and never a second for
-  the same number. Each block of sound plays every voice once.
-- Tested: that no control replaces the record, that the page carries it to the synthesizer, and that
-  the samples in each ear are the sum of all the voices, with up to 600 started. No pair of pieces
-  is silent at 48 kHz, even in the softest collision.
+- Proved: every collision is recorded once, and nothing else is. A touch that lasts counts once.
+  Collisions are numbered in order, and each is taken from the record once.
+- Proved: given them in that order, the synthesizer starts one voice for each, and never a second.
+  No voice is skipped or played twice.
+- Tested: that the page keeps one record for the whole visit, and carries it to the synthesizer. No
+  pair of pieces is silent at 48 kHz, even in the softest collision.
+- Tested: each ear gets the sum of all the voices, with up to 600 started. The loudest peaks are
+  softened so that they don't clip, which distorts them a little.
 - Tested: once the fringe has settled, the page's two counts are equal, unless the browser has no
   sound or you chose to play without it. Muted collisions count as sounded, and so do those that a
   call cut off.
@@ -76,50 +79,50 @@ that's drawn edge on can ring across a small gap. A strike on the piece in hand 
   finger or a moving truck is waiting. Three seconds after a tap, click or key that brought no
   sound, "Play without sound" is offered. That choice lasts until the sound comes, and then only new
   collisions are heard.
-- Proved, of the function that chooses the signs: if the sound is awaited and has been asked for, or
-  a finger or a moving truck is waiting, it gives a true reason. It makes the offer exactly when an
-  awaited sound is overdue, and says that the truck is silent exactly when it's going without.
-- Tested: the waiting itself, the three seconds, what that function is told, and what's drawn.
+- Proved: the truck never waits without a sign that gives a true reason, once you've asked for sound
+  or a finger or a moving truck is kept waiting. "Play without sound" is offered exactly when the
+  wait is overdue. If the truck goes on while its sound is held back or loading, a sign says that
+  it's silent.
+- Tested: when the truck waits, the three seconds, that the page knows the state of the sound, and
+  that those signs are drawn.
 
 **It has the tones of the pieces that actually touched.**
 - Proved: each collision in the fringe names the two pieces that touched. A piece counts as a
-  circle, and two touch if their circles overlap, give or take a hundredth of a unit. That's proved
-  for radii of 1 to 100 units, as far as 10,000 units from the top of the picture's middle.
-- Proved: the voice that's started for a collision has a wave for each tone of its two pieces and
-  no other, and playing never retunes it. Tones of half the sound card's rate or more are left out,
-  so at 8 kHz, as on some headsets during a call, the links and the striker are silent, though
-  counted as sounded.
+  circle, and two touch if their circles overlap, give or take a hundredth of a unit. That holds for
+  pieces of any size on offer, anywhere in or near the picture.
+- Proved: a collision's voice has each tone of its two pieces and no other, and keeps them as it
+  rings. Tones of half the sound card's rate or more are left out. So at 8 kHz, as on some headsets
+  during a call, the links and the striker are silent, though counted as sounded.
 - Tested: how fast two pieces are closing, that the pieces are the ones that the design hung there,
-  the formulas for a piece's tones, how strong each is, and that a wave comes out at its pitch.
+  the formulas for a piece's tones, how strong each is, and that each comes out at its pitch.
 
 **When too many ring together, the quietest are faded first.**
 - Proved: no more than 40 voices ring, not counting those that are fading. One more fades exactly
   one, and none that rings on is quieter than that one. Only a fade turns a voice's volume down.
-- Proved: no voice is cut off, whether by starting another or by playing. It goes only once its
-  delay is over, and its ceiling is under -80 dB or its volume has faded to nothing.
-- Tested: the two measures that those proofs compare. A voice's loudness is the level of its next 20
-  ms or so, and is within 1% of its samples' for every pair of pieces. Its ceiling is the most that
-  any later sample can be.
+- Proved: the synthesizer cuts no voice off. It drops one only once it has died away to under
+  -80 dB, or has faded to nothing.
+- Tested: how a voice's level is measured. "Quietest" goes by its next 20 ms or so, and is right to
+  within 1% for every pair of pieces. "Died away" goes by the most that any later sample can be.
 - Tested: that a voice dies away at its tones' own rates, and that a fade is a straight line that
   takes 40 ms. The quietest may be the newcomer, which is still heard as it fades.
 
 **A fringe hanging still starts no new sound.**
-- Proved: a step that begins with no piece moving reports no collision, and a still fringe on a
-  standing truck doesn't change at all. A finger that reaches nothing doesn't wake it, and nor does
-  hanging the same design again. A fringe that's left alone on a standing truck is still within 15
-  seconds, since at that point it's stopped. Hanging a design without a swing leaves a still fringe
-  still.
-- Tested: that another tab's change is hung that way, how far a finger reaches, that the truck comes
-  to a stand, and that the samples end in exact silence. Voices that the browser has interrupted
-  don't come back when the sound does.
+- Proved: there's no collision while no piece is moving, and a still fringe on a standing truck
+  doesn't change at all. A finger that reaches nothing doesn't wake it, and nor does hanging a
+  design without a swing.
+- Proved: a fringe that's left alone on a standing truck swings for 15 seconds at most, since at
+  that point it's stopped.
+- Tested: that another tab's change is hung without a swing, and that a change here swings only the
+  pendants that it changes. Also how far a finger reaches, that the truck comes to a stand, and that
+  the sound ends in exact silence. Voices that a call has cut off don't come back afterward.
 
 **Each strike is one recorded collision, and the striker moves only for what's done in this tab.**
-- Proved: a strike records one collision, between the striker and the pendant that it's given, which
-  then sounds like any other. Neither the strike nor the striker's swing back stirs a resting truck
-  or its fringe. Time passing makes no strike, and nor does taking in another tab's save.
-- Tested: which controls strike, that it's the piece in hand that's struck, how the striker is
-  drawn, and where a flick goes. For every pendant, its note is over 1.5 times as strong as any of
-  its overtones, and 4 times as strong as the striker's note. That's D8, which is in every raag.
+- Proved: a strike records one collision, between the striker and a pendant, which then sounds like
+  any other. Neither the strike nor the striker's swing back stirs a resting truck or its fringe.
+- Tested: that only this tab's controls strike, and never another tab's change or the passing of
+  time. Also which controls those are, that it's the piece in hand that's struck, and where a flick
+  goes. For every pendant, its note is over 1.5 times as strong as any of its overtones, and 4 times
+  as strong as the striker's note. That's D8, which is in every raag.
 
 **In a raag, every pendant on the bumper, and the one in hand, is one of its notes.**
 - Proved: no design can have a pendant outside its raag, wherever it came from, and the piece in
@@ -132,19 +135,17 @@ that's drawn edge on can ring across a small gap. A strike on the piece in hand 
   through saves, links and Undo. A link that's cut short anywhere is refused.
 
 **Higher and Lower move every pendant the same way, and each takes back the other.**
-- Proved: a step gives every pendant the nearest smaller size in the raag, or every pendant the
-  nearest larger, and keeps the raag, shapes, chains and bare hooks. It's refused exactly when the
-  bumper is bare or a pendant has no such size. After a step, the opposite one is always allowed,
-  and gives back exactly the same design.
-- Proved: the buttons' function makes no strike, and a new design in the same raag leaves the tool
-  and the piece in hand as they were.
-- Tested: that a smaller size really rings higher, for every size, shape and raag. Also which button
-  takes which step, when each is disabled, the swing, saving and Undo.
+- Proved: Higher gives every pendant the nearest smaller size in the raag, and Lower the nearest
+  larger. The raag, shapes, chains and bare hooks stay. Each is refused exactly when the bumper is
+  bare or a pendant has no such size. After either, the other is always allowed, and gives back
+  exactly the same design.
+- Proved: a change of design in the same raag leaves the tool and the piece in hand as they were.
+- Tested: that a smaller size really rings higher, for every size, shape and raag. Also that neither
+  button strikes, when each is disabled, the swing and Undo.
 
-It's also proved that hanging a piece changes the design at the chosen hook, and at its opposite if
-both sides are on, and nowhere else. The proofs are about calls that return, and don't rule out a
-panic: indexes and ranges that aren't proved are checked as the page runs. The rest of the motion,
-the controls, saving, links and what's drawn are only tested.
+**Hanging a piece changes only the hooks that you chose.**
+- Proved: hanging on one hook changes that hook, and its opposite if asked to, and no other.
+- Tested: that a tap or a drag hangs the piece in hand on the right hooks, and follows "Both sides".
 
 Page tests don't run the audio thread and can't stop the sound, so the scripts in test/ work the
 built page in Chromium, and record what it sends to the loudspeaker. They need Python 3.10 or later.

@@ -47,3 +47,61 @@ always settled equal, and Higher and Lower did nothing wrong. Nothing was judged
    3% on the dirt track, and 22% when 23 of the largest bells are brushed hard there.
 
 The owner has already accepted that pieces touch as circles, and that chains are silent at 8 kHz.
+
+## 2027-01-09, a second look, at 0cf502f
+
+The code is as it was above, so those bugs and questions stand. I worked the built page in Chromium,
+looking at the speed of gestures, failed downloads, keys, zoom and long use. These held up:
+- About 134,000 collisions on the dirt track, read on their way to the audio thread. They were
+  numbered with no gap or repeat, and each named the pieces that hung on its hooks. The sound kept
+  up at 44.1 to 192 kHz, and the page's memory stayed level through a five-minute drive.
+- All 57 pendants ring at the tones that the panel lists, at 44.1 kHz.
+- Shortcuts with the focus on a slider, Undo after 250 changes, and a frozen tab that missed a save.
+- In simulation, a flick rings on every hook of every ready-made fringe. In 180 presses and drags of
+  the truck, it always came to rest, and no fringe clinked once it looked still.
+
+Phones were only imitated, and nothing was judged by ear.
+
+### Bugs
+
+**3. A quick swipe through the chains brushes only the first half of them.**
+- Input: open the link below, which has bells on hooks 16 to 23, and press X to start the sound.
+  Swipe through the fringe from one end of the bumper to the other, left to right, in 0.2 to 0.3
+  seconds, and let go. On a phone 390 pixels wide, that's an ordinary flick of the thumb.
+
+      ?fringe=---------------------------------------------bs7bs7bs7bs7bs7bs7bs7bs7
+
+- Right answer: the bells swing and ring, since the pointer went through all eight. README.md says
+  to "drag through the chains". The same swipe makes about 200 collisions if the pointer is held for
+  half a second before it's let go.
+- What it did: nothing moved, and the page said "0 collisions, 0 sounded". That was so in 12 runs of
+  12, half by mouse and half by touch. On Garland, a swipe of 0.3 seconds stopped brushing at about
+  hook 11, and hooks 19 to 23 never moved. One of 0.4 seconds stopped at about hook 15.
+
+**4. One failed download silences the whole visit, and the page blames the browser.**
+- Input: let the first request for assets/audio-….js fail, by a dropped connection or a 503, and
+  serve everything normally from then on. Tap the truck a few times.
+- Right answer: the sound comes once the network is back, or the page says that it couldn't be
+  loaded and offers a way on. README.md has the counts equal "unless the browser has no sound or you
+  chose to play without it", and neither is so.
+- What it did: it never asked for the file again, and ended at "1,310 collisions, 0 sounded", with
+  no sign on the picture. The panel said "This browser won't let the page make sound. It may need an
+  https address." That's untrue, and a reload brought the sound in 4 runs of 4. At 390 × 844 that
+  notice is 260 pixels below the screen, so a phone shows a silent truck and no reason.
+
+**5. A drag that begins just after "Press the springs" is ignored to its end.** This one is small.
+- Input: with the sound started, press S, and a quarter of a second later put the mouse down on the
+  truck. Hold it for a second, and then drag sideways.
+- Right answer: the truck follows the drag, since the key's press let go long before the mouse
+  moved. It does follow if the mouse goes down 0.7 seconds after S.
+- What it did: the truck didn't move across the road at all, in 3 runs of 3.
+
+### For the owner to decide
+
+5. **May a button move out from under the pointer?** With a fringe of your own saved, open a link,
+   and double-click "Remove all" at 1280 × 800. The first click puts "Your fringe 1" in that place,
+   and the second hangs it, so the bumper ends up full. Undo moves away in the same manner.
+6. **Should the truck stay in view for someone who zooms in?** In a 1280 × 800 window, the picture
+   would be 192 pixels wide at 250%, and gone at 400%. I tried those as 512 × 320 and 320 × 200.
+7. **Should the letter keys work on an Urdu keyboard?** With an Urdu or Russian letter on the M key,
+   it doesn't mute, though Ctrl+Z on the Urdu layout still undoes. The buttons are unaffected.

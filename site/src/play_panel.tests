@@ -1,5 +1,10 @@
 import test_tabs { BrowserTab, css, wait }
-import ./visiting { brush_roughly, open_page, picture, place_of_pendant, start_sound, tally }
+import ./rules/design_code
+import ./rules/patterns { Pattern }
+import ./visiting {
+  brush_roughly, hooks_held_aside, let_settle, open_page, picture, place_of_pendant, start_sound,
+  tally,
+}
 
 with test_tabs
 
@@ -93,6 +98,22 @@ test "rough brushing tangles the chains, and they can be combed out" {
   expect tab.texts(css(".tangles span")) == [tab.count(css(".knot")).with_noun("tangle", "tangles")]
   tab.click("Comb out")
   expect tab.is_visible("No tangles") and tab.count(css(".knot")) == 0
+}
+
+test "chains that a brush leaves held aside are counted, and one combing hangs them all straight" {
+  set_time_limit(240s)
+  tab = open_page(address: "/?fringe={design_code.write(each(Pattern.all).design())}")
+  tab.click("Brush the fringe")
+  let_settle(tab)
+  if not hooks_held_aside(tab).is_empty() {
+    expect not tab.is_visible("No tangles") and tab.is_enabled("Comb out")
+    tab.click("Comb out")
+    let_settle(tab)
+  }
+
+  expect hooks_held_aside(tab) == []
+  (recorded, sounded) = tally(tab)
+  expect tab.is_visible("No tangles") and recorded == sounded > 0
 }
 
 test "a key that's held down counts once" {

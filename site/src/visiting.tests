@@ -42,6 +42,24 @@ pub fn drawn_chains(tab: BrowserTab) -> Text {
   tab.attribute(css(".hung > g:first-child > path:first-child"), "d") else panic("no chains")
 }
 
+// The hooks of a full fringe whose pendants are over 3 units from straight below, counted from 1.
+// The truck has to be in the middle of the road.
+pub fn hooks_held_aside(tab: BrowserTab) -> List<Int> {
+  places = pendant_places(tab)
+  List.filled_by(23, i => i + 1).filter(it => (places[it - 1].0 - 36.0 * F64(it - 12)).abs() > 3.0)
+}
+
+// Waits until a whole second changes nothing that's drawn.
+pub fn let_settle(tab: BrowserTab) {
+  for _ in 0..25 {
+    chains = drawn_chains(tab)
+    wait(1s)
+    if drawn_chains(tab) == chains { return }
+  }
+
+  panic("the fringe never settled")
+}
+
 // How many collisions the page says that there have been, and how many it says were sounded.
 pub fn tally(tab: BrowserTab) -> (Int, Int) {
   numbers =

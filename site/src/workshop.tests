@@ -1,8 +1,8 @@
 import test_tabs { BrowserTab, css, open_blank_tab, open_tab, wait }
 import ./rules/patterns { Pattern }
 import ./visiting {
-  brush_roughly, drawn_chains, hung_pieces, open_decorate, open_page, pendant_places, picture,
-  place_of_pendant, size_in_hand, tally,
+  brush_roughly, drawn_chains, hooks_held_aside, hung_pieces, let_settle, open_decorate, open_page,
+  pendant_places, picture, place_of_pendant, size_in_hand, tally,
 }
 
 with test_tabs
@@ -327,6 +327,23 @@ test "another tab's bells appear in silence, and a fringe that's then chosen her
   tab.click("Garland")
   wait(2s)
   expect tally(tab).1 > 10
+}
+
+test "chains that were held aside by those that another tab takes down hang straight, in silence" {
+  set_time_limit(240s)
+  var design = Pattern.anklet.design()
+  tab = open_page()
+  save_elsewhere(tab, design)
+  tab.click("Brush the fringe")
+  let_settle(tab)
+  counts = tally(tab)
+  expect hooks_held_aside(tab).size >= 2
+
+  for hook in 1..23 by 2 { design.hang(hook, none, false) }
+  save_elsewhere(tab, design)
+  wait(1s)
+  for i, (x, _) in pendant_places(tab) { expect x.is_near(72.0 * F64(i) - 396.0, 3.0) }
+  expect tab.is_visible("No tangles") and tally(tab) == counts
 }
 
 type Past = untouched | tangled | parked_in_a_rut | changed_here | undone_here

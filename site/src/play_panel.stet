@@ -59,7 +59,7 @@ view Move(label: Str, hint: Str, keys: Keys, children: view(), ...button) {
 }
 
 view Tangles() {
-  live count = yard.world.fringe.tangles.pairs.size
+  live count = yard.world.fringe.tangles.count()
 
   <div class="tangles">
     <span>

@@ -35,6 +35,10 @@ pub type Fringe {
 }
   claim @strands.size == hook_count
   claim if @is_still { is_motionless(@strands) }
+  // A still fringe that has no tangles hangs straight.
+  claim if @is_still and @tangles.count() == 0 {
+    every strand in @strands { not strand.is_aside(@pose) }
+  }
   claim @is_still or 0 <= @left_alone_for < longest_swing
 
 pub fn Fringe.new(design: Design) -> Fringe {

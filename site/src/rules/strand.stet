@@ -75,6 +75,12 @@ pub fn Strand.new(hook: Hook, hanging: Hanging, pose: Pose) -> Strand {
 
 pub fn Strand.pendant_bead(self) -> read Bead { @beads[@beads.size - 1] }
 
+// Whether any of it is more than 3 units from straight below its hook.
+pub fn Strand.is_aside(self, pose: Pose) -> Bool {
+  below = pose.place(hook_place(@hook)).x
+  @beads.any(bead => (bead.position.x - below).abs() > 3.0)
+}
+
 // Lets every bead fall freely for one step. It loses speed at the rate of `drag` a second.
 pub fn Strand.drift(edit self, drag: F64) {
   // No pendant hangs quite flat, so each slips to its own side as it rises or falls through the

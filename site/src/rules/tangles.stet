@@ -18,6 +18,9 @@ pub type Tangles { pub readonly pairs: List<Contact> = [] }
 
 pub fn Tangles.new() -> Tangles { Tangles {} }
 
+// How many the page says that there are.
+pub fn Tangles.count(self) -> Int { @pairs.size }
+
 // Catches the pieces of this strike, if they're able to. A chain can only be in one tangle.
 pub fn Tangles.snag(edit self, strands: [Strand], strike: Contact) {
   if speed_of(strands, strike) < catching_speed { return }

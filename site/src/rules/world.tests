@@ -173,6 +173,69 @@ test "whatever is done to it, the fringe holds together and then falls silent" (
   expect world.is_at_rest()
 }
 
+// The hooks whose pendants are over 3 units from straight below them.
+fn held_aside(world: World) -> List<Int> {
+  world.fringe.strands
+    .filter(
+      strand => strand.beads.last() is some(pendant) and {
+        below = world.truck.body().place(point(36.0 * F64(strand.hook - 11), 632.0))
+        (pendant.position.x - below.x).abs() > 3.0
+      }
+    )
+    .map(strand => strand.hook)
+}
+
+fn settle(edit world: World) {
+  world.lift_all_hands()
+  world.set_driving(false)
+  _ = play(edit world, 25.0)
+  expect world.is_at_rest()
+}
+
+// Draws a finger through the whole fringe, at a height and in a time that the numbers choose.
+fn rake(edit world: World, height: u8, haste: u8) {
+  (end, y) = (if haste % 2 == 0 { 450.0 } else { -450.0 }, 690.0 + F64(height % 70))
+  frames = 60 - Int(haste % 32)
+  world.put_hand(7, point(-end, y))
+  for frame in 1..=frames {
+    world.move_hand(7, point(end * (2.0 * F64(frame) / F64(frames) - 1.0), y))
+    _ = world.advance(1.0 / 60.0)
+  }
+
+  world.lift_hand(7)
+}
+
+type Deeds = List<Deed> where it.size <= 6
+
+test "however a fringe was handled, it hangs straight or has a tangle, and one combing is enough" (
+  pattern: Pattern,
+  deeds: Deeds,
+  height: u8,
+  haste: u8,
+  taken_down: List<Hook>,
+) {
+  set_time_limit(120s)
+  var design = pattern.design().tuned_to(:free), world = World(pattern.design())
+  for deed in deeds {
+    _ = perform(edit world, edit design, deed)
+    _ = play(edit world, 0.2)
+  }
+
+  rake(edit world, height, haste)
+  settle(edit world)
+  expect held_aside(world).is_empty() == (world.fringe.tangles.count() == 0)
+
+  var elsewhere = copy world
+  for hook in taken_down {
+    _ = perform(edit elsewhere, edit design, :hang_elsewhere(hook, none))
+    expect held_aside(elsewhere).is_empty() or elsewhere.fringe.tangles.count() > 0
+  }
+
+  world.comb_out()
+  settle(edit world)
+  expect held_aside(world) == [] and world.fringe.tangles.count() == 0
+}
+
 fn is_hung(party: Party, design: Design) -> Bool {
   hanging = design.hooks[party.hook] else return false
   party.piece is :link(_) or party.piece == Piece.pendant(hanging.pendant)

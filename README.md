@@ -15,6 +15,9 @@ It's a web page written in Stet, whose pages are experimental. It has only been 
   chains. The buttons do the same, and so do the keys S, D and B. M mutes. Rough handling tangles
   the chains until a jolt frees them or you comb them out. Only a pointer can choose how hard to
   press and where to park.
+- **Tangles.** A knot counts as a tangle at once, and two crossed chains once the fringe is still.
+  One click of "Comb out" frees them all, and they don't tangle again until you handle the chains or
+  the truck.
 - **Decorate.** Choose a leaf, a disk or a bell, its size and its chain, and tap or drag along the
   fringe to hang it. The panel says what hangs on the chosen hook. "Pick up" copies that into your
   hand, and the next tap hangs it. Until then your hand is empty, as it is with "Remove".
@@ -115,6 +118,12 @@ A voice is the sound of one collision.
 - Tested: that another tab's change is hung without a swing, and that a change here swings only the
   pendants that it changes. Also how far a finger reaches, that the truck comes to a stand, and that
   the sound ends in exact silence. Voices that a call has cut off don't come back afterward.
+
+**Whenever the fringe is still and the page says "No tangles", every chain hangs straight.**
+- Proved: in a still fringe that counts no tangles, every link and pendant is within 3 units of
+  straight below its hook, however it came to be still.
+- Tested: that the page shows that count, and that a fringe which hangs straight counts none. Also
+  that one combing is enough, that rough handling still tangles, and which chains another tab frees.
 
 **Each strike is one recorded collision, and the striker moves only for what's done in this tab.**
 - Proved: a strike records one collision, between the striker and a pendant, which then sounds like

@@ -9,7 +9,7 @@ const bounce = 0.78
 // Chains hang at slightly different depths, so they slip past things, and lose this share.
 const graze = 0.3
 
-fn are_pendants(strands: [Strand], contact: Contact) -> Bool {
+pub fn are_pendants(strands: [Strand], contact: Contact) -> Bool {
   bead_at(strands, contact.first).piece is :pendant(_)
     and bead_at(strands, contact.second).piece is :pendant(_)
 }

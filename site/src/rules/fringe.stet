@@ -85,10 +85,12 @@ pub fn Fringe.rehang_quietly(edit self, design: Design) {
 
   earlier = copy self
   changed = @rehang(design)
+  if @is_still { return }
   if earlier.is_still {
-    // A chain that was caught on one that has gone would be left standing out in the air.
-    for pair in earlier.tangles.pairs.filter(it => not @tangles.pairs.has(it)) {
-      invariant @is_hung_with(design)
+    // A chain that was tangled with one that has gone mustn't seem to rest on the new one.
+    tangled = earlier.tangles.pairs + earlier.tangles.crossings
+    for pair in tangled.filter(it => changed.any(hook => it.involves(hook))) {
+      invariant @is_hung_with(design) and not @is_still
 
       @straighten(pair.first.hook)
       @straighten(pair.second.hook)
@@ -110,7 +112,11 @@ pub spec fn Fringe.is_hung_with(self, design: Design) -> Bool {
 }
 
 fn Fringe.straighten(edit self, hook: Hook) {
+  proved require not @is_still
+  claim if is_motionless(old @strands) { is_motionless(@strands) }
+
   if @strands[hook].hanging is some(hanging) { @strands[hook] = Strand(hook, hanging, @pose) }
+  @tangles.free(hook)
 }
 
 // Sets a strand swinging, so that its pendant moves sideways at this speed.
@@ -133,6 +139,7 @@ pub fn Fringe.brush(edit self, finger: Point, velocity: Point) {
 
   if not @strands.any(strand => strand.beads.any(bead => is_in_reach(bead, finger))) { return }
   @wake()
+  @handle()
   for edit strand in @strands {
     for edit bead in strand.beads {
       if is_in_reach(bead, finger) { bead.velocity += (velocity - bead.velocity) * finger_grip }
@@ -147,10 +154,13 @@ fn is_in_reach(bead: Bead, finger: Point) -> Bool {
 pub fn Fringe.comb_out(edit self) {
   claim @touching == old @touching
 
-  if @tangles.pairs.is_empty() { return }
-  @tangles = Tangles()
+  if @tangles.count() == 0 { return }
   @wake()
+  @tangles = Tangles.combed()
 }
+
+// Chains that have been combed can tangle again once they, or the truck, are handled.
+pub fn Fringe.handle(edit self) { @tangles.handle() }
 
 // Moves on by one tick, with the truck's body in this pose, and returns the collisions.
 pub fn Fringe.step(edit self, pose: Pose, time: F64) -> List<Collision> {
@@ -208,11 +218,14 @@ fn Fringe.move(edit self, pose: Pose, contacts: [Contact], strikes: [Contact]) {
   drag = drag_after(@left_alone_for)
   for strike in strikes {
     @tangles.snag(@strands, strike)
-    rebound(edit @strands, strike)
+    if not @tangles.lets_pass(@strands, strike) { rebound(edit @strands, strike) }
   }
 
   for edit strand in @strands { strand.drift(drag) }
-  for pair in contacts { push_apart(edit @strands, pair) }
+  for pair in contacts {
+    if not @tangles.lets_pass(@strands, pair) { push_apart(edit @strands, pair) }
+  }
+
   @tangles.hold(edit @strands)
   for edit strand in @strands { strand.tighten(pose) }
 
@@ -236,8 +249,19 @@ fn Fringe.wake(edit self) {
 }
 
 fn Fringe.come_to_rest(edit self) {
-  @is_still = true
+  proved require not @is_still
+
   for edit strand in @strands {
     for edit bead in strand.beads { bead.velocity = Point.zero() }
   }
+
+  // A chain that nothing holds aside is hung straight, since it won't swing there now.
+  @tangles.come_to_rest(@strands)
+  while @strands.find_where(it => @tangles.leaves_in_air(@strands, it, @pose)) is some(hook) {
+    invariant is_motionless(@strands) and not @is_still
+
+    @straighten(hook)
+  }
+
+  @is_still = true
 }

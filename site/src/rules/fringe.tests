@@ -126,6 +126,46 @@ test "a gentle brush tangles nothing, and a rough one leaves tangles until they'
   expect fringe.is_still and fringe.tangles.pairs.is_empty()
 }
 
+// Holds each of these chains out, with its pendant this far to the right of its hook, and lets go.
+fn hold_out(edit fringe: Fringe, offsets: [(Int, F64)]) {
+  fringe.wake()
+  for (hook, offset) in offsets {
+    edit beads = fringe.strands[hook].beads
+    top = beads[0].position - point(0.0, 13.0)
+    across = offset / beads.sum(bead => bead.length)
+    way = point(across, (1.0 - across * across).sqrt())
+    for edit bead in beads { bead.position = top + way * (bead.position.y - top.y) }
+  }
+}
+
+test "each crossed pair is one tangle once it's still, and stays one while another chain swings" {
+  var fringe = fringe_of([4, 5, 14, 15, 20].map(hook => (hook, disk, 6)))
+  hold_out(edit fringe, [(4, 36.0), (5, -36.0), (14, 36.0), (15, -36.0)])
+  expect fringe.tangles.count() == 0
+  _ = run(edit fringe, 15)
+  expect fringe.tangles.count() == 2 and fringe.tangles.pairs.is_empty()
+  fringe.swing(20, 100.0)
+  _ = run(edit fringe, 1)
+  expect fringe.tangles.count() == 2 and not fringe.is_still
+}
+
+test "a chain that's quietly freed from a crossing hangs straight, and so does one that it pushed" {
+  var fringe = fringe_of([4, 5, 6, 14, 15].map(hook => (hook, disk, 9)))
+  hold_out(edit fringe, [(4, 36.0), (5, 34.0), (6, -70.0), (14, 36.0), (15, -36.0)])
+  _ = run(edit fringe, 15)
+  before = fringe.strands
+  expect before[4..=6].all(it => it.is_aside(Pose {})) and fringe.tangles.count() == 2
+
+  var design = Design.bare()
+  for strand in before { design.hang(strand.hook, strand.hanging, false) }
+  design.hang(6, each(none, some(Hanging { pendant: bell, links: 9 })), false)
+  fringe.rehang_quietly(design)
+  expect fringe.is_still and fringe.tangles.count() == 1
+  for hook, strand in fringe.strands {
+    expect strand == if hook < 14 { Fringe(design).strands[hook] } else { before[hook] }
+  }
+}
+
 test "taking down a tangled strand frees the other" {
   var design = Pattern.peepal.design(), fringe = Fringe(Pattern.peepal.design())
   _ = sweep(edit fringe, 1500.0)

@@ -75,9 +75,12 @@ pub fn Strand.new(hook: Hook, hanging: Hanging, pose: Pose) -> Strand {
 
 pub fn Strand.pendant_bead(self) -> read Bead { @beads[@beads.size - 1] }
 
+// Where across the picture it would hang by itself.
+pub fn Strand.straight_x(self, pose: Pose) -> F64 { pose.place(hook_place(@hook)).x }
+
 // Whether any of it is more than 3 units from straight below its hook.
 pub fn Strand.is_aside(self, pose: Pose) -> Bool {
-  below = pose.place(hook_place(@hook)).x
+  below = @straight_x(pose)
   @beads.any(bead => (bead.position.x - below).abs() > 3.0)
 }
 

@@ -108,6 +108,7 @@ fn World.step(edit self) -> List<Collision> {
   @toward = handling.toward.clamp(-farthest, farthest)
   @truck.step(handling, @road)
   @axle = @truck.axle(@road)
+  if @is_driving or @is_held() { @fringe.handle() }
 
   for edit hand in @hands {
     hand.age += 1

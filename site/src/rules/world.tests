@@ -236,6 +236,53 @@ test "however a fringe was handled, it hangs straight or has a tangle, and one c
   expect held_aside(world) == [] and world.fringe.tangles.count() == 0
 }
 
+type Roughness = rake | drag | drive
+
+test "chains that are still settling from a combing are tangled again by rough handling" {
+  set_time_limit(120s)
+  var world = World(Pattern.peepal.design())
+  world.set_road(:track)
+  rake(edit world, 35, 30)
+  settle(edit world)
+  expect world.fringe.tangles.count() > 0
+  world.comb_out()
+  _ = play(edit world, 0.6)
+  match each(Roughness.all) {
+    :rake => rake(edit world, 35, 30)
+    :drag => {
+      world.put_hand(1, point(0.0, 400.0))
+      for x in [250.0, -250.0, 250.0, -250.0, 0.0] {
+        world.move_hand(1, point(x, 400.0))
+        _ = play(edit world, 0.6)
+      }
+    }
+    :drive => {
+      world.set_driving(true)
+      _ = play(edit world, 8.0)
+    }
+  }
+
+  settle(edit world)
+  expect world.fringe.tangles.count() > 0
+}
+
+test "one combing is enough while the truck still bounces, or a hand rests on it" {
+  set_time_limit(120s)
+  var world = World(each(Pattern.all).design())
+  rake(edit world, 35, 30)
+  world.put_hand(1, point(0.0, 400.0))
+  _ = play(edit world, 15.0)
+  if each(false, true) {
+    world.lift_hand(1)
+    _ = play(edit world, 0.1)
+  }
+
+  expect world.fringe.tangles.count() > 0
+  world.comb_out()
+  _ = play(edit world, 20.0)
+  expect world.fringe.is_still and held_aside(world) == [] and world.fringe.tangles.count() == 0
+}
+
 fn is_hung(party: Party, design: Design) -> Bool {
   hanging = design.hooks[party.hook] else return false
   party.piece is :link(_) or party.piece == Piece.pendant(hanging.pendant)

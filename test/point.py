@@ -1,7 +1,7 @@
 #!/usr/bin/env python3
-"""Works the built page with a mouse whose button is never reported as let go.
+"""Works the built page with a mouse whose release, or whose last move, is never reported.
 
-A browser's own menu swallows the release like that, and page tests have no step for it.
+A browser's own menu swallows the release like that, and page tests have no step for either.
 """
 import contextlib
 import os
@@ -54,11 +54,22 @@ def a_mouse_with_no_button_down_lets_go_of_the_truck(chromium):
             wait_until("the truck sprang back", lambda: tab.value_of(f"parseFloat({drop})") < 1.5)
 
 
+def a_swipe_goes_on_to_where_the_mouse_is_let_go(chromium):
+    """No move is reported for the last part of its way."""
+    with listening(chromium, "/?fringe=" + "---" * 15 + "bs7" * 8) as page:
+        page.start_sound()
+        page.tab.mouse("mousePressed", -420, 720, button="left", buttons=1, clickCount=1)
+        page.tab.mouse("mouseMoved", 0, 720, button="left", buttons=1)
+        page.tab.mouse("mouseReleased", 420, 720, button="left", clickCount=1)
+        wait_until("the bells rang", lambda: page.tally()[1] > 0)
+
+
 with visiting(os.environ["SITE"]) as chromium:
     for check in [
         a_mouse_with_no_button_down_hangs_nothing,
         a_mouse_with_no_button_down_brushes_nothing,
         a_mouse_with_no_button_down_lets_go_of_the_truck,
+        a_swipe_goes_on_to_where_the_mouse_is_let_go,
     ]:
         check(chromium)
         print("passed:", check.__name__.replace("_", " "), flush=True)

@@ -27,6 +27,15 @@ def whatever_starts_a_slow_sound_does_its_whole_job(chromium):
             wait_until("all were sounded", lambda: page.unsounded() == 0)
 
 
+def a_swipe_that_starts_a_slow_sound_brushes_all_that_it_went_through(chromium):
+    """It's over before the sound has started, and ends where it began."""
+    with listening(chromium, "/?fringe=" + "---" * 15 + "bs7" * 8) as page:
+        page.wait_until_connected()
+        page.tab.value_of("hold.milliseconds = 700")
+        page.tab.drag((-420, 720), (420, 720), (-420, 720))
+        wait_until("the bells rang", lambda: page.tally()[1] > 0)
+
+
 def nothing_is_saved_up_while_the_sound_is_held_back(chromium):
     with listening(chromium, "/") as page:
         tab = page.tab
@@ -106,6 +115,7 @@ def a_brush_that_a_call_stops_goes_on_to_the_end(chromium):
 with visiting(os.environ["SITE"]) as chromium:
     for check in [
         whatever_starts_a_slow_sound_does_its_whole_job,
+        a_swipe_that_starts_a_slow_sound_brushes_all_that_it_went_through,
         nothing_is_saved_up_while_the_sound_is_held_back,
         decorating_works_while_the_truck_waits_and_the_swing_waits_too,
         a_mouse_keeps_its_hold_through_a_call_and_drags_nothing_meanwhile,

@@ -1,5 +1,8 @@
-import test_tabs { css, wait }
-import ./visiting { open_page, pendant_places, picture, place_of_pendant, start_sound }
+import test_tabs { BrowserTab, css, wait }
+import ./visiting {
+  drawn_chains, let_settle, open_page, pendant_places, picture, place_of_pendant, start_sound,
+  tally,
+}
 
 with test_tabs
 
@@ -32,6 +35,62 @@ test "a brush sweeps aside the pendants that it reaches, and no others" {
   wait(200ms)
   expect place_of_pendant(tab, 0).0 > -386.0
   expect place_of_pendant(tab, 22).0 == 396.0
+}
+
+const right_bells = "/?fringe={"---".repeat(15)}{"bs7".repeat(8)}"
+
+// Goes through the fringe from the left end of the bumper, to one of these places every 50 ms, and
+// lets go at once.
+fn swipe(tab: BrowserTab, places: [F64], is_finger: Bool = false) {
+  if is_finger {
+    tab.finger_down(picture(), -425.0, 720.0)
+  } else {
+    tab.point_at(picture(), -425.0, 720.0)
+    tab.pointer_down()
+  }
+
+  for x in places {
+    wait(50ms)
+    if is_finger { tab.finger_move(picture(), x, 720.0) } else { tab.point_at(picture(), x, 720.0) }
+  }
+
+  if is_finger { tab.finger_up() } else { tab.pointer_up() }
+}
+
+test "a quick swipe swings all eight bells at the far end, and is done within a second" {
+  set_time_limit(240s)
+  across: List<F64> = [-255.0, -85.0, 85.0, 255.0, 425.0]
+  (places, is_finger) = each(
+    (across, false),
+    (across, true),
+    ([-140.0, 140.0, 425.0].list(), false),
+    (across + [255.0, 85.0, -85.0, -255.0, -425.0], false),
+  )
+  tab = open_page(address: right_bells)
+  if is_finger { tab.resize(390, 844) }
+  start_sound(tab)
+  swipe(tab, places, is_finger: is_finger)
+  var swung = Set<Int>()
+  for _ in 0..10 {
+    wait(100ms)
+    for i, (x, _) in pendant_places(tab) {
+      if not x.is_near(36.0 * F64(i + 4), 10.0) { swung.add(i) }
+    }
+  }
+
+  expect swung.size == 8 and tab.count(css(".finger")) == 0
+  let_settle(tab)
+  (recorded, sounded) = tally(tab)
+  expect recorded == sounded > 0
+}
+
+test "a quick swipe that stops short of the bells moves none of them" {
+  tab = open_page(address: right_bells)
+  start_sound(tab)
+  chains = drawn_chains(tab)
+  swipe(tab, [-250.0, -72.0])
+  wait(2s)
+  expect drawn_chains(tab) == chains and tab.is_visible("0 collisions, 0 sounded")
 }
 
 test "a touch that's interrupted lets go of the truck" {

@@ -129,10 +129,11 @@ class Tab:
         left, top = self.place_in_picture(x, y)
         self.call("Input.dispatchMouseEvent", type=kind, x=left, y=top, **buttons)
 
-    def drag(self, start, end):
+    def drag(self, start, *path):
         self.mouse("mousePressed", *start, button="left", buttons=1, clickCount=1)
-        self.mouse("mouseMoved", *end, button="left", buttons=1)
-        self.mouse("mouseReleased", *end, button="left", clickCount=1)
+        for place in path:
+            self.mouse("mouseMoved", *place, button="left", buttons=1)
+        self.mouse("mouseReleased", *path[-1], button="left", clickCount=1)
 
     def touch(self, kind, *places):
         points = [{"x": x, "y": y} for x, y in places]

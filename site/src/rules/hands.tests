@@ -1,0 +1,103 @@
+import ./design { Design, Hanging, Hook }
+import ./piece { Pendant }
+import ./world { World }
+
+fn lone_chain(hook: Hook) -> World {
+  var design = Design.bare()
+  design.hang(hook, Hanging { pendant: Pendant { shape: :bell, cut: 18 }, links: 9 }, false)
+  World(design)
+}
+
+// Lets some frames pass, and gives the farthest that any bead was from straight below its hook.
+fn watch(edit world: World, frames: Int) -> F64 {
+  var farthest = 0.0
+  for _ in 0..frames {
+    _ = world.advance(1.0 / 60.0)
+    for strand in world.fringe.strands {
+      for bead in strand.beads {
+        farthest = max(farthest, (bead.position.x - 36.0 * F64(strand.hook - 11)).abs())
+      }
+    }
+  }
+
+  farthest
+}
+
+// A pointer gets to its next place by a drag, by letting go and coming down there, or during a
+// call.
+type Way = dragged | put_down | slipped
+type Column = Int where 0 <= it <= 24
+type Row = Int where 0 <= it <= 10
+type Frames = Int where 0 <= it <= 3
+data Leg { way: Way, column: Column, row: Row, frames: Frames }
+
+test "however a pointer goes, it moves a chain that it went through, and is done in a second" (
+  hook: Hook,
+  legs: List<Leg>,
+) {
+  var world = lone_chain(hook), at = point(-470.0, 700.0), farthest = 0.0
+  var went_through = false, came_near = false
+  chain = 36.0 * F64(hook - 11)
+  world.put_hand(1, at)
+  for Leg { way, column, row, frames } in legs {
+    to = point(39.0 * F64(column - 12), 650.0 + 11.0 * F64(row))
+    from = if way == :dragged { at } else { to }
+    (left, right) = (min(from.x, to.x), max(from.x, to.x))
+    went_through = went_through or (left <= chain <= right and left < right)
+
+    // That's the finger's radius and the bell's, and the 26 that a tap comes in from.
+    came_near = came_near or left - 66.0 <= chain <= right + 66.0
+    match way {
+      :dragged => world.move_hand(1, to)
+      :slipped => world.slip_hand(1, to)
+      :put_down => {
+        world.lift_hand(1)
+        world.put_hand(1, to)
+      }
+    }
+
+    at = to
+    farthest = max(farthest, watch(edit world, frames))
+  }
+
+  world.lift_hand(1)
+  farthest = max(farthest, watch(edit world, 60))
+  expect world.hands.is_empty()
+  if went_through { expect farthest > 3.0 }
+  if not came_near { expect farthest == 0.0 }
+}
+
+test "after ten seconds of wild scrubbing, the last stroke is still made, and within a second" {
+  var world = lone_chain(22)
+  world.put_hand(1, point(0.0, 720.0))
+  for frame in 0..600 {
+    world.move_hand(1, point(if frame % 2 == 0 { -5000.0 } else { 300.0 }, 720.0))
+    expect watch(edit world, 1) == 0.0
+  }
+
+  world.move_hand(1, point(430.0, 720.0))
+  world.lift_hand(1)
+  expect watch(edit world, 60) > 10.0 and world.hands.is_empty()
+}
+
+test "in a tap or a slow drag, the finger makes up 22 times its distance from the pointer a second" {
+  speed = each(0.0, 60.0, 150.0)
+  var world = World(Design.bare()), finger = point(74.0, 700.0), pointer = point(100.0, 700.0)
+  world.put_hand(1, pointer)
+  for step in 0..480 {
+    // After a moment it goes round in a circle.
+    if step >= 24 and step % 4 == 0 {
+      angle = speed * F64(step - 24) * tick / 100.0
+      pointer = point(100.0 * angle.cos(), 700.0 + 100.0 * angle.sin())
+      world.move_hand(1, pointer)
+    }
+
+    if (pointer - finger).length() >= 0.5 { finger += (pointer - finger) * 22.0 * tick }
+    _ = world.advance(tick)
+    expect world.hands[0].grip is :brushing(drawn) and (drawn - finger).length() < 1e-6
+  }
+
+  world.lift_hand(1)
+  _ = world.advance(tick)
+  expect world.hands.is_empty()
+}

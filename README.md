@@ -76,7 +76,7 @@ A voice is the sound of one collision.
   got to.
 - A click, a key, a tap on a button or a mouse's drag that itself starts the sound does its whole
   job. It's held for up to three seconds while the browser starts the sound, and for a quarter of a
-  second more if the synthesizer is loading. A drag that's over by then is made in a straight line.
+  second more if the synthesizer is loading. A drag that's over by then is made at once.
   Strikes that are held together make one, on what's in hand by then, if Decorate is still open.
 - "Tap to start" shows while the sound is held back: always on a touch screen, and elsewhere if a
   finger or a moving truck is waiting. Three seconds after a tap, click or key that brought no
@@ -125,6 +125,11 @@ A voice is the sound of one collision.
 - Tested: that the page shows that count, and that a fringe which hangs straight counts none. Also
   that one combing is enough, that rough handling still tangles, and which chains another tab frees.
 
+**A swipe moves every chain that it went through.**
+- The brush follows the pointer's whole path, however soon you let go or press again. It may trail
+  the pointer, and is done within a second of the release.
+- Tested: all of that, on strokes of any speed and shape, and that chains out of reach stay put.
+
 **Each strike is one recorded collision, and the striker moves only for what's done in this tab.**
 - Proved: a strike records one collision, between the striker and a pendant, which then sounds like
   any other. Neither the strike nor the striker's swing back stirs a resting truck or its fringe.
@@ -169,7 +174,7 @@ Calls and phones are only imitated, and nobody has yet judged the sound by ear.
 | tune.py | Strikes and flicks, with sound and while it's awaited, and a pointer on Size |
 | shift.py | The pitches after Higher and Lower, and 220 clicks on them during a drive |
 | keep.py | Storage that's nearly full, and another tab's save |
-| point.py | A mouse whose release is never reported |
+| point.py | A mouse whose release, or last move, is never reported |
 
     stet prove --thorough
     stet test --thorough --scripts

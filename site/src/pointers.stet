@@ -15,7 +15,7 @@ type Kind = mouse | finger
 
 // The pointers that came down while the truck was waiting, and so have no hand in the world.
 var idle = Map<Int, Kind>()
-var idle_mouse_at = Point.zero()
+var idle_mouse_path = List<Point>()
 
 pub live is_finger_waiting = @idle.any((_, kind) => kind == :finger)
 
@@ -42,20 +42,20 @@ fn take_hold(id: Int, at: Point) {
 action drag_once_started(id: Int, from: Point) {
   restart if running
 
-  @idle_mouse_at = from
+  @idle_mouse_path = [from]
   if not await speaker.start() { return }
   if @idle.has(id) {
     take_hold(id, from)
-    yard.move_hand(id, @idle_mouse_at)
+    for place in @idle_mouse_path { yard.move_hand(id, place) }
   } else {
-    yard.drag(from, @idle_mouse_at)
+    yard.drag(@idle_mouse_path)
   }
 }
 
 pub fn move(event: PointerEvent) {
   if @idle.get(event.id) is some(kind) {
     if kind == :mouse and drag_once_started.running {
-      @idle_mouse_at = place_of(event)
+      @idle_mouse_path.push(place_of(event))
     } else if not speaker.is_awaited {
       take_hold(event.id, place_of(event))
     }
@@ -64,6 +64,13 @@ pub fn move(event: PointerEvent) {
   } else if workshop.is_stroking(event.id) or is_at_hooks(event) {
     workshop.point_at(event.id, hook_near(event))
   }
+}
+
+// A quick pointer may have gone further since its last move.
+pub fn release(event: PointerEvent) {
+  if @idle.get(event.id) == Kind.mouse { @idle_mouse_path.push(place_of(event)) }
+  yard.move_hand(event.id, place_of(event))
+  up(event)
 }
 
 pub fn up(event: PointerEvent) {

@@ -35,7 +35,7 @@ pub view Stage() {
         aria-label="A painted truck, with a fringe of chains along its bumper"
         on.pointerdown={pointers.down(event)}
         on.pointermove={pointers.move(event)}
-        on.pointerup={pointers.up(event)}
+        on.pointerup={pointers.release(event)}
         on.pointercancel={pointers.up(event)}
         // The browser's own menu swallows the release, and then this is all that the page hears.
         on.lostpointercapture={if event.target_is_self { pointers.up(event) }}
@@ -83,7 +83,7 @@ view Glints() {
 }
 
 view Fingers() {
-  for hand in yard.world.hands key hand.id {
+  for i, hand in yard.world.hands key i {
     :brushing(finger) = hand.grip else continue
     <circle class="finger" cx={finger.x} cy={finger.y} r={finger_radius}/>
   }

@@ -150,12 +150,13 @@ action brush_fringe() {
   @world.lift_hand(brushing_hand)
 }
 
-// Makes a whole drag, in a straight line. It takes a second to cross the picture.
-pub action drag(from: Point, to: Point) {
+// Makes a whole drag, through these places. It takes a second to cross the picture.
+pub action drag(path: List<Point>) {
   restart if running
 
+  (from, to) = (path[0], path[path.size - 1])
   @world.put_hand(dragging_hand, from)
-  @world.move_hand(dragging_hand, to)
+  for place in path { @world.move_hand(dragging_hand, place) }
   await play_until(@world.time + (to - from).length() / 1000.0)
   @world.lift_hand(dragging_hand)
 }

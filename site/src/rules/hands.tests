@@ -67,6 +67,26 @@ test "however a pointer goes, it moves a chain that it went through, and is done
   if not came_near { expect farthest == 0.0 }
 }
 
+test "a quick swipe rings each of eight bells at the far end" {
+  var design = Design.bare()
+  for hook in 15..23 {
+    design.hang(hook, Hanging { pendant: Pendant { shape: :bell, cut: 18 }, links: 7 }, false)
+  }
+
+  var world = World(design)
+  (frames, y) = (each(1, 9, 15), each(660.0, 700.0, 745.0))
+  world.put_hand(1, point(-425.0, y))
+  for frame in 1..=frames {
+    _ = watch(edit world, 1)
+    world.move_hand(1, point(-425.0 + 850.0 * F64(frame) / F64(frames), y))
+  }
+
+  world.lift_hand(1)
+  _ = watch(edit world, 120)
+  parties = world.hand_over().flat_map(it => [it.collision.first, it.collision.second])
+  expect Set.of(parties.filter(it => it.piece is :pendant(_)).map(it => it.hook)).size == 8
+}
+
 test "after ten seconds of wild scrubbing, the last stroke is still made, and within a second" {
   var world = lone_chain(22)
   world.put_hand(1, point(0.0, 720.0))

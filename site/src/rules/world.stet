@@ -112,7 +112,9 @@ fn World.step(edit self) -> List<Collision> {
 
   for edit hand in @hands {
     hand.age += 1
-    if hand.stroke() is some((finger, velocity)) { @fringe.brush(finger, velocity) }
+    for _ in 0..hand.strokes_a_step {
+      if hand.stroke() is some((finger, velocity)) { @fringe.brush(finger, velocity) }
+    }
   }
 
   @hands.retain(hand => not hand.is_gone())
@@ -159,7 +161,11 @@ pub fn World.hand_over(edit self) -> List<Entry> {
 
 // A pointer that lands on the truck takes hold of it, unless another has. Elsewhere it brushes.
 pub fn World.put_hand(edit self, id: Int, at: Point) {
-  @hands.retain(hand => hand.id != id and not (hand.is_lifted and hand.grip is :holding(..)))
+  // The pointer's last swipe is still finished.
+  @lift_hand(id)
+  @hands.retain(hand => hand.id != id or hand.is_behind())
+  @hands.retain(hand => not (hand.is_lifted and hand.grip is :holding(..)))
+
   on_truck = @truck.body().point_under(at)
   if on_truck.y >= hook_y or on_truck.x.abs() > half_width {
     @hands.push(Hand { id, grip: Grip.flicking(at), pointer: at })
@@ -172,15 +178,16 @@ pub fn World.is_held(self) -> Bool { @hands.any(hand => hand.grip is :holding(..
 
 pub fn World.move_hand(edit self, id: Int, to: Point) {
   for edit hand in @hands {
-    if hand.id == id and not hand.is_lifted { hand.pointer = to }
+    if hand.id == id and not hand.is_lifted { hand.move(to) }
   }
 }
 
-// Moves a hand while time stands still, without leaving a drag to be made up afterward.
+// Moves a hand while time stands still, without leaving a drag to be made up afterward. What it had
+// swiped before then is still finished.
 pub fn World.slip_hand(edit self, id: Int, to: Point) {
-  for edit hand in @hands {
-    if hand.id == id and not hand.is_lifted { hand.slip(to) }
-  }
+  at = @hands.find_where(hand => hand.id == id and not hand.is_lifted) else return
+  if @hands[at].is_behind() { @hands.push(Hand { ..@hands[at], is_lifted: true }) }
+  @hands[at].slip(to)
 }
 
 pub fn World.lift_hand(edit self, id: Int) {

@@ -21,9 +21,11 @@ PATIENCE = 60
 
 class Files(http.server.SimpleHTTPRequestHandler):
     def do_GET(self):
-        if self.path != "/recorder.js":
-            self.server.before_reply(self.path)
-        super().do_GET()
+        fault = self.path != "/recorder.js" and self.server.before_reply(self.path)
+        if callable(fault):
+            fault(self)
+        else:
+            super().do_GET()
 
     def translate_path(self, path):
         # The page's content policy only lets the audio thread load a script from its own site.
@@ -59,20 +61,25 @@ class Chromium:
         return json.loads(message)
 
     @contextlib.contextmanager
-    def tab(self, path, first_script):
+    def tab(self, path, first_script, is_phone=False):
         """Opens the page with nothing saved, and runs `first_script` before the page's own."""
         context = self.call("Target.createBrowserContext")
         target = self.call("Target.createTarget", url="about:blank", **context)
         tab = Tab(self, self.call("Target.attachToTarget", flatten=True, **target)["sessionId"])
         tab.call("Page.enable")
         tab.call("Page.addScriptToEvaluateOnNewDocument", source=first_script)
+        if is_phone:
+            tab.become_phone()
         tab.visit(path)
         yield tab
         self.call("Target.disposeBrowserContext", **context)
 
     @contextlib.contextmanager
     def network(self, before_reply):
-        """Has the server call `before_reply` with the path of each of the site's files."""
+        """Has the server call `before_reply` with the path of each of the site's files.
+
+        If that returns a function, the function is given the request to answer in place of the file.
+        """
         usual, self.server.before_reply = self.server.before_reply, before_reply
         yield
         self.server.before_reply = usual
@@ -94,6 +101,22 @@ class Tab:
         reply = self.call("Runtime.evaluate", expression=script, returnByValue=True)
         assert "exceptionDetails" not in reply, reply["exceptionDetails"]
         return reply["result"].get("value")
+
+    def become_phone(self, width=390, height=844):
+        self.call("Emulation.setTouchEmulationEnabled", enabled=True)
+        size = {"width": width, "height": height, "deviceScaleFactor": 1, "mobile": True}
+        self.call("Emulation.setDeviceMetricsOverride", **size)
+
+    def signs(self):
+        """The words of each sign that's wholly on the picture, with no scrolling."""
+        return self.value_of("""{
+            const stage = document.querySelector(".stage").getBoundingClientRect();
+            [...document.querySelectorAll(".signs > *")].filter(sign => {
+                const { left, right, top, bottom } = sign.getBoundingClientRect()
+                return left >= Math.max(stage.left, 0) && right <= Math.min(stage.right, innerWidth)
+                    && top >= Math.max(stage.top, 0) && bottom <= Math.min(stage.bottom, innerHeight)
+            }).map(sign => sign.textContent)
+        }""")
 
     def hung_pieces(self):
         pendants = "[...document.querySelectorAll('.hung .pendant')]"
@@ -142,6 +165,9 @@ class Tab:
     def tap_at(self, x, y):
         self.touch("touchStart", (x, y))
         self.touch("touchEnd")
+
+    def tap(self, label):
+        self.tap_at(*self.place_of_button(label))
 
     def press(self, letter):
         for kind in ["keyDown", "keyUp"]:

@@ -125,8 +125,8 @@ def peak(samples):
 
 
 @contextlib.contextmanager
-def listening(chromium, path, first_script=(HERE / "microphone.js").read_text()):
-    with chromium.tab(path, first_script) as tab:
+def listening(chromium, path, first_script=(HERE / "microphone.js").read_text(), is_phone=False):
+    with chromium.tab(path, first_script, is_phone) as tab:
         yield Listener(tab)
 
 

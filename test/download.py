@@ -7,7 +7,7 @@ import sys
 
 sys.dont_write_bytecode = True
 from support.chromium import visiting, wait_until
-from support.listener import listening
+from support.listener import TRIO, listening, stalling
 
 FAILED = ["The sound couldn't be loaded", "Try again", "Play without sound"]
 SILENT = ["The truck is silent, as its sound couldn't be loaded", "Try again"]
@@ -15,6 +15,31 @@ SILENT = ["The truck is silent, as its sound couldn't be loaded", "Try again"]
 
 def busy(request):
     request.send_error(503)
+
+
+def missing(request):
+    request.send_error(404)
+
+
+def dropped(request):
+    request.close_connection = True
+
+
+def answer(request, kind, body, length):
+    request.send_response(200)
+    request.send_header("Content-Type", kind)
+    request.send_header("Content-Length", str(length))
+    request.end_headers()
+    request.wfile.write(body)
+
+
+def cut_short(request):
+    answer(request, "text/javascript", b"const half = ", 9000)
+
+
+def sign_in_page(request):
+    """A hotel's network answers like this."""
+    answer(request, "text/html", b"<p>Sign in", 10)
 
 
 @contextlib.contextmanager
@@ -67,10 +92,76 @@ def a_download_that_always_fails_leaves_a_truck_that_says_it_is_silent(chromium)
         assert page.tally()[1] == 0 and page.tab.signs() == SILENT
 
 
+def however_it_fails_the_truck_is_never_silent_without_the_reason_and_a_way_back(chromium):
+    """Each fault comes twice, and the visitor plays without sound in between, or doesn't."""
+    for turn, fault in enumerate([busy, missing, dropped, cut_short, sign_in_page]):
+        with contextlib.ExitStack() as visit:
+            with failing(chromium, fault) as requests:
+                page = visit.enter_context(listening(chromium, TRIO, is_phone=turn % 2 == 0))
+                wait_for_signs(page, FAILED)
+                page.tab.click("Decorate")
+                page.tab.click("Hang on hook 12")
+                own = page.tab.hung_pieces()
+                for key in "sbdhf":
+                    page.tab.press(key)
+                page.tab.drag((0, 550), (200, 580))
+                assert page.stays_put(0.5) and page.tally() == (0, 0), fault
+
+                if turn < 3:
+                    page.tab.click("Play without sound")
+                    wait_for_signs(page, SILENT)
+                    page.tab.press("b")
+                    wait_until("the pieces met", lambda: page.tally()[0] > 0)
+                    page.wait_until_still()
+
+                before = len(requests)
+                page.tab.click("Try again")
+                wait_until("it asked again", lambda: len(requests) > before)
+                wait_for_signs(page, FAILED)
+                assert not page.says("browser")
+
+            unheard, sounded = page.tally()
+            page.tab.click("Try again")
+            page.wait_until_connected()
+            wait_for_signs(page, [])
+            page.tab.press("h")
+            page.onset()
+            wait_until("all the new ones were sounded", lambda: page.unsounded() == unheard)
+            assert sounded == 0 and page.tab.hung_pieces() == own and len(own) == 4, fault
+
+
+def a_second_try_that_stalls_is_waited_for_like_any_slow_load(chromium):
+    with contextlib.ExitStack() as visit:
+        with failing(chromium, busy):
+            page = visit.enter_context(listening(chromium, "/"))
+            wait_for_signs(page, FAILED)
+
+        with stalling(chromium, lambda path: "audio" in path):
+            page.tab.click("Try again")
+            page.wait_until_it_says("The sound is still loading")
+            wait_for_signs(page, ["Play without sound"])
+
+        wait_for_signs(page, [])
+        page.tab.press("s")
+        page.onset()
+
+
+def every_sign_fits_the_smallest_screens(chromium):
+    for size in [(320, 480), (568, 320)]:
+        with failing(chromium, busy), listening(chromium, "/") as page:
+            page.tab.become_phone(*size)
+            wait_for_signs(page, FAILED)
+            page.tab.tap("Play without sound")
+            wait_for_signs(page, SILENT)
+
+
 with visiting(os.environ["SITE"]) as chromium:
     for check in [
         one_failed_download_is_put_right_by_trying_again,
         a_download_that_always_fails_leaves_a_truck_that_says_it_is_silent,
+        however_it_fails_the_truck_is_never_silent_without_the_reason_and_a_way_back,
+        a_second_try_that_stalls_is_waited_for_like_any_slow_load,
+        every_sign_fits_the_smallest_screens,
     ]:
         check(chromium)
         print("passed:", check.__name__.replace("_", " "), flush=True)

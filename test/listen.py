@@ -122,6 +122,7 @@ def a_page_whose_sound_is_still_loading_says_so(chromium):
 
 
 def a_browser_with_no_sound_says_so_and_the_fringe_still_moves(chromium):
+    signs = ["This browser won't let the page make sound. It may need an https address."]
     for breakage in [
         "delete window.AudioContext",
         # A page that isn't served by https has an AudioContext, but no audio thread.
@@ -130,21 +131,16 @@ def a_browser_with_no_sound_says_so_and_the_fringe_still_moves(chromium):
     ]:
         with listening(chromium, TRIO, first_script=breakage) as page:
             page.flick_disk()
-            warning = "document.querySelector('.listening [role=alert]')?.textContent ?? ''"
-            words = "won't let the page make sound"
-            wait_until("it warned", lambda: words in page.tab.value_of(warning))
+            wait_until("it warned", lambda: page.tab.signs() == signs)
             wait_until("the pieces met", lambda: page.tally()[0] > 0)
             assert page.tally()[1] == 0
 
-        with listening(chromium, "/", first_script=breakage) as page:
-            page.tab.call("Emulation.setTouchEmulationEnabled", enabled=True)
-            page.tab.visit("/")
+        with listening(chromium, "/", first_script=breakage, is_phone=True) as page:
             assert page.tab.value_of("matchMedia('(pointer: coarse)').matches")
-            page.wait_until_it_says(words)
-            assert not page.says("Tap to start")
+            wait_until("it warned", lambda: page.tab.signs() == signs)
             page.tab.tap_at(*page.tab.place_of_button("Press the springs"))
             wait_until("it bounced", lambda: page.tally()[0] > 50)
-            assert page.tab.count(".signs > *") == 0
+            assert page.tab.signs() == signs and page.tab.count(".signs > *") == 1
 
 
 with visiting(os.environ["SITE"]) as chromium:

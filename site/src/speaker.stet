@@ -38,7 +38,13 @@ live is_ready = @is_running and @master is not none
 
 pub live state = Sound {
   is_held_back: not @is_unavailable and not @is_running,
-  is_loading: not @is_unavailable and @master is none,
+  synthesizer: if @is_unavailable {
+    :unsupported
+  } else if @master is none {
+    :loading
+  } else {
+    :loaded
+  },
   wait: @wait,
 }
 
@@ -111,7 +117,7 @@ pub fn start() -> Bool {
   if not @is_awaited { return true }
   ask()
   if not await ends_within(patience, () => await resume()) { return false }
-  await ends_within(moment, () => { await until not @state.is_loading }) and not @is_awaited
+  await ends_within(moment, () => { await until not @state.is_loading() }) and not @is_awaited
 }
 
 fn ends_within(time: Duration, work: concurrent fn()) -> Bool {

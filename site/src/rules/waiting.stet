@@ -4,11 +4,15 @@
 // The visitor may then give up on it.
 pub type Wait = unasked | asked | overdue | given_up
 
-// A browser that has no sound at all is neither holding it back nor loading it.
-pub data Sound { is_held_back: Bool, is_loading: Bool, wait: Wait }
+// It has `failed` if its download did, and is `unsupported` in a browser that could never run it.
+pub type Synthesizer = loading | loaded | failed | unsupported
+
+pub data Sound { is_held_back: Bool, synthesizer: Synthesizer, wait: Wait }
+
+pub fn Sound.is_loading(self) -> Bool { @synthesizer == :loading }
 
 // Whether the truck has to wait for it.
-pub fn Sound.is_awaited(self) -> Bool { (@is_held_back or @is_loading) and @wait != :given_up }
+pub fn Sound.is_awaited(self) -> Bool { (@is_held_back or @is_loading()) and @wait != :given_up }
 
 pub data Visit { has_touch_screen: Bool, is_finger_waiting: Bool, is_truck_moving: Bool }
 
@@ -16,12 +20,18 @@ pub data Notices {
   asks_for_tap: Bool = false,
   says_starting: Bool = false,
   says_loading: Bool = false,
+  says_failed: Bool = false,
+  blames_browser: Bool = false,
   offers_silence: Bool = false,
   says_silent: Bool = false,
 }
 
 pub fn notices_for(sound: Sound, visit: Visit) -> Notices {
-  spec gives_reason = result.asks_for_tap or result.says_starting or result.says_loading
+  spec gives_reason = result.asks_for_tap
+    or result.says_starting
+    or result.says_loading
+    or (result.says_failed and not result.says_silent)
+  spec can_be_heard = sound.synthesizer == :loaded and not sound.is_held_back
 
   // Whoever is kept waiting is told why, and nobody else is.
   claim if sound.wait != :unasked or visit.is_finger_waiting or visit.is_truck_moving {
@@ -30,14 +40,21 @@ pub fn notices_for(sound: Sound, visit: Visit) -> Notices {
 
   // The reason is a true one.
   claim if result.asks_for_tap or result.says_starting { sound.is_held_back }
-  claim if result.says_loading { sound.is_loading }
+  claim if result.says_loading { sound.synthesizer == :loading }
+  claim result.says_failed == (sound.synthesizer == :failed)
+  claim result.blames_browser == (sound.synthesizer == :unsupported)
 
   // Nobody is left stuck, and the truck never goes without its sound unless the page says so.
-  claim result.offers_silence == (sound.is_awaited() and sound.wait == :overdue)
-  claim result.says_silent == ((sound.is_held_back or sound.is_loading) and not sound.is_awaited())
+  claim result.offers_silence
+    == (sound.is_awaited() and (sound.wait == :overdue or sound.synthesizer == :failed))
+  claim result.says_silent == (not can_be_heard and not sound.is_awaited())
+
+  // It goes without only by the visitor's choice, or in a browser that has none.
+  claim result.says_silent
+    == (sound.synthesizer == :unsupported or (sound.wait == :given_up and not can_be_heard))
 
   if not sound.is_awaited() {
-    return Notices { says_silent: sound.is_held_back or sound.is_loading }
+    return Notices { says_silent: sound.is_held_back or sound.is_loading() }
   }
 
   // A mouse needs no tap to begin with, so it isn't asked for one.
@@ -48,7 +65,7 @@ pub fn notices_for(sound: Sound, visit: Visit) -> Notices {
   asks_for_tap = sound.is_held_back and needs_tap
 
   // The synthesizer usually loads before anyone has missed it.
-  says_loading = sound.is_loading
+  says_loading = sound.is_loading()
     and (sound.wait != :unasked
       or visit.is_finger_waiting
       or (visit.is_truck_moving and not sound.is_held_back))

@@ -69,11 +69,11 @@ A voice is the sound of one collision.
   call cut off.
 
 **The truck waits for its sound, and never without saying why and giving a way on.**
-- While the browser holds the sound back, or the synthesizer is loading, nothing moves and nothing
-  is recorded. Pressing, brushing, dragging, starting a drive, combing, striking and flicking do
-  nothing, and aren't saved up. You can still decorate, choose a road or stop a drive, and the truck
-  and fringe answer once they move again. A pointer that's still down then goes on from where it has
-  got to.
+- While the browser holds the sound back, or the synthesizer is loading or couldn't be loaded,
+  nothing moves and nothing is recorded. Pressing, brushing, dragging, starting a drive, combing,
+  striking and flicking do nothing, and aren't saved up. You can still decorate, choose a road or
+  stop a drive, and the truck and fringe answer once they move again. A pointer that's still down
+  then goes on from where it has got to.
 - A click, a key, a tap on a button or a mouse's drag that itself starts the sound does its whole
   job. It's held for up to three seconds while the browser starts the sound, and for a quarter of a
   second more if the synthesizer is loading. A drag that's over by then is made at once.
@@ -82,12 +82,16 @@ A voice is the sound of one collision.
   finger or a moving truck is waiting. Three seconds after a tap, click or key that brought no
   sound, "Play without sound" is offered. That choice lasts until the sound comes, and then only new
   collisions are heard.
+- If the synthesizer's download fails, a sign says so at once, and offers "Try again" and "Play
+  without sound". "Try again" keeps your fringe, and is still offered while you play in silence.
 - Proved: the truck never waits without a sign that gives a true reason, once you've asked for sound
-  or a finger or a moving truck is kept waiting. "Play without sound" is offered exactly when the
-  wait is overdue. If the truck goes on while its sound is held back or loading, a sign says that
-  it's silent.
-- Tested: when the truck waits, the three seconds, that the page knows the state of the sound, and
-  that those signs are drawn.
+  or a finger or a moving truck is kept waiting. "Play without sound" is offered exactly when it's
+  waiting and the wait is overdue or the download has failed.
+- Proved: the truck goes without its sound only by that choice or in a browser that has none, and a
+  sign then says that it's silent. The download is blamed exactly when it has failed, and the
+  browser exactly when it has no sound.
+- Tested: the three seconds, that the page knows the state of the sound and holds the truck by it,
+  what "Try again" does, and that those signs are drawn on the picture.
 
 **It has the tones of the pieces that actually touched.**
 - Proved: each collision in the fringe names the two pieces that touched. A piece counts as a
@@ -171,6 +175,7 @@ Calls and phones are only imitated, and nobody has yet judged the sound by ear.
 | start.py | Sound that's slow to start or held back, and hands that are down meanwhile |
 | interrupt.py | Calls that come while the truck is driven and handled |
 | go_without.py | "Play without sound", and sound that comes afterward |
+| download.py | Five ways for the synthesizer's download to fail, and "Try again" |
 | tune.py | Strikes and flicks, with sound and while it's awaited, and a pointer on Size |
 | shift.py | The pitches after Higher and Lower, and 220 clicks on them during a drive |
 | keep.py | Storage that's nearly full, and another tab's save |

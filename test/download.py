@@ -7,7 +7,10 @@ import sys
 
 sys.dont_write_bytecode = True
 from support.chromium import visiting, wait_until
-from support.listener import TRIO, listening, stalling
+from support.listener import listening, stalling
+
+# A disk that's too far from hook 12 to meet what's hung there.
+LONE = "/?fringe=dp6" + "---" * 22
 
 FAILED = ["The sound couldn't be loaded", "Try again", "Play without sound"]
 SILENT = ["The truck is silent, as its sound couldn't be loaded", "Try again"]
@@ -97,7 +100,7 @@ def however_it_fails_the_truck_is_never_silent_without_the_reason_and_a_way_back
     for turn, fault in enumerate([busy, missing, dropped, cut_short, sign_in_page]):
         with contextlib.ExitStack() as visit:
             with failing(chromium, fault) as requests:
-                page = visit.enter_context(listening(chromium, TRIO, is_phone=turn % 2 == 0))
+                page = visit.enter_context(listening(chromium, LONE, is_phone=turn % 2 == 0))
                 wait_for_signs(page, FAILED)
                 page.tab.click("Decorate")
                 page.tab.click("Hang on hook 12")
@@ -110,9 +113,8 @@ def however_it_fails_the_truck_is_never_silent_without_the_reason_and_a_way_back
                 if turn < 3:
                     page.tab.click("Play without sound")
                     wait_for_signs(page, SILENT)
-                    page.tab.press("b")
-                    wait_until("the pieces met", lambda: page.tally()[0] > 0)
-                    page.wait_until_still()
+                    page.tab.press("h")
+                    wait_until("it was struck", lambda: page.tally() == (1, 0))
 
                 before = len(requests)
                 page.tab.click("Try again")
@@ -127,7 +129,7 @@ def however_it_fails_the_truck_is_never_silent_without_the_reason_and_a_way_back
             page.tab.press("h")
             page.onset()
             wait_until("all the new ones were sounded", lambda: page.unsounded() == unheard)
-            assert sounded == 0 and page.tab.hung_pieces() == own and len(own) == 4, fault
+            assert sounded == 0 and page.tab.hung_pieces() == own and len(own) == 2, fault
 
 
 def a_second_try_that_stalls_is_waited_for_like_any_slow_load(chromium):

@@ -22,7 +22,7 @@ pub view ListeningPost() {
     <p class="tally">
       "{@recorded.with_noun("collision", "collisions")}, {speaker.sounded.with_commas()} sounded"
     </p>
-    <Volume/>
+    if not speaker.is_unavailable { <Volume/> }
   </section>
 }
 
@@ -99,30 +99,24 @@ view Striker() {
 }
 
 view Volume() {
-  if speaker.is_unavailable {
-    <p role="alert" class="alert warning">
-      "This browser won't let the page make sound. It may need an https address."
-    </p>
-  } else {
-    <div class="volume">
-      <button
-        class="icon ghost"
-        aria-label="Mute"
-        data-tip="Mute"
-        data-tip-keys="M"
-        aria-pressed={speaker.is_muted}
-        on.click={speaker.toggle_mute()}
-      >
-        <Icon name={if speaker.is_muted { icons.volume_x } else { icons.volume_2 }}/>
-      </button>
-      <input
-        type="range"
-        aria-label="Volume"
-        min="0"
-        max="100"
-        value={speaker.volume}
-        on.input={speaker.set_volume(value)}
-      />
-    </div>
-  }
+  <div class="volume">
+    <button
+      class="icon ghost"
+      aria-label="Mute"
+      data-tip="Mute"
+      data-tip-keys="M"
+      aria-pressed={speaker.is_muted}
+      on.click={speaker.toggle_mute()}
+    >
+      <Icon name={if speaker.is_muted { icons.volume_x } else { icons.volume_2 }}/>
+    </button>
+    <input
+      type="range"
+      aria-label="Volume"
+      min="0"
+      max="100"
+      value={speaker.volume}
+      on.input={speaker.set_volume(value)}
+    />
+  </div>
 }

@@ -32,9 +32,13 @@ button { height: auto; pointer-events: auto }
 
 .start :global(svg) { width: 1.1em; height: 1.1em }
 
+/* It hangs above the rows, which leaves the first to its button. */
+.failed { position: absolute; bottom: calc(100% + 0.7em) }
+
 /* It keeps its row, so that it can't move out from under a click when the sign above goes. */
-.do-without {
-  grid-row: 2;
+.do-without { grid-row: 2 }
+
+.do-without, .retry {
   min-height: 44px;
   padding: 0.4em 1.1em;
   color: var(--night);
@@ -48,13 +52,16 @@ button { height: auto; pointer-events: auto }
 }
 
 /* This one stays while the truck is played, so it keeps out of the way. */
-.signs:has(.silent) { top: 1% }
+.signs:has(.silent) { top: 1%; grid-template-rows: auto; gap: 0.4em }
 
 p {
+  max-width: 94cqw;
   margin: 0;
   padding: 0.4em 1.1em;
   color: #fff8e7;
   font-weight: 600;
+  text-align: center;
+  text-wrap: balance;
   background: #170d2bee;
   border-radius: 2em;
 }

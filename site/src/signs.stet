@@ -1,4 +1,4 @@
-// The signs on the picture that say why the truck is waiting, and offer a way on.
+// The signs on the picture that say why the truck is waiting or silent, and offer a way on.
 import icons { Icon }
 import ./pointers
 import ./rules/waiting { Visit, notices_for }
@@ -21,13 +21,32 @@ pub view Signs() {
       </button>
     }
     if @notices.says_starting { <p>"Waiting for the browser to start the sound"</p> }
+    if @notices.says_failed and not @notices.says_silent {
+      <p class="failed">"The sound couldn't be loaded"</p>
+      <button class="start" on.click={speaker.try_again()}>
+        <Icon name={icons.rotate_cw}/>"Try again"
+      </button>
+    }
     if @notices.offers_silence {
       <button class="do-without" on.click={speaker.give_up()}>
         <Icon name={icons.volume_x}/>"Play without sound"
       </button>
     }
-    if @notices.says_silent {
-      <p class="silent">"The truck is silent until the sound comes"</p>
-    }
+    if @notices.says_silent { <Silence/> }
   </div>
+}
+
+view Silence() {
+  if @notices.blames_browser {
+    <p class="silent" role="alert">
+      "This browser won't let the page make sound. It may need an https address."
+    </p>
+  } else if @notices.says_failed {
+    <p class="silent">"The truck is silent, as its sound couldn't be loaded"</p>
+    <button class="retry" on.click={speaker.try_again()}>
+      <Icon name={icons.rotate_cw}/>"Try again"
+    </button>
+  } else {
+    <p class="silent">"The truck is silent until the sound comes"</p>
+  }
 }

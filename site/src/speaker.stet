@@ -2,7 +2,7 @@
 import browser
 import sound
 import ./rules/synth { Synth }
-import ./rules/waiting { Sound, Wait }
+import ./rules/waiting { Sound, Synthesizer, Wait }
 import ./yard
 
 // The sound is given this long to start.
@@ -21,7 +21,11 @@ var wait = Wait.unasked
 // How many times the browser has stopped the sound, as a phone does for a call.
 var interruptions = 0
 
-pub var is_unavailable = @audio is none
+// Whether the synthesizer's latest download failed, and how many times it's been tried again.
+var has_failed = false
+var retries = 0
+
+pub live is_unavailable = @audio is none
 pub var is_muted = false
 pub var volume = 85
 
@@ -36,15 +40,19 @@ tested claim @sounded <= yard.world.record.handed_over
 
 live is_ready = @is_running and @master is not none
 
+live synthesizer: Synthesizer = if @is_unavailable {
+  :unsupported
+} else if @has_failed {
+  :failed
+} else if @master is none {
+  :loading
+} else {
+  :loaded
+}
+
 pub live state = Sound {
   is_held_back: not @is_unavailable and not @is_running,
-  synthesizer: if @is_unavailable {
-    :unsupported
-  } else if @master is none {
-    :loading
-  } else {
-    :loaded
-  },
+  synthesizer: @synthesizer,
   wait: @wait,
 }
 
@@ -52,7 +60,10 @@ pub live is_awaited = @state.is_awaited()
 
 fn open_audio() -> AudioContext? {
   if not window.supports("AudioContext") { return none }
-  AudioContext(latency_hint: :interactive) catch _ { return none }
+  context = AudioContext(latency_hint: :interactive) catch _ { return none }
+
+  // A page that isn't served by https has no audio thread.
+  if context.supports("audioWorklet") { context } else { none }
 }
 
 // A mouse allows sound as it goes down. A finger doesn't, so this isn't yet counted as asking.
@@ -81,8 +92,23 @@ pub fn give_up() {
   if @is_awaited { @wait = :given_up }
 }
 
+// A context remembers that a download failed and never asks again, so this takes a new one.
+pub action try_again() {
+  overlap if running
+
+  spent = replace(edit @audio, open_audio())
+  @is_running = false
+  @retries += 1
+  @wait = :asked
+  wake()
+  if spent is some(context) {
+    await context.close() catch _ {}
+  }
+}
+
 task time_the_wait {
   run while @wait == :asked
+  restart on @retries
 
   await sleep(patience)
   @wait = :overdue
@@ -108,7 +134,7 @@ fn resume() {
     await context.resume() catch _ {}
   }
 
-  follow_state(context)
+  follow_state()
 }
 
 // Sound takes a moment to start after the click that allows it. This waits out that moment, and
@@ -140,7 +166,8 @@ pub fn set_volume(percent: Int) {
   @is_muted = false
 }
 
-fn follow_state(context: AudioContext) {
+fn follow_state() {
+  context = @audio else return
   is_now_running = context.state == :running
   if @is_running and not is_now_running { @interruptions += 1 }
   @is_running = is_now_running
@@ -149,18 +176,19 @@ fn follow_state(context: AudioContext) {
 // After an interruption it starts over with a new synthesizer. The old one's voices would ring on
 // whenever the sound came back, long after the collisions that started them.
 task speak {
-  restart on @interruptions
+  restart on @interruptions, @retries
 
+  @has_failed = false
   if @master.take() is some(stale) { stale.disconnect() }
 
   // What was sent to the old one has been cut off with the rest of its ringing.
   @sounded += replace(edit @on_their_way, 0)
   context = @audio else return
-  context.on_statechange(_ => follow_state(context))
-  follow_state(context)
+  context.on_statechange(_ => follow_state())
+  follow_state()
   rate = context.sample_rate
   var (node, synth) = await sound.keep(context, () => Synth(rate), Synth.fill, channels: 2) else {
-    @is_unavailable = true
+    @has_failed = true
     return
   }
 

@@ -11,8 +11,12 @@ pub data Sound { is_held_back: Bool, synthesizer: Synthesizer, wait: Wait }
 
 pub fn Sound.is_loading(self) -> Bool { @synthesizer == :loading }
 
+fn Sound.is_missing(self) -> Bool { @is_held_back or @synthesizer != :loaded }
+
 // Whether the truck has to wait for it.
-pub fn Sound.is_awaited(self) -> Bool { (@is_held_back or @is_loading()) and @wait != :given_up }
+pub fn Sound.is_awaited(self) -> Bool {
+  @is_missing() and @synthesizer != :unsupported and @wait != :given_up
+}
 
 pub data Visit { has_touch_screen: Bool, is_finger_waiting: Bool, is_truck_moving: Bool }
 
@@ -20,6 +24,7 @@ pub data Notices {
   asks_for_tap: Bool = false,
   says_starting: Bool = false,
   says_loading: Bool = false,
+  // This comes with an offer to try again.
   says_failed: Bool = false,
   blames_browser: Bool = false,
   offers_silence: Bool = false,
@@ -53,9 +58,14 @@ pub fn notices_for(sound: Sound, visit: Visit) -> Notices {
   claim result.says_silent
     == (sound.synthesizer == :unsupported or (sound.wait == :given_up and not can_be_heard))
 
+  says_failed = sound.synthesizer == :failed
   if not sound.is_awaited() {
-    return Notices { says_silent: sound.is_held_back or sound.is_loading() }
+    blames_browser = sound.synthesizer == :unsupported
+    return Notices { says_silent: sound.is_missing(), says_failed, blames_browser }
   }
+
+  // No tap or wait would bring it, so the ways on are offered at once.
+  if says_failed { return Notices { says_failed, offers_silence: true } }
 
   // A mouse needs no tap to begin with, so it isn't asked for one.
   needs_tap = visit.has_touch_screen

@@ -19,6 +19,8 @@ fn hung_hooks(tab: BrowserTab) -> List<Int> {
   pendant_places(tab).map(place => 12 + (place.0 / 36.0).round().to_int_clamped())
 }
 
+fn chosen_hook(tab: BrowserTab) -> Text { tab.texts(css(".reading"))[2] }
+
 test "a chosen piece shows its tones, and is hung on the chosen hook and its opposite" {
   tab = open_bare()
   tab.click("Free")
@@ -188,6 +190,25 @@ test "a finger that was hanging changes nothing more once another has chosen Pic
   tab.finger_move(picture(), -180.0, 720.0, finger: 1)
   tab.finger_move(picture(), 180.0, 720.0, finger: 2)
   expect hung_pieces(tab) == pieces and size_in_hand(tab) == "61 mm, E6, Re"
+}
+
+test "the hook that was clicked is still the chosen one when the mouse gets to Flick" {
+  tab = open_decorate()
+  tab.click("Pick up")
+  tab.point_at(picture(), -180.0, 720.0)
+  tab.pointer_down()
+  tab.pointer_up()
+  for x in [-100.0, 40.0, 180.0] { tab.point_at(picture(), x, 680.0) }
+  tab.hover("Flick")
+  expect chosen_hook(tab) == "7 of 23" and tab.is_visible("Holds a 56 mm leaf, D6, on 5 links")
+  tab.click("Flick")
+  wait(100ms)
+  expect place_of_pendant(tab, 6).0 > -177.0 and place_of_pendant(tab, 16).0.is_near(180.0, 0.5)
+
+  tab.point_at(picture(), 288.0, 720.0)
+  expect chosen_hook(tab) == "20 of 23"
+  tab.point_at(picture(), 288.0, 500.0)
+  expect chosen_hook(tab) == "7 of 23"
 }
 
 const one_bell = "bs8{"---".repeat(22)}"

@@ -1,4 +1,5 @@
 import test_tabs { BrowserTab, css, open_blank_tab, open_tab, wait }
+import ./rules/design { Hook }
 import ./rules/patterns { Pattern }
 import ./visiting {
   brush_roughly, drawn_chains, hooks_held_aside, hung_pieces, let_settle, open_decorate, open_page,
@@ -209,6 +210,60 @@ test "the hook that was clicked is still the chosen one when the mouse gets to F
   expect chosen_hook(tab) == "20 of 23"
   tab.point_at(picture(), 288.0, 500.0)
   expect chosen_hook(tab) == "7 of 23"
+}
+
+type Exit = truck | side | panel
+
+type Pointing =
+  | pass_under(Hook)
+  | leave_by(Exit)
+  | drag(from: Hook, to: Hook)
+  | drag_finger(from: Hook, to: Hook)
+  | slide(Hook)
+  | reopen
+
+type Pointings = List<Pointing> where it.size <= 10
+
+fn under(hook: Hook) -> F64 { 36.0 * F64(hook - 11) }
+
+test "the chosen hook is the one that the mouse is under, or else the last that was meant" (
+  is_picking_up: Bool,
+  steps: Pointings,
+) {
+  set_time_limit(240s)
+  tab = open_decorate(address: "/?fringe={"---".repeat(23)}")
+  tab.click(if is_picking_up { "Pick up" } else { "Remove" })
+  var meant = 11
+  for step in steps + [Pointing.pass_under(20), :leave_by(:panel)] {
+    match step {
+      :pass_under(hook) => tab.point_at(picture(), under(hook), 720.0)
+      :leave_by(:truck) => tab.point_at(picture(), 0.0, 500.0)
+      :leave_by(:side) => tab.point_at(picture(), 470.0, 720.0)
+      :leave_by(:panel) => tab.hover("Hook")
+      :drag(from, to) => {
+        tab.point_at(picture(), under(from), 720.0)
+        tab.pointer_down()
+        tab.point_at(picture(), under(to), 720.0)
+        tab.pointer_up()
+        meant = to
+      }
+      :drag_finger(from, to) => {
+        tab.finger_down(picture(), under(from), 720.0)
+        tab.finger_move(picture(), under(to), 720.0)
+        tab.finger_up()
+        meant = to
+      }
+      :slide(hook) => {
+        tab.hover("Hook")
+        tab.type("Hook", "{hook}")
+        meant = hook
+      }
+      :reopen => for panel in ["Play", "Decorate"] { tab.click(panel) }
+    }
+
+    chosen = if step is :pass_under(hook) { hook } else { meant }
+    expect chosen_hook(tab) == "{chosen + 1} of 23"
+  }
 }
 
 const one_bell = "bs8{"---".repeat(22)}"

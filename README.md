@@ -20,7 +20,9 @@ It's a web page written in Stet, whose pages are experimental. It has only been 
   the truck.
 - **Decorate.** Choose a leaf, a disk or a bell, its size and its chain, and tap or drag along the
   fringe to hang it. The panel says what hangs on the chosen hook. "Pick up" copies that into your
-  hand, and the next tap hangs it. Until then your hand is empty, as it is with "Remove".
+  hand, and the next tap hangs it. Until then your hand is empty, as it is with "Remove". A mouse
+  chooses the hook that it's under. When it leaves the fringe, the choice goes back to the hook that
+  you last clicked, dragged to or set with "Hook".
 - **Tune by ear.** "Hear it", or H, taps the piece in hand with a steel striker. So does choosing a
   shape, moving Size or picking a piece up. "Flick", or F, swings the chosen hook's pendant toward
   the middle, and the middle one to the right. H and F work only in Decorate.
@@ -164,6 +166,7 @@ A voice is the sound of one collision.
 **Hanging a piece changes only the hooks that you chose.**
 - Proved: hanging on one hook changes that hook, and its opposite if asked to, and no other.
 - Tested: that a tap or a drag hangs the piece in hand on the right hooks, and follows "Both sides".
+  Also which hook is chosen, however a mouse or a finger comes and goes.
 
 Page tests don't run the audio thread and can't stop the sound, so the scripts in test/ work the
 built page in Chromium, and record what it sends to the loudspeaker. They need Python 3.10 or later.

@@ -17,11 +17,15 @@ type Kind = mouse | finger
 var idle = Map<Int, Kind>()
 var idle_mouse_path = List<Point>()
 
+// The pointers that came down at the hooks, whether or not they're hanging anything.
+var choosing = Set<Int>()
+
 pub live is_finger_waiting = @idle.any((_, kind) => kind == :finger)
 
 pub fn down(event: PointerEvent) {
   if event.button != 0 { return }
   if is_at_hooks(event) {
+    @choosing.add(event.id)
     workshop.begin_stroke(event.id, hook_near(event))
   } else if not speaker.is_awaited {
     take_hold(event.id, place_of(event))
@@ -61,9 +65,15 @@ pub fn move(event: PointerEvent) {
     }
   } else if yard.world.hands.any(hand => hand.id == event.id and not hand.is_lifted) {
     yard.move_hand(event.id, place_of(event))
-  } else if workshop.is_stroking(event.id) or is_at_hooks(event) {
-    workshop.point_at(event.id, hook_near(event))
+  } else if workshop.is_stroking(event.id) or (@choosing.has(event.id) and is_at_hooks(event)) {
+    workshop.drag_to(event.id, hook_near(event))
+  } else if not event.touch {
+    workshop.hover(if is_at_hooks(event) { hook_near(event) } else { none })
   }
+}
+
+pub fn leave(event: PointerEvent) {
+  if not event.touch { workshop.hover(none) }
 }
 
 // A quick pointer may have gone further since its last move.
@@ -75,6 +85,7 @@ pub fn release(event: PointerEvent) {
 
 pub fn up(event: PointerEvent) {
   _ = @idle.swap_remove(event.id)
+  _ = @choosing.swap_remove(event.id)
   yard.lift_hand(event.id)
   workshop.end_stroke(event.id)
 }
@@ -84,6 +95,7 @@ task forget_on_blur {
   loop {
     await Window.wait_for(["blur"])
     @idle.clear()
+    @choosing.clear()
   }
 }
 

@@ -36,6 +36,7 @@ pub view Stage() {
         on.pointerdown={pointers.down(event)}
         on.pointermove={pointers.move(event)}
         on.pointerup={pointers.release(event)}
+        on.pointerleave={pointers.leave(event)}
         on.pointercancel={pointers.up(event)}
         // The browser's own menu swallows the release, and then this is all that the page hears.
         on.lostpointercapture={if event.target_is_self { pointers.up(event) }}

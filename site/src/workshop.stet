@@ -32,7 +32,11 @@ pub var was_changed_here = false
 // Whether a pointer on the fringe hangs pieces, where it would otherwise brush.
 pub var is_open = false
 
-pub var hook: Hook = middle_hook
+// The hook that was last clicked, dragged to or set. A mouse chooses another only while it's there.
+var meant_hook: Hook = middle_hook
+var hovered_hook: Hook? = none
+pub live hook: Hook = @hovered_hook else @meant_hook
+
 pub var is_mirrored = true
 
 pub live on_hook = @plan.hooks[@hook]
@@ -114,8 +118,17 @@ pub fn set_size(stop: Int) {
 
 pub fn set_raag(chosen: Raag) { change_to(@plan.tuned_to(chosen)) }
 pub fn set_links(chosen: Int) { @bench.set_links(chosen) }
-pub fn set_hook(chosen: Int) { @hook = chosen }
 pub fn set_mirrored(chosen: Bool) { @is_mirrored = chosen }
+
+pub fn set_hook(chosen: Int) {
+  @meant_hook = chosen
+  @hovered_hook = none
+}
+
+// A pointer with no button down is under this hook, or has left the fringe.
+pub fn hover(at: Hook?) {
+  if @stroke is none { @hovered_hook = at }
+}
 
 pub fn shift(direction: Direction) {
   claim never uses yard.strike
@@ -146,17 +159,17 @@ pub fn change_to(next: Design) {
 }
 
 pub fn begin_stroke(pointer: Int, at: Hook) {
-  @hook = at
+  set_hook(at)
   if @is_picking_up {
     pick_up()
   } else {
     @stroke = Stroke { pointer }
-    point_at(pointer, at)
+    drag_to(pointer, at)
   }
 }
 
 // A quick drag skips hooks between one event and the next, so those are hung too.
-pub fn point_at(pointer: Int, at: Hook) {
+pub fn drag_to(pointer: Int, at: Hook) {
   if @stroke is some(stroke) {
     if stroke.pointer != pointer { return }
     next = @bench.hung_between(@hook, at, @is_mirrored)
@@ -167,7 +180,7 @@ pub fn point_at(pointer: Int, at: Hook) {
     }
   }
 
-  @hook = at
+  set_hook(at)
 }
 
 pub fn is_stroking(pointer: Int) -> Bool { @stroke?.pointer == pointer }

@@ -1,9 +1,10 @@
+import random
 import test_tabs { BrowserTab, css, open_blank_tab, open_tab, wait }
 import ./rules/design { Hook }
 import ./rules/patterns { Pattern }
 import ./visiting {
   brush_roughly, drawn_chains, hooks_held_aside, hung_pieces, let_settle, open_decorate, open_page,
-  pendant_places, picture, place_of_pendant, size_in_hand, tally,
+  pendant_places, picture, place_of_pendant, size_in_hand, start_sound, tally,
 }
 
 with test_tabs
@@ -195,6 +196,7 @@ test "a finger that was hanging changes nothing more once another has chosen Pic
 
 test "the hook that was clicked is still the chosen one when the mouse gets to Flick" {
   tab = open_decorate()
+  start_sound(tab)
   tab.click("Pick up")
   tab.point_at(picture(), -180.0, 720.0)
   tab.pointer_down()
@@ -222,19 +224,32 @@ type Pointing =
   | slide(Hook)
   | reopen
 
-type Pointings = List<Pointing> where it.size <= 10
+// A page is slow to open, so one long session takes the place of many generated ones.
+fn random_pointings(count: Int) -> List<Pointing> {
+  var dice = random.new(4), steps = List<Pointing>()
+  for _ in 0..count {
+    (one, other) = (dice.below(23), dice.below(23))
+    steps.push(match dice.below(10) {
+      0..=2 => :pass_under(one)
+      3..=5 => :leave_by(Exit.all[dice.below(3)])
+      6 => :drag(one, other)
+      7 => :drag_finger(one, other)
+      8 => :slide(one)
+      else => :reopen
+    })
+  }
+
+  steps
+}
 
 fn under(hook: Hook) -> F64 { 36.0 * F64(hook - 11) }
 
-test "the chosen hook is the one that the mouse is under, or else the last that was meant" (
-  is_picking_up: Bool,
-  steps: Pointings,
-) {
+test "the chosen hook is the one that the mouse is under, or else the last that was meant" {
   set_time_limit(240s)
   tab = open_decorate(address: "/?fringe={"---".repeat(23)}")
-  tab.click(if is_picking_up { "Pick up" } else { "Remove" })
+  tab.click(each("Pick up", "Remove"))
   var meant = 11
-  for step in steps + [Pointing.pass_under(20), :leave_by(:panel)] {
+  for step in random_pointings(150) {
     match step {
       :pass_under(hook) => tab.point_at(picture(), under(hook), 720.0)
       :leave_by(:truck) => tab.point_at(picture(), 0.0, 500.0)

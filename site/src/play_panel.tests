@@ -38,7 +38,10 @@ test "pressing and brushing again at once leaves no hand behind" {
 }
 
 // How far the truck's body is drawn below its place, in percent of the picture's height.
-fn body_drop(tab: BrowserTab) -> F64 {
+fn body_drop(tab: BrowserTab) -> F64 { body_shift(tab).1 }
+
+// How far it's drawn to the right too.
+fn body_shift(tab: BrowserTab) -> (F64, F64) {
   style = tab.attribute(css(".layer:has(#chevrons)"), "style") else ""
   numbers = style
     .replace("%", " ")
@@ -47,7 +50,27 @@ fn body_drop(tab: BrowserTab) -> F64 {
     .words()
     .list()
     .filter_map(word => word.to_float())
-  numbers.get(1) else 0.0
+  (numbers.get(0) else 0.0, numbers.get(1) else 0.0)
+}
+
+test "a drag parks the truck in the same place, however soon after S it begins" {
+  set_time_limit(120s)
+  (delay, hold) = each((700ms, 1s), (250ms, 1s), (100ms, 0s))
+  tab = open_page()
+  start_sound(tab)
+  wait(1s)
+  tab.press("s")
+  wait(delay)
+  tab.point_at(picture(), 0.0, 400.0)
+  tab.pointer_down()
+  wait(hold)
+  tab.point_at(picture(), 200.0, 400.0)
+  wait(2s)
+  tab.pointer_up()
+  wait(1s)
+
+  // The truck goes 250, and a fifth of that shows, in a picture that's 1000 wide.
+  expect body_shift(tab).0.is_near(5.0, 0.001)
 }
 
 test "a truck that's dragged into a rut sinks by half the road's depth" {

@@ -121,3 +121,34 @@ test "in a tap or a slow drag, the finger makes up 22 times its distance from th
   _ = world.advance(tick)
   expect world.hands.is_empty()
 }
+
+type Pointer = Int where 0 <= it <= 2
+type Touch = down(Pointer) | shift(Pointer, by: i8) | up(Pointer)
+type Touches = List<(Touch, Frames)> where it.size <= 12
+
+test "whatever other hands did, the last that's left on the truck drags it from where it stands" (
+  before: Touches,
+  after: Touches,
+) {
+  var world = World(Design.bare())
+  for round, touches in [before, after] {
+    for (touch, frames) in touches {
+      match touch {
+        :down(id) => world.put_hand(id, point(0.0, 400.0))
+        :shift(id, by) => world.move_hand(id, point(F64(by) / 8.0, 400.0))
+        :up(id) => world.lift_hand(id)
+      }
+
+      _ = watch(edit world, 4 * frames)
+    }
+
+    if round == 0 { world.put_hand(9, point(0.0, 400.0)) }
+  }
+
+  for id in 0..=2 { world.lift_hand(id) }
+  _ = watch(edit world, 120)
+  stood = world.truck.x()
+  world.move_hand(9, point(40.0, 400.0))
+  _ = watch(edit world, 120)
+  expect world.truck.x().is_near(stood + 50.0, 1e-6)
+}

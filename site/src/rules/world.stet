@@ -161,6 +161,9 @@ pub fn World.hand_over(edit self) -> List<Entry> {
 
 // A pointer that lands on the truck takes hold of it, unless another has. Elsewhere it brushes.
 pub fn World.put_hand(edit self, id: Int, at: Point) {
+  // No pointer that comes down is ignored.
+  claim @hands.last() is some(hand) and hand.id == id and not hand.is_lifted
+
   // The pointer's last swipe is still finished.
   @lift_hand(id)
   @hands.retain(hand => hand.id != id or hand.is_behind())

@@ -14,7 +14,8 @@ It's a web page written in Stet, whose pages are experimental. It has only been 
 - **Play.** Push down on the truck and let go, drag it sideways over the ruts, or drag through the
   chains. The buttons do the same, and so do the keys S, D and B. M mutes. Rough handling tangles
   the chains until a jolt frees them or you comb them out. Only a pointer can choose how hard to
-  press and where to park.
+  press and where to park. A hand on the truck takes over from "Press the springs" at once, and from
+  another hand when that lets go.
 - **Tangles.** A knot counts as a tangle at once, and two crossed chains once the fringe is still.
   One click of "Comb out" frees them all, and they don't tangle again until you handle the chains or
   the truck.
@@ -135,6 +136,10 @@ A voice is the sound of one collision.
 - The brush follows the pointer's whole path, however soon you let go or press again. It may trail
   the pointer, and is done within a second of the release.
 - Tested: all of that, on strokes of any speed and shape, and that chains out of reach stay put.
+
+**A hand that's put on the truck takes hold, once the truck is free if not before.**
+- Proved: every pointer that's put down on the truck or in the chains is given a hand.
+- Tested: that it gets its turn, and then drags the truck from where that stands.
 
 **Each strike is one recorded collision, and the striker moves only for what's done in this tab.**
 - Proved: a strike records one collision, between the striker and a pendant, which then sounds like

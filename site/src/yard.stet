@@ -123,7 +123,7 @@ action press_springs() {
 
   @presses += 1
   at = @world.truck.body().shift + point(if @presses % 2 == 0 { -40.0 } else { 40.0 }, 400.0)
-  @world.put_hand(pressing_hand, at)
+  @world.put_hand(pressing_hand, at, gives_way: true)
   await play_until(@world.time + 0.38)
   @world.lift_hand(pressing_hand)
 }

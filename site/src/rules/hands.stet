@@ -1,4 +1,5 @@
-// The pointers that are on the picture. One may hold the truck, and any others brush the fringe.
+// The pointers that are on the picture. Of those on the truck, the first to come holds it and the
+// others wait their turn. The rest brush the fringe.
 import ./space { Point, point, tick }
 import ./truck { Handling }
 
@@ -30,6 +31,8 @@ pub data Hand {
   strokes_a_step: Int = 1,
   age: Int = 0,
   is_lifted: Bool = false,
+  // Whether it lets go of the truck as soon as another hand lands there.
+  gives_way: Bool = false,
 }
 
 pub fn Hand.is_gone(self) -> Bool { @is_lifted and @age >= shortest_touch and not @is_behind() }
@@ -60,6 +63,12 @@ pub fn Hand.handling(self) -> Handling? {
   :holding(from, press_x, truck_x) = @grip else return none
   moved = @pointer - from
   Handling { press: resting_press + 0.5 * moved.y, press_x, toward: truck_x + 1.25 * moved.x }
+}
+
+// While another hand pulls the truck `toward` there, this one's drag doesn't count. So the truck
+// doesn't lurch when its turn comes.
+pub fn Hand.wait_turn(edit self, toward: F64) {
+  if @grip is :holding(_, press_x, _) { @grip = :holding(@pointer, press_x, toward) }
 }
 
 // Moves a brushing finger on by one stroke. If it's moving, this gives its place and its velocity.

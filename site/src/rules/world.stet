@@ -110,8 +110,11 @@ fn World.step(edit self) -> List<Collision> {
   @axle = @truck.axle(@road)
   if @is_driving or @is_held() { @fringe.handle() }
 
-  for edit hand in @hands {
+  holder = @hands.find_where(hand => hand.grip is :holding(..))
+  for i in 0..@hands.size {
+    edit hand = @hands[i]
     hand.age += 1
+    if holder != i { hand.wait_turn(@toward) }
     for _ in 0..hand.strokes_a_step {
       if hand.stroke() is some((finger, velocity)) { @fringe.brush(finger, velocity) }
     }
@@ -159,8 +162,9 @@ pub fn World.hand_over(edit self) -> List<Entry> {
   @record.hand_over()
 }
 
-// A pointer that lands on the truck takes hold of it, unless another has. Elsewhere it brushes.
-pub fn World.put_hand(edit self, id: Int, at: Point) {
+// A pointer that lands on the truck takes hold of it, once those that came before have let go.
+// Elsewhere it brushes.
+pub fn World.put_hand(edit self, id: Int, at: Point, gives_way: Bool = false) {
   // No pointer that comes down is ignored.
   claim @hands.last() is some(hand) and hand.id == id and not hand.is_lifted
 
@@ -172,8 +176,9 @@ pub fn World.put_hand(edit self, id: Int, at: Point) {
   on_truck = @truck.body().point_under(at)
   if on_truck.y >= hook_y or on_truck.x.abs() > half_width {
     @hands.push(Hand { id, grip: Grip.flicking(at), pointer: at })
-  } else if not @is_held() {
-    @hands.push(Hand { id, grip: :holding(at, on_truck.x, @truck.x()), pointer: at })
+  } else {
+    @hands.retain(hand => not hand.gives_way)
+    @hands.push(Hand { id, grip: :holding(at, on_truck.x, @truck.x()), pointer: at, gives_way })
   }
 }
 

@@ -70,10 +70,24 @@ test "one hand holds the truck while another brushes, and a third can't take the
   world.put_hand(3, point(100.0, 400.0))
   world.move_hand(3, point(300.0, 400.0))
   _ = play(edit world, 1.0)
-  expect world.hands.map(hand => hand.id) == [1, 2] and world.truck.x() == 0.0
+  expect world.hands.map(hand => hand.id) == [1, 2, 3] and world.truck.x() == 0.0
   world.lift_hand(2)
   _ = play(edit world, 0.1)
-  expect world.hands.map(hand => hand.id) == [1]
+  expect world.hands.map(hand => hand.id) == [1, 3]
+
+  // What the third dragged while it waited isn't made up when its turn comes.
+  world.lift_hand(1)
+  _ = play(edit world, 1.0)
+  expect world.is_held() and world.truck.x() == 0.0
+}
+
+test "a press gives way to a hand on the truck, but not to one in the fringe" {
+  var world = garland()
+  world.put_hand(1, point(40.0, 400.0), gives_way: true)
+  world.put_hand(2, point(0.0, 740.0))
+  expect world.hands.map(hand => hand.id) == [1, 2]
+  world.put_hand(3, point(0.0, 400.0))
+  expect world.hands.map(hand => hand.id) == [2, 3]
 }
 
 test "a hand that slips drags nothing, and its next move counts from where it slipped to" {

@@ -6,7 +6,7 @@ import ./contact {
 import ./forces { push_apart, rebound }
 import ./design { Design, Hook, hook_count }
 import ./space { Point, tick }
-import ./strand { Bead, Strand }
+import ./strand { Bead, Strand, hook_place }
 import ./tangles { Tangles }
 import ./truck { Pose }
 
@@ -35,11 +35,16 @@ pub type Fringe {
 }
   claim @strands.size == hook_count
   claim if @is_still { is_motionless(@strands) }
-  // A still fringe that has no tangles hangs straight.
   claim if @is_still and @tangles.count() == 0 {
-    every strand in @strands { not strand.is_aside(@pose) }
+    every strand in @strands { hangs_straight(strand, @pose) }
   }
   claim @is_still or 0 <= @left_alone_for < longest_swing
+
+// No link or pendant is over 3 units from straight below the hook.
+spec fn hangs_straight(strand: Strand, pose: Pose) -> Bool {
+  hook = pose.place(hook_place(strand.hook))
+  every bead in strand.beads { not ((bead.position.x - hook.x).abs() > 3.0) }
+}
 
 pub fn Fringe.new(design: Design) -> Fringe {
   var fringe = Fringe { strands: List.filled_by(hook_count, hook => Strand.bare(hook)) }

@@ -95,8 +95,6 @@ fn Tangles.crossings_among(self, strands: [Strand], contacts: [Contact]) -> List
 // Whether a chain at rest is out to one side with nothing to keep it there. Only a tangle can do
 // that, by a knot in the chain, or by putting another pendant in its way.
 pub fn Tangles.leaves_in_air(self, strands: [Strand], strand: Strand, pose: Pose) -> Bool {
-  claim if @count() == 0 { result == strand.is_aside(pose) }
-
   if not strand.is_aside(pose) { return false }
   if @count() == 0 { return true }
   if @pairs.any(knot => knot.involves(strand.hook)) { return false }

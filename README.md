@@ -184,6 +184,7 @@ Calls and phones are only imitated, and nobody has yet judged the sound by ear.
 | interrupt.py | Calls that come while the truck is driven and handled |
 | go_without.py | "Play without sound", and sound that comes afterward |
 | download.py | Five ways for the synthesizer's download to fail, and "Try again" |
+| comb.py | A brush and a combing, through to silence |
 | tune.py | Strikes and flicks, with sound and while it's awaited, and a pointer on Size |
 | shift.py | The pitches after Higher and Lower, and 220 clicks on them during a drive |
 | keep.py | Storage that's nearly full, and another tab's save |

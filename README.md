@@ -45,6 +45,13 @@ It's a web page written in Stet, whose pages are experimental. It has only been 
 - **In two tabs,** the other's change appears without a swing. In a moving fringe, each new pendant
   takes over the old one's speed. In a still one, a chain that's freed from a tangle hangs straight.
 
+## Limits
+
+- A ready-made fringe replaces yours like any other change, and Undo is the only way back.
+- In a raag, Higher and Lower go by its notes, though that changes the tune.
+- A new "Your fringe" button moves what's below it.
+- The picture shrinks at high zoom, and the letter keys need a Latin layout.
+
 ## The rules that it keeps
 
 The proofs cover the steps that move the fringe, make the sound and change a design. Which step each
@@ -83,16 +90,17 @@ A voice is the sound of one collision.
   Strikes that are held together make one, on what's in hand by then, if Decorate is still open.
 - "Tap to start" shows while the sound is held back: always on a touch screen, and elsewhere if a
   finger or a moving truck is waiting. Three seconds after a tap, click or key that brought no
-  sound, "Play without sound" is offered. That choice lasts until the sound comes, and then only new
-  collisions are heard.
-- If the synthesizer's download fails, a sign says so at once, and offers "Try again" and "Play
-  without sound". "Try again" keeps your fringe, and is still offered while you play in silence.
+  sound, "Play without sound" is offered. That choice lasts until the sound comes or you try again,
+  and then only new collisions are heard.
+- If the synthesizer's download fails, a sign says so in place of those, and at once offers "Try
+  again" and "Play without sound". "Try again" keeps your fringe, and is still offered while you
+  play in silence.
 - Proved: the truck never waits without a sign that gives a true reason, once you've asked for sound
   or a finger or a moving truck is kept waiting. "Play without sound" is offered exactly when it's
   waiting and the wait is overdue or the download has failed.
-- Proved: the truck goes without its sound only by that choice or in a browser that has none, and a
-  sign then says that it's silent. The download is blamed exactly when it has failed, and the
-  browser exactly when it has no sound.
+- Proved: Mute and Volume aside, the truck goes without its sound only by that choice or in a
+  browser that has none, and a sign then says that it's silent. The download is blamed exactly when
+  it has failed, and the browser exactly when it has no sound.
 - Tested: the three seconds, that the page knows the state of the sound and holds the truck by it,
   what "Try again" does, and that those signs are drawn on the picture.
 
@@ -138,8 +146,8 @@ A voice is the sound of one collision.
 - Tested: all of that, on strokes of any speed and shape, and that chains out of reach stay put.
 
 **A hand that's put on the truck takes hold, once the truck is free if not before.**
-- Proved: every pointer that's put down on the truck or in the chains is given a hand.
-- Tested: that it gets its turn, and then drags the truck from where that stands.
+- Proved: a hand isn't turned away as it lands, whatever else is on the truck.
+- Tested: that it stays, gets its turn, and then drags the truck from where that stands.
 
 **Each strike is one recorded collision, and the striker moves only for what's done in this tab.**
 - Proved: a strike records one collision, between the striker and a pendant, which then sounds like

@@ -1,5 +1,8 @@
 # Reviews
 
+Bugs 1 to 5 below are mended, and so is question 3. The owner settled the other questions, which
+README.md gives as limits.
+
 ## 2027-01-09, at cbd7f8b
 
 I worked the built page in Chromium, and recorded its sound. I tried Higher and Lower with Undo and

@@ -78,7 +78,7 @@ class Chromium:
     def network(self, before_reply):
         """Has the server call `before_reply` with the path of each of the site's files.
 
-        If that returns a function, the function is given the request to answer in place of the file.
+        If that returns a function, the function answers the request in place of the file.
         """
         usual, self.server.before_reply = self.server.before_reply, before_reply
         yield
@@ -114,7 +114,8 @@ class Tab:
             [...document.querySelectorAll(".signs > *")].filter(sign => {
                 const { left, right, top, bottom } = sign.getBoundingClientRect()
                 return left >= Math.max(stage.left, 0) && right <= Math.min(stage.right, innerWidth)
-                    && top >= Math.max(stage.top, 0) && bottom <= Math.min(stage.bottom, innerHeight)
+                    && top >= Math.max(stage.top, 0)
+                    && bottom <= Math.min(stage.bottom, innerHeight)
             }).map(sign => sign.textContent)
         }""")
 

@@ -119,6 +119,7 @@ pub spec fn Fringe.is_hung_with(self, design: Design) -> Bool {
 fn Fringe.straighten(edit self, hook: Hook) {
   proved require not @is_still
   claim if is_motionless(old @strands) { is_motionless(@strands) }
+  claim every at in 0..hook_count { @strands[at].hanging == old @strands[at].hanging }
 
   if @strands[hook].hanging is some(hanging) { @strands[hook] = Strand(hook, hanging, @pose) }
   @tangles.free(hook)
@@ -255,6 +256,8 @@ fn Fringe.wake(edit self) {
 
 fn Fringe.come_to_rest(edit self) {
   proved require not @is_still
+  claim @is_still and identical(@pose, old @pose)
+  claim every at in 0..hook_count { @strands[at].hanging == old @strands[at].hanging }
 
   for edit strand in @strands {
     for edit bead in strand.beads { bead.velocity = Point.zero() }
@@ -264,6 +267,7 @@ fn Fringe.come_to_rest(edit self) {
   @tangles.come_to_rest(@strands)
   while @strands.find_where(it => @tangles.leaves_in_air(@strands, it, @pose)) is some(hook) {
     invariant is_motionless(@strands) and not @is_still
+    invariant every at in 0..hook_count { @strands[at].hanging == old @strands[at].hanging }
 
     @straighten(hook)
   }

@@ -266,6 +266,7 @@ fn Fringe.come_to_rest(edit self) {
   // A chain that nothing holds aside is hung straight, since it won't swing there now.
   @tangles.come_to_rest(@strands)
   while @strands.find_where(it => @tangles.leaves_in_air(@strands, it, @pose)) is some(hook) {
+    // A straightened chain is at rest too, and has the same pieces.
     invariant is_motionless(@strands) and not @is_still
     invariant every at in 0..hook_count { @strands[at].hanging == old @strands[at].hanging }
 

@@ -51,6 +51,8 @@ It's a web page written in Stet, whose pages are experimental. It has only been 
 - In a raag, Higher and Lower go by its notes, though that changes the tune.
 - A new "Your fringe" button moves what's below it.
 - The picture shrinks at high zoom, and the letter keys need a Latin layout.
+- While the sound is slow to start, a second mouse drag replaces a first that's still waiting.
+- Very fast scrubbing to and fro barely moves the fringe.
 
 ## The rules that it keeps
 
@@ -89,9 +91,10 @@ A voice is the sound of one collision.
   second more if the synthesizer is loading. A drag that's over by then is made at once.
   Strikes that are held together make one, on what's in hand by then, if Decorate is still open.
 - "Tap to start" shows while the sound is held back: always on a touch screen, and elsewhere if a
-  finger or a moving truck is waiting. Three seconds after a tap, click or key that brought no
-  sound, "Play without sound" is offered. That choice lasts until the sound comes or you try again,
-  and then only new collisions are heard.
+  finger or a moving truck is waiting. Otherwise a click or a key that brings no sound shows
+  "Waiting for the browser to start the sound". Three seconds after such a tap, click or key, "Play
+  without sound" is offered. That choice lasts until the sound comes or you try again, and then only
+  new collisions are heard.
 - If the synthesizer's download fails, a sign says so in place of those, and at once offers "Try
   again" and "Play without sound". "Try again" keeps your fringe, and is still offered while you
   play in silence.

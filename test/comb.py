@@ -1,15 +1,10 @@
 #!/usr/bin/env python3
 """Tangles the built page's fringe and combs it out, and listens to the end."""
-import os
 import sys
 
 sys.dont_write_bytecode = True
-from support.chromium import visiting, wait_until
+from support.chromium import run, wait_until
 from support.listener import listening, peak
-
-HELD_ASIDE = """[...document.querySelectorAll(".hung .pendant")]
-    .map((it, hook) => it.transform.baseVal[0].matrix.e - 36 * (hook - 11))
-    .filter(offset => Math.abs(offset) > 3).length"""
 
 
 def a_combed_fringe_hangs_straight_and_ends_in_silence(chromium):
@@ -17,7 +12,7 @@ def a_combed_fringe_hangs_straight_and_ends_in_silence(chromium):
         page.start_sound()
 
         # The frames come as they will, and so a brush doesn't always leave a tangle.
-        while not page.tab.value_of(HELD_ASIDE):
+        while not page.hooks_held_aside():
             before, _ = page.tally()
             assert before < 20_000, "no brush left a tangle"
             page.tab.click("Brush the fringe")
@@ -28,11 +23,9 @@ def a_combed_fringe_hangs_straight_and_ends_in_silence(chromium):
         page.tab.click("Comb out")
         page.wait_until_it_says("No tangles")
         page.wait_until_still()
-        assert page.tab.value_of(HELD_ASIDE) == 0 and page.says("No tangles")
+        assert page.hooks_held_aside() == [] and page.says("No tangles")
         wait_until("it fell silent", lambda: peak(page.samples(page.now(), 1)) == 0)
         assert page.unsounded() == 0, page.tally()
 
 
-with visiting(os.environ["SITE"]) as chromium:
-    a_combed_fringe_hangs_straight_and_ends_in_silence(chromium)
-    print("passed: a combed fringe hangs straight and ends in silence", flush=True)
+run(a_combed_fringe_hangs_straight_and_ends_in_silence)

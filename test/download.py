@@ -2,11 +2,10 @@
 """Opens the built page while the download of its synthesizer fails."""
 import contextlib
 import math
-import os
 import sys
 
 sys.dont_write_bytecode = True
-from support.chromium import visiting, wait_until
+from support.chromium import run, wait_until
 from support.listener import listening, stalling
 
 # A disk that's too far from hook 12 to meet what's hung there.
@@ -157,13 +156,10 @@ def every_sign_fits_the_smallest_screens(chromium):
             wait_for_signs(page, SILENT)
 
 
-with visiting(os.environ["SITE"]) as chromium:
-    for check in [
-        one_failed_download_is_put_right_by_trying_again,
-        a_download_that_always_fails_leaves_a_truck_that_says_it_is_silent,
-        however_it_fails_the_truck_is_never_silent_without_the_reason_and_a_way_back,
-        a_second_try_that_stalls_is_waited_for_like_any_slow_load,
-        every_sign_fits_the_smallest_screens,
-    ]:
-        check(chromium)
-        print("passed:", check.__name__.replace("_", " "), flush=True)
+run(
+    one_failed_download_is_put_right_by_trying_again,
+    a_download_that_always_fails_leaves_a_truck_that_says_it_is_silent,
+    however_it_fails_the_truck_is_never_silent_without_the_reason_and_a_way_back,
+    a_second_try_that_stalls_is_waited_for_like_any_slow_load,
+    every_sign_fits_the_smallest_screens,
+)

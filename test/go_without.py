@@ -1,11 +1,10 @@
 #!/usr/bin/env python3
 """Chooses "Play without sound" on the built page, and then lets the sound come."""
 import contextlib
-import os
 import sys
 
 sys.dont_write_bytecode = True
-from support.chromium import visiting, wait_until
+from support.chromium import run, wait_until
 from support.listener import listening, peak, stalling
 
 # Notes when the first click comes, and when the offer first shows.
@@ -55,11 +54,11 @@ def the_truck_can_be_played_in_silence_until_the_synthesizer_loads(chromium):
 def sound_that_comes_in_mid_drive_brings_the_usual_rule_back(chromium):
     with listening(chromium, "/") as page:
         page.wait_until_connected()
-        page.tab.value_of("hold.is_on = true")
+        page.hold_sound()
         play_without_sound(page)
         page.tab.press("d")
         unheard, _ = page.tally()
-        page.tab.value_of("hold.is_on = false")
+        page.allow_sound()
         page.tab.press("x")
         wait_until("it rang", lambda: page.tally()[1] > 50)
         assert page.unsounded() >= unheard and not page.says("silent")
@@ -69,10 +68,7 @@ def sound_that_comes_in_mid_drive_brings_the_usual_rule_back(chromium):
         assert not page.says("Play without sound")
 
 
-with visiting(os.environ["SITE"]) as chromium:
-    for check in [
-        the_truck_can_be_played_in_silence_until_the_synthesizer_loads,
-        sound_that_comes_in_mid_drive_brings_the_usual_rule_back,
-    ]:
-        check(chromium)
-        print("passed:", check.__name__.replace("_", " "), flush=True)
+run(
+    the_truck_can_be_played_in_silence_until_the_synthesizer_loads,
+    sound_that_comes_in_mid_drive_brings_the_usual_rule_back,
+)

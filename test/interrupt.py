@@ -1,22 +1,20 @@
 #!/usr/bin/env python3
 """Has the browser stop the built page's sound, as a phone does for a call. No page test can."""
-import os
 import random
 import sys
 import time
 
 sys.dont_write_bytecode = True
-from support.chromium import visiting, wait_until
-from support.listener import listening
+from support.chromium import run, wait_until
+from support.listener import TRUCK_BODY, TRUCK_SHIFT, listening
 
 # How far across the picture the truck's body next moves, in percent. It weaves by 6 each way.
-MEASURE_NEXT_STEP = """{
-    const body = document.querySelector(".layer:has(#chevrons)")
-    const from = parseFloat(body.style.translate)
-    new MutationObserver(() => {
-        window.next_step ??= Math.abs(parseFloat(body.style.translate) - from)
-    }).observe(body, { attributes: true })
-}"""
+MEASURE_NEXT_STEP = f"""{{
+    const across = () => {TRUCK_SHIFT}[0]
+    const from = across()
+    new MutationObserver(() => window.next_step ??= Math.abs(across() - from))
+        .observe({TRUCK_BODY}, {{ attributes: true }})
+}}"""
 
 
 def a_drive_waits_out_a_call_and_every_collision_is_sounded(chromium):
@@ -68,14 +66,14 @@ def whenever_the_sound_stops_nothing_moves_and_no_collision_is_lost(chromium):
         for call, (earlier, meanwhile) in enumerate(zip(dice.sample(deeds, 6), deeds)):
             earlier()
             time.sleep(dice.uniform(0, 0.3))
-            tab.value_of("hold.is_on = true")
+            page.hold_sound()
             tab.value_of(STOP_IN_MID_BATCH if call % 2 else "void heard.context.suspend()")
             page.wait_until_stopped()
             before = page.drawn(), page.tally()[0]
             meanwhile()
             assert page.stays_put(0.3) and (page.drawn(), page.tally()[0]) == before, call
 
-            tab.value_of("hold.is_on = false")
+            page.allow_sound()
             tab.press("x")
             wait_until("it rang again", lambda: page.tally()[1] > before[1])
 
@@ -84,10 +82,7 @@ def whenever_the_sound_stops_nothing_moves_and_no_collision_is_lost(chromium):
         assert page.unsounded() == 0, page.tally()
 
 
-with visiting(os.environ["SITE"]) as chromium:
-    for check in [
-        a_drive_waits_out_a_call_and_every_collision_is_sounded,
-        whenever_the_sound_stops_nothing_moves_and_no_collision_is_lost,
-    ]:
-        check(chromium)
-        print("passed:", check.__name__.replace("_", " "), flush=True)
+run(
+    a_drive_waits_out_a_call_and_every_collision_is_sounded,
+    whenever_the_sound_stops_nothing_moves_and_no_collision_is_lost,
+)

@@ -1,10 +1,9 @@
 #!/usr/bin/env python3
 """Saves fringes in the built page, with storage that's nearly full and from another tab."""
-import os
 import sys
 
 sys.dont_write_bytecode = True
-from support.chromium import visiting, wait_until
+from support.chromium import run, wait_until
 from support.listener import listening
 
 FRIENDS = "/?fringe=bs8" + "---" * 22
@@ -57,10 +56,7 @@ def a_fringe_from_another_tab_makes_no_sound_here(chromium):
         page.onset()
 
 
-with visiting(os.environ["SITE"]) as chromium:
-    for check in [
-        a_link_costs_nobody_their_fringe_when_it_cannot_be_set_aside,
-        a_fringe_from_another_tab_makes_no_sound_here,
-    ]:
-        check(chromium)
-        print("passed:", check.__name__.replace("_", " "), flush=True)
+run(
+    a_link_costs_nobody_their_fringe_when_it_cannot_be_set_aside,
+    a_fringe_from_another_tab_makes_no_sound_here,
+)

@@ -6,11 +6,10 @@ So a slow machine only makes this take longer.
 """
 import contextlib
 import math
-import os
 import sys
 
 sys.dont_write_bytecode = True
-from support.chromium import visiting, wait_until
+from support.chromium import run, wait_until
 from support.listener import TRIO, Listener, listening, peak, stalling
 
 
@@ -79,7 +78,7 @@ def ringing_that_a_call_cut_off_stays_cut_off(chromium):
         start = 0
         for bring_back in [
             lambda: page.tab.press("x"),
-            lambda: page.tab.value_of("void heard.context.resume()"),
+            page.resume,
         ]:
             page.save_elsewhere(TRIO.removeprefix("/?fringe="))
             page.flick_disk()
@@ -143,16 +142,13 @@ def a_browser_with_no_sound_says_so_and_the_fringe_still_moves(chromium):
             assert page.tab.signs() == signs and page.tab.count(".signs > *") == 1
 
 
-with visiting(os.environ["SITE"]) as chromium:
-    for check in [
-        a_flick_rings_the_two_that_touch_and_ends_in_silence,
-        mute_silences_a_ringing_fringe_until_it_is_turned_off,
-        a_page_that_is_muted_before_its_sound_starts_is_silent,
-        half_the_volume_gives_a_quarter_of_the_level,
-        ringing_that_a_call_cut_off_stays_cut_off,
-        a_page_that_has_loaded_needs_no_network_to_sound_its_first_collisions,
-        a_page_whose_sound_is_still_loading_says_so,
-        a_browser_with_no_sound_says_so_and_the_fringe_still_moves,
-    ]:
-        check(chromium)
-        print("passed:", check.__name__.replace("_", " "), flush=True)
+run(
+    a_flick_rings_the_two_that_touch_and_ends_in_silence,
+    mute_silences_a_ringing_fringe_until_it_is_turned_off,
+    a_page_that_is_muted_before_its_sound_starts_is_silent,
+    half_the_volume_gives_a_quarter_of_the_level,
+    ringing_that_a_call_cut_off_stays_cut_off,
+    a_page_that_has_loaded_needs_no_network_to_sound_its_first_collisions,
+    a_page_whose_sound_is_still_loading_says_so,
+    a_browser_with_no_sound_says_so_and_the_fringe_still_moves,
+)

@@ -4,12 +4,11 @@
 A browser's own menu swallows the release like that, and page tests have no step for either.
 """
 import contextlib
-import os
 import sys
 
 sys.dont_write_bytecode = True
-from support.chromium import visiting, wait_until
-from support.listener import listening
+from support.chromium import run, wait_until
+from support.listener import hook_x, listening
 
 BARE = "/?fringe=" + "---" * 23
 
@@ -18,9 +17,8 @@ BARE = "/?fringe=" + "---" * 23
 def opened(chromium, panel):
     with listening(chromium, BARE) as page:
         page.wait_until_connected()
-        tab = page.tab
-        tab.value_of(f"[...document.querySelectorAll('[role=tab]')][{panel}].click()")
-        yield tab
+        page.tab.value_of(f"[...document.querySelectorAll('[role=tab]')][{panel}].click()")
+        yield page
 
 
 def press_and_lose_the_release(tab, x, y, has_taken_hold):
@@ -32,26 +30,25 @@ def press_and_lose_the_release(tab, x, y, has_taken_hold):
 
 
 def a_mouse_with_no_button_down_hangs_nothing(chromium):
-    with opened(chromium, panel=1) as tab:
-        press_and_lose_the_release(tab, -396, 700, lambda: tab.count(".hung .pendant") == 2)
+    with opened(chromium, panel=1) as page:
+        tab = page.tab
+        press_and_lose_the_release(tab, hook_x(0), 700, lambda: tab.count(".hung .pendant") == 2)
         wait_until("the mark followed", lambda: tab.count('.ghost-hook[data-hook="6"]'))
         assert tab.count(".hung .pendant") == 2, "pieces were hung with no button down"
 
 
 def a_mouse_with_no_button_down_brushes_nothing(chromium):
-    with opened(chromium, panel=0) as tab:
-        press_and_lose_the_release(tab, -396, 700, lambda: tab.count(".finger"))
+    with opened(chromium, panel=0) as page:
+        tab = page.tab
+        press_and_lose_the_release(tab, hook_x(0), 700, lambda: tab.count(".finger"))
         wait_until("the finger left the fringe", lambda: not tab.count(".finger"))
 
 
 def a_mouse_with_no_button_down_lets_go_of_the_truck(chromium):
-    # How far the truck's body is drawn below its place, in percent. A hand keeps it over 3.
-    drop = "document.querySelector('.layer:has(#chevrons)').style.translate.split(' ')[1] ?? 0"
     for panel in [0, 1]:
-        with opened(chromium, panel) as tab:
-            is_pressed = lambda: tab.value_of(f"parseFloat({drop})") > 3
-            press_and_lose_the_release(tab, -180, 400, is_pressed)
-            wait_until("the truck sprang back", lambda: tab.value_of(f"parseFloat({drop})") < 1.5)
+        with opened(chromium, panel) as page:
+            press_and_lose_the_release(page.tab, -180, 400, page.is_truck_pressed)
+            wait_until("the truck sprang back", lambda: page.truck_shift()[1] < 1.5)
 
 
 def a_swipe_goes_on_to_where_the_mouse_is_let_go(chromium):
@@ -64,12 +61,9 @@ def a_swipe_goes_on_to_where_the_mouse_is_let_go(chromium):
         wait_until("the bells rang", lambda: page.tally()[1] > 0)
 
 
-with visiting(os.environ["SITE"]) as chromium:
-    for check in [
-        a_mouse_with_no_button_down_hangs_nothing,
-        a_mouse_with_no_button_down_brushes_nothing,
-        a_mouse_with_no_button_down_lets_go_of_the_truck,
-        a_swipe_goes_on_to_where_the_mouse_is_let_go,
-    ]:
-        check(chromium)
-        print("passed:", check.__name__.replace("_", " "), flush=True)
+run(
+    a_mouse_with_no_button_down_hangs_nothing,
+    a_mouse_with_no_button_down_brushes_nothing,
+    a_mouse_with_no_button_down_lets_go_of_the_truck,
+    a_swipe_goes_on_to_where_the_mouse_is_let_go,
+)

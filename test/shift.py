@@ -1,10 +1,9 @@
 #!/usr/bin/env python3
 """Listens to the built page's fringe as it's moved higher and lower."""
-import os
 import sys
 
 sys.dont_write_bytecode = True
-from support.chromium import visiting
+from support.chromium import run
 from support.listener import listening
 
 
@@ -40,10 +39,7 @@ def a_storm_of_higher_and_lower_in_a_drive_loses_no_piece_and_no_sound(chromium)
         assert page.unsounded() == 0 and page.tally()[0] > 0, page.tally()
 
 
-with visiting(os.environ["SITE"]) as chromium:
-    for check in [
-        higher_and_lower_are_heard_at_the_raags_next_notes,
-        a_storm_of_higher_and_lower_in_a_drive_loses_no_piece_and_no_sound,
-    ]:
-        check(chromium)
-        print("passed:", check.__name__.replace("_", " "), flush=True)
+run(
+    higher_and_lower_are_heard_at_the_raags_next_notes,
+    a_storm_of_higher_and_lower_in_a_drive_loses_no_piece_and_no_sound,
+)

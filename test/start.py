@@ -1,10 +1,9 @@
 #!/usr/bin/env python3
 """Opens the built page in a browser whose sound is slow to start, or is held back."""
-import os
 import sys
 
 sys.dont_write_bytecode = True
-from support.chromium import visiting, wait_until
+from support.chromium import run, wait_until
 from support.listener import listening
 
 
@@ -18,7 +17,7 @@ def whatever_starts_a_slow_sound_does_its_whole_job(chromium):
     ]:
         with listening(chromium, "/") as page:
             page.wait_until_connected()
-            page.tab.value_of("hold.milliseconds = 700")
+            page.delay_sound()
             last_chain = lambda: page.drawn()[-1].split("M")[-1]
             at_rest = last_chain()
             deed(page.tab)
@@ -31,7 +30,7 @@ def a_swipe_that_starts_a_slow_sound_brushes_all_that_it_went_through(chromium):
     """It's over before the sound has started, and ends where it began."""
     with listening(chromium, "/?fringe=" + "---" * 15 + "bs7" * 8) as page:
         page.wait_until_connected()
-        page.tab.value_of("hold.milliseconds = 700")
+        page.delay_sound()
         page.tab.drag((-420, 720), (420, 720), (-420, 720))
         wait_until("the bells rang", lambda: page.tally()[1] > 0)
 
@@ -40,7 +39,7 @@ def nothing_is_saved_up_while_the_sound_is_held_back(chromium):
     with listening(chromium, "/") as page:
         tab = page.tab
         page.wait_until_connected()
-        tab.value_of("hold.is_on = true")
+        page.hold_sound()
         tab.click("Press the springs")
         page.wait_until_it_says("Waiting for the browser to start the sound")
         tab.press("b")
@@ -50,7 +49,8 @@ def nothing_is_saved_up_while_the_sound_is_held_back(chromium):
         tab.touch("touchMove", tab.place_in_picture(-100, 720))
         page.wait_until_it_says("Tap to start")
 
-        tab.value_of("hold.is_on = false; void heard.context.resume()")
+        page.allow_sound()
+        page.resume()
         wait_until("the sign went", lambda: not page.says("Tap to start"))
         assert page.stays_put(1) and page.tally() == (0, 0)
 
@@ -65,34 +65,31 @@ def nothing_is_saved_up_while_the_sound_is_held_back(chromium):
 def decorating_works_while_the_truck_waits_and_the_swing_waits_too(chromium):
     with listening(chromium, "/") as page:
         page.wait_until_connected()
-        page.tab.value_of("hold.is_on = true")
+        page.hold_sound()
         page.tab.click("Decorate")
         page.tab.click_at(*page.tab.place_in_picture(0, 720))
         wait_until("it was hung", lambda: page.tab.hung_pieces()[11] == "52 mm leaf")
         assert page.stays_put(0.5) and page.tally() == (0, 0) and page.says("Tap to start")
 
-        page.tab.value_of("hold.is_on = false")
+        page.allow_sound()
         page.tab.click("Tap to start")
         wait_until("it rang", lambda: page.tally()[1] > 0)
 
 
 def a_mouse_keeps_its_hold_through_a_call_and_drags_nothing_meanwhile(chromium):
-    # How far the truck's body is drawn from its place, in percent. A hand keeps it over 3 down.
-    body = "document.querySelector('.layer:has(#chevrons)')"
-    shift = lambda: tab.value_of(f"({body}.style.translate + ' 0').split(' ').map(parseFloat)")
     with listening(chromium, "/") as page:
         tab = page.tab
         page.start_sound()
         tab.mouse("mousePressed", 0, 550, button="left", buttons=1, clickCount=1)
-        wait_until("it was pressed", lambda: shift()[1] > 3)
+        wait_until("it was pressed", page.is_truck_pressed)
         page.interrupt()
         tab.mouse("mouseMoved", 200, 550, button="left", buttons=1)
         tab.press("x")
         page.samples(page.now(), 1)
-        assert shift()[0] == 0, shift()
+        assert page.truck_shift()[0] == 0, page.truck_shift()
 
         tab.mouse("mouseMoved", 160, 550, button="left", buttons=1)
-        wait_until("it was dragged back to the left", lambda: shift()[0] < -0.9)
+        wait_until("it was dragged back to the left", lambda: page.truck_shift()[0] < -0.9)
 
 
 def a_brush_that_a_call_stops_goes_on_to_the_end(chromium):
@@ -112,14 +109,11 @@ def a_brush_that_a_call_stops_goes_on_to_the_end(chromium):
         assert page.tab.value_of("farthest") > 380
 
 
-with visiting(os.environ["SITE"]) as chromium:
-    for check in [
-        whatever_starts_a_slow_sound_does_its_whole_job,
-        a_swipe_that_starts_a_slow_sound_brushes_all_that_it_went_through,
-        nothing_is_saved_up_while_the_sound_is_held_back,
-        decorating_works_while_the_truck_waits_and_the_swing_waits_too,
-        a_mouse_keeps_its_hold_through_a_call_and_drags_nothing_meanwhile,
-        a_brush_that_a_call_stops_goes_on_to_the_end,
-    ]:
-        check(chromium)
-        print("passed:", check.__name__.replace("_", " "), flush=True)
+run(
+    whatever_starts_a_slow_sound_does_its_whole_job,
+    a_swipe_that_starts_a_slow_sound_brushes_all_that_it_went_through,
+    nothing_is_saved_up_while_the_sound_is_held_back,
+    decorating_works_while_the_truck_waits_and_the_swing_waits_too,
+    a_mouse_keeps_its_hold_through_a_call_and_drags_nothing_meanwhile,
+    a_brush_that_a_call_stops_goes_on_to_the_end,
+)

@@ -1,11 +1,10 @@
 #!/usr/bin/env python3
 """Tunes the built page's fringe by ear: strikes and flicks, with sound and while it's awaited."""
 import contextlib
-import os
 import sys
 
 sys.dont_write_bytecode = True
-from support.chromium import visiting, wait_until
+from support.chromium import run, wait_until
 from support.listener import listening, peak, stalling
 
 MOONS = "malkauns.dr9dr9dr9dr9dr8do8do8do8dm7dm7dm7dk7dk6dk6dk6dh6dh5dh5df5df5df4df4df4"
@@ -22,9 +21,11 @@ WATCH_STRIKER = """{
 def decorating(chromium):
     """Opens Decorate by a click that the browser doesn't count as allowing sound."""
     with listening(chromium, "/") as page:
-        page.tab.value_of("hold.is_on = true; document.querySelectorAll('[role=tab]')[1].click()")
+        page.hold_sound()
+        page.tab.value_of("document.querySelectorAll('[role=tab]')[1].click()")
         page.wait_until_it_says("52 mm, E6, Re")
-        page.tab.value_of("hold.is_on = false;" + WATCH_STRIKER)
+        page.allow_sound()
+        page.tab.value_of(WATCH_STRIKER)
         yield page
 
 
@@ -121,7 +122,7 @@ def a_strike_or_flick_that_starts_a_slow_sound_is_heard(chromium):
     for deed in [lambda tab: tab.click("Hear it"), lambda tab: tab.press("f"), pick_up_by_touch]:
         with decorating(chromium) as page:
             page.wait_until_connected()
-            page.tab.value_of("hold.milliseconds = 700")
+            page.delay_sound()
             deed(page.tab)
             page.onset()
             wait_until("all were sounded", lambda: page.unsounded() == 0)
@@ -130,7 +131,7 @@ def a_strike_or_flick_that_starts_a_slow_sound_is_heard(chromium):
 def a_hand_that_is_emptied_while_its_strike_waits_is_not_struck(chromium):
     with decorating(chromium) as page:
         page.wait_until_connected()
-        page.tab.value_of("hold.milliseconds = 700")
+        page.delay_sound()
         page.tab.value_of("""
             document.querySelector(".hear").click()
             document.querySelectorAll(".shapes button")[4].click()
@@ -139,15 +140,12 @@ def a_hand_that_is_emptied_while_its_strike_waits_is_not_struck(chromium):
         assert peak(page.samples(0, 1)) == 0 and page.tally() == (0, 0)
 
 
-with visiting(os.environ["SITE"]) as chromium:
-    for check in [
-        a_strike_rings_the_leaf_and_the_striker_and_ends_in_silence,
-        a_pointer_on_size_strikes_each_of_the_raags_notes_once,
-        a_storm_of_strikes_in_a_drive_loses_none,
-        another_tabs_raag_is_followed_in_exact_silence,
-        nothing_is_struck_or_flicked_while_the_synthesizer_loads,
-        a_strike_or_flick_that_starts_a_slow_sound_is_heard,
-        a_hand_that_is_emptied_while_its_strike_waits_is_not_struck,
-    ]:
-        check(chromium)
-        print("passed:", check.__name__.replace("_", " "), flush=True)
+run(
+    a_strike_rings_the_leaf_and_the_striker_and_ends_in_silence,
+    a_pointer_on_size_strikes_each_of_the_raags_notes_once,
+    a_storm_of_strikes_in_a_drive_loses_none,
+    another_tabs_raag_is_followed_in_exact_silence,
+    nothing_is_struck_or_flicked_while_the_synthesizer_loads,
+    a_strike_or_flick_that_starts_a_slow_sound_is_heard,
+    a_hand_that_is_emptied_while_its_strike_waits_is_not_struck,
+)

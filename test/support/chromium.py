@@ -240,3 +240,11 @@ def visiting(folder):
         finally:
             os.killpg(pid, signal.SIGKILL)
             os.waitpid(pid, 0)
+
+
+def run(*checks):
+    """Gives each check the same Chromium, which is served the site that `stet test` has built."""
+    with visiting(os.environ["SITE"]) as chromium:
+        for check in checks:
+            check(chromium)
+            print("passed:", check.__name__.replace("_", " "), flush=True)

@@ -10,6 +10,16 @@ from .chromium import HERE, wait_until
 # A disk at 880 Hz beside a bell at 1568 Hz, on the left, and a leaf at 1319 Hz by itself.
 TRIO = "/?fringe=" + "---" * 3 + "dp6bp6" + "---" * 7 + "ln6" + "---" * 10
 
+TRUCK_BODY = "document.querySelector('.layer:has(#chevrons)')"
+
+# How far the truck's body is drawn to the right of its place and below it, in percent.
+TRUCK_SHIFT = f"`${{{TRUCK_BODY}.style.translate || 0}} 0`.split(' ', 2).map(parseFloat)"
+
+
+def hook_x(hook):
+    """Where a hook is across the picture. They count from 0, though the page says "hook 1"."""
+    return 36 * (hook - 11)
+
 
 class Listener:
     def __init__(self, tab):
@@ -32,7 +42,7 @@ class Listener:
         wait_until(f"it said {words}", lambda: self.says(words))
 
     def flick_disk(self):
-        self.tab.click_at(*self.tab.place_in_picture(-288, 745))
+        self.tab.click_at(*self.tab.place_in_picture(hook_x(3), 745))
 
     def set_volume(self, percent):
         self.tab.value_of(f"""{{
@@ -73,6 +83,21 @@ class Listener:
         wait_until("there was a sound", lambda: self.tab.value_of(first) >= 0)
         return self.tab.value_of(first)
 
+    def delay_sound(self):
+        """Has the browser take 0.7 seconds to start the sound, each time that it's asked."""
+        self.tab.value_of("hold.milliseconds = 700")
+
+    def hold_sound(self):
+        """Has the browser ignore each request to start the sound, until `allow_sound`."""
+        self.tab.value_of("hold.is_on = true")
+
+    def allow_sound(self):
+        self.tab.value_of("hold.is_on = false")
+
+    def resume(self):
+        """Starts the sound without the page's asking, as a phone may after a call."""
+        self.tab.value_of("void heard.context.resume()")
+
     def interrupt(self):
         """Stops the sound, as a phone does for a call."""
         self.tab.value_of("void heard.context.suspend()")
@@ -81,6 +106,19 @@ class Listener:
     def wait_until_stopped(self):
         state = "heard.context.state"
         wait_until("the sound stopped", lambda: self.tab.value_of(state) == "suspended")
+
+    def truck_shift(self):
+        return self.tab.value_of(TRUCK_SHIFT)
+
+    def is_truck_pressed(self):
+        """Whether it's as low as a resting hand keeps it."""
+        return self.truck_shift()[1] > 3
+
+    def hooks_held_aside(self):
+        """The hooks of a full fringe whose pendants are over 3 units from straight below."""
+        pendants = "[...document.querySelectorAll('.hung .pendant')]"
+        places = self.tab.value_of(pendants + ".map(it => it.transform.baseVal[0].matrix.e)")
+        return [hook for hook, x in enumerate(places) if abs(x - hook_x(hook)) > 3]
 
     def drawn(self):
         """Where the truck and every bead are drawn."""

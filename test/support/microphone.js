@@ -1,7 +1,7 @@
 // Runs before the page's own script, and keeps every sample that the page sends to the loudspeaker.
 window.heard = { left: [], right: [], rate: 0, is_connected: false }
 
-// A test sets these to make the sound slow to start, or to keep it from starting at all.
+// listener.py sets these to make the sound slow to start, or to keep it from starting at all.
 window.hold = { milliseconds: 0, is_on: false }
 
 const outlets = new Set()

@@ -1,4 +1,5 @@
 import test_tabs { BrowserTab, css, wait }
+import ./rules/playing { hook_x }
 import ./visiting {
   drawn_chains, let_settle, open_page, pendant_places, picture, place_of_pendant, start_sound,
   tally,
@@ -9,7 +10,7 @@ with test_tabs
 test "the fringe hangs straight down from its 23 hooks" {
   tab = open_page()
   places = pendant_places(tab)
-  expect places.map(place => place.0) == List.filled_by(23, hook => 36.0 * F64(hook - 11))
+  expect places.map(place => place.0) == List.filled_by(23, hook => hook_x(hook))
 
   // The middle one is a 61 mm bell on eight links: 632 + 8 × 13 + 3 + 1.1 × 0.285 × 60.5.
   expect places[11].1 == 758.0
@@ -33,8 +34,8 @@ test "a brush sweeps aside the pendants that it reaches, and no others" {
   tab.pointer_down()
   tab.point_at(picture(), -300.0, 720.0)
   wait(200ms)
-  expect place_of_pendant(tab, 0).0 > -386.0
-  expect place_of_pendant(tab, 22).0 == 396.0
+  expect place_of_pendant(tab, 0).0 > hook_x(0) + 10.0
+  expect place_of_pendant(tab, 22).0 == hook_x(22)
 }
 
 const right_bells = "/?fringe={"---".repeat(15)}{"bs7".repeat(8)}"
@@ -74,7 +75,7 @@ test "a quick swipe swings all eight bells at the far end, and is done within a 
   for _ in 0..10 {
     wait(100ms)
     for i, (x, _) in pendant_places(tab) {
-      if not x.is_near(36.0 * F64(i + 4), 10.0) { swung.add(i) }
+      if not x.is_near(hook_x(15 + i), 10.0) { swung.add(i) }
     }
   }
 

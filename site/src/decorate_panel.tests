@@ -1,4 +1,5 @@
 import test_tabs { BrowserTab, css, open_tab, wait }
+import ./rules/playing { hook_x }
 import ./visiting {
   chosen_raag, drawn_chains, hung_pieces, open_decorate, open_on_phone, pendant_places, picture,
   size_in_hand, tally,
@@ -55,7 +56,8 @@ test "only the pendants that a raag changes are swung" {
   tab.click("Durga")
   wait(250ms)
   places = pendant_places(tab).map(place => place.0)
-  expect (places[0] + 396.0).abs() > 3.0 and places[1] == -288.0 and (places[2] + 180.0).abs() > 3.0
+  expect (places[0] - hook_x(0)).abs() > 3.0 and (places[2] - hook_x(6)).abs() > 3.0
+  expect places[1] == hook_x(3)
 }
 
 test "Free changes no piece and moves nothing, and is one step to undo" {
@@ -319,11 +321,11 @@ test "Higher sets the visitor's own fringe aside for a link's, and stays under t
 
 test "a finger that was hanging hangs no more once another has pressed Higher" {
   tab = open_decorate()
-  tab.finger_down(picture(), -396.0, 720.0)
+  tab.finger_down(picture(), hook_x(0), 720.0)
   before = hung_pieces(tab)
   tab.press_in("Higher", "enter")
   after = hung_pieces(tab)
-  tab.finger_move(picture(), -288.0, 720.0)
+  tab.finger_move(picture(), hook_x(3), 720.0)
   expect changes_from(before, tab).size == 23 and hung_pieces(tab) == after
   tab.press("ctrl+z")
   expect hung_pieces(tab) == before

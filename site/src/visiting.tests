@@ -1,5 +1,6 @@
 // Helpers for the tests that open the page.
 import test_tabs { BrowserTab, css, open_blank_tab, open_tab, wait }
+import ./rules/playing { hook_x }
 
 // Every frame has to be drawn, so there are as few as still keep the page in real time.
 pub fn open_page(address: Str = "/") -> BrowserTab {
@@ -42,11 +43,19 @@ pub fn drawn_chains(tab: BrowserTab) -> Text {
   tab.attribute(css(".hung > g:first-child > path:first-child"), "d") else panic("no chains")
 }
 
-// The hooks of a full fringe whose pendants are over 3 units from straight below, counted from 1.
-// The truck has to be in the middle of the road.
+fn all_hooks() -> List<Int> { List.filled_by(23, hook => hook) }
+
+// The hook that each pendant is nearest to, since they swing a little when they're first hung.
+pub fn hung_hooks(tab: BrowserTab) -> List<Int> {
+  pendant_places(tab)
+    .filter_map(place => all_hooks().min_by(hook => (place.0 - hook_x(hook)).abs()))
+}
+
+// The hooks of a full fringe whose pendants are over 3 units from straight below. The truck has to
+// be in the middle of the road.
 pub fn hooks_held_aside(tab: BrowserTab) -> List<Int> {
   places = pendant_places(tab)
-  List.filled_by(23, i => i + 1).filter(it => (places[it - 1].0 - 36.0 * F64(it - 12)).abs() > 3.0)
+  all_hooks().filter(hook => (places[hook].0 - hook_x(hook)).abs() > 3.0)
 }
 
 // Waits until a whole second changes nothing that's drawn.

@@ -2,9 +2,10 @@ import random
 import test_tabs { BrowserTab, css, open_blank_tab, open_tab, wait }
 import ./rules/design { Hook }
 import ./rules/patterns { Pattern }
+import ./rules/playing { hook_x }
 import ./visiting {
-  brush_roughly, drawn_chains, hooks_held_aside, hung_pieces, let_settle, open_decorate, open_page,
-  pendant_places, picture, place_of_pendant, size_in_hand, start_sound, tally,
+  brush_roughly, drawn_chains, hooks_held_aside, hung_hooks, hung_pieces, let_settle, open_decorate,
+  open_page, pendant_places, picture, place_of_pendant, size_in_hand, start_sound, tally,
 }
 
 with test_tabs
@@ -14,11 +15,6 @@ fn open_bare() -> BrowserTab {
   tab.click("Decorate")
   tab.click("Remove all")
   tab
-}
-
-// Where each pendant's hook is, counted from 1. They swing a little when they're first hung.
-fn hung_hooks(tab: BrowserTab) -> List<Int> {
-  pendant_places(tab).map(place => 12 + (place.0 / 36.0).round().to_int_clamped())
 }
 
 fn chosen_hook(tab: BrowserTab) -> Text { tab.texts(css(".reading"))[2] }
@@ -33,7 +29,7 @@ test "a chosen piece shows its tones, and is hung on the chosen hook and its opp
   expect tab.texts(css(".reading")) == ["56 mm, A5", "4 links", "3 of 23"]
   expect tab.is_visible("Rings at 880, 1522, 2049, 3617, 5544 Hz")
   tab.click("Hang on hook 3")
-  expect hung_pieces(tab) == ["56 mm disk", "56 mm disk"] and hung_hooks(tab) == [3, 21]
+  expect hung_pieces(tab) == ["56 mm disk", "56 mm disk"] and hung_hooks(tab) == [2, 20]
 
   // That's 632 + 4 × 13 + 3 + 1.1 × 0.285 × 55.5.
   expect place_of_pendant(tab, 0).1.is_near(704.4, 0.2)
@@ -44,7 +40,7 @@ test "a piece that's hung on its own is silent, and is heard once it has a neigh
   tab.click("Both sides")
   tab.click("Hang on hook 12")
   wait(2s)
-  expect hung_hooks(tab) == [12] and tally(tab) == (0, 0)
+  expect hung_hooks(tab) == [11] and tally(tab) == (0, 0)
   tab.click("Bell")
   tab.type("Hook", "12")
   tab.click("Hang on hook 13")
@@ -55,11 +51,11 @@ test "a piece that's hung on its own is silent, and is heard once it has a neigh
 test "a quick drag fills every hook that it passes, and is one step to undo" {
   tab = open_bare()
   tab.click("Both sides")
-  tab.point_at(picture(), -396.0, 700.0)
+  tab.point_at(picture(), hook_x(0), 700.0)
   tab.pointer_down()
   tab.point_at(picture(), -250.0, 300.0)
   tab.pointer_up()
-  expect hung_hooks(tab) == [1, 2, 3, 4, 5]
+  expect hung_hooks(tab) == [0, 1, 2, 3, 4]
 
   // Moving without the button only moves the mark.
   tab.point_at(picture(), 100.0, 700.0)
@@ -87,7 +83,7 @@ test "Remove takes pieces down" {
   expect tab.is_disabled("Size") and tab.is_disabled("Chain")
   tab.type("Hook", "0")
   tab.click("Clear hook 1")
-  expect hung_hooks(tab) == List.filled_by(21, i => i + 2)
+  expect hung_hooks(tab) == List.filled_by(21, i => i + 1)
 }
 
 test "a pattern replaces the fringe, and stays marked until it's changed" {
@@ -116,21 +112,21 @@ test "while decorating the truck can still be pressed, and while playing nothing
 test "an interrupted touch keeps what it hung, and hangs no more" {
   tab = open_bare()
   tab.click("Both sides")
-  tab.finger_down(picture(), -396.0, 700.0)
-  tab.finger_move(picture(), -360.0, 700.0)
+  tab.finger_down(picture(), hook_x(0), 700.0)
+  tab.finger_move(picture(), hook_x(1), 700.0)
   tab.cancel_touch()
   tab.point_at(picture(), 200.0, 700.0)
-  expect hung_hooks(tab) == [1, 2]
+  expect hung_hooks(tab) == [0, 1]
 }
 
 test "two fingers far apart don't fill the hooks between them" {
   tab = open_bare()
   tab.click("Both sides")
-  tab.finger_down(picture(), -396.0, 700.0, finger: 1)
-  tab.finger_down(picture(), 396.0, 700.0, finger: 2)
+  tab.finger_down(picture(), hook_x(0), 700.0, finger: 1)
+  tab.finger_down(picture(), hook_x(22), 700.0, finger: 2)
   tab.finger_move(picture(), -390.0, 720.0, finger: 1)
-  tab.finger_move(picture(), 360.0, 700.0, finger: 2)
-  expect hung_hooks(tab) == [1, 22, 23]
+  tab.finger_move(picture(), hook_x(21), 700.0, finger: 2)
+  expect hung_hooks(tab) == [0, 21, 22]
 }
 
 test "a drag with Pick up copies the first hook's piece, strikes it once, and hangs nothing" {
@@ -139,7 +135,7 @@ test "a drag with Pick up copies the first hook's piece, strikes it once, and ha
   tab.click("Pick up")
   tab.point_at(picture(), 0.0, 720.0)
   tab.pointer_down()
-  for x in [36.0, 108.0] { tab.point_at(picture(), x, 720.0) }
+  for hook in [12, 14] { tab.point_at(picture(), hook_x(hook), 720.0) }
   tab.pointer_up()
   wait(1s)
   expect tab.texts(css(".reading")) == ["61 mm, E6, Re", "8 links", "15 of 23"]
@@ -147,7 +143,7 @@ test "a drag with Pick up copies the first hook's piece, strikes it once, and ha
   expect tab.texts(css(".struck")) == ["E6 61 mm bell", "Striker steel"]
   expect hung_pieces(tab) == garland and drawn_chains(tab) == chains and tab.is_disabled("Undo")
 
-  tab.point_at(picture(), -396.0, 720.0)
+  tab.point_at(picture(), hook_x(0), 720.0)
   tab.pointer_down()
   tab.pointer_up()
   expect hung_pieces(tab)[1..22] == garland[1..22]
@@ -173,9 +169,9 @@ test "Pick up does nothing on a bare hook, even if it's dragged on to a full one
   tab = open_decorate(address: "/?fringe=da3{"---".repeat(22)}")
   tab.click("Pick up")
   tab.click("Pick up from hook 12")
-  tab.point_at(picture(), -360.0, 720.0)
+  tab.point_at(picture(), hook_x(1), 720.0)
   tab.pointer_down()
-  tab.point_at(picture(), -396.0, 720.0)
+  tab.point_at(picture(), hook_x(0), 720.0)
   tab.pointer_up()
   wait(1s)
   expect size_in_hand(tab) == "Nothing in hand" and tab.is_visible("Pick up from hook 1")
@@ -184,13 +180,13 @@ test "Pick up does nothing on a bare hook, even if it's dragged on to a full one
 
 test "a finger that was hanging changes nothing more once another has chosen Pick up" {
   tab = open_decorate()
-  tab.finger_down(picture(), -396.0, 720.0, finger: 1)
+  tab.finger_down(picture(), hook_x(0), 720.0, finger: 1)
   pieces = hung_pieces(tab)
   tab.press_in("Pick up", "enter")
-  tab.finger_move(picture(), -288.0, 720.0, finger: 1)
+  tab.finger_move(picture(), hook_x(3), 720.0, finger: 1)
   tab.finger_down(picture(), 0.0, 720.0, finger: 2)
-  tab.finger_move(picture(), -180.0, 720.0, finger: 1)
-  tab.finger_move(picture(), 180.0, 720.0, finger: 2)
+  tab.finger_move(picture(), hook_x(6), 720.0, finger: 1)
+  tab.finger_move(picture(), hook_x(16), 720.0, finger: 2)
   expect hung_pieces(tab) == pieces and size_in_hand(tab) == "61 mm, E6, Re"
 }
 
@@ -198,7 +194,7 @@ test "the hook that was clicked is still the chosen one when the mouse gets to F
   tab = open_decorate()
   start_sound(tab)
   tab.click("Pick up")
-  tab.point_at(picture(), -180.0, 720.0)
+  tab.point_at(picture(), hook_x(6), 720.0)
   tab.pointer_down()
   tab.pointer_up()
   for x in [-100.0, 40.0, 180.0] { tab.point_at(picture(), x, 680.0) }
@@ -206,11 +202,12 @@ test "the hook that was clicked is still the chosen one when the mouse gets to F
   expect chosen_hook(tab) == "7 of 23" and tab.is_visible("Holds a 56 mm leaf, D6, on 5 links")
   tab.click("Flick")
   wait(100ms)
-  expect place_of_pendant(tab, 6).0 > -177.0 and place_of_pendant(tab, 16).0.is_near(180.0, 0.5)
+  expect place_of_pendant(tab, 6).0 > hook_x(6) + 3.0
+    and place_of_pendant(tab, 16).0.is_near(hook_x(16), 0.5)
 
-  tab.point_at(picture(), 288.0, 720.0)
+  tab.point_at(picture(), hook_x(19), 720.0)
   expect chosen_hook(tab) == "20 of 23"
-  tab.point_at(picture(), 288.0, 500.0)
+  tab.point_at(picture(), hook_x(19), 500.0)
   expect chosen_hook(tab) == "7 of 23"
 }
 
@@ -242,8 +239,6 @@ fn random_pointings(count: Int) -> List<Pointing> {
   steps
 }
 
-fn under(hook: Hook) -> F64 { 36.0 * F64(hook - 11) }
-
 test "the chosen hook is the one that the mouse is under, or else the last that was meant" {
   set_time_limit(240s)
   tab = open_decorate(address: "/?fringe={"---".repeat(23)}")
@@ -251,20 +246,20 @@ test "the chosen hook is the one that the mouse is under, or else the last that 
   var meant = 11
   for step in random_pointings(150) {
     match step {
-      :pass_under(hook) => tab.point_at(picture(), under(hook), 720.0)
+      :pass_under(hook) => tab.point_at(picture(), hook_x(hook), 720.0)
       :leave_by(:truck) => tab.point_at(picture(), 0.0, 500.0)
       :leave_by(:side) => tab.point_at(picture(), 470.0, 720.0)
       :leave_by(:panel) => tab.hover("Hook")
       :drag(from, to) => {
-        tab.point_at(picture(), under(from), 720.0)
+        tab.point_at(picture(), hook_x(from), 720.0)
         tab.pointer_down()
-        tab.point_at(picture(), under(to), 720.0)
+        tab.point_at(picture(), hook_x(to), 720.0)
         tab.pointer_up()
         meant = to
       }
       :drag_finger(from, to) => {
-        tab.finger_down(picture(), under(from), 720.0)
-        tab.finger_move(picture(), under(to), 720.0)
+        tab.finger_down(picture(), hook_x(from), 720.0)
+        tab.finger_move(picture(), hook_x(to), 720.0)
         tab.finger_up()
         meant = to
       }
@@ -433,7 +428,7 @@ test "chains that were held aside by those that another tab takes down hang stra
   for hook in 1..23 by 2 { design.hang(hook, none, false) }
   save_elsewhere(tab, design)
   wait(1s)
-  for i, (x, _) in pendant_places(tab) { expect x.is_near(72.0 * F64(i) - 396.0, 3.0) }
+  for i, (x, _) in pendant_places(tab) { expect x.is_near(hook_x(2 * i), 3.0) }
   expect tab.is_visible("No tangles") and tally(tab) == counts
 }
 

@@ -1,4 +1,5 @@
 import test_tabs { BrowserTab, becomes_true, css, wait }
+import ./rules/playing { hook_x }
 import ./visiting {
   drawn_chains, open_decorate, pendant_places, place_of_pendant, size_in_hand, start_sound, tally,
 }
@@ -112,8 +113,8 @@ test "the middle bell is flicked to the right, in plain view, and strikes the le
   if each(false, true) { tab.click("Flick") } else { tab.press("f") }
   expect becomes_true(1s, () => tab.count(css(".struck")) == 2)
   expect tab.texts(css(".struck")) == ["E6 61 mm bell", "E6 52 mm leaf"]
-  expect place_of_pendant(tab, 1).0 > 0.0 and place_of_pendant(tab, 2).0 > 36.0
-  expect place_of_pendant(tab, 0).0 == -36.0 and tab.count(css(".ghost-hook .pendant")) == 0
+  expect place_of_pendant(tab, 1).0 > 0.0 and place_of_pendant(tab, 2).0 > hook_x(12)
+  expect place_of_pendant(tab, 0).0 == hook_x(10) and tab.count(css(".ghost-hook .pendant")) == 0
   wait(16s)
   (recorded, sounded) = tally(tab)
   expect recorded == sounded > 0 and tab.count(css(".ghost-hook .pendant")) == 1
@@ -126,7 +127,7 @@ test "only the chosen hook is flicked, though both sides are on" {
   tab.click("Flick")
   wait(300ms)
   places = pendant_places(tab)
-  expect places[0].0 == -396.0 and places[1].0 < 380.0
+  expect places[0].0 == hook_x(0) and places[1].0 < 380.0
 }
 
 test "F does nothing on a bare hook, or outside Decorate" {

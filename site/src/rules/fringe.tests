@@ -206,7 +206,7 @@ test "in a moving fringe, a piece that's quietly hung moves only as the last one
 type Pair = (Int, Int, Int, Int)
 
 // A plain version of what a step should report, which measures every pair of beads by itself.
-fn watch(strands: [Strand], edit touching: Set<Pair>, time: F64) -> List<Collision> {
+fn seen_by_onlooker(strands: [Strand], edit touching: Set<Pair>, time: F64) -> List<Collision> {
   earlier = replace(edit touching, Set<Pair>())
   var collisions = List<Collision>()
   for right in 0..strands.size {
@@ -250,7 +250,7 @@ test "flung, driven and brushed, each step reports just what an onlooker sees" {
     fringe.brush(point(1500.0 * (time - 1.0), 725.0), point(1500.0, 0.0))
     if step == 360 { fringe.comb_out() }
 
-    seen = watch(fringe.strands, edit touching, time)
+    seen = seen_by_onlooker(fringe.strands, edit touching, time)
     reported = fringe.step(truck.body(), time)
     expect reported.map(it => (it.first, it.second, it.time))
       == seen.map(it => (it.first, it.second, it.time))

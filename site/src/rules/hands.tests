@@ -1,5 +1,6 @@
 import ./design { Design, Hanging, Hook }
 import ./piece { Pendant }
+import ./playing { hook_x }
 import ./world { World }
 
 fn lone_chain(hook: Hook) -> World {
@@ -9,13 +10,13 @@ fn lone_chain(hook: Hook) -> World {
 }
 
 // Lets some frames pass, and gives the farthest that any bead was from straight below its hook.
-fn watch(edit world: World, frames: Int) -> F64 {
+fn farthest_swing(edit world: World, frames: Int) -> F64 {
   var farthest = 0.0
   for _ in 0..frames {
     _ = world.advance(1.0 / 60.0)
     for strand in world.fringe.strands {
       for bead in strand.beads {
-        farthest = max(farthest, (bead.position.x - 36.0 * F64(strand.hook - 11)).abs())
+        farthest = max(farthest, (bead.position.x - hook_x(strand.hook)).abs())
       }
     }
   }
@@ -37,7 +38,7 @@ test "however a pointer goes, it moves a chain that it went through, and is done
 ) {
   var world = lone_chain(hook), at = point(-470.0, 700.0), farthest = 0.0
   var went_through = false, came_near = false
-  chain = 36.0 * F64(hook - 11)
+  chain = hook_x(hook)
   world.put_hand(1, at)
   for Leg { way, column, row, frames } in legs {
     to = point(39.0 * F64(column - 12), 650.0 + 11.0 * F64(row))
@@ -57,11 +58,11 @@ test "however a pointer goes, it moves a chain that it went through, and is done
     }
 
     at = to
-    farthest = max(farthest, watch(edit world, frames))
+    farthest = max(farthest, farthest_swing(edit world, frames))
   }
 
   world.lift_hand(1)
-  farthest = max(farthest, watch(edit world, 60))
+  farthest = max(farthest, farthest_swing(edit world, 60))
   expect world.hands.is_empty()
   if went_through { expect farthest > 3.0 }
   if not came_near { expect farthest == 0.0 }
@@ -77,12 +78,12 @@ test "a quick swipe rings each of eight bells at the far end" {
   (frames, y) = (each(1, 9, 15), each(660.0, 700.0, 745.0))
   world.put_hand(1, point(-425.0, y))
   for frame in 1..=frames {
-    _ = watch(edit world, 1)
+    _ = farthest_swing(edit world, 1)
     world.move_hand(1, point(-425.0 + 850.0 * F64(frame) / F64(frames), y))
   }
 
   world.lift_hand(1)
-  _ = watch(edit world, 120)
+  _ = farthest_swing(edit world, 120)
   parties = world.hand_over().flat_map(it => [it.collision.first, it.collision.second])
   expect Set.of(parties.filter(it => it.piece is :pendant(_)).map(it => it.hook)).size == 8
 }
@@ -92,12 +93,12 @@ test "after ten seconds of wild scrubbing, the last stroke is still made, and wi
   world.put_hand(1, point(0.0, 720.0))
   for frame in 0..600 {
     world.move_hand(1, point(if frame % 2 == 0 { -5000.0 } else { 300.0 }, 720.0))
-    expect watch(edit world, 1) == 0.0
+    expect farthest_swing(edit world, 1) == 0.0
   }
 
   world.move_hand(1, point(430.0, 720.0))
   world.lift_hand(1)
-  expect watch(edit world, 60) > 10.0 and world.hands.is_empty()
+  expect farthest_swing(edit world, 60) > 10.0 and world.hands.is_empty()
 }
 
 test "in a tap or a slow drag, the finger makes up 22 times its distance from the pointer a second" {
@@ -139,16 +140,16 @@ test "whatever other hands did, the last that's left on the truck drags it from 
         :up(id) => world.lift_hand(id)
       }
 
-      _ = watch(edit world, 4 * frames)
+      _ = farthest_swing(edit world, 4 * frames)
     }
 
     if round == 0 { world.put_hand(9, point(0.0, 400.0)) }
   }
 
   for id in 0..=2 { world.lift_hand(id) }
-  _ = watch(edit world, 120)
+  _ = farthest_swing(edit world, 120)
   stood = world.truck.x()
   world.move_hand(9, point(40.0, 400.0))
-  _ = watch(edit world, 120)
+  _ = farthest_swing(edit world, 120)
   expect world.truck.x().is_near(stood + 50.0, 1e-6)
 }

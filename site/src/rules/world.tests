@@ -3,6 +3,7 @@ import ./design { Hanging, Hook }
 import ./listening { amplitude_at, left_of, sample_rate }
 import ./patterns { Pattern }
 import ./piece { Cut, Pendant, Piece, Shape }
+import ./playing { hook_x }
 import ./space { point }
 import ./synth { Synth }
 import ./tones { tones_of }
@@ -192,7 +193,7 @@ fn held_aside(world: World) -> List<Int> {
   world.fringe.strands
     .filter(
       strand => strand.beads.last() is some(pendant) and {
-        below = world.truck.body().place(point(36.0 * F64(strand.hook - 11), 632.0))
+        below = world.truck.body().place(point(hook_x(strand.hook), 632.0))
         (pendant.position.x - below.x).abs() > 3.0
       }
     )
@@ -336,7 +337,7 @@ test "from hand to ear, what's heard is the pair that touched and not the pendan
   design.hang(4, Hanging { pendant: Pendant { shape: :bell, cut: 15 }, links: 6 }, false)
   design.hang(12, Hanging { pendant: Pendant { shape: :leaf, cut: 13 }, links: 6 }, false)
   var world = World(design), synth = Synth(sample_rate), samples = List<F64>(), sounded = 0
-  world.put_hand(1, point(-288.0, 745.0))
+  world.put_hand(1, point(hook_x(3), 745.0))
   world.lift_hand(1)
   for _ in 0..30 {
     _ = world.advance(1.0 / 60.0)

@@ -1,25 +1,49 @@
 import ./collision { Party }
-import ./contact { bead_at }
 import ./design { Hanging }
 import ./patterns { Pattern }
 import ./piece { Pendant, Piece }
 import ./space { point }
 import ./truck { Handling, Truck }
 
-const disk = Pendant { shape: :disk, cut: 15 }
-const bell = Pendant { shape: :bell, cut: 12 }
+// tangles.tests uses these helpers too. They're here because `hold_out` reaches inside a Fringe.
+pub const disk = Pendant { shape: :disk, cut: 15 }
+pub const bell = Pendant { shape: :bell, cut: 12 }
 const leaf = Pendant { shape: :leaf, cut: 3 }
 
-fn fringe_of(hung: [(Int, Pendant, Int)]) -> Fringe {
+pub fn fringe_of(hung: [(Int, Pendant, Int)]) -> Fringe {
   var design = Design.bare()
   for (hook, pendant, links) in hung { design.hang(hook, Hanging { pendant, links }, false) }
   Fringe(design)
 }
 
-fn run(edit fringe: Fringe, seconds: Int) -> List<Collision> {
+pub fn run(edit fringe: Fringe, seconds: Int) -> List<Collision> {
   var collisions = List<Collision>()
   for step in 0..240 * seconds { collisions.append(fringe.step(Pose {}, F64(step) * tick)) }
   collisions
+}
+
+// Draws a finger along the whole fringe, from the left, at this height.
+pub fn sweep(edit fringe: Fringe, speed: F64, y: F64 = 725.0) -> List<Collision> {
+  var collisions = List<Collision>(), x = -440.0
+  while x < 440.0 {
+    fringe.brush(point(x, y), point(speed, 0.0))
+    collisions.append(fringe.step(Pose {}, 0.0))
+    x += speed * tick
+  }
+
+  collisions
+}
+
+// Holds each of these chains out, with its pendant this far to the right of its hook, and lets go.
+pub fn hold_out(edit fringe: Fringe, offsets: [(Int, F64)]) {
+  fringe.wake()
+  for (hook, offset) in offsets {
+    edit beads = fringe.strands[hook].beads
+    top = beads[0].position - point(0.0, 13.0)
+    across = offset / beads.sum(bead => bead.length)
+    way = point(across, (1.0 - across * across).sqrt())
+    for edit bead in beads { bead.position = top + way * (bead.position.y - top.y) }
+  }
 }
 
 test "a fringe that has just been hung is still and silent, even when it's woken" {
@@ -83,110 +107,11 @@ test "hanging one hook again leaves the others swinging" {
   expect fringe.strands[12].beads.is_empty() and fringe.strands[20].beads.size == 4
 }
 
-// Draws a finger along the whole fringe, from the left, at this height.
-fn sweep(edit fringe: Fringe, speed: F64, y: F64 = 725.0) -> List<Collision> {
-  var collisions = List<Collision>(), x = -440.0
-  while x < 440.0 {
-    fringe.brush(point(x, y), point(speed, 0.0))
-    collisions.append(fringe.step(Pose {}, 0.0))
-    x += speed * tick
-  }
-
-  collisions
-}
-
 test "a finger rings the fringe from left to right, and does nothing if it passes beneath" {
   var fringe = Fringe(Pattern.garland.design())
   expect sweep(edit fringe, 600.0, y: 830.0).is_empty() and fringe.is_still
   collisions = sweep(edit fringe, 600.0)
   expect collisions[0].first.hook <= 1 and collisions.any(it => it.second.hook == 22)
-}
-
-// The widest gap between two links that have caught.
-fn widest_tangle(fringe: Fringe) -> F64 {
-  gaps = fringe.tangles.pairs.map(
-    pair => (
-      bead_at(fringe.strands, pair.first).position - bead_at(fringe.strands, pair.second).position
-    ).length()
-  )
-  gaps.max() else 0.0
-}
-
-test "a gentle brush tangles nothing, and a rough one leaves tangles until they're combed out" {
-  var fringe = Fringe(Pattern.peepal.design())
-  _ = sweep(edit fringe, 200.0)
-  expect fringe.tangles.pairs.is_empty()
-  _ = sweep(edit fringe, 1500.0)
-  _ = run(edit fringe, 15)
-  expect fringe.is_still and fringe.tangles.pairs.size > 0 and widest_tangle(fringe) < 6.0
-  expect run(edit fringe, 2).is_empty()
-
-  fringe.comb_out()
-  _ = run(edit fringe, 15)
-  expect fringe.is_still and fringe.tangles.pairs.is_empty()
-}
-
-// Holds each of these chains out, with its pendant this far to the right of its hook, and lets go.
-fn hold_out(edit fringe: Fringe, offsets: [(Int, F64)]) {
-  fringe.wake()
-  for (hook, offset) in offsets {
-    edit beads = fringe.strands[hook].beads
-    top = beads[0].position - point(0.0, 13.0)
-    across = offset / beads.sum(bead => bead.length)
-    way = point(across, (1.0 - across * across).sqrt())
-    for edit bead in beads { bead.position = top + way * (bead.position.y - top.y) }
-  }
-}
-
-test "each crossed pair is one tangle once it's still, and stays one while another chain swings" {
-  var fringe = fringe_of([4, 5, 14, 15, 20].map(hook => (hook, disk, 6)))
-  hold_out(edit fringe, [(4, 36.0), (5, -36.0), (14, 36.0), (15, -36.0)])
-  expect fringe.tangles.count() == 0
-  _ = run(edit fringe, 15)
-  expect fringe.tangles.count() == 2 and fringe.tangles.pairs.is_empty()
-  fringe.swing(20, 100.0)
-  _ = run(edit fringe, 1)
-  expect fringe.tangles.count() == 2 and not fringe.is_still
-}
-
-test "a chain that's quietly freed from a crossing hangs straight, and so does one that it pushed" {
-  var fringe = fringe_of([4, 5, 6, 14, 15].map(hook => (hook, disk, 9)))
-  hold_out(edit fringe, [(4, 36.0), (5, 34.0), (6, -70.0), (14, 36.0), (15, -36.0)])
-  _ = run(edit fringe, 15)
-  before = fringe.strands
-  expect before[4..=6].all(it => it.is_aside(Pose {})) and fringe.tangles.count() == 2
-
-  var design = Design.bare()
-  for strand in before { design.hang(strand.hook, strand.hanging, false) }
-  design.hang(6, each(none, some(Hanging { pendant: bell, links: 9 })), false)
-  fringe.rehang_quietly(design)
-  expect fringe.is_still and fringe.tangles.count() == 1
-  for hook, strand in fringe.strands {
-    expect strand == if hook < 14 { Fringe(design).strands[hook] } else { before[hook] }
-  }
-}
-
-test "taking down a tangled strand frees the other" {
-  var design = Pattern.peepal.design(), fringe = Fringe(Pattern.peepal.design())
-  _ = sweep(edit fringe, 1500.0)
-  before = fringe.tangles.pairs
-  design.hang(before[0].second.hook, none, false)
-  _ = fringe.rehang(design)
-  expect fringe.tangles.pairs == before[1..].list()
-  _ = run(edit fringe, 1)
-}
-
-test "a still chain that's quietly freed from its tangle hangs straight, and the rest stay put" {
-  var design = Pattern.peepal.design(), fringe = Fringe(Pattern.peepal.design())
-  _ = sweep(edit fringe, 1500.0)
-  _ = run(edit fringe, 15)
-  (before, pair) = (fringe.strands, fringe.tangles.pairs[0])
-  design.hang(pair.second.hook, none, false)
-  fringe.rehang_quietly(design)
-  expect fringe.is_still and fringe.strands[pair.first.hook] != before[pair.first.hook]
-  for hook, strand in fringe.strands {
-    expect strand == if pair.involves(hook) { Fringe(design).strands[hook] } else { before[hook] }
-  }
 }
 
 test "in a moving fringe, a piece that's quietly hung moves only as the last one there did" {

@@ -1,6 +1,7 @@
 import ./design { Design, Hanging, Hook }
 import ./piece { Pendant }
-import ./playing { hook_x }
+import ./playing { garland, hook_x, play }
+import ./strand { hook_y }
 import ./world { World }
 
 fn lone_chain(hook: Hook) -> World {
@@ -152,4 +153,66 @@ test "whatever other hands did, the last that's left on the truck drags it from 
   world.move_hand(9, point(40.0, 400.0))
   _ = farthest_swing(edit world, 120)
   expect world.truck.x().is_near(stood + 50.0, 1e-6)
+}
+
+test "a tap that's over within a frame still rings, on the truck or on the fringe" {
+  var world = garland()
+  world.put_hand(1, point(0.0, each(400.0, 750.0)))
+  world.lift_hand(1)
+  expect play(edit world, 1.0).size > 2 and world.hands.is_empty()
+}
+
+test "one hand holds the truck while another brushes, and a third can't take the truck away" {
+  var world = garland()
+  world.put_hand(1, point(0.0, 400.0))
+  world.put_hand(2, point(-300.0, 740.0))
+  world.put_hand(3, point(100.0, 400.0))
+  world.move_hand(3, point(300.0, 400.0))
+  _ = play(edit world, 1.0)
+  expect world.hands.map(hand => hand.id) == [1, 2, 3] and world.truck.x() == 0.0
+  world.lift_hand(2)
+  _ = play(edit world, 0.1)
+  expect world.hands.map(hand => hand.id) == [1, 3]
+
+  // What the third dragged while it waited isn't made up when its turn comes.
+  world.lift_hand(1)
+  _ = play(edit world, 1.0)
+  expect world.is_held() and world.truck.x() == 0.0
+}
+
+test "a press gives way to a hand on the truck, but not to one in the fringe" {
+  var world = garland()
+  world.put_hand(1, point(40.0, 400.0), gives_way: true)
+  world.put_hand(2, point(0.0, 740.0))
+  expect world.hands.map(hand => hand.id) == [1, 2]
+  world.put_hand(3, point(0.0, 400.0))
+  expect world.hands.map(hand => hand.id) == [2, 3]
+}
+
+test "a hand that slips drags nothing, and its next move counts from where it slipped to" {
+  var world = garland()
+  world.put_hand(1, point(0.0, 400.0))
+  world.put_hand(2, point(-470.0, 720.0))
+  world.slip_hand(1, point(200.0, 400.0))
+  world.slip_hand(2, point(470.0, 720.0))
+  var unslipped = garland()
+  unslipped.put_hand(1, point(0.0, 400.0))
+  expect play(edit world, 1.0) == play(edit unslipped, 1.0) and world.truck.x() == 0.0
+  world.move_hand(1, point(240.0, 400.0))
+  _ = play(edit world, 3.0)
+  expect world.truck.x() == 50.0
+}
+
+test "on a leaning truck, a pointer just under either end of the bumper brushes" {
+  var world = garland()
+  world.set_road(:track)
+  world.put_hand(1, point(0.0, 400.0))
+  world.move_hand(1, point(139.2, 400.0))
+  world.lift_hand(1)
+  _ = play(edit world, 10.0)
+  end = each(-400.0, 400.0)
+  world.put_hand(1, world.truck.body().place(point(end, hook_y + 3.0)))
+  expect not world.is_held()
+  world.put_hand(1, world.truck.body().place(point(end, hook_y - 3.0)))
+  expect world.is_held()
 }

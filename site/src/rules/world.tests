@@ -3,21 +3,10 @@ import ./design { Hanging, Hook }
 import ./listening { amplitude_at, left_of, sample_rate }
 import ./patterns { Pattern }
 import ./piece { Cut, Pendant, Piece, Shape }
-import ./playing { hook_x }
+import ./playing { Deed, garland, hook_x, perform, play, settle }
 import ./space { point }
 import ./synth { Synth }
 import ./tones { tones_of }
-
-fn play(edit world: World, seconds: F64, frame_rate: Int = 60) -> List<Collision> {
-  var collisions = List<Collision>()
-  for _ in 0..(seconds * F64(frame_rate)).round().to_int_clamped(0) {
-    collisions.append(world.advance(1.0 / F64(frame_rate)))
-  }
-
-  collisions
-}
-
-fn garland() -> World { World(Pattern.garland.design()) }
 
 fn bounce(edit world: World, seconds: F64, frame_rate: Int = 60) -> List<Collision> {
   world.put_hand(1, point(0.0, 400.0))
@@ -40,13 +29,6 @@ test "the screen's rate doesn't change what's heard" {
     == bounce(edit fast, 2.0, frame_rate: 120)[..100]
 }
 
-test "a tap that's over within a frame still rings, on the truck or on the fringe" {
-  var world = garland()
-  world.put_hand(1, point(0.0, each(400.0, 750.0)))
-  world.lift_hand(1)
-  expect play(edit world, 1.0).size > 2 and world.hands.is_empty()
-}
-
 test "a dragged truck stays where it's left, and a rougher road rings more" {
   counts = Road.all.map(road => {
     var world = garland()
@@ -64,47 +46,6 @@ test "a dragged truck stays where it's left, and a rougher road rings more" {
   expect 0 < counts[0] < counts[1] < counts[2]
 }
 
-test "one hand holds the truck while another brushes, and a third can't take the truck away" {
-  var world = garland()
-  world.put_hand(1, point(0.0, 400.0))
-  world.put_hand(2, point(-300.0, 740.0))
-  world.put_hand(3, point(100.0, 400.0))
-  world.move_hand(3, point(300.0, 400.0))
-  _ = play(edit world, 1.0)
-  expect world.hands.map(hand => hand.id) == [1, 2, 3] and world.truck.x() == 0.0
-  world.lift_hand(2)
-  _ = play(edit world, 0.1)
-  expect world.hands.map(hand => hand.id) == [1, 3]
-
-  // What the third dragged while it waited isn't made up when its turn comes.
-  world.lift_hand(1)
-  _ = play(edit world, 1.0)
-  expect world.is_held() and world.truck.x() == 0.0
-}
-
-test "a press gives way to a hand on the truck, but not to one in the fringe" {
-  var world = garland()
-  world.put_hand(1, point(40.0, 400.0), gives_way: true)
-  world.put_hand(2, point(0.0, 740.0))
-  expect world.hands.map(hand => hand.id) == [1, 2]
-  world.put_hand(3, point(0.0, 400.0))
-  expect world.hands.map(hand => hand.id) == [2, 3]
-}
-
-test "a hand that slips drags nothing, and its next move counts from where it slipped to" {
-  var world = garland()
-  world.put_hand(1, point(0.0, 400.0))
-  world.put_hand(2, point(-470.0, 720.0))
-  world.slip_hand(1, point(200.0, 400.0))
-  world.slip_hand(2, point(470.0, 720.0))
-  var unslipped = garland()
-  unslipped.put_hand(1, point(0.0, 400.0))
-  expect play(edit world, 1.0) == play(edit unslipped, 1.0) and world.truck.x() == 0.0
-  world.move_hand(1, point(240.0, 400.0))
-  _ = play(edit world, 3.0)
-  expect world.truck.x() == 50.0
-}
-
 test "a change of road moves a truck that's parked in a rut" {
   var world = garland()
   world.put_hand(1, point(0.0, 400.0))
@@ -118,54 +59,6 @@ test "a change of road moves a truck that's parked in a rut" {
   expect world.axle.shift.y.is_near(9.0, 1e-6)
   expect not play(edit world, 2.0).is_empty()
   expect world.axle.shift.y.is_near(17.0, 1e-6)
-}
-
-test "on a leaning truck, a pointer just under either end of the bumper brushes" {
-  var world = garland()
-  world.set_road(:track)
-  world.put_hand(1, point(0.0, 400.0))
-  world.move_hand(1, point(139.2, 400.0))
-  world.lift_hand(1)
-  _ = play(edit world, 10.0)
-  end = each(-400.0, 400.0)
-  world.put_hand(1, world.truck.body().place(point(end, hook_y + 3.0)))
-  expect not world.is_held()
-  world.put_hand(1, world.truck.body().place(point(end, hook_y - 3.0)))
-  expect world.is_held()
-}
-
-type Deed =
-  | put(id: Bool, x: i8, y: u8)
-  | move(id: Bool, x: i8, y: u8)
-  | lift(id: Bool)
-  | hang(hook: Hook, hanging: Hanging?)
-  | hang_elsewhere(hook: Hook, hanging: Hanging?)
-  | drive(Bool)
-  | pave(Road)
-  | comb
-  | strike(Pendant)
-
-// Returns the collisions that the deed itself makes.
-fn perform(edit world: World, edit design: Design, deed: Deed) -> List<Collision> {
-  match deed {
-    :put(id, x, y) => world.put_hand(Int(id), point(5.0 * F64(x), 800.0 - 3.0 * F64(y)))
-    :move(id, x, y) => world.move_hand(Int(id), point(20.0 * F64(x), 800.0 - 6.0 * F64(y)))
-    :lift(id) => world.lift_hand(Int(id))
-    :hang(hook, hanging) => {
-      design.hang(hook, hanging, false)
-      world.rehang(design)
-    }
-    :hang_elsewhere(hook, hanging) => {
-      design.hang(hook, hanging, false)
-      world.rehang_quietly(design)
-    }
-    :drive(is_driving) => world.set_driving(is_driving)
-    :pave(road) => world.set_road(road)
-    :comb => world.comb_out()
-    :strike(pendant) => return [world.strike(pendant)]
-  }
-
-  []
 }
 
 test "whatever is done to it, the fringe holds together and then falls silent" (
@@ -182,120 +75,7 @@ test "whatever is done to it, the fringe holds together and then falls silent" (
     }
   }
 
-  world.lift_all_hands()
-  world.set_driving(false)
-  _ = play(edit world, 25.0)
-  expect world.is_at_rest()
-}
-
-// The hooks whose pendants are over 3 units from straight below them.
-fn held_aside(world: World) -> List<Int> {
-  world.fringe.strands
-    .filter(
-      strand => strand.beads.last() is some(pendant) and {
-        below = world.truck.body().place(point(hook_x(strand.hook), 632.0))
-        (pendant.position.x - below.x).abs() > 3.0
-      }
-    )
-    .map(strand => strand.hook)
-}
-
-fn settle(edit world: World) {
-  world.lift_all_hands()
-  world.set_driving(false)
-  _ = play(edit world, 25.0)
-  expect world.is_at_rest()
-}
-
-// Draws a finger through the whole fringe, at a height and in a time that the numbers choose.
-fn rake(edit world: World, height: u8, haste: u8) {
-  (end, y) = (if haste % 2 == 0 { 450.0 } else { -450.0 }, 690.0 + F64(height % 70))
-  frames = 60 - Int(haste % 32)
-  world.put_hand(7, point(-end, y))
-  for frame in 1..=frames {
-    world.move_hand(7, point(end * (2.0 * F64(frame) / F64(frames) - 1.0), y))
-    _ = world.advance(1.0 / 60.0)
-  }
-
-  world.lift_hand(7)
-}
-
-type Deeds = List<Deed> where it.size <= 6
-
-test "however a fringe was handled, it hangs straight or has a tangle, and one combing is enough" (
-  pattern: Pattern,
-  deeds: Deeds,
-  height: u8,
-  haste: u8,
-  taken_down: List<Hook>,
-) {
-  set_time_limit(120s)
-  var design = pattern.design().tuned_to(:free), world = World(pattern.design())
-  for deed in deeds {
-    _ = perform(edit world, edit design, deed)
-    _ = play(edit world, 0.2)
-  }
-
-  rake(edit world, height, haste)
   settle(edit world)
-  expect held_aside(world).is_empty() == (world.fringe.tangles.count() == 0)
-
-  var elsewhere = copy world
-  for hook in taken_down {
-    _ = perform(edit elsewhere, edit design, :hang_elsewhere(hook, none))
-    expect held_aside(elsewhere).is_empty() or elsewhere.fringe.tangles.count() > 0
-  }
-
-  world.comb_out()
-  settle(edit world)
-  expect held_aside(world) == [] and world.fringe.tangles.count() == 0
-}
-
-type Roughness = rake | drag | drive
-
-test "chains that are still settling from a combing are tangled again by rough handling" {
-  set_time_limit(120s)
-  var world = World(Pattern.peepal.design())
-  world.set_road(:track)
-  rake(edit world, 35, 30)
-  settle(edit world)
-  expect world.fringe.tangles.count() > 0
-  world.comb_out()
-  _ = play(edit world, 0.6)
-  match each(Roughness.all) {
-    :rake => rake(edit world, 35, 30)
-    :drag => {
-      world.put_hand(1, point(0.0, 400.0))
-      for x in [250.0, -250.0, 250.0, -250.0, 0.0] {
-        world.move_hand(1, point(x, 400.0))
-        _ = play(edit world, 0.6)
-      }
-    }
-    :drive => {
-      world.set_driving(true)
-      _ = play(edit world, 8.0)
-    }
-  }
-
-  settle(edit world)
-  expect world.fringe.tangles.count() > 0
-}
-
-test "one combing is enough while the truck still bounces, or a hand rests on it" {
-  set_time_limit(120s)
-  var world = World(each(Pattern.all).design())
-  rake(edit world, 35, 30)
-  world.put_hand(1, point(0.0, 400.0))
-  _ = play(edit world, 15.0)
-  if each(false, true) {
-    world.lift_hand(1)
-    _ = play(edit world, 0.1)
-  }
-
-  expect world.fringe.tangles.count() > 0
-  world.comb_out()
-  _ = play(edit world, 20.0)
-  expect world.fringe.is_still and held_aside(world) == [] and world.fringe.tangles.count() == 0
 }
 
 fn is_hung(party: Party, design: Design) -> Bool {

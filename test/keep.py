@@ -1,5 +1,5 @@
 #!/usr/bin/env python3
-"""Saves fringes in the built page, with storage that's nearly full and from another tab."""
+"""Keeps the built page's fringe, with storage that's nearly full, another tab, and no clipboard."""
 import sys
 
 sys.dont_write_bytecode = True
@@ -56,7 +56,18 @@ def a_fringe_from_another_tab_makes_no_sound_here(chromium):
         page.onset()
 
 
+def a_link_that_the_browser_refuses_to_copy_is_not_said_to_be_copied(chromium):
+    with listening(chromium, "/") as page:
+        page.tab.become_laptop()
+        page.tab.deny("clipboard-write")
+        page.tab.click("Decorate")
+        page.tab.click("Copy link")
+        page.wait_until_it_says("This browser wouldn't copy the link.")
+        assert not page.says("Copied")
+
+
 run(
     a_link_costs_nobody_their_fringe_when_it_cannot_be_set_aside,
     a_fringe_from_another_tab_makes_no_sound_here,
+    a_link_that_the_browser_refuses_to_copy_is_not_said_to_be_copied,
 )

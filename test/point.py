@@ -1,7 +1,8 @@
 #!/usr/bin/env python3
 """Works the built page with a mouse whose release, or whose last move, is never reported.
 
-A browser's own menu swallows the release like that, and page tests have no step for either.
+A browser's own menu swallows the release like that, and so does another window that takes the
+focus. Page tests have no step for any of those.
 """
 import contextlib
 import sys
@@ -51,6 +52,40 @@ def a_mouse_with_no_button_down_lets_go_of_the_truck(chromium):
             wait_until("the truck sprang back", lambda: page.truck_shift()[1] < 1.5)
 
 
+def the_truck_is_let_go_when_the_window_loses_the_focus(chromium):
+    with listening(chromium, "/") as page:
+        tab = page.tab
+        tab.become_laptop()
+        page.start_sound()
+        tab.mouse("mousePressed", 0, 400, button="left", buttons=1, clickCount=1)
+        wait_until("it had sunk", page.is_truck_pressed)
+        tab.lose_focus()
+        tab.mouse("mouseMoved", 200, 400, button="left", buttons=1)
+        page.wait_until_still()
+        assert page.truck_shift() == [0, 0], page.truck_shift()
+
+
+def a_drag_hangs_no_more_once_the_window_has_lost_the_focus(chromium):
+    with listening(chromium, "/") as page:
+        tab = page.tab
+        tab.become_laptop()
+        tab.click("Decorate")
+        tab.click("Remove all")
+        tab.value_of("document.querySelector('[role=switch]').click()")
+        tab.mouse("mousePressed", hook_x(0), 720, button="left", buttons=1, clickCount=1)
+        tab.mouse("mouseMoved", hook_x(2), 720, button="left", buttons=1)
+        wait_until("three were hung", lambda: len(tab.hung_pieces()) == 3)
+        tab.lose_focus()
+        tab.mouse("mouseMoved", hook_x(7), 720, button="left", buttons=1)
+        tab.mouse("mouseReleased", hook_x(7), 720, button="left", clickCount=1)
+        page.wait_until_it_says("8 of 23")
+        assert tab.value_of("JSON.parse(localStorage.fringe)") == "bhupali." + "ln7" * 3 + "---" * 20
+        assert len(tab.hung_pieces()) == 3
+
+        tab.click("Undo")
+        wait_until("the bumper was bare", lambda: tab.hung_pieces() == [])
+
+
 def a_swipe_goes_on_to_where_the_mouse_is_let_go(chromium):
     """No move is reported for the last part of its way."""
     with listening(chromium, "/?fringe=" + "---" * 15 + "bs7" * 8) as page:
@@ -65,5 +100,7 @@ run(
     a_mouse_with_no_button_down_hangs_nothing,
     a_mouse_with_no_button_down_brushes_nothing,
     a_mouse_with_no_button_down_lets_go_of_the_truck,
+    the_truck_is_let_go_when_the_window_loses_the_focus,
+    a_drag_hangs_no_more_once_the_window_has_lost_the_focus,
     a_swipe_goes_on_to_where_the_mouse_is_let_go,
 )

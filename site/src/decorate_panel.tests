@@ -239,6 +239,18 @@ test "Higher stops when one pendant is the smallest, and the fringe outlasts a r
   expect hung_pieces(tab) == pieces and tally(tab) == (0, 0)
 }
 
+test "Higher and Lower leave the chain in hand as it was set" {
+  tab = open_decorate()
+  tab.type("Chain", "4")
+  for button in ["Higher", "Lower"] {
+    tab.click(button)
+    expect tab.texts(css(".reading"))[..2] == ["52 mm, E6, Re", "4 links"]
+  }
+
+  tab.click("Hang on hook 12")
+  expect tab.is_visible("Holds a 52 mm leaf, E6, on 4 links")
+}
+
 test "a bare bumper goes neither higher nor lower, and a lone leaf is lowered in silence" {
   tab = open_decorate(address: link_a)
   tab.click("Remove all")

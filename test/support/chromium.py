@@ -107,6 +107,19 @@ class Tab:
         size = {"width": width, "height": height, "deviceScaleFactor": 1, "mobile": True}
         self.call("Emulation.setDeviceMetricsOverride", **size)
 
+    def become_laptop(self):
+        size = {"width": 1280, "height": 800, "deviceScaleFactor": 1, "mobile": False}
+        self.call("Emulation.setDeviceMetricsOverride", **size)
+
+    def deny(self, permission):
+        context = self.call("Target.getTargetInfo")["targetInfo"]["browserContextId"]
+        denial = {"permission": {"name": permission}, "setting": "denied"}
+        self.call("Browser.setPermission", session=None, browserContextId=context, **denial)
+
+    def lose_focus(self):
+        """A headless window has no other to lose it to, so this only tells the page that it has."""
+        self.value_of("dispatchEvent(new Event('blur'))")
+
     def signs(self):
         """The words of each sign that's wholly on the picture, with no scrolling."""
         return self.value_of("""{

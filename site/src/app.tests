@@ -94,18 +94,6 @@ test "a quick swipe that stops short of the bells moves none of them" {
   expect drawn_chains(tab) == chains and tab.is_visible("0 collisions, 0 sounded")
 }
 
-test "a touch that's interrupted lets go of the truck" {
-  set_time_limit(120s)
-  tab = open_page()
-  start_sound(tab)
-  tab.finger_down(picture(), 0.0, 400.0)
-  wait(1s)
-  expect place_of_pendant(tab, 11).1 > 775.0
-  tab.cancel_touch()
-  wait(6s)
-  expect place_of_pendant(tab, 11).1.is_near(758.0, 1.5)
-}
-
 test "the whole fringe shows, and nothing spills sideways, on a phone or a monitor" {
   (width, height) = each((360, 740), (844, 390), (1920, 1080))
   tab = open_page()

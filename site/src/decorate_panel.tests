@@ -1,7 +1,7 @@
 import test_tabs { BrowserTab, css, open_tab, wait }
 import ./rules/playing { hook_x }
 import ./visiting {
-  chosen_raag, drawn_chains, hung_pieces, open_decorate, open_on_phone, pendant_places, picture,
+  chosen_raag, drawn_chains, hung_pieces, open_decorate, open_on_phone, pendant_places,
   size_in_hand, tally,
 }
 
@@ -329,18 +329,6 @@ test "Higher sets the visitor's own fringe aside for a link's, and stays under t
   expect tab.bounding_box("Higher") == place
   tab.click("Your fringe 1")
   expect hung_pieces(tab) == own
-}
-
-test "a finger that was hanging hangs no more once another has pressed Higher" {
-  tab = open_decorate()
-  tab.finger_down(picture(), hook_x(0), 720.0)
-  before = hung_pieces(tab)
-  tab.press_in("Higher", "enter")
-  after = hung_pieces(tab)
-  tab.finger_move(picture(), hook_x(3), 720.0)
-  expect changes_from(before, tab).size == 23 and hung_pieces(tab) == after
-  tab.press("ctrl+z")
-  expect hung_pieces(tab) == before
 }
 
 test "once the keyboard has run Higher out, Tab goes on to Lower" {

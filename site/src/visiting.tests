@@ -115,3 +115,9 @@ pub fn chosen_raag(tab: BrowserTab) -> Text {
 
 // What the piece in hand reads, as in "52 mm, E6, Re".
 pub fn size_in_hand(tab: BrowserTab) -> Text { tab.texts(css(".reading"))[0] }
+
+pub fn open_bare() -> BrowserTab {
+  tab = open_decorate()
+  tab.click("Remove all")
+  tab
+}

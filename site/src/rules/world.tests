@@ -1,8 +1,8 @@
 import ./collision { Party }
-import ./design { Hanging, Hook }
+import ./design { Hanging }
 import ./listening { amplitude_at, left_of, sample_rate }
 import ./patterns { Pattern }
-import ./piece { Cut, Pendant, Piece, Shape }
+import ./piece { Pendant, Piece, Shape }
 import ./playing { Deed, garland, hook_x, perform, play, settle }
 import ./space { point }
 import ./synth { Synth }

@@ -35,6 +35,28 @@ def a_swipe_that_starts_a_slow_sound_brushes_all_that_it_went_through(chromium):
         wait_until("the bells rang", lambda: page.tally()[1] > 0)
 
 
+def a_mouse_that_is_still_down_when_a_slow_sound_starts_drags_from_where_it_came_down(chromium):
+    with listening(chromium, "/") as page:
+        page.wait_until_connected()
+        page.delay_sound()
+        page.tab.mouse("mousePressed", 0, 550, button="left", buttons=1, clickCount=1)
+        page.tab.mouse("mouseMoved", 100, 550, button="left", buttons=1)
+
+        # The truck goes a quarter further than the mouse, and a fifth of that shows.
+        wait_until("it was dragged", lambda: page.truck_shift()[0] == 2.5)
+        page.tab.mouse("mouseMoved", 200, 550, button="left", buttons=1)
+        wait_until("it was dragged on", lambda: page.truck_shift()[0] == 5)
+
+
+def a_second_drag_replaces_a_first_that_is_waiting_for_the_sound(chromium):
+    with listening(chromium, "/") as page:
+        page.wait_until_connected()
+        page.delay_sound(milliseconds=2000)
+        page.tab.drag((0, 550), (200, 550))
+        page.tab.drag((0, 550), (-100, 550))
+        wait_until("it was dragged", lambda: page.truck_shift()[0] == -2.5)
+
+
 def nothing_is_saved_up_while_the_sound_is_held_back(chromium):
     with listening(chromium, "/") as page:
         tab = page.tab
@@ -112,6 +134,8 @@ def a_brush_that_a_call_stops_goes_on_to_the_end(chromium):
 run(
     whatever_starts_a_slow_sound_does_its_whole_job,
     a_swipe_that_starts_a_slow_sound_brushes_all_that_it_went_through,
+    a_mouse_that_is_still_down_when_a_slow_sound_starts_drags_from_where_it_came_down,
+    a_second_drag_replaces_a_first_that_is_waiting_for_the_sound,
     nothing_is_saved_up_while_the_sound_is_held_back,
     decorating_works_while_the_truck_waits_and_the_swing_waits_too,
     a_mouse_keeps_its_hold_through_a_call_and_drags_nothing_meanwhile,

@@ -151,6 +151,47 @@ test "a finger that was hanging hangs no more once another has pressed Higher" {
   expect hung_pieces(tab) == before
 }
 
+type Interruption = undo | idle_redo | pattern | panel | other_tab | pick_up_button
+
+test "whatever interrupts a drag, it hangs no more, and goes on choosing hooks" {
+  set_time_limit(120s)
+  tab = open_bare()
+  tab.finger_down(picture(), hook_x(0), 720.0)
+  match each(Interruption.all) {
+    :undo => tab.press("ctrl+z")
+    :idle_redo => tab.press("ctrl+shift+z")
+    :pattern => tab.press_in("Anklet bells", "enter")
+    :panel => for panel in ["Play", "Decorate"] { tab.press_in(panel, "enter") }
+    :other_tab => tab.store(:local, "fringe", none)
+    :pick_up_button => for it in ["Pick up", "Pick up from hook 1"] { tab.press_in(it, "enter") }
+  }
+
+  pieces = hung_pieces(tab)
+  tab.finger_move(picture(), hook_x(3), 720.0)
+  expect hung_pieces(tab) == pieces and chosen_hook(tab) == "4 of 23"
+}
+
+test "a drag goes on through a change of piece, and a choice that changes nothing, as one step" {
+  tab = open_bare()
+  tab.click("Both sides")
+  tab.finger_down(picture(), hook_x(0), 720.0)
+  for control in ["Bhupali", "Disk"] { tab.press_in(control, "enter") }
+  tab.finger_move(picture(), hook_x(1), 720.0)
+  expect hung_pieces(tab) == ["52 mm disk", "52 mm disk"]
+  tab.press("ctrl+z")
+  expect hung_pieces(tab).is_empty()
+}
+
+test "while a finger is hanging, a mouse that passes under the hooks chooses none" {
+  tab = open_bare()
+  tab.finger_down(picture(), hook_x(0), 720.0)
+  tab.point_at(picture(), hook_x(8), 720.0)
+  expect chosen_hook(tab) == "1 of 23"
+  tab.finger_up()
+  tab.point_at(picture(), hook_x(9), 720.0)
+  expect chosen_hook(tab) == "10 of 23"
+}
+
 test "the hook that was clicked is still the chosen one when the mouse gets to Flick" {
   tab = open_decorate()
   start_sound(tab)

@@ -83,9 +83,9 @@ class Listener:
         wait_until("there was a sound", lambda: self.tab.value_of(first) >= 0)
         return self.tab.value_of(first)
 
-    def delay_sound(self):
-        """Has the browser take 0.7 seconds to start the sound, each time that it's asked."""
-        self.tab.value_of("hold.milliseconds = 700")
+    def delay_sound(self, milliseconds=700):
+        """Has the browser take this long to start the sound, each time that it's asked."""
+        self.tab.value_of(f"hold.milliseconds = {milliseconds}")
 
     def hold_sound(self):
         """Has the browser ignore each request to start the sound, until `allow_sound`."""

@@ -84,7 +84,7 @@ def ringing_that_a_call_cut_off_stays_cut_off(chromium):
             page.flick_disk()
             assert page.amplitude_at(page.samples(page.onset(start), 0.1), 880) > 0.002
 
-            # With nothing left to strike, any sound from here on is old ringing.
+            # With nothing left to collide, any sound from here on is old ringing.
             page.save_elsewhere("---" * 23)
             wait_until("all were sounded", lambda: page.unsounded() == 0)
             assert peak(page.samples(page.now(), 0.01)) > 0, "there was nothing to cut off"

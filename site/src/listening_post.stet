@@ -26,7 +26,7 @@ pub view ListeningPost() {
   </section>
 }
 
-// Time runs to the left. Each struck pendant is a dot at its pitch, and the chains run along the
+// Time runs to the left. Each clink is a dot at its pitch, and the chains run along the
 // top.
 view Ribbon() {
   live end = yard.heard.end

@@ -66,7 +66,7 @@ view Ghosts() {
   }
 }
 
-// A pendant flashes as it's struck, so that the eye can find what the ear has heard.
+// A pendant flashes as it's hit, so that the eye can find what the ear has heard.
 view Glints() {
   now = yard.world.time
 

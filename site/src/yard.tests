@@ -104,10 +104,10 @@ test "another tab's strikes and raag neither sound here nor move the striker" {
   expect size_in_hand(tab) == "51 mm, F6, komal Ga"
 }
 
-test "the middle bell is flicked to the right, in plain view, and strikes the leaf on hook 13" {
+test "the middle bell is flicked to the right, in plain view, and hits the leaf on hook 13" {
   set_time_limit(120s)
 
-  // On the whole of Garland, the leaf goes on to strike its other neighbor within the same frame.
+  // On the whole of Garland, the leaf goes on to hit its other neighbor within the same frame.
   tab = open_decorate(address: "/?fringe={"---".repeat(10)}ln8bs8ln8{"---".repeat(10)}")
   expect tab.count(css(".ghost-hook .pendant")) == 1
   if each(false, true) { tab.click("Flick") } else { tab.press("f") }

@@ -8,8 +8,8 @@ import ./pendants { PendantArt }
 
 pub view FringeArt(fringe: Fringe) {
   <g class="hung"><StrandsArt strands={fringe.strands} pose={fringe.pose}/></g>
-  for i, pair in fringe.tangles.pairs key i {
-    (a, b) = (bead_at(fringe.strands, pair.first), bead_at(fringe.strands, pair.second))
+  for i, knot in fringe.tangles.knots key i {
+    (a, b) = (bead_at(fringe.strands, knot.first), bead_at(fringe.strands, knot.second))
     <Knot at={(a.position + b.position) / 2.0}/>
   }
 }

@@ -1,8 +1,8 @@
-// The record of what has struck what, which the fringe writes and the loudspeaker reads.
+// The record of what has hit what, which the fringe writes and the loudspeaker reads.
 import ./piece { Piece }
 
-// One of the two pieces in a collision, and the hook that it hangs from. The two in a strike hang
-// from none, and are given the middle one, so that both ears hear them alike.
+// One of the two pieces in a collision, and the hook that it hangs from. The striker and the piece
+// that it taps hang from none, and are given the middle one, so that both ears hear them alike.
 pub data Party { hook: Int, piece: Piece }
 
 // The pieces met at `speed`, in the picture's units a second, at `time` seconds.

@@ -1,10 +1,10 @@
-// Finds the pieces that touch, and says which of those have struck each other.
+// Finds the pieces that touch, and says which of those touches are impacts.
 import ./collision { Collision, Party }
 import ./space { Point }
 import ./strand { Bead, Strand }
 
 // Pieces that meet more slowly than this, in units a second, only lean on each other.
-pub const softest_strike = 14.0
+pub const softest_impact = 14.0
 
 // Which bead of which hook's strand.
 pub data Spot { hook: Int, bead: Int }
@@ -140,22 +140,22 @@ fn span_of(strand: Strand) -> Span {
   span
 }
 
-// A strike is a contact that has just begun, and with some speed. So a touch that lasts for many
-// steps is one strike at most.
-pub fn strikes_among(strands: [Strand], contacts: [Contact], earlier: [Contact]) -> List<Contact> {
-  claim result == strikes_due(strands, contacts, earlier)
-  claim every strike in result {
-    contacts.has(strike) and not earlier.has(strike) and speed_of(strands, strike) >= softest_strike
+// An impact is a contact that has just begun, and with some speed. So a touch that lasts for many
+// steps is one impact at most.
+pub fn impacts_among(strands: [Strand], contacts: [Contact], earlier: [Contact]) -> List<Contact> {
+  claim result == impacts_due(strands, contacts, earlier)
+  claim every impact in result {
+    contacts.has(impact) and not earlier.has(impact) and speed_of(strands, impact) >= softest_impact
   }
 
-  var strikes = List<Contact>()
+  var impacts = List<Contact>()
   for done, it in contacts {
-    invariant strikes == strikes_due(strands, contacts[..done], earlier)
+    invariant impacts == impacts_due(strands, contacts[..done], earlier)
 
-    if not earlier.has(it) and speed_of(strands, it) >= softest_strike { strikes.push(it) }
+    if not earlier.has(it) and speed_of(strands, it) >= softest_impact { impacts.push(it) }
   }
 
-  strikes
+  impacts
 }
 
 pub fn speed_of(strands: [Strand], contact: Contact) -> F64 {
@@ -163,18 +163,18 @@ pub fn speed_of(strands: [Strand], contact: Contact) -> F64 {
 }
 
 // The touches that should be reported.
-pub spec fn strikes_due(strands: [Strand], touches: [Contact], earlier: [Contact]) -> [Contact] {
+pub spec fn impacts_due(strands: [Strand], touches: [Contact], earlier: [Contact]) -> [Contact] {
   touches.filter(it => not earlier.has(it) and speed_of(strands, it) >= 14.0)
 }
 
-// There's one collision for each strike, with that strike's own pieces and speed.
+// There's one collision for each impact, with that impact's own pieces and speed.
 pub spec fn are_reports_of(
   collisions: [Collision],
-  strikes: [Contact],
+  impacts: [Contact],
   strands: [Strand],
   time: F64,
 ) -> Bool {
-  collisions.size == strikes.size and every i, it in strikes {
+  collisions.size == impacts.size and every i, it in impacts {
     is_touch(strands, it) and identical(collisions[i], Collision {
       first: Party { hook: it.first.hook, piece: bead_at(strands, it.first).piece },
       second: Party { hook: it.second.hook, piece: bead_at(strands, it.second).piece },
@@ -192,7 +192,7 @@ pub spec fn has_happened(collision: Collision, strands: [Strand]) -> Bool {
       a.piece == first.piece
         and b.piece == second.piece
         and are_touching(a, b)
-        and closing_speed(a, b) >= softest_strike
+        and closing_speed(a, b) >= softest_impact
     }
   }
 }
@@ -204,28 +204,28 @@ pub spec fn is_motionless(strands: [Strand]) -> Bool {
 }
 
 // Without this, the proof below takes a long search, which a small edit can lose.
-proof fn motionless_beads_never_strike(a: Bead, b: Bead) {
+proof fn motionless_beads_never_collide(a: Bead, b: Bead) {
   claim if a.velocity.x == 0.0
       and a.velocity.y == 0.0
       and b.velocity.x == 0.0
       and b.velocity.y == 0.0 {
-    not (closing_speed(a, b) >= softest_strike)
+    not (closing_speed(a, b) >= softest_impact)
   }
 }
 
-pub fn collision_of(strands: [Strand], strike: Contact, time: F64) -> Collision {
-  proved require is_touch(strands, strike) and speed_of(strands, strike) >= softest_strike
+pub fn collision_of(strands: [Strand], impact: Contact, time: F64) -> Collision {
+  proved require is_touch(strands, impact) and speed_of(strands, impact) >= softest_impact
   claim has_happened(result, strands)
   claim not is_motionless(strands)
 
-  proof motionless_beads_never_strike(
-    bead_at(strands, strike.first),
-    bead_at(strands, strike.second),
+  proof motionless_beads_never_collide(
+    bead_at(strands, impact.first),
+    bead_at(strands, impact.second),
   )
   Collision {
-    first: Party { hook: strike.first.hook, piece: bead_at(strands, strike.first).piece },
-    second: Party { hook: strike.second.hook, piece: bead_at(strands, strike.second).piece },
-    speed: speed_of(strands, strike),
+    first: Party { hook: impact.first.hook, piece: bead_at(strands, impact.first).piece },
+    second: Party { hook: impact.second.hook, piece: bead_at(strands, impact.second).piece },
+    speed: speed_of(strands, impact),
     time,
   }
 }

@@ -50,7 +50,7 @@ test "two beads touch if they're nearer than their radii add up to" (x: i8, y: i
   expect are_touching(bead, other) == is_nearer and are_touching(other, bead) == is_nearer
 }
 
-test "a touch is a strike only if it's new, and the pieces are closing fast enough" {
+test "a touch is an impact only if it's new, and the pieces are closing fast enough" {
   (leaf, bell) = (Pendant { shape: :leaf, cut: 2 }, Pendant { shape: :bell, cut: 9 })
   var strands: List<Strand> = [
     Strand(0, Hanging { pendant: leaf, links: 3 }, Pose {}),
@@ -64,15 +64,15 @@ test "a touch is a strike only if it's new, and the pieces are closing fast enou
 
   for speed in [-100.0, 0.0, 23.0] {
     strands[0].beads[3].velocity = point(speed, 0.0)
-    expect strikes_among(strands, contacts, []).is_empty()
+    expect impacts_among(strands, contacts, []).is_empty()
   }
 
   // Three fifths of the leaf's speed is toward the bell.
   strands[0].beads[3].velocity = point(24.0, 0.0)
-  expect strikes_among(strands, contacts, []) == contacts
+  expect impacts_among(strands, contacts, []) == contacts
   strands[0].beads[3].velocity = point(100.0, 0.0)
-  expect strikes_among(strands, contacts, []) == contacts
-  expect strikes_among(strands, contacts, contacts).is_empty()
+  expect impacts_among(strands, contacts, []) == contacts
+  expect impacts_among(strands, contacts, contacts).is_empty()
   collision = collision_of(strands, contacts[0], 2.0)
   expect collision.first == Party { hook: 0, piece: Piece.pendant(leaf) }
   expect collision.second == Party { hook: 1, piece: Piece.pendant(bell) }

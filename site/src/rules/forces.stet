@@ -20,12 +20,12 @@ fn shares(strands: [Strand], contact: Contact) -> (F64, F64) {
   (b / (a + b), a / (a + b))
 }
 
-pub fn rebound(edit strands: [Strand], strike: Contact) {
-  Contact { first, second } = strike
+pub fn rebound(edit strands: [Strand], impact: Contact) {
+  Contact { first, second } = impact
   (a, b) = (bead_at(strands, first), bead_at(strands, second))
-  lost = if are_pendants(strands, strike) { 1.0 + bounce } else { graze }
+  lost = if are_pendants(strands, impact) { 1.0 + bounce } else { graze }
   change = direction(a, b) * (lost * max(closing_speed(a, b), 0.0))
-  (first_share, second_share) = shares(strands, strike)
+  (first_share, second_share) = shares(strands, impact)
   strands[first.hook].beads[first.bead].velocity -= change * first_share
   strands[second.hook].beads[second.bead].velocity += change * second_share
 }

@@ -1,7 +1,7 @@
-// The whole fringe: its strands swing, strike each other, and at last hang still.
+// The whole fringe: its strands swing, collide, and at last hang still.
 import ./collision { Collision }
 import ./contact {
-  Contact, are_reports_of, has_happened, is_motionless, lists_each_touch, strikes_due,
+  Contact, are_reports_of, has_happened, impacts_due, is_motionless, lists_each_touch,
 }
 import ./forces { push_apart, rebound }
 import ./design { Design, Hook, hook_count }
@@ -93,7 +93,7 @@ pub fn Fringe.rehang_quietly(edit self, design: Design) {
   if @is_still { return }
   if earlier.is_still {
     // A chain that was tangled with one that has gone mustn't seem to rest on the new one.
-    tangled = earlier.tangles.pairs + earlier.tangles.crossings
+    tangled = earlier.tangles.knots + earlier.tangles.crossings
     for pair in tangled.filter(it => changed.any(hook => it.involves(hook))) {
       invariant @is_hung_with(design) and not @is_still
 
@@ -172,13 +172,13 @@ pub fn Fringe.handle(edit self) { @tangles.handle() }
 pub fn Fringe.step(edit self, pose: Pose, time: F64) -> List<Collision> {
   claim every collision in result { has_happened(collision, old @strands) }
 
-  // No strike is left out or reported twice. A touch is remembered, so it isn't new at the next
+  // No impact is left out or reported twice. A touch is remembered, so it isn't new at the next
   // step.
   claim if not old @is_still or pose != old @pose {
     lists_each_touch(@touching, old @strands)
       and are_reports_of(
         result,
-        strikes_due(old @strands, @touching, old @touching),
+        impacts_due(old @strands, @touching, old @touching),
         old @strands,
         time,
       )
@@ -193,9 +193,9 @@ pub fn Fringe.step(edit self, pose: Pose, time: F64) -> List<Collision> {
   if @is_still { return [] }
 
   contacts = contact.contacts_in(@strands)
-  strikes = contact.strikes_among(@strands, contacts, @touching)
-  collisions = strikes.map(strike => contact.collision_of(@strands, strike, time))
-  @move(pose, contacts, strikes)
+  impacts = contact.impacts_among(@strands, contacts, @touching)
+  collisions = impacts.map(impact => contact.collision_of(@strands, impact, time))
+  @move(pose, contacts, impacts)
   @touching = contacts
   collisions
 }
@@ -215,16 +215,16 @@ pub fn is_still_after_15_seconds(take fringe: Fringe) -> Bool {
   fringe.is_still
 }
 
-fn Fringe.move(edit self, pose: Pose, contacts: [Contact], strikes: [Contact]) {
+fn Fringe.move(edit self, pose: Pose, contacts: [Contact], impacts: [Contact]) {
   proved require not @is_still
   claim identical(@pose, pose)
   claim @is_still or @left_alone_for == old @left_alone_for + 1
 
   @pose = pose
   drag = drag_after(@left_alone_for)
-  for strike in strikes {
-    @tangles.snag(@strands, strike)
-    if not @tangles.lets_pass(@strands, strike) { rebound(edit @strands, strike) }
+  for impact in impacts {
+    @tangles.snag(@strands, impact)
+    if not @tangles.lets_pass(@strands, impact) { rebound(edit @strands, impact) }
   }
 
   for edit strand in @strands { strand.drift(drag) }
@@ -232,7 +232,7 @@ fn Fringe.move(edit self, pose: Pose, contacts: [Contact], strikes: [Contact]) {
     if not @tangles.lets_pass(@strands, pair) { push_apart(edit @strands, pair) }
   }
 
-  @tangles.hold(edit @strands)
+  @tangles.step(edit @strands)
   for edit strand in @strands { strand.tighten(pose) }
 
   is_calm = @strands.all(strand => strand.beads.all(bead => bead.velocity.length() < calm_speed))

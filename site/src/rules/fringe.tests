@@ -54,7 +54,7 @@ test "a fringe that has just been hung is still and silent, even when it's woken
   expect run(edit fringe, 1).is_empty() and fringe.is_still
 }
 
-test "a swung disk strikes the bell beside it once, and the leaf further off is never named" {
+test "a swung disk hits the bell beside it once, and the leaf further off is never named" {
   var fringe = fringe_of([(4, disk, 6), (5, bell, 6), (9, leaf, 6)])
   fringe.swing(4, 120.0)
   collisions = run(edit fringe, 12)
@@ -66,7 +66,7 @@ test "a swung disk strikes the bell beside it once, and the leaf further off is 
   }
 }
 
-test "a pendant on a short chain strikes its neighbor's links and not its pendant" {
+test "a pendant on a short chain hits its neighbor's links and not its pendant" {
   var fringe = fringe_of([(4, disk, 3), (5, bell, 9)])
   fringe.swing(4, 250.0)
   collisions = run(edit fringe, 3)
@@ -74,18 +74,18 @@ test "a pendant on a short chain strikes its neighbor's links and not its pendan
   expect collisions.all(it => it.second.piece is :link(_))
 }
 
-test "a pendant that slides on past a link strikes it only once" {
+test "a pendant that slides on past a link hits it only once" {
   var fringe = fringe_of([(4, disk, 3), (5, bell, 9)])
   fringe.swing(4, 400.0)
-  var touches = List<Int>(), strikes = 0
+  var touches = List<Int>(), impacts = 0
   for _ in 0..40 {
     contacts = contact.contacts_in(fringe.strands).filter(it => it.first.bead == 3)
     touches.append(contacts.map(it => it.second.bead))
-    strikes += fringe.step(Pose {}, 0.0).count(it => it.first.piece is :pendant(_))
+    impacts += fringe.step(Pose {}, 0.0).count(it => it.first.piece is :pendant(_))
   }
 
   links_touched = Set.of(touches).size
-  expect touches.size > 10 * links_touched and strikes == links_touched > 0
+  expect touches.size > 10 * links_touched and impacts == links_touched > 0
 }
 
 test "a strand that swings by itself makes no sound" {
@@ -164,7 +164,7 @@ test "flung, driven and brushed, each step reports just what an onlooker sees" {
   var fringe = Fringe(each(Pattern.garland, Pattern.peepal).design()), truck = Truck()
   var touching = Set<Pair>(), busiest = 0, link_on_link = 0
 
-  // Each strand is flung at its neighbor, so that many strike in the same step.
+  // Each strand is flung at its neighbor, so that many collide in the same step.
   for hook in 0..hook_count {
     fringe.swing(hook, if hook % 2 == 0 { 1500.0 } else { -1500.0 })
   }

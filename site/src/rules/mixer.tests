@@ -3,7 +3,7 @@ import math { tau }
 import random
 import ./listening { every_party, knock, sample_rate }
 import ./tones { Tone }
-import ./voice { strike }
+import ./voice { tones_rung_by }
 
 // `start` and `fade_start` are counted in samples.
 data Ring { number: Int, tones: List<Tone>, across: F64, start: Int, fade_start: Int? = none }
@@ -55,7 +55,7 @@ fn Duet.start(edit self, it: Knock) {
   (number, delay, across) = (@started, 8 * Int(it.delay), F64(it.across) / 255.0)
   @started += 1
   expect @mixer.start(Voice(number, collision, delay, across, sample_rate))
-  @rings.push(Ring { number, tones: strike(collision), across, start: @now + delay })
+  @rings.push(Ring { number, tones: tones_rung_by(collision), across, start: @now + delay })
 
   ringing = @rings.filter(ring => ring.fade_start is none)
   if ringing.size <= 40 { return }

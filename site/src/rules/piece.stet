@@ -20,8 +20,8 @@ pub fn Pendant.width(self) -> F64 { 36.0 * (F64(@cut) / 24.0).exp2() }
 // Such as "48 mm leaf".
 pub fn Pendant.name(self) -> Text { "{@width().to_fixed(0)} mm {@shape.name}" }
 
-// Anything that can be struck. A link's width is in millimeters. The striker is a small steel bar
-// that taps the piece in hand.
+// Anything that can be in a collision. A link's width is in millimeters. The striker is a small
+// steel bar that taps the piece in hand.
 pub type Piece = pendant(Pendant) | link(width: u8) | striker
 
 expect Pendant { shape: :leaf, cut: 0 }.name() == "36 mm leaf"

@@ -23,7 +23,7 @@ const shortest_combing = 120
 
 pub type Tangles {
   // Each is a pair of links that have caught.
-  pub readonly pairs: List<Contact> = [],
+  pub readonly knots: List<Contact> = [],
   // Each is a pair of pendants that came to rest on each other's wrong sides, and are still there.
   pub readonly crossings: List<Contact> = [],
   // While the chains are settling from a combing, this is how many steps ago it was.
@@ -45,37 +45,43 @@ pub fn Tangles.lets_pass(self, strands: [Strand], contact: Contact) -> Bool {
 }
 
 // How many the page says that there are.
-pub fn Tangles.count(self) -> Int { @pairs.size + @crossings.size }
+pub fn Tangles.count(self) -> Int { @knots.size + @crossings.size }
 
-// Catches the pieces of this strike, if they're able to. A chain can only be in one knot.
-pub fn Tangles.snag(edit self, strands: [Strand], strike: Contact) {
-  if @combed_for is not none or speed_of(strands, strike) < catching_speed { return }
-  for spot in [strike.first, strike.second] {
+// Catches the pieces of this impact, if they're able to. A chain can only be in one knot.
+pub fn Tangles.snag(edit self, strands: [Strand], impact: Contact) {
+  if @combed_for is not none or speed_of(strands, impact) < catching_speed { return }
+  for spot in [impact.first, impact.second] {
     if spot.bead < highest_link or bead_at(strands, spot).piece is not :link(_) { return }
-    if @pairs.any(pair => pair.involves(spot.hook)) { return }
+    if @knots.any(knot => knot.involves(spot.hook)) { return }
   }
 
-  @pairs.push(strike)
+  @knots.push(impact)
 }
 
-pub fn Tangles.hold(edit self, edit strands: [Strand]) {
-  var held = List<Contact>()
-  for pair in @pairs {
-    (first, second) = (bead_at(strands, pair.first), bead_at(strands, pair.second))
-    gap = excess(first.position, second.position, slack)
-    if gap.length() > breaking_gap { continue }
-    spread(edit strands, pair, -gap.normalize_or_zero() * min(gap.length(), strongest_pull))
-    held.push(pair)
-  }
-
-  @pairs = held
+// Moves on by one tick. A crossing is over once its pendants have swung back past each other.
+pub fn Tangles.step(edit self, edit strands: [Strand]) {
+  @tighten_knots(edit strands)
   @crossings = @crossings_among(strands, @crossings)
   @combed_for = @combed_for.map(steps => steps + 1)
 }
 
+// Draws each knot's links together, unless they've been jerked too far apart, which undoes it.
+fn Tangles.tighten_knots(edit self, edit strands: [Strand]) {
+  var held = List<Contact>()
+  for knot in @knots {
+    (first, second) = (bead_at(strands, knot.first), bead_at(strands, knot.second))
+    gap = excess(first.position, second.position, slack)
+    if gap.length() > breaking_gap { continue }
+    spread(edit strands, knot, -gap.normalize_or_zero() * min(gap.length(), strongest_pull))
+    held.push(knot)
+  }
+
+  @knots = held
+}
+
 pub fn Tangles.free(edit self, hook: Int) {
-  @pairs.retain(pair => not pair.involves(hook))
-  @crossings.retain(pair => not pair.involves(hook))
+  @knots.retain(knot => not knot.involves(hook))
+  @crossings.retain(crossing => not crossing.involves(hook))
 }
 
 // Pendants cross all the time as they swing, so they only count as a tangle once they're at rest.
@@ -88,7 +94,7 @@ pub fn Tangles.come_to_rest(edit self, strands: [Strand]) {
 fn Tangles.crossings_among(self, strands: [Strand], contacts: [Contact]) -> List<Contact> {
   contacts.filter(
     it => is_crossed(strands, it)
-      and not @pairs.any(knot => knot.involves(it.first.hook) and knot.involves(it.second.hook))
+      and not @knots.any(knot => knot.involves(it.first.hook) and knot.involves(it.second.hook))
   )
 }
 
@@ -97,7 +103,7 @@ fn Tangles.crossings_among(self, strands: [Strand], contacts: [Contact]) -> List
 pub fn Tangles.leaves_in_air(self, strands: [Strand], strand: Strand, pose: Pose) -> Bool {
   if not strand.is_aside(pose) { return false }
   if @count() == 0 { return true }
-  if @pairs.any(knot => knot.involves(strand.hook)) { return false }
+  if @knots.any(knot => knot.involves(strand.hook)) { return false }
   x = strand.pendant_bead().position.x
   way_back = strand.straight_x(pose) - x
   not strands.any(

@@ -6,10 +6,10 @@ import ./space { point }
 import ./world { World }
 
 // The widest gap between two links that have caught.
-fn widest_tangle(fringe: Fringe) -> F64 {
-  gaps = fringe.tangles.pairs.map(
-    pair => (
-      bead_at(fringe.strands, pair.first).position - bead_at(fringe.strands, pair.second).position
+fn widest_knot(fringe: Fringe) -> F64 {
+  gaps = fringe.tangles.knots.map(
+    knot => (
+      bead_at(fringe.strands, knot.first).position - bead_at(fringe.strands, knot.second).position
     ).length()
   )
   gaps.max() else 0.0
@@ -18,15 +18,15 @@ fn widest_tangle(fringe: Fringe) -> F64 {
 test "a gentle brush tangles nothing, and a rough one leaves tangles until they're combed out" {
   var fringe = Fringe(Pattern.peepal.design())
   _ = sweep(edit fringe, 200.0)
-  expect fringe.tangles.pairs.is_empty()
+  expect fringe.tangles.knots.is_empty()
   _ = sweep(edit fringe, 1500.0)
   _ = run(edit fringe, 15)
-  expect fringe.is_still and fringe.tangles.pairs.size > 0 and widest_tangle(fringe) < 6.0
+  expect fringe.is_still and fringe.tangles.knots.size > 0 and widest_knot(fringe) < 6.0
   expect run(edit fringe, 2).is_empty()
 
   fringe.comb_out()
   _ = run(edit fringe, 15)
-  expect fringe.is_still and fringe.tangles.pairs.is_empty()
+  expect fringe.is_still and fringe.tangles.knots.is_empty()
 }
 
 test "each crossed pair is one tangle once it's still, and stays one while another chain swings" {
@@ -34,7 +34,7 @@ test "each crossed pair is one tangle once it's still, and stays one while anoth
   hold_out(edit fringe, [(4, 36.0), (5, -36.0), (14, 36.0), (15, -36.0)])
   expect fringe.tangles.count() == 0
   _ = run(edit fringe, 15)
-  expect fringe.tangles.count() == 2 and fringe.tangles.pairs.is_empty()
+  expect fringe.tangles.count() == 2 and fringe.tangles.knots.is_empty()
   fringe.swing(20, 100.0)
   _ = run(edit fringe, 1)
   expect fringe.tangles.count() == 2 and not fringe.is_still
@@ -60,10 +60,10 @@ test "a chain that's quietly freed from a crossing hangs straight, and so does o
 test "taking down a tangled strand frees the other" {
   var design = Pattern.peepal.design(), fringe = Fringe(Pattern.peepal.design())
   _ = sweep(edit fringe, 1500.0)
-  before = fringe.tangles.pairs
+  before = fringe.tangles.knots
   design.hang(before[0].second.hook, none, false)
   _ = fringe.rehang(design)
-  expect fringe.tangles.pairs == before[1..].list()
+  expect fringe.tangles.knots == before[1..].list()
   _ = run(edit fringe, 1)
 }
 
@@ -71,12 +71,12 @@ test "a still chain that's quietly freed from its tangle hangs straight, and the
   var design = Pattern.peepal.design(), fringe = Fringe(Pattern.peepal.design())
   _ = sweep(edit fringe, 1500.0)
   _ = run(edit fringe, 15)
-  (before, pair) = (fringe.strands, fringe.tangles.pairs[0])
-  design.hang(pair.second.hook, none, false)
+  (before, knot) = (fringe.strands, fringe.tangles.knots[0])
+  design.hang(knot.second.hook, none, false)
   fringe.rehang_quietly(design)
-  expect fringe.is_still and fringe.strands[pair.first.hook] != before[pair.first.hook]
+  expect fringe.is_still and fringe.strands[knot.first.hook] != before[knot.first.hook]
   for hook, strand in fringe.strands {
-    expect strand == if pair.involves(hook) { Fringe(design).strands[hook] } else { before[hook] }
+    expect strand == if knot.involves(hook) { Fringe(design).strands[hook] } else { before[hook] }
   }
 }
 

@@ -6,7 +6,7 @@ pub const seconds_kept = 7.0
 const lingering = 1.0
 const moment = 0.05
 
-// A pendant that was struck by another, or by the striker. The piece in hand has no hook.
+// A pendant that was hit by another, or by the striker. The piece in hand has no hook.
 pub data Clink { key id: Int, hook: Int?, pendant: Pendant, speed: F64, time: F64 }
 
 // Collisions with a link in them only swish, so those that come within a moment are counted as one.

@@ -81,7 +81,7 @@ pub fn Voice.new(
 
   spec own = tones_of(collision.first.piece) + tones_of(collision.second.piece)
   var waves = List<Wave>()
-  for done, tone in strike(collision) {
+  for done, tone in tones_rung_by(collision) {
     invariant identical(waves.map(wave => wave.turn()), tuning_for(own[..done], sample_rate))
 
     // A tone over half the sample rate would be heard as some other tone.
@@ -93,7 +93,7 @@ pub fn Voice.new(
 }
 
 // The tones of both pieces, each with the amplitude that this collision gives it as its strength.
-pub fn strike(collision: Collision) -> List<Tone> {
+pub fn tones_rung_by(collision: Collision) -> List<Tone> {
   spec own = tones_of(collision.first.piece) + tones_of(collision.second.piece)
   claim result.size == own.size
   claim every i, tone in result {
@@ -101,10 +101,10 @@ pub fn strike(collision: Collision) -> List<Tone> {
   }
 
   Collision { first, second, speed, .. } = collision
-  struck(first, second, speed) + struck(second, first, speed)
+  tones_rung_in(first, second, speed) + tones_rung_in(second, first, speed)
 }
 
-fn struck(party: Party, other: Party, speed: F64) -> List<Tone> {
+fn tones_rung_in(party: Party, other: Party, speed: F64) -> List<Tone> {
   force = (speed / 700.0).clamp(0.0, 1.0).pow(0.75)
 
   // A harder knock is over sooner, which brings out the higher tones.

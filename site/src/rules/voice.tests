@@ -1,4 +1,4 @@
-import ./contact { softest_strike }
+import ./contact { softest_impact }
 import ./listening {
   amplitude_at, every_party, knock, left_of, level_heard, link, party, peak, sample_rate,
 }
@@ -39,7 +39,7 @@ test "two links swish with their own tones, and not those of a link of the next 
   for hertz in [4517.0, 5518.0, 6149.0, 7782.0] { expect amplitude_at(samples, hertz) < 0.0001 }
 }
 
-test "when a link strikes a pendant, from either side, both are heard" {
+test "when a link hits a pendant, from either side, both are heard" {
   (first, second) = each((link(20), party(:disk, 15)), (party(:disk, 15), link(20)))
   var voice = voice_of(knock(first, second))
   samples = listen(edit voice, 1440)
@@ -49,7 +49,7 @@ test "when a link strikes a pendant, from either side, both are heard" {
 test "in the softest collision of any two pieces, the lowest tone of each is above -80 dB" {
   for first in every_party() {
     for second in every_party() {
-      var voice = voice_of(knock(first, second, speed: softest_strike))
+      var voice = voice_of(knock(first, second, speed: softest_impact))
       samples = listen(edit voice, 960)
       for it in [first, second] {
         expect amplitude_at(samples, tones_of(it.piece)[0].hertz) > 0.0001
@@ -63,7 +63,7 @@ test "a hard knock brings out every tone of every piece" {
   collision = knock(it, it, speed: 600.0)
   var voice = voice_of(collision)
   samples = listen(edit voice, 960)
-  expect strike(collision).all(tone => tone.strength > 0.005)
+  expect tones_rung_by(collision).all(tone => tone.strength > 0.005)
   expect tones_of(it.piece).all(tone => amplitude_at(samples, tone.hertz) > 0.001)
 }
 
@@ -121,7 +121,7 @@ test "no voice is over while it has a sample of -80 dB still to come" {
   // The second piece is the same as the first, or else is of another shape with the same note.
   for second in every_party() {
     if not tones_of(second.piece)[0].hertz.is_near(tones_of(first.piece)[0].hertz, 2.0) { continue }
-    var voice = voice_of(knock(first, second, speed: softest_strike), across: 0.0)
+    var voice = voice_of(knock(first, second, speed: softest_impact), across: 0.0)
     while not voice.is_over() { _ = listen(edit voice, 128) }
     expect peak(listen(edit voice, 24000)) < 1e-4
   }

@@ -210,7 +210,7 @@ test "a flick on a bare hook wakes nothing" {
   expect world.is_at_rest()
 }
 
-test "a flicked pendant strikes its neighbor within half a second, whatever the two are" {
+test "a flicked pendant hits its neighbor within half a second, whatever the two are" {
   set_time_limit(120s)
   (hook, next) = each((4, 5), (11, 12), (18, 17))
   extremes = Shape.all.flat_map(shape => [0, 18].flat_map(cut => {

@@ -1,7 +1,7 @@
 // Ready-made fringes, each tuned to the notes of a raag.
 import ./design { Design, Hanging, Hook, Links, hook_count, middle_hook }
 import ./notes
-import ./piece { Cut, Pendant, Shape, largest_cut }
+import ./piece { Cut, Pendant, Shape }
 import ./raag { Raag }
 import ./tones { pitch }
 
@@ -14,33 +14,52 @@ pub table Pattern | label: Str      | raag: Raag {
 
 pub fn Pattern.design(self) -> Design {
   hooks = List.filled_by(hook_count, hook => some(@hanging_at(hook)))
-  Design.of(@raag, hooks) else panic("each was tuned to the raag")
+  Design.of(@raag, hooks) else panic("each size is one of the raag's")
 }
 
+// A list of 12 goes from the middle hook out to either end, and one of 23 from left to right. The
+// higher a cut, the larger the pendant and the lower its note.
 fn Pattern.hanging_at(self, hook: Hook) -> Hanging {
   from_middle = (hook - middle_hook).abs()
   match self {
-    :garland => {
-      shape = [Shape.bell, Shape.leaf, Shape.disk, Shape.leaf][from_middle % 4]
-      cut = [18, 13, 16, 8, 11, 15, 18, 10, 13, 17, 14, 6][from_middle]
-      @tuned(shape, cut, links: [8, 8, 7, 6, 5, 5, 6, 7, 7, 7, 6, 5][from_middle])
-    }
-    :peepal => @tuned(:leaf, 18 - from_middle, links: 9 - from_middle / 2)
-    :anklet => @tuned(:bell, 8 + hook * 7 % 11, links: 4 + from_middle / 2 % 2)
-    :moons => @tuned(:disk, largest_cut - hook * 2 / 3, links: 9 - hook / 4)
+    // The shapes take turns, on chains that hang in three swags.
+    :garland => hanging(
+      [Shape.bell, Shape.leaf, Shape.disk, Shape.leaf][from_middle % 4],
+      cut: [18, 13, 15, 8, 11, 15, 18, 11, 13, 18, 13, 6][from_middle],
+      links: [8, 8, 7, 6, 5, 5, 6, 7, 7, 7, 6, 5][from_middle],
+    )
+    // The leaves get smaller and their chains shorter toward the ends.
+    :peepal => hanging(
+      :leaf,
+      cut: [18, 18, 15, 15, 13, 13, 13, 10, 10, 8, 8, 6][from_middle],
+      links: 9 - from_middle / 2,
+    )
+    // Five notes are shuffled so that no neighbors ring alike. The chains are short, and go up and
+    // down in twos.
+    :anklet => hanging(
+      :bell,
+      cut: [
+        8, 15, 10, 16, 13, 10, 16, 13, 8, 16, 13, 8, 15, 10, 16, 13, 10, 16, 13, 8, 16, 13, 8,
+      ][hook],
+      links: 4 + from_middle / 2 % 2,
+    )
+    // The disks rise from left to right, in pitch and on their chains.
+    :moons => hanging(
+      :disk,
+      cut: [
+        17, 17, 17, 17, 17, 14, 14, 14, 12, 12, 12, 10, 10, 10, 10, 7, 7, 7, 5, 5, 5, 5, 5,
+      ][hook],
+      links: 9 - hook / 4,
+    )
   }
 }
 
-// Uses the stock size nearest to `cut` whose note is in the raag. These were laid out with a tie
-// going to the smaller, so `Raag.tuned` would give other pieces.
-fn Pattern.tuned(self, shape: Shape, cut: Cut, links: Links) -> Hanging {
-  nearest = @raag.cuts(shape).min_by(it => (it - cut).abs()) else panic("the sizes span an octave")
-  Hanging { pendant: Pendant { shape, cut: nearest }, links }
+fn hanging(shape: Shape, cut: Cut, links: Links) -> Hanging {
+  Hanging { pendant: Pendant { shape, cut }, links }
 }
 
 fn notes_in(pattern: Pattern) -> List<Text> {
-  names =
-    pattern.design().hooks.filter_map(it => it.map(hanging => notes.name(pitch(hanging.pendant))))
+  names = pattern.design().hooks.filter_map(it => it.map(hung => notes.name(pitch(hung.pendant))))
   Set.of(names.map(name => Text(name[..name.size - 1]))).keys().sorted()
 }
 

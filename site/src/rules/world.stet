@@ -223,10 +223,16 @@ pub fn World.flick(edit self, hook: Hook) {
 
 // Each strand that's newly hung is let go with a swing, so that it's heard against its neighbors.
 pub fn World.rehang(edit self, design: Design) {
-  for hook in @fringe.rehang(design) {
-    speed = 110.0 + 12.0 * F64(hook * 5 % 7)
-    @fringe.swing(hook, if (hook < middle_hook) == (hook % 3 != 2) { speed } else { -speed })
-  }
+  for hook in @fringe.rehang(design) { @fringe.swing(hook, first_swing(hook)) }
+}
+
+// How fast a newly hung pendant moves to the right. Neighbors that swung alike would never meet, so
+// each hook takes the next of seven uneven speeds, and every third goes against the others, which
+// go inward. It isn't left to chance, so that a fringe always rings the same way when it's hung.
+fn first_swing(hook: Hook) -> F64 {
+  speed = [110.0, 170.0, 146.0, 122.0, 182.0, 158.0, 134.0][hook % 7]
+  inward = if hook < middle_hook { speed } else { -speed }
+  if hook % 3 == 2 { -inward } else { inward }
 }
 
 // Hangs a design with no swing, since nobody here has done anything.

@@ -180,6 +180,18 @@ test "strikes share the 40 voices" {
   expect synth.hear(world.hand_over()) == count + 50 and synth.mixer.ringing_count() == 40
 }
 
+test "each hook's new pendant is let go with the swing that it has always had" {
+  var world = World(Design.bare())
+  world.rehang(each(Pattern.all).design())
+  speeds = [
+    110, 170, -146, 122, 182, -158, 134, 110, -170, 146, 122, 182, -158, -134, 110, -170, -146, 122,
+    -182, -158, 134, -110, -170,
+  ]
+  for hook, strand in world.fringe.strands {
+    expect strand.pendant_bead().velocity.x.is_near(F64(speeds[hook]), 1e-9)
+  }
+}
+
 test "a flick sends its own pendant toward the middle, no faster for being repeated" {
   hook = each(0..23)
   var world = garland()

@@ -3,7 +3,7 @@ import ./art/scene { height, width }
 import ./rules/design { Hook }
 import ./rules/space { Point, point }
 import ./rules/strand { hook_y, nearest_hook }
-import ./rules/world { half_width }
+import ./rules/truck { half_width }
 import ./speaker
 import ./workshop
 import ./yard
@@ -63,7 +63,7 @@ pub fn move(event: PointerEvent) {
     } else if not speaker.is_awaited {
       take_hold(event.id, place_of(event))
     }
-  } else if yard.world.hands.any(hand => hand.id == event.id and not hand.is_lifted) {
+  } else if yard.world.hands.all.any(hand => hand.owner == :pointer(event.id)) {
     yard.move_hand(event.id, place_of(event))
   } else if workshop.is_stroking(event.id) or (@choosing.has(event.id) and is_at_hooks(event)) {
     workshop.drag_to(event.id, hook_near(event))

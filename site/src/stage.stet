@@ -84,9 +84,9 @@ view Glints() {
 }
 
 view Fingers() {
-  for i, hand in yard.world.hands key i {
-    :brushing(finger) = hand.grip else continue
-    <circle class="finger" cx={finger.x} cy={finger.y} r={finger_radius}/>
+  for i, hand in yard.world.hands.all key i {
+    :brushing(brush) = hand.grip else continue
+    <circle class="finger" cx={brush.finger.x} cy={brush.finger.y} r={finger_radius}/>
   }
 }
 

@@ -1,103 +1,122 @@
-// The pointers that are on the picture. Of those on the truck, the first to come holds it and the
-// others wait their turn. The rest brush the fringe.
-import ./space { Point, point, tick }
-import ./truck { Handling }
-
-// A hand that only rests on the truck presses it this far.
-const resting_press = 30.0
+// The hands that pointers put on the picture. Of those on the truck, the first to come holds it and
+// the others wait their turn. The rest brush the fringe.
+import ./brush { Brush }
+import ./fringe { Fringe }
+import ./hold { Hold }
+import ./space { Point }
+import ./strand { hook_y }
+import ./truck { Handling, Truck, half_width }
 
 // Even the quickest tap lasts this many steps, so that it does something.
 const shortest_touch = 60
 
-const fastest_finger = 1800.0
+// A hand that its pointer has left can't be moved again. It stays only to finish its tap or swipe.
+pub type Owner = pointer(id: Int) | left_by(id: Int)
 
-// A finger that's this near to a place brushes whatever is there, and needn't go any nearer.
-const near_enough = 13.0
+pub type Grip = holding(Hold) | brushing(Brush)
 
-// However far behind a finger is, it makes up the way in about this many seconds.
-const longest_lag = 0.6
+// Its age is in steps.
+pub data Hand { owner: Owner, grip: Grip, age: Int = 0 }
 
-// A holding hand took hold at `from`, which was `press_x` from the middle of the truck, when the
-// truck was `truck_x` across the road. A brushing `finger` trails the pointer.
-pub type Grip = holding(from: Point, press_x: F64, truck_x: F64) | brushing(finger: Point)
-
-pub data Hand {
-  id: Int,
-  grip: Grip,
-  pointer: Point,
-  // The pointer's earlier places that a brushing finger has yet to go through, oldest first.
-  trail: List<Point> = [],
-  // One that's far behind makes several strokes in a step, since longer ones would skip chains.
-  strokes_a_step: Int = 1,
-  age: Int = 0,
-  is_lifted: Bool = false,
-  // Whether it lets go of the truck as soon as another hand lands there.
-  gives_way: Bool = false,
-}
-
-pub fn Hand.is_gone(self) -> Bool { @is_lifted and @age >= shortest_touch and not @is_behind() }
-
-// Whether it has yet to brush some of what the pointer went through.
-pub fn Hand.is_behind(self) -> Bool { @way_left() > near_enough }
-
-// How far a brushing finger is from the pointer, along the trail.
-fn Hand.way_left(self) -> F64 {
-  :brushing(finger) = @grip else return 0.0
-  var length = 0.0, from = finger
-  for place in @trail {
-    length += (place - from).length()
-    from = place
+// They're in the order that they came.
+pub type Hands { pub readonly all: List<Hand> = [] }
+  // No pointer has two hands.
+  claim every later, hand in @all {
+    every earlier in 0..later {
+      hand.owner is :left_by(_) or hand.owner != @all[earlier].owner
+    }
   }
 
-  length + (@pointer - from).length()
+pub fn Hands.new() -> Hands { Hands {} }
+
+pub fn Hands.is_empty(self) -> Bool { @all.is_empty() }
+
+// The place of the hand whose turn it is to hold the truck.
+fn Hands.holder(self) -> Int? { @all.find_where(hand => hand.grip is :holding(_)) }
+
+pub fn Hands.are_on_truck(self) -> Bool { @holder() is not none }
+
+// What that hand does to the truck.
+pub fn Hands.handling(self) -> Handling? {
+  if @all[try @holder()].grip is :holding(hold) { hold.handling() } else { none }
 }
 
-pub fn Hand.move(edit self, to: Point) {
-  if @grip is :brushing(_) { @trail.push(@pointer) }
-  @pointer = to
-  @strokes_a_step = (@way_left() / (fastest_finger * longest_lag)).ceil().to_int_clamped(1)
-}
+fn Hands.find(self, id: Int) -> Int? { @all.find_where(hand => hand.owner == :pointer(id)) }
 
-// What the hand does to the truck, or none if it's brushing.
-pub fn Hand.handling(self) -> Handling? {
-  :holding(from, press_x, truck_x) = @grip else return none
-  moved = @pointer - from
-  Handling { press: resting_press + 0.5 * moved.y, press_x, toward: truck_x + 1.25 * moved.x }
-}
+// A hand that lands on the truck takes hold of it, once those that came before have let go.
+// Elsewhere it brushes.
+pub fn Hands.put(edit self, id: Int, at: Point, truck: Truck, gives_way: Bool) {
+  claim @all.last()?.owner == Owner.pointer(id)
 
-// While another hand pulls the truck `toward` there, this one's drag doesn't count. So the truck
-// doesn't lurch when its turn comes.
-pub fn Hand.wait_turn(edit self, toward: F64) {
-  if @grip is :holding(_, press_x, _) { @grip = :holding(@pointer, press_x, toward) }
-}
-
-// Moves a brushing finger on by one stroke. If it's moving, this gives its place and its velocity.
-// Pointers report in jumps, and trailing behind turns those into a smooth stroke.
-pub fn Hand.stroke(edit self) -> (Point, Point)? {
-  :brushing(finger) = @grip else return none
-  while @trail.first() is some(place) and (place - finger).length() <= near_enough {
-    _ = @trail.remove(0)
+  on_truck = truck.body().point_under(at)
+  grip: Grip = if on_truck.y >= hook_y or on_truck.x.abs() > half_width {
+    :brushing(Brush(at))
+  } else {
+    :holding(Hold(at, truck.x(), on_truck.x, gives_way))
   }
 
-  way_left = @way_left()
-  if way_left < 0.5 { return none }
-  way = (@trail.first() else @pointer) - finger
-  velocity = way.normalize_or_zero() * min(22.0 * way_left, fastest_finger)
-  moved = finger + velocity * tick
-  @grip = :brushing(moved)
-  (moved, velocity)
+  @lift(id)
+  @all.retain(hand => not hand.makes_way_for(id, grip))
+  @all.push(Hand { owner: :pointer(id), grip })
 }
 
-// Follows the pointer, and takes the grip along, so that nothing on the way is dragged or brushed.
-pub fn Hand.slip(edit self, to: Point) {
-  moved = to - @pointer
-  @pointer = to
-  @trail.clear()
-  @grip = match @grip {
-    :holding(from, press_x, truck_x) => :holding(from + moved, press_x, truck_x)
-    :brushing(_) => :brushing(to)
+// Whether this hand goes at once when a pointer comes down. That cuts short a tap on the truck, and
+// the pointer's own last tap in the fringe, but never a swipe.
+fn Hand.makes_way_for(self, id: Int, newcomer: Grip) -> Bool {
+  match @grip {
+    :holding(hold) => @owner is :left_by(_) or (hold.gives_way and newcomer is :holding(_))
+    :brushing(_) => @owner == :left_by(id) and not @is_behind()
   }
 }
 
-// The finger comes in from one side, so that a tap flicks whatever is under it.
-pub fn Grip.flicking(at: Point) -> Grip { :brushing(at - point(26.0, 0.0)) }
+pub fn Hands.move(edit self, id: Int, to: Point) {
+  at = @find(id) else return
+  match edit @all[at].grip {
+    :holding(hold) => hold.move(to)
+    :brushing(brush) => brush.move(to)
+  }
+}
+
+// Moves a hand while time stands still, without leaving a drag to be made up afterward. What it had
+// swiped before then is left to be finished.
+pub fn Hands.slip(edit self, id: Int, to: Point) {
+  at = @find(id) else return
+  if @all[at].is_behind() { @all.push(Hand { ..@all[at], owner: :left_by(id) }) }
+  match edit @all[at].grip {
+    :holding(hold) => hold.slip(to)
+    :brushing(brush) => brush.slip(to)
+  }
+}
+
+pub fn Hands.lift(edit self, id: Int) {
+  claim every hand in @all { hand.owner != :pointer(id) }
+
+  if @find(id) is some(at) { @all[at].owner = :left_by(id) }
+}
+
+pub fn Hands.lift_all(edit self) {
+  for edit hand in @all {
+    if hand.owner is :pointer(id) { hand.owner = :left_by(id) }
+  }
+}
+
+// Moves on by one tick, in which the truck is pulled `toward` there. A hand that's waiting its turn
+// keeps taking hold afresh, so that the truck doesn't lurch when its turn comes.
+pub fn Hands.step(edit self, toward: F64, edit fringe: Fringe) {
+  holder = @holder()
+  for at in 0..@all.size {
+    @all[at].age += 1
+    match edit @all[at].grip {
+      :holding(hold) => if holder != at { hold.start_over(toward) }
+      :brushing(brush) => brush.step(edit fringe)
+    }
+  }
+
+  @all.retain(hand => not hand.is_done())
+}
+
+fn Hand.is_done(self) -> Bool {
+  @owner is :left_by(_) and @age >= shortest_touch and not @is_behind()
+}
+
+fn Hand.is_behind(self) -> Bool { @grip is :brushing(brush) and brush.is_behind() }

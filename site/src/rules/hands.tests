@@ -1,7 +1,7 @@
 import ./design { Design, Hanging, Hook }
 import ./piece { Pendant }
 import ./playing { garland, hook_x, play }
-import ./strand { hook_y }
+import ./space { point, tick }
 import ./world { World }
 
 fn lone_chain(hook: Hook) -> World {
@@ -89,7 +89,7 @@ test "a quick swipe rings each of eight bells at the far end" {
   expect Set.of(parties.filter(it => it.piece is :pendant(_)).map(it => it.hook)).size == 8
 }
 
-test "after ten seconds of wild scrubbing, the last stroke is still made, and within a second" {
+test "after ten seconds of wild scrubbing, the last swipe is still made, and within a second" {
   var world = lone_chain(22)
   world.put_hand(1, point(0.0, 720.0))
   for frame in 0..600 {
@@ -116,7 +116,7 @@ test "in a tap or a slow drag, the finger makes up 22 times its distance from th
 
     if (pointer - finger).length() >= 0.5 { finger += (pointer - finger) * 22.0 * tick }
     _ = world.advance(tick)
-    expect world.hands[0].grip is :brushing(drawn) and (drawn - finger).length() < 1e-6
+    expect world.hands.all[0].grip is :brushing(brush) and (brush.finger - finger).length() < 1e-6
   }
 
   world.lift_hand(1)
@@ -162,6 +162,13 @@ test "a tap that's over within a frame still rings, on the truck or on the fring
   expect play(edit world, 1.0).size > 2 and world.hands.is_empty()
 }
 
+// The pointer of each hand, in the order that they came, whether or not it has let go.
+fn pointers_of(world: World) -> List<Int> {
+  world.hands.all.map(hand => match hand.owner {
+    :pointer(id) | :left_by(id) => id
+  })
+}
+
 test "one hand holds the truck while another brushes, and a third can't take the truck away" {
   var world = garland()
   world.put_hand(1, point(0.0, 400.0))
@@ -169,24 +176,24 @@ test "one hand holds the truck while another brushes, and a third can't take the
   world.put_hand(3, point(100.0, 400.0))
   world.move_hand(3, point(300.0, 400.0))
   _ = play(edit world, 1.0)
-  expect world.hands.map(hand => hand.id) == [1, 2, 3] and world.truck.x() == 0.0
+  expect pointers_of(world) == [1, 2, 3] and world.truck.x() == 0.0
   world.lift_hand(2)
   _ = play(edit world, 0.1)
-  expect world.hands.map(hand => hand.id) == [1, 3]
+  expect pointers_of(world) == [1, 3]
 
   // What the third dragged while it waited isn't made up when its turn comes.
   world.lift_hand(1)
   _ = play(edit world, 1.0)
-  expect world.is_held() and world.truck.x() == 0.0
+  expect world.hands.are_on_truck() and world.truck.x() == 0.0
 }
 
 test "a press gives way to a hand on the truck, but not to one in the fringe" {
   var world = garland()
   world.put_hand(1, point(40.0, 400.0), gives_way: true)
   world.put_hand(2, point(0.0, 740.0))
-  expect world.hands.map(hand => hand.id) == [1, 2]
+  expect pointers_of(world) == [1, 2]
   world.put_hand(3, point(0.0, 400.0))
-  expect world.hands.map(hand => hand.id) == [2, 3]
+  expect pointers_of(world) == [2, 3]
 }
 
 test "a hand that slips drags nothing, and its next move counts from where it slipped to" {
@@ -212,7 +219,7 @@ test "on a leaning truck, a pointer just under either end of the bumper brushes"
   _ = play(edit world, 10.0)
   end = each(-400.0, 400.0)
   world.put_hand(1, world.truck.body().place(point(end, hook_y + 3.0)))
-  expect not world.is_held()
+  expect not world.hands.are_on_truck()
   world.put_hand(1, world.truck.body().place(point(end, hook_y - 3.0)))
-  expect world.is_held()
+  expect world.hands.are_on_truck()
 }

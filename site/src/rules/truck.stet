@@ -8,6 +8,9 @@ pub const half_track = 290.0
 pub const farthest = 340.0
 pub const deepest_press = 46.0
 
+// The bumper reaches this far to each side.
+pub const half_width = 430.0
+
 // The view follows the truck across the road, so it only moves this share of the way on screen.
 pub const screen_share = 0.2
 

@@ -2,15 +2,11 @@
 import ./collision { Collision, Entry, Party, Record }
 import ./design { Design, Hook, middle_hook }
 import ./fringe { Fringe }
-import ./hands { Grip, Hand }
+import ./hands { Hands, Owner }
 import ./piece { Pendant }
 import ./road { Road }
 import ./space { Point, tick }
-import ./strand { hook_y }
 import ./truck { Handling, Pose, Truck, farthest }
-
-// The bumper reaches this far to each side.
-pub const half_width = 430.0
 
 // A hidden tab gets no frames, so a longer gap than this isn't made up.
 const longest_frame = 0.05
@@ -29,7 +25,7 @@ pub type World {
   pub readonly fringe: Fringe,
   pub readonly record: Record = Record(),
   pub readonly road: Road = :bazaar,
-  pub readonly hands: List<Hand> = [],
+  pub readonly hands: Hands = Hands(),
   pub readonly is_driving: Bool = false,
   // This is in seconds, and only passes while something moves.
   pub readonly time: F64 = 0.0,
@@ -108,32 +104,16 @@ fn World.step(edit self) -> List<Collision> {
   @toward = handling.toward.clamp(-farthest, farthest)
   @truck.step(handling, @road)
   @axle = @truck.axle(@road)
-  if @is_driving or @is_held() { @fringe.handle() }
-
-  holder = @hands.find_where(hand => hand.grip is :holding(..))
-  for i in 0..@hands.size {
-    edit hand = @hands[i]
-    hand.age += 1
-    if holder != i { hand.wait_turn(@toward) }
-    for _ in 0..hand.strokes_a_step {
-      if hand.stroke() is some((finger, velocity)) { @fringe.brush(finger, velocity) }
-    }
-  }
-
-  @hands.retain(hand => not hand.is_gone())
+  if @is_driving or @hands.are_on_truck() { @fringe.handle() }
+  @hands.step(@toward, edit @fringe)
   @fringe.step(@truck.body(), @time)
 }
 
 // The driver wanders from side to side, hurrying and dawdling, so the ringing swells and thins.
 fn weave(time: F64) -> F64 { 310.0 * (0.8 * time + 1.6 * (0.43 * time).sin()).sin() }
 
-fn World.handling(self) -> Handling {
-  for hand in @hands {
-    if hand.handling() is some(handling) { return handling }
-  }
-
-  Handling { toward: @toward }
-}
+// With no hand on it, the truck stays where it was last pulled to.
+fn World.handling(self) -> Handling { @hands.handling() else Handling { toward: @toward } }
 
 // Taps a pendant with the striker, and returns the collision, which has been added to the record
 // too.
@@ -162,51 +142,17 @@ pub fn World.hand_over(edit self) -> List<Entry> {
   @record.hand_over()
 }
 
-// A pointer that lands on the truck takes hold of it, once those that came before have let go.
-// Elsewhere it brushes.
 pub fn World.put_hand(edit self, id: Int, at: Point, gives_way: Bool = false) {
   // No pointer that comes down is ignored.
-  claim @hands.last() is some(hand) and hand.id == id and not hand.is_lifted
+  claim @hands.all.last()?.owner == Owner.pointer(id)
 
-  // The pointer's last swipe is still finished.
-  @lift_hand(id)
-  @hands.retain(hand => hand.id != id or hand.is_behind())
-  @hands.retain(hand => not (hand.is_lifted and hand.grip is :holding(..)))
-
-  on_truck = @truck.body().point_under(at)
-  if on_truck.y >= hook_y or on_truck.x.abs() > half_width {
-    @hands.push(Hand { id, grip: Grip.flicking(at), pointer: at })
-  } else {
-    @hands.retain(hand => not hand.gives_way)
-    @hands.push(Hand { id, grip: :holding(at, on_truck.x, @truck.x()), pointer: at, gives_way })
-  }
+  @hands.put(id, at, @truck, gives_way)
 }
 
-pub fn World.is_held(self) -> Bool { @hands.any(hand => hand.grip is :holding(..)) }
-
-pub fn World.move_hand(edit self, id: Int, to: Point) {
-  for edit hand in @hands {
-    if hand.id == id and not hand.is_lifted { hand.move(to) }
-  }
-}
-
-// Moves a hand while time stands still, without leaving a drag to be made up afterward. What it had
-// swiped before then is still finished.
-pub fn World.slip_hand(edit self, id: Int, to: Point) {
-  at = @hands.find_where(hand => hand.id == id and not hand.is_lifted) else return
-  if @hands[at].is_behind() { @hands.push(Hand { ..@hands[at], is_lifted: true }) }
-  @hands[at].slip(to)
-}
-
-pub fn World.lift_hand(edit self, id: Int) {
-  for edit hand in @hands {
-    if hand.id == id { hand.is_lifted = true }
-  }
-}
-
-pub fn World.lift_all_hands(edit self) {
-  for edit hand in @hands { hand.is_lifted = true }
-}
+pub fn World.move_hand(edit self, id: Int, to: Point) { @hands.move(id, to) }
+pub fn World.slip_hand(edit self, id: Int, to: Point) { @hands.slip(id, to) }
+pub fn World.lift_hand(edit self, id: Int) { @hands.lift(id) }
+pub fn World.lift_all_hands(edit self) { @hands.lift_all() }
 
 pub fn World.set_driving(edit self, is_driving: Bool) { @is_driving = is_driving }
 pub fn World.set_road(edit self, road: Road) { @road = road }

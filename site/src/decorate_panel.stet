@@ -1,5 +1,4 @@
 // The controls for choosing pieces and hanging them.
-import browser
 import icons { Icon }
 import widgets/shortcuts { KeyCaps }
 import widgets/toasts
@@ -7,12 +6,12 @@ import ./art/pendants { PendantIcon }
 import ./art/striker { StrikerArt }
 import ./rules/bench { Tool }
 import ./rules/design { Design, Hanging, fewest_links, hook_count, most_links }
-import ./rules/design_code
 import ./rules/notes
 import ./rules/patterns { Pattern }
 import ./rules/piece { Pendant, Shape }
 import ./rules/raag { Direction, Raag, sargam }
 import ./rules/tones { pitch, tones_of }
+import ./saves
 import ./workshop
 import ./yard
 
@@ -44,7 +43,7 @@ pub view DecoratePanel() {
     </div>
     <Shifts/>
     <Patterns/>
-    if not workshop.set_aside.is_empty() { <SetAside/> }
+    if not saves.set_aside.is_empty() { <SetAside/> }
     <Tools/>
   </div>
 }
@@ -219,7 +218,7 @@ view Patterns() {
 
 view SetAside() {
   <div class="patterns set-aside" role="group" aria-label="Your earlier fringes">
-    for i, design in workshop.set_aside key i {
+    for i, design in saves.set_aside key i {
       <Choice label="Your fringe {i + 1}" note="from before a link" design={design}/>
     }
   </div>
@@ -272,7 +271,7 @@ view Tools() {
 action copy_link() {
   skip if running
 
-  if await Clipboard.write("{window.location.origin}/?fringe={design_code.write(workshop.plan)}") {
+  if await Clipboard.write(saves.link_to(workshop.plan)) {
     toasts.show("Copied. Whoever opens the link gets this fringe.", kind: :success)
   } else {
     toasts.show("This browser wouldn't copy the link.", kind: :error)

@@ -1,19 +1,11 @@
-import test_tabs { BrowserTab, css, open_tab, wait }
+import test_tabs { BrowserTab, css, wait }
 import ./rules/playing { hook_x }
 import ./visiting {
-  chosen_raag, drawn_chains, hung_pieces, open_decorate, open_on_phone, pendant_places,
-  size_in_hand, tally,
+  changes_from, chosen_raag, drawn_chains, hung_pieces, old_garland, open_decorate, open_on_phone,
+  pendant_places, size_in_hand, tally,
 }
 
 with test_tabs
-
-const old_garland = "lg5dn6ls7bn7ll7ds6lp5bl5li6dp7ln8bs8ln8dp7li6bl5lp5ds6ll7bn7ls7dn6lg5"
-
-// The hooks of a full fringe that no longer have these pieces, counted from 1, and what they have.
-fn changes_from(before: [Text], tab: BrowserTab) -> List<Text> {
-  now = hung_pieces(tab)
-  List.filled_by(23, i => i).filter(i => now[i] != before[i]).map(i => "{i + 1}: {now[i]}")
-}
 
 test "Size stops only at the raag's notes, and names them, and Free has every size" {
   tab = open_decorate()
@@ -70,26 +62,6 @@ test "Free changes no piece and moves nothing, and is one step to undo" {
   expect chosen_raag(tab) == "Bhupali" and tab.is_disabled("Undo")
 }
 
-test "Tilang changes eleven hooks and the hand, and outlasts a reload and a link, in silence" {
-  tab = open_decorate()
-  garland = hung_pieces(tab)
-  tab.click("Tilang")
-  changes = changes_from(garland, tab)
-  expect changes.size == 11 and size_in_hand(tab) == "56 mm, D6, Sa"
-  expect changes[4..7] == ["11: 56 mm leaf", "12: 57 mm bell", "13: 56 mm leaf"]
-  expect tab.count(css(`.patterns [aria-pressed="true"]`)) == 0
-
-  tab.click("Copy link")
-  (_, query) = (tab.copied() else "").cut('?')
-  tab.reload()
-  for it in [tab, open_tab("/?{query else ""}", browser: "friend")] {
-    it.click("Decorate")
-    wait(1s)
-    expect changes_from(garland, it) == changes and chosen_raag(it) == "Tilang"
-    expect size_in_hand(it) == "56 mm, D6, Sa" and tally(it) == (0, 0)
-  }
-}
-
 test "a ready-made fringe brings its raag, and Remove all keeps it" {
   (pattern, raag, reading) = each(
     ("Peepal leaves", "Durga", "52 mm, E6, Re"),
@@ -111,69 +83,6 @@ test "Undo and Redo keep the piece in hand to the raag that they bring back" {
   expect size_in_hand(tab) == "52 mm, E6, Re"
   tab.click("Redo")
   expect size_in_hand(tab) == "51 mm, F6, komal Ga"
-}
-
-test "a link or a save from before there were raags is Free, with every piece as it was" {
-  tab = open_decorate()
-  garland = hung_pieces(tab)
-  tab.visit("/?fringe={old_garland}")
-  tab.click("Decorate")
-  expect hung_pieces(tab) == garland and chosen_raag(tab) == "Free"
-
-  tab.store(:local, "fringe", "\"lb3{old_garland[3..]}\"", is_heard: false)
-  tab.store(:local, "set-aside", "\{\"codes\":[\"{old_garland}\"]}", is_heard: false)
-  tab.visit("/")
-  tab.click("Decorate")
-  expect changes_from(garland, tab) == ["1: 37 mm leaf"] and chosen_raag(tab) == "Free"
-  tab.click("Tilang")
-  tab.click("Your fringe 1")
-  expect hung_pieces(tab) == garland and chosen_raag(tab) == "Free"
-}
-
-test "a damaged link shows the visitor's own fringe, in its own raag, and says so" {
-  set_time_limit(120s)
-  notice = "That link is damaged, so this is your own fringe."
-  tab = open_decorate()
-  tab.click("Durga")
-  own = hung_pieces(tab)
-  for code in [
-    old_garland[..68],
-    "bhupali.{old_garland[..68]}",
-    "tilang.{old_garland}",
-    "",
-    "%E0%A4",
-  ] {
-    tab.visit("/?fringe={code}")
-    expect tab.is_visible(notice)
-    tab.click("Decorate")
-    expect hung_pieces(tab) == own and chosen_raag(tab) == "Durga" and tab.is_disabled("Undo")
-  }
-
-  for address in ["/", "/?fringe={old_garland}", "/?fringe=bhupali.{old_garland}"] {
-    tab.visit(address)
-    expect not tab.is_visible(notice)
-  }
-}
-
-test "a fringe is set aside with its raag" {
-  tab = open_decorate()
-  tab.click("Durga")
-  own = hung_pieces(tab)
-  tab.visit("/?fringe={old_garland}")
-  tab.click("Decorate")
-  tab.click("Malkauns")
-  tab.click("Your fringe 1")
-  expect hung_pieces(tab) == own and chosen_raag(tab) == "Durga"
-}
-
-test "another tab's raag retunes the piece in hand, in silence" {
-  tab = open_decorate()
-  other = open_decorate()
-  other.click("Rising moons")
-  other.close()
-  wait(2s)
-  expect chosen_raag(tab) == "Malkauns" and size_in_hand(tab) == "51 mm, F6, komal Ga"
-  expect tally(tab) == (0, 0)
 }
 
 test "the panel says what hangs on the chosen hook, whatever is in hand" {
@@ -315,20 +224,6 @@ test "Higher and Lower work by keyboard and by touch" {
   expect changes_from(garland, tab).size == 23
   tab.tap("Lower")
   expect hung_pieces(tab) == garland
-}
-
-test "Higher sets the visitor's own fringe aside for a link's, and stays under the pointer" {
-  tab = open_decorate()
-  tab.click("Higher")
-  own = hung_pieces(tab)
-  tab.visit(link_a)
-  tab.resize(1280, 800)
-  tab.click("Decorate")
-  place = tab.bounding_box("Higher")
-  tab.click("Higher")
-  expect tab.bounding_box("Higher") == place
-  tab.click("Your fringe 1")
-  expect hung_pieces(tab) == own
 }
 
 test "once the keyboard has run Higher out, Tab goes on to Lower" {

@@ -121,3 +121,13 @@ pub fn open_bare() -> BrowserTab {
   tab.click("Remove all")
   tab
 }
+
+// Garland, as it was written before there were raags.
+pub const old_garland = "lg5dn6ls7bn7ll7ds6lp5bl5li6dp7ln8bs8ln8dp7li6bl5lp5ds6ll7bn7ls7dn6lg5"
+
+// The hooks of a full fringe that no longer have these pieces, by the page's numbers for them,
+// and what they have.
+pub fn changes_from(before: [Text], tab: BrowserTab) -> List<Text> {
+  now = hung_pieces(tab)
+  List.filled_by(23, i => i).filter(i => now[i] != before[i]).map(i => "{i + 1}: {now[i]}")
+}

@@ -1,26 +1,12 @@
 // The fringe's design, and the piece that's in hand to be hung next.
-import json { Json }
-import router
-import storage
 import extra/undo
-import widgets/toasts
 import ./rules/bench { Bench, Tool }
 import ./rules/design { Design, Hook, middle_hook }
-import ./rules/design_code
-import ./rules/patterns { Pattern }
 import ./rules/raag { Direction, Raag }
+import ./saves
 import ./yard
 
-live saved = storage.slot("fringe", "", on.outside_change: reopen())
-
-// The visitor's own fringes that a link's has replaced, oldest first. None is ever removed.
-data Shelf { codes: List<Text> = [] }
-Shelf is Json
-
-live shelf = storage.slot("set-aside", Shelf {})
-pub live set_aside = @shelf.value.codes.filter_map(code => design_code.read(code))
-
-pub var bench = Bench(linked() else own())
+pub var bench = Bench(saves.to_show())
 pub live plan = @bench.design
 pub live in_hand = @bench.in_hand()
 pub live is_picking_up = @bench.tool == :pick_up
@@ -46,29 +32,18 @@ data Stroke { pointer: Int, has_changed: Bool = false }
 
 var stroke: Stroke? = none
 
-fn own() -> Design { design_code.read(@saved.value) else Pattern.garland.design() }
-
-// A link's fringe is shown in place of the visitor's own, but isn't saved until they change it.
-fn linked() -> Design? { design_code.read(try router.query("fringe")) }
-
-// The notice stays until it's dismissed, since a link is often opened in a tab that isn't showing.
-task report_damaged_link {
-  if router.query("fringe") is not none and linked() is none {
-    toasts.show("That link is damaged, so this is your own fringe.", kind: :warning, duration: 0s)
-  }
-}
-
+// If a link's fringe is shown, Undo brings back the visitor's own.
 fn first_history() -> undo.History<Design> {
   var steps = undo.History<Design>.new(max_steps: 200)
-  if linked() is some(theirs) and theirs != own() { steps.record(own()) }
+  if saves.to_show() != saves.own() { steps.record(saves.own()) }
   steps
 }
 
 // Another tab has saved a fringe. The history starts over, or Undo would erase that tab's work.
-fn reopen() {
+pub fn reopen() {
   claim never uses yard.strike
 
-  @bench.set_design(linked() else own())
+  @bench.set_design(saves.to_show())
   @was_changed_here = false
   @history = first_history()
   @stroke = none
@@ -78,18 +53,7 @@ fn reopen() {
 fn keep(next: Design) {
   @bench.set_design(next)
   @was_changed_here = true
-  if linked() is not none and not set_own_aside() { return }
-  @saved.set(design_code.write(@plan))
-  if router.query("fringe") is not none { router.replace("/") }
-}
-
-// Returns false if it had to be kept and couldn't be.
-fn set_own_aside() -> Bool {
-  design = own()
-  if design.is_bare() or Pattern.all.any(it => it.design() == design) { return true }
-  code = design_code.write(design)
-  @shelf.change(it => if not it.codes.has(code) { it.codes.push(code) })
-  not @shelf.has_failed
+  saves.save(@plan)
 }
 
 pub fn set_open(is_now_open: Bool) {

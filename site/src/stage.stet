@@ -35,11 +35,11 @@ pub view Stage() {
         aria-label="A painted truck, with a fringe of chains along its bumper"
         on.pointerdown={pointers.down(event)}
         on.pointermove={pointers.move(event)}
-        on.pointerup={pointers.release(event)}
+        on.pointerup={pointers.up(event)}
         on.pointerleave={pointers.leave(event)}
-        on.pointercancel={pointers.up(event)}
+        on.pointercancel={pointers.cancel(event)}
         // The browser's own menu swallows the release, and then this is all that the page hears.
-        on.lostpointercapture={if event.target_is_self { pointers.up(event) }}
+        on.lostpointercapture={if event.target_is_self { pointers.cancel(event) }}
       >
         <Metals/>
         <FringeArt fringe={yard.world.fringe}/>

@@ -1,5 +1,6 @@
 // The fringe's design, and the piece that's in hand to be hung next.
 import extra/undo
+import ./pointers
 import ./rules/bench { Bench, Tool }
 import ./rules/design { Design, Hook, middle_hook }
 import ./rules/raag { Direction, Raag }
@@ -27,11 +28,6 @@ pub var is_mirrored = true
 
 pub live on_hook = @plan.hooks[@hook]
 
-// A pointer that's being dragged along the hooks. All that it changes is one step to undo.
-data Stroke { pointer: Int, has_changed: Bool = false }
-
-var stroke: Stroke? = none
-
 // If a link's fringe is shown, Undo brings back the visitor's own.
 fn first_history() -> undo.History<Design> {
   var steps = undo.History<Design>.new(max_steps: 200)
@@ -46,7 +42,7 @@ pub fn reopen() {
   @bench.set_design(saves.to_show())
   @was_changed_here = false
   @history = first_history()
-  @stroke = none
+  pointers.stop_hanging()
 }
 
 // Makes this the plan, and saves it.
@@ -58,7 +54,7 @@ fn keep(next: Design) {
 
 pub fn set_open(is_now_open: Bool) {
   @is_open = is_now_open
-  @stroke = none
+  pointers.stop_hanging()
 }
 
 pub fn hear() {
@@ -90,9 +86,7 @@ pub fn set_hook(chosen: Int) {
 }
 
 // A pointer with no button down is under this hook, or has left the fringe.
-pub fn hover(at: Hook?) {
-  if @stroke is none { @hovered_hook = at }
-}
+pub fn hover(at: Hook?) { @hovered_hook = at }
 
 pub fn shift(direction: Direction) {
   claim never uses yard.strike
@@ -110,65 +104,37 @@ pub fn use_tool() {
 
 // No pointer that's already down goes on to hang what's picked up.
 fn pick_up() {
-  @stroke = none
+  pointers.stop_hanging()
   if @bench.pick_up(@hook) { hear() }
 }
 
 // Changes the design, as one step to undo.
 pub fn change_to(next: Design) {
   if next == @plan { return }
-  @stroke = none
+  pointers.stop_hanging()
   @history.record(@plan)
   keep(next)
 }
 
-pub fn begin_stroke(pointer: Int, at: Hook) {
+// Hangs the piece in hand from the chosen hook to this one, since a quick drag skips some between
+// one event and the next. Returns false if that changed nothing.
+pub fn hang_to(at: Hook, is_same_step: Bool = false) -> Bool {
+  next = @bench.hung_between(@hook, at, @is_mirrored)
   set_hook(at)
-  if @is_picking_up {
-    pick_up()
-  } else {
-    @stroke = Stroke { pointer }
-    drag_to(pointer, at)
-  }
-}
-
-// A quick drag skips hooks between one event and the next, so those are hung too.
-pub fn drag_to(pointer: Int, at: Hook) {
-  if @stroke is some(stroke) {
-    if stroke.pointer != pointer { return }
-    next = @bench.hung_between(@hook, at, @is_mirrored)
-    if next != @plan {
-      if not stroke.has_changed { @history.record(@plan) }
-      @stroke = Stroke { pointer, has_changed: true }
-      keep(next)
-    }
-  }
-
-  set_hook(at)
-}
-
-pub fn is_stroking(pointer: Int) -> Bool { @stroke?.pointer == pointer }
-
-pub fn end_stroke(pointer: Int) {
-  if is_stroking(pointer) { @stroke = none }
-}
-
-// A button that's let go in another window is never reported.
-task end_stroke_on_blur {
-  loop {
-    await Window.wait_for(["blur"])
-    @stroke = none
-  }
+  if next == @plan { return false }
+  if not is_same_step { @history.record(@plan) }
+  keep(next)
+  true
 }
 
 pub fn step_back() {
-  @stroke = none
+  pointers.stop_hanging()
   var next = copy @plan
   if @history.undo(edit next) { keep(next) }
 }
 
 pub fn step_forward() {
-  @stroke = none
+  pointers.stop_hanging()
   var next = copy @plan
   if @history.redo(edit next) { keep(next) }
 }

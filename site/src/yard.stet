@@ -51,16 +51,9 @@ task follow_plan {
   }
 }
 
-// A button that's let go in another window is never reported.
-task let_go_on_blur {
-  loop {
-    await Window.wait_for(["blur"])
-    @world.lift_all_hands()
-  }
-}
-
 pub fn put_hand(id: Int, at: Point) { @world.put_hand(id, at) }
 pub fn lift_hand(id: Int) { @world.lift_hand(id) }
+pub fn lift_all_hands() { @world.lift_all_hands() }
 
 pub fn move_hand(id: Int, to: Point) {
   if speaker.is_awaited { @world.slip_hand(id, to) } else { @world.move_hand(id, to) }

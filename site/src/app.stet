@@ -4,6 +4,7 @@ import widgets/toasts
 import widgets/tooltips
 import ./commands
 import ./decorate_panel { DecoratePanel }
+import ./edits
 import ./listening_post { ListeningPost }
 import ./play_panel { PlayPanel }
 import ./rules/collision { Record }
@@ -23,6 +24,9 @@ claim never uses World.strike except [workshop.hear]
 // A fresh record would number from 0 again, and the synthesizer would take those for repeats.
 claim never uses Record.new except [World.new]
 claim never uses World.new except [yard.first_world]
+
+// No change of design goes around saving and Undo.
+claim never uses workshop.set_design except [edits.keep, edits.reopen]
 
 table Panel | label: Str {
   play      | "Play"

@@ -1,5 +1,6 @@
 // What the keyboard can do.
 import widgets/shortcuts { Command, Listener }
+import ./edits
 import ./speaker
 import ./workshop
 import ./yard
@@ -35,8 +36,8 @@ pub fn press(event: KeyEvent) {
     :brush => yard.play(:brush)
     :drive => yard.play(:drive)
     :mute => speaker.toggle_mute()
-    :undo => workshop.step_back()
-    :redo => workshop.step_forward()
+    :undo => edits.step(:back)
+    :redo => edits.step(:forward)
     :hear => workshop.hear()
     :flick => workshop.flick()
   }

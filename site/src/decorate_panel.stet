@@ -4,6 +4,7 @@ import widgets/shortcuts { KeyCaps }
 import widgets/toasts
 import ./art/pendants { PendantIcon }
 import ./art/striker { StrikerArt }
+import ./edits
 import ./rules/bench { Tool }
 import ./rules/design { Design, Hanging, fewest_links, hook_count, most_links }
 import ./rules/notes
@@ -228,7 +229,7 @@ view Choice(label: Str, note: Str, design: Design) {
   <button
     aria-label={label}
     aria-pressed={workshop.plan == design}
-    on.click={workshop.change_to(design)}
+    on.click={edits.change_to(design)}
   >
     {label}
     <small>{note}</small>
@@ -241,8 +242,8 @@ view Tools() {
       class="ghost icon"
       aria-label="Undo"
       data-tip="Undo"
-      disabled={not workshop.history.can_undo()}
-      on.click={workshop.step_back()}
+      disabled={not edits.history.can_undo()}
+      on.click={edits.step(:back)}
     >
       <Icon name={icons.undo_2}/>
     </button>
@@ -250,15 +251,15 @@ view Tools() {
       class="ghost icon"
       aria-label="Redo"
       data-tip="Redo"
-      disabled={not workshop.history.can_redo()}
-      on.click={workshop.step_forward()}
+      disabled={not edits.history.can_redo()}
+      on.click={edits.step(:forward)}
     >
       <Icon name={icons.redo_2}/>
     </button>
     <button
       class="ghost small"
       disabled={workshop.plan.is_bare()}
-      on.click={workshop.change_to(Design.bare(raag: workshop.plan.raag))}
+      on.click={edits.change_to(Design.bare(raag: workshop.plan.raag))}
     >
       "Remove all"
     </button>

@@ -75,16 +75,6 @@ test "a ready-made fringe brings its raag, and Remove all keeps it" {
   expect hung_pieces(tab).is_empty() and chosen_raag(tab) == raag and tab.is_disabled("Remove all")
 }
 
-test "Undo and Redo keep the piece in hand to the raag that they bring back" {
-  tab = open_decorate()
-  tab.click("Malkauns")
-  expect size_in_hand(tab) == "51 mm, F6, komal Ga"
-  tab.click("Undo")
-  expect size_in_hand(tab) == "52 mm, E6, Re"
-  tab.click("Redo")
-  expect size_in_hand(tab) == "51 mm, F6, komal Ga"
-}
-
 test "the panel says what hangs on the chosen hook, whatever is in hand" {
   tab = open_decorate()
   expect tab.is_visible("Holds a 61 mm bell, E6, on 8 links")

@@ -1,6 +1,7 @@
 // Keeps track of what each pointer on the picture is doing, and passes it on to the yard or the
 // workshop.
 import ./art/scene { height, width }
+import ./edits
 import ./rules/design { Hook }
 import ./rules/space { Point, point }
 import ./rules/strand { hook_y, nearest_hook }
@@ -124,9 +125,10 @@ fn begin_at_hook(id: Int, at: Hook) {
   }
 }
 
-// All that one drag changes is one step to undo.
+// A quick drag skips hooks between one event and the next, so those are hung too.
 fn hang_to(id: Int, at: Hook, had_changed: Bool = false) {
-  has_changed = workshop.hang_to(at, is_same_step: had_changed)
+  has_changed = edits.drag_to(workshop.hung_up_to(at), is_first: not had_changed)
+  workshop.set_hook(at)
   @roles[id] = :hanging(had_changed or has_changed)
 }
 

@@ -4,12 +4,12 @@ import json { Json }
 import router
 import storage
 import widgets/toasts
+import ./edits
 import ./rules/design { Design }
 import ./rules/design_code
 import ./rules/patterns { Pattern }
-import ./workshop
 
-live saved = storage.slot("fringe", "", on.outside_change: workshop.reopen())
+live saved = storage.slot("fringe", "", on.outside_change: edits.reopen())
 
 // The visitor's own fringes that a link's has replaced, oldest first. None is ever removed.
 data Shelf { codes: List<Text> = [] }

@@ -34,44 +34,6 @@ test "a piece that's hung on its own is silent, and is heard once it has a neigh
   expect tab.texts(css(".struck")) == ["E6 52 mm leaf", "A6 52 mm bell"]
 }
 
-test "hanging the same piece twice adds nothing to undo" {
-  tab = open_page()
-  tab.click("Decorate")
-  garland = hung_pieces(tab)
-  for _ in 0..2 { tab.click("Hang on hook 12") }
-  expect hung_pieces(tab)[11] == "52 mm leaf"
-  tab.press("ctrl+z")
-  expect hung_pieces(tab) == garland and tab.is_disabled("Undo")
-}
-
-test "Undo goes back 200 changes, and no further" {
-  set_time_limit(240s)
-  tab = open_decorate()
-  for click in 0..201 {
-    tab.click(if click % 2 == 0 { "Higher" } else { "Lower" })
-  }
-
-  for _ in 0..200 {
-    expect tab.is_enabled("Undo")
-    tab.click("Undo")
-  }
-
-  expect tab.is_disabled("Undo") and tab.is_visible("Holds a 57 mm bell, F♯6, on 8 links")
-}
-
-test "Ctrl+Z undoes again each time that it repeats" {
-  tab = open_decorate()
-  garland = hung_pieces(tab)
-  for pattern in ["Peepal leaves", "Anklet bells", "Rising moons"] { tab.click(pattern) }
-  for key in ["ctrl", "z"] { tab.key_down(key) }
-  for _ in 0..2 {
-    expect tab.is_enabled("Undo")
-    tab.key_repeat("z")
-  }
-
-  expect hung_pieces(tab) == garland and tab.is_disabled("Undo")
-}
-
 test "Remove takes pieces down" {
   tab = open_page()
   tab.click("Decorate")

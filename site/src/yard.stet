@@ -1,4 +1,5 @@
 // The world that the page shows, and the loop that keeps it moving.
+import ./edits
 import ./rules/collision { Entry }
 import ./rules/design { Hook }
 import ./rules/road { Road }
@@ -44,7 +45,7 @@ task move {
 task follow_plan {
   restart on workshop.plan
 
-  if workshop.was_changed_here {
+  if edits.was_changed_here {
     @world.rehang(workshop.plan)
   } else {
     @world.rehang_quietly(workshop.plan)

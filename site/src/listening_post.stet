@@ -22,7 +22,7 @@ pub view ListeningPost() {
     <p class="tally">
       "{@recorded.with_noun("collision", "collisions")}, {speaker.sounded.with_commas()} sounded"
     </p>
-    if not speaker.is_unavailable { <Volume/> }
+    if not speaker.state.is_unsupported() { <Volume/> }
   </section>
 }
 

@@ -1,8 +1,9 @@
 // Passes each recorded collision to the synthesizer, which runs on the browser's audio thread.
 import browser
 import sound
+import worker { Kept }
 import ./rules/synth { Synth }
-import ./rules/waiting { Sound, Synthesizer, Wait }
+import ./rules/waiting { Sound }
 import ./yard
 
 // The sound is given this long to start.
@@ -11,21 +12,22 @@ const patience = 3s
 // A press that's made this much later doesn't seem to have been saved up.
 const moment = 250ms
 
-// This is made as the page opens, so that the synthesizer has loaded by the first collision. The
-// browser keeps it from running until a click or a key press.
+// This is made as the page opens, so that the synthesizer has loaded by the first collision.
 var audio = open_audio()
+
+// The synthesizer plays through this, which sets the volume.
 var master: GainNode? = none
-var is_running = false
-var wait = Wait.unasked
+
+// Every question about the sound is put to this.
+pub var state = Sound(@audio is not none)
+pub live is_awaited = @state.is_awaited()
 
 // How many times the browser has stopped the sound, as a phone does for a call.
 var interruptions = 0
 
-// Whether the synthesizer's latest download failed, and how many times it's been tried again.
-var has_failed = false
+// How many times the synthesizer's download has been tried again.
 var retries = 0
 
-pub live is_unavailable = @audio is none
 pub var is_muted = false
 pub var volume = 85
 
@@ -37,26 +39,6 @@ var on_their_way = 0
 
 // A record that had been replaced would have forgotten some of those.
 tested claim @sounded <= yard.world.record.handed_over
-
-live is_ready = @is_running and @master is not none
-
-live synthesizer: Synthesizer = if @is_unavailable {
-  :unsupported
-} else if @has_failed {
-  :failed
-} else if @master is none {
-  :loading
-} else {
-  :loaded
-}
-
-pub live state = Sound {
-  is_held_back: not @is_unavailable and not @is_running,
-  synthesizer: @synthesizer,
-  wait: @wait,
-}
-
-pub live is_awaited = @state.is_awaited()
 
 fn open_audio() -> AudioContext? {
   if not window.supports("AudioContext") { return none }
@@ -83,13 +65,13 @@ task ask_on_gestures {
 }
 
 pub fn ask() {
-  if @is_awaited and @wait == :unasked { @wait = :asked }
+  if @is_awaited and @state.wait == :unasked { @state.wait = :asked }
   wake()
 }
 
 // The press on this offer may itself have started the sound.
 pub fn give_up() {
-  if @is_awaited { @wait = :given_up }
+  if @is_awaited { @state.wait = :given_up }
 }
 
 // A context remembers that a download failed and never asks again, so this takes a new one.
@@ -97,9 +79,8 @@ pub action try_again() {
   overlap if running
 
   spent = replace(edit @audio, open_audio())
-  @is_running = false
+  @state = Sound(@audio is not none, wait: :asked)
   @retries += 1
-  @wait = :asked
   wake()
   if spent is some(context) {
     await context.close() catch _ {}
@@ -107,17 +88,17 @@ pub action try_again() {
 }
 
 task time_the_wait {
-  run while @wait == :asked
+  run while @state.wait == :asked
   restart on @retries
 
   await sleep(patience)
-  @wait = :overdue
+  @state.wait = :overdue
 }
 
 task end_the_wait {
-  run while @is_ready
+  run while @state.is_ready()
 
-  @wait = :unasked
+  @state.wait = :unasked
 }
 
 action wake() {
@@ -168,9 +149,9 @@ pub fn set_volume(percent: Int) {
 
 fn follow_state() {
   context = @audio else return
-  is_now_running = context.state == :running
-  if @is_running and not is_now_running { @interruptions += 1 }
-  @is_running = is_now_running
+  is_held_back = context.state != :running
+  if is_held_back and not @state.is_held_back { @interruptions += 1 }
+  @state.is_held_back = is_held_back
 }
 
 // After an interruption it starts over with a new synthesizer. The old one's voices would ring on
@@ -178,27 +159,44 @@ fn follow_state() {
 task speak {
   restart on @interruptions, @retries
 
-  @has_failed = false
-  if @master.take() is some(stale) { stale.disconnect() }
-
-  // What was sent to the old one has been cut off with the rest of its ringing.
-  @sounded += replace(edit @on_their_way, 0)
+  unplug()
   context = @audio else return
+  listen_to(context)
+  var (node, synth) = await load(context) else return
+  plug_in(node, context)
+  await feed(edit synth)
+}
+
+// What was sent to the old synthesizer is cut off with the rest of its ringing.
+fn unplug() {
+  if @master.take() is some(stale) { stale.disconnect() }
+  @sounded += replace(edit @on_their_way, 0)
+}
+
+fn listen_to(context: AudioContext) {
   context.on_statechange(_ => follow_state())
   follow_state()
-  rate = context.sample_rate
-  var (node, synth) = await sound.keep(context, () => Synth(rate), Synth.fill, channels: 2) else {
-    @has_failed = true
-    return
-  }
+}
 
+fn load(context: AudioContext) -> (AudioNode, Kept<Synth>)? {
+  @state.synthesizer = :loading
+  rate = context.sample_rate
+  loaded = await sound.keep(context, () => Synth(rate), Synth.fill, channels: 2)
+  if loaded is none { @state.synthesizer = :failed }
+  loaded
+}
+
+fn plug_in(node: AudioNode, context: AudioContext) {
   gain = GainNode(context, gain: @level)
   node.connect(gain)
   gain.connect(context.destination)
   @master = gain
+  @state.synthesizer = :loaded
+}
 
+fn feed(edit synth: Kept<Synth>) {
   loop {
-    await until @is_ready and @has_waiting
+    await until @state.is_ready() and @has_waiting
     entries = yard.hand_over()
     @on_their_way = entries.size
     count = await synth.run((edit it) => it.hear(entries))
@@ -211,7 +209,7 @@ live has_waiting = not yard.world.record.waiting.is_empty()
 
 // While the truck plays without sound, no collision is kept for sound that may come later.
 task forget_unheard {
-  run while @has_waiting and (@is_unavailable or @wait == :given_up)
+  run while @has_waiting and @state.is_forgone()
 
   _ = yard.hand_over()
 }

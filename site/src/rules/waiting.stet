@@ -9,14 +9,24 @@ pub type Synthesizer = loading | loaded | failed | unsupported
 
 pub data Sound { is_held_back: Bool, synthesizer: Synthesizer, wait: Wait }
 
-pub fn Sound.is_loading(self) -> Bool { @synthesizer == :loading }
+// A browser that has sound holds it back until a click or a key press.
+pub fn Sound.new(is_supported: Bool, wait: Wait = :unasked) -> Sound {
+  Sound {
+    is_held_back: is_supported,
+    synthesizer: if is_supported { :loading } else { :unsupported },
+    wait,
+  }
+}
 
-fn Sound.is_missing(self) -> Bool { @is_held_back or @synthesizer != :loaded }
+pub fn Sound.is_loading(self) -> Bool { @synthesizer == :loading }
+pub fn Sound.is_unsupported(self) -> Bool { @synthesizer == :unsupported }
+pub fn Sound.is_ready(self) -> Bool { not @is_held_back and @synthesizer == :loaded }
+
+// Whether the truck goes on without it.
+pub fn Sound.is_forgone(self) -> Bool { @is_unsupported() or @wait == :given_up }
 
 // Whether the truck has to wait for it.
-pub fn Sound.is_awaited(self) -> Bool {
-  @is_missing() and @synthesizer != :unsupported and @wait != :given_up
-}
+pub fn Sound.is_awaited(self) -> Bool { not @is_ready() and not @is_forgone() }
 
 pub data Visit { has_touch_screen: Bool, is_finger_waiting: Bool, is_truck_moving: Bool }
 
@@ -61,7 +71,7 @@ pub fn notices_for(sound: Sound, visit: Visit) -> Notices {
   says_failed = sound.synthesizer == :failed
   if not sound.is_awaited() {
     blames_browser = sound.synthesizer == :unsupported
-    return Notices { says_silent: sound.is_missing(), says_failed, blames_browser }
+    return Notices { says_silent: not sound.is_ready(), says_failed, blames_browser }
   }
 
   // No tap or wait would bring it, so the ways on are offered at once.

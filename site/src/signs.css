@@ -54,7 +54,7 @@ button { height: auto; pointer-events: auto }
 /* This one stays while the truck is played, so it keeps out of the way. */
 .signs:has(.silent) { top: 1%; grid-template-rows: auto; gap: 0.4em }
 
-p {
+.signs p {
   max-width: 94cqw;
   margin: 0;
   padding: 0.4em 1.1em;
@@ -64,4 +64,33 @@ p {
   text-wrap: balance;
   background: #170d2bee;
   border-radius: 2em;
+}
+
+.hint {
+  position: absolute;
+  bottom: 1.5cqh;
+  left: 50%;
+  width: max-content;
+  max-width: 96cqw;
+  margin: 0;
+  padding: 0.4em 1.1em;
+  translate: -50%;
+  color: var(--night);
+  font-size: clamp(0.72rem, 2cqw, 1rem);
+  font-weight: 600;
+  background: var(--yellow);
+  border-radius: 2em;
+  pointer-events: none;
+}
+
+/* On a small picture it has to fit the strip of road that stage.css adds for it. */
+@container (max-width: 560px) or (max-height: 520px) {
+  .hint {
+    bottom: 4px;
+    padding-block: 0.3em;
+    font-size: 0.72rem;
+    line-height: 1.15;
+    text-align: center;
+    text-wrap: balance;
+  }
 }

@@ -34,35 +34,9 @@
 
 .finger { fill: #fff8e722; stroke: #fff8e788; stroke-width: 2 }
 
-.hint {
-  position: absolute;
-  bottom: 1.5cqh;
-  left: 50%;
-  width: max-content;
-  max-width: 96cqw;
-  margin: 0;
-  padding: 0.4em 1.1em;
-  translate: -50%;
-  color: var(--night);
-  font-size: clamp(0.72rem, 2cqw, 1rem);
-  font-weight: 600;
-  background: var(--yellow);
-  border-radius: 2em;
-  pointer-events: none;
-}
-
 /* A small picture has no room for the hint under its pendants, so more of the road is shown. */
 @container (max-width: 560px) or (max-height: 520px) {
   .scene { --road: 20px }
-
-  .hint {
-    bottom: 4px;
-    padding-block: 0.3em;
-    font-size: 0.72rem;
-    line-height: 1.15;
-    text-align: center;
-    text-wrap: balance;
-  }
 }
 
 .glint { fill: #fff }

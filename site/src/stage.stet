@@ -10,7 +10,7 @@ import ./rules/fringe { finger_radius }
 import ./rules/design { opposite }
 import ./rules/truck { Pose }
 import ./pointers
-import ./signs { Signs }
+import ./signs { Caption, Signs }
 import ./speaker
 import ./workshop
 import ./yard
@@ -49,7 +49,7 @@ pub view Stage() {
       </svg>
       <Signs/>
     </div>
-    <Hint/>
+    <Caption/>
   </div>
 }
 
@@ -87,20 +87,6 @@ view Fingers() {
   for i, hand in yard.world.hands.all key i {
     :brushing(brush) = hand.grip else continue
     <circle class="finger" cx={brush.finger.x} cy={brush.finger.y} r={finger_radius}/>
-  }
-}
-
-view Hint() {
-  live is_untouched = not yard.world.has_stirred
-
-  if signs.notices.says_loading {
-    <p class="hint" role="status">"The sound is still loading"</p>
-  } else if workshop.is_open and workshop.is_picking_up {
-    <p class="hint">"Tap under a hook to pick up its piece"</p>
-  } else if workshop.is_open {
-    <p class="hint">"Tap under a hook, or drag along the fringe"</p>
-  } else if @is_untouched {
-    <p class="hint">"Press the truck, drag it sideways, or brush the chains"</p>
   }
 }
 

@@ -30,22 +30,23 @@ pub fn Sound.is_awaited(self) -> Bool { not @is_ready() and not @is_forgone() }
 
 pub data Visit { has_touch_screen: Bool, is_finger_waiting: Bool, is_truck_moving: Bool }
 
-pub data Notices {
-  asks_for_tap: Bool = false,
-  says_starting: Bool = false,
-  says_loading: Bool = false,
-  // This comes with an offer to try again.
-  says_failed: Bool = false,
-  blames_browser: Bool = false,
-  offers_silence: Bool = false,
-  says_silent: Bool = false,
-}
+// Each has its own words on the picture, in signs.stet.
+pub type Sign =
+  | tap_to_start
+  | starting
+  | loading
+  | failed
+  | play_without_sound
+  | silent_for_now
+  | silent_after_failure
+  | silent_browser
 
-pub fn notices_for(sound: Sound, visit: Visit) -> Notices {
-  spec gives_reason = result.asks_for_tap
-    or result.says_starting
-    or result.says_loading
-    or (result.says_failed and not result.says_silent)
+// The signs to show, from the top down.
+pub fn signs_for(sound: Sound, visit: Visit) -> List<Sign> {
+  spec blames_holding_back = result.has(:tap_to_start) or result.has(:starting)
+  spec gives_reason = blames_holding_back or result.has(:loading) or result.has(:failed)
+  spec says_silent =
+    result.has(:silent_for_now) or result.has(:silent_after_failure) or result.has(:silent_browser)
   spec can_be_heard = sound.synthesizer == :loaded and not sound.is_held_back
 
   // Whoever is kept waiting is told why, and nobody else is.
@@ -54,43 +55,54 @@ pub fn notices_for(sound: Sound, visit: Visit) -> Notices {
   }
 
   // The reason is a true one.
-  claim if result.asks_for_tap or result.says_starting { sound.is_held_back }
-  claim if result.says_loading { sound.synthesizer == :loading }
-  claim result.says_failed == (sound.synthesizer == :failed)
-  claim result.blames_browser == (sound.synthesizer == :unsupported)
+  claim if blames_holding_back { sound.is_held_back }
+  claim if result.has(:loading) { sound.synthesizer == :loading }
+  claim (result.has(:failed) or result.has(:silent_after_failure)) == (sound.synthesizer == :failed)
+  claim result.has(:silent_browser) == (sound.synthesizer == :unsupported)
 
   // Nobody is left stuck, and the truck never goes without its sound unless the page says so.
-  claim result.offers_silence
+  claim result.has(:play_without_sound)
     == (sound.is_awaited() and (sound.wait == :overdue or sound.synthesizer == :failed))
-  claim result.says_silent == (not can_be_heard and not sound.is_awaited())
+  claim says_silent == (not can_be_heard and not sound.is_awaited())
 
   // It goes without only by the visitor's choice, or in a browser that has none.
-  claim result.says_silent
+  claim says_silent
     == (sound.synthesizer == :unsupported or (sound.wait == :given_up and not can_be_heard))
 
-  says_failed = sound.synthesizer == :failed
-  if not sound.is_awaited() {
-    blames_browser = sound.synthesizer == :unsupported
-    return Notices { says_silent: not sound.is_ready(), says_failed, blames_browser }
-  }
+  // A sign that says that it's silent is the only one.
+  claim if says_silent { result.size == 1 }
+
+  if sound.is_ready() { return [] }
+  if sound.is_forgone() { return [reason_for_silence(sound.synthesizer)] }
 
   // No tap or wait would bring it, so the ways on are offered at once.
-  if says_failed { return Notices { says_failed, offers_silence: true } }
+  if sound.synthesizer == :failed { return [:failed, :play_without_sound] }
 
-  // A mouse needs no tap to begin with, so it isn't asked for one.
-  needs_tap = visit.has_touch_screen
+  var signs = List<Sign>()
+  if sound.is_held_back and needs_tap(sound, visit) { signs.push(:tap_to_start) }
+  if sound.is_loading() and is_missed(sound, visit) { signs.push(:loading) }
+  if signs.is_empty() and sound.wait == :asked { signs.push(:starting) }
+  if sound.wait == :overdue { signs.push(:play_without_sound) }
+  signs
+}
+
+table reason_for_silence(synthesizer: Synthesizer) -> Sign {
+  :unsupported        => :silent_browser
+  :failed             => :silent_after_failure
+  :loading or :loaded => :silent_for_now
+}
+
+// A mouse needs no tap to begin with, so it isn't asked for one.
+fn needs_tap(sound: Sound, visit: Visit) -> Bool {
+  visit.has_touch_screen
     or visit.is_finger_waiting
     or visit.is_truck_moving
     or sound.wait == :overdue
-  asks_for_tap = sound.is_held_back and needs_tap
+}
 
-  // The synthesizer usually loads before anyone has missed it.
-  says_loading = sound.is_loading()
-    and (sound.wait != :unasked
-      or visit.is_finger_waiting
-      or (visit.is_truck_moving and not sound.is_held_back))
-
-  says_starting =
-    sound.is_held_back and sound.wait == :asked and not asks_for_tap and not says_loading
-  Notices { asks_for_tap, says_starting, says_loading, offers_silence: sound.wait == :overdue }
+// The synthesizer usually loads before anyone has missed it.
+fn is_missed(sound: Sound, visit: Visit) -> Bool {
+  sound.wait != :unasked
+    or visit.is_finger_waiting
+    or (visit.is_truck_moving and not sound.is_held_back)
 }

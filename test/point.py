@@ -79,7 +79,8 @@ def a_drag_hangs_no_more_once_the_window_has_lost_the_focus(chromium):
         tab.mouse("mouseMoved", hook_x(7), 720, button="left", buttons=1)
         tab.mouse("mouseReleased", hook_x(7), 720, button="left", clickCount=1)
         page.wait_until_it_says("8 of 23")
-        assert tab.value_of("JSON.parse(localStorage.fringe)") == "bhupali." + "ln7" * 3 + "---" * 20
+        saved = tab.value_of("JSON.parse(localStorage.fringe)")
+        assert saved == "bhupali." + "ln7" * 3 + "---" * 20, saved
         assert len(tab.hung_pieces()) == 3
 
         tab.click("Undo")

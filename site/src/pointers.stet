@@ -38,6 +38,9 @@ live is_any_hanging = @roles.any((_, role) => role is :hanging(_))
 
 pub fn down(event: PointerEvent) {
   if event.button != 0 { return }
+
+  // It has one role at a time, even if its last release was never reported.
+  forget(event.id)
   if hook_under(event) is some(hook) {
     begin_at_hook(event.id, hook)
   } else if not speaker.is_awaited {
@@ -100,6 +103,7 @@ fn follow(event: PointerEvent) {
   }
 }
 
+// Makes a mouse's drag from its beginning once the sound has started, even if it's over by then.
 action drag_once_started(id: Int) {
   restart if running
 

@@ -6,8 +6,7 @@ import ./truck { Handling }
 const resting_press = 30.0
 
 pub type Hold {
-  // It drags by how far `pointer` has gone since `from`, when the truck was `truck_x` across the
-  // road.
+  // It drags the truck from `truck_x`, by how far `pointer` has gone since `from`.
   from: Point,
   pointer: Point,
   truck_x: F64,

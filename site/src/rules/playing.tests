@@ -8,8 +8,7 @@ import ./space { point }
 import ./world { World }
 
 // Where a hook is across a truck in the middle of the road. This is worked out apart from the code.
-// Hooks count from 0 in every test, as they do in the code, though the page calls the first "hook
-// 1".
+// Hooks count from 0 in every test, as in the code, though the page numbers them from 1.
 pub fn hook_x(hook: Hook) -> F64 { 36.0 * F64(hook - 11) }
 
 pub fn play(edit world: World, seconds: F64, frame_rate: Int = 60) -> List<Collision> {
